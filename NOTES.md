@@ -1,0 +1,22 @@
+# Notes
+
+## Open questions about the spec
+- **Can a break last no time at all?** Taken as yes: it adds zero or more ticks. So a requirement
+  can't pass on time that a break might not give it.
+- **What happens during a break?** Taken as nothing: each signal keeps its value. If the two sides
+  of the mark differ, the change comes when the wait ends.
+- **Is a signal steady if it changes on the very tick of the clock's edge?** Taken as no, both
+  before the edge and after it, since that is a race.
+- **Does an unknown clock rise?** It may, at any tick of the unknown stretch or at either end. A
+  requirement that wouldn't pass at each of those ticks is undecided.
+- **What if the chart doesn't show enough?** A requirement that reaches past either end of the chart,
+  or whose edge never comes, is undecided, unless what is drawn already violates it.
+
+## Rules that must always hold
+1. A requirement is passed only if it holds however long each break lasts.
+2. A requirement is violated only if it fails however long each break lasts.
+3. A break never makes a requirement undecided when its length doesn't matter.
+4. An unknown value never counts as steady.
+5. Intervals are exact: two ticks are enough for "2 ticks", and one is not.
+6. Every change of a signal is listed, nothing else is, and no edge goes unchecked.
+7. The chart is reprinted as it was typed, with each violation marked under its own column.
