@@ -1,0 +1,94 @@
+// Reads one row of a chart, such as `DATA  xx<A5=~==>xx`.
+import unicode
+import ./mistake { Mistake }
+import ./wave { Value }
+
+// What one column of a row shows.
+pub type Cell = tick(Value) | break_mark
+
+// `start` is the column of the first cell.
+pub data Row { name: Text, start: Size, cells: List<Cell> }
+
+pub fn parse(line: Str) -> Row {
+  var name_end = line.skip(0, " ")
+  name_end += line[name_end..].find_or_end(' ')
+  name = line[..name_end].trim().trim_suffix(":")
+  wave_start = line.skip(name_end, " ")
+  if line.has('\t') {
+    fail Mistake { message: "a tab has no fixed width, so line up a row with spaces" }
+  }
+
+  if name.is_empty() { fail Mistake { message: "expected a signal's name" } }
+
+  var row = Row { name, start: unicode.display_width(line[..wave_start]), cells: [] }
+  row.read_waveform(line[wave_start..])
+  if not row.cells.any(cell => cell is :tick(_)) {
+    fail Mistake { message: "expected a signal's name, a space and then its waveform" }
+  }
+
+  row
+}
+
+fn is_break_mark(symbol: Char) -> Bool { symbol is '~' | '≈' }
+
+// Returns a mistake at the column that is about to be read.
+fn Row.mistake(self, take message: Text) -> Mistake {
+  Mistake { message, column: @start + @cells.size }
+}
+
+fn Row.read_waveform(edit self, text: Str) {
+  var rest = text
+  while rest.decode_char(0) is some((symbol, size)) and symbol != ' ' {
+    rest = rest[size..]
+    match symbol {
+      '_' => @cells.push(:tick(:low))
+      '‾' | '¯' | '-' => @cells.push(:tick(:high))
+      '/' => @read_slope(:high)
+      '\\' => @read_slope(:low)
+      '<' => rest = rest[@read_data(rest, '<', '>')..]
+      '[' => rest = rest[@read_data(rest, '[', ']')..]
+      _ if is_unknown_mark(symbol) => @cells.push(:tick(:unknown))
+      _ if is_break_mark(symbol) => @cells.push(:break_mark)
+      else => fail @mistake("'{symbol}' isn't part of a waveform")
+    }
+  }
+
+  if not rest.is_blank() and not rest.trim().starts_with("#") {
+    fail @mistake("a waveform can't have a gap in it")
+  }
+}
+
+fn is_unknown_mark(symbol: Char) -> Bool { symbol is 'x' | 'X' | '?' }
+
+// A slope is the first tick of its level. Some authors type `//` for a break, and reading that as
+// two high ticks would give wrong verdicts, so a slope has to change the level.
+fn Row.read_slope(edit self, take level: Value) {
+  if @cells.last_where(cell => cell is :tick(_)) is some(:tick(previous)) and previous == level {
+    fail @mistake("this slope leads to the level that the signal has already (a break is '~')")
+  }
+
+  @cells.push(:tick(level))
+}
+
+// Reads a data value from just after its opening bracket, and returns how many bytes that took.
+fn Row.read_data(edit self, text: Str, open: Ascii, close: Ascii) -> Size {
+  (inside, after) = text.cut(close)
+  if after is none or inside.has(open) {
+    fail @mistake("this data value has no closing '{Char(close)}'")
+  }
+
+  pieces = unicode.split_where(inside, is_break_mark)
+  label = unicode.trim_where(pieces.join(""), symbol => symbol == '=' or symbol.is_space())
+  if label.is_empty() { fail @mistake("this data value has no label") }
+
+  is_unknown = label.chars.all(is_unknown_mark)
+  cell = Cell.tick(if is_unknown { :unknown } else { :labeled(Frozen.of(label)) })
+  @cells.push(cell)
+  for index, piece in pieces {
+    if index > 0 { @cells.push(:break_mark) }
+    @cells.grow_by(unicode.display_width(piece), cell)
+  }
+
+  @cells.push(cell)
+  inside.size + 1
+}
