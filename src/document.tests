@@ -1,0 +1,26 @@
+test "rows share one time line, on which a break takes no tick" {
+  chart = parse("# a comment\r\n\r\nREQ  _‾~~‾_~\r\nACK: __~~‾‾~  \r\n").chart
+  expect chart.columns == [5, 6, 9, 10]
+  expect chart.breaks.list == [2, 4]
+  expect chart.signals.map(signal => signal.wave.changes.list) == [[1, 3], [2]]
+  expect chart.find("ACK") == 1 and chart.find("ack") is none
+}
+
+test "rows have to line up" {
+  expect parse("A __\nB  __") fails :at_line(2, Mistake { column: some(3), .. })
+  expect parse("A __\nB _") fails :at_line(2, Mistake {
+    message: "B is 1 column long, but A is 2",
+    ..,
+  })
+
+  expect parse(each("A _~_\nB ___", "A ___\nB _~_")) fails :at_line(2, Mistake {
+    column: some(3),
+    ..,
+  })
+}
+
+test "a name is used once" { expect parse("A _\n\nA: _") fails :at_line(3, _) }
+
+test "a control character is refused" { expect parse("A <\u{1b}[2J>") fails :at_line(1, _) }
+
+test "there has to be a row" { expect parse(each("", "# nothing\n")) fails :no_rows }
