@@ -1,0 +1,71 @@
+// Judges the timing of a signal against one edge. meaning.stet proves that the verdicts are right.
+//
+// An edge "at" a tick is the instant at which that tick begins.
+import ./ticks { Ticks }
+import ./wave { Value, Wave }
+
+pub type Verdict = passed | undecided | violated
+
+// What the chart shows at one edge. A number of ticks leaves out the breaks.
+pub type Outcome =
+  | met
+  | wrong_value(Value)
+  | too_short(ticks: Size)
+  | depends_on_break(ticks: Size)
+  | off_chart(ticks: Size)  // The chart stops this far from the edge.
+
+pub fn Outcome.verdict(self) -> Verdict {
+  match self {
+    :met => :passed
+    :wrong_value(_) | :too_short(_) => :violated
+    :depends_on_break(_) | :off_chart(_) => :undecided
+  }
+}
+
+// The value that a signal has to keep.
+pub type Level = steady | high | low
+
+table allows(level: Level, value: Value) -> Bool {
+  _       | :unknown => false
+  :steady | _        => true
+  :high   | :high    => true
+  :low    | :low     => true
+  _       | _        => false
+}
+
+// Judges whether the wave has been at the level for `needed` ticks when the edge comes.
+pub fn setup(wave: Wave, level: Level, needed: Size, edge: Size, breaks: Ticks) -> Outcome {
+  require 0 < edge < wave.values.size
+
+  if not allows(level, wave.values[edge]) { return :wrong_value(wave.values[edge]) }
+
+  change = wave.changes.last_up_to(edge)
+  judge_length(Interval(change else 0, edge, breaks), needed, is_cut_off: change is none)
+}
+
+// Judges whether the wave is at the level when the edge comes, and stays for `needed` ticks.
+pub fn hold(wave: Wave, level: Level, needed: Size, edge: Size, breaks: Ticks) -> Outcome {
+  require 0 < edge < wave.values.size
+
+  if not allows(level, wave.values[edge - 1]) { return :wrong_value(wave.values[edge - 1]) }
+
+  change = wave.changes.first_from(edge)
+  end = change else wave.values.size
+  judge_length(Interval(edge, end, breaks), needed, is_cut_off: change is none)
+}
+
+// An interval lasts exactly `ticks`, or with a break in it, at least that.
+type Interval { ticks: Size, has_break: Bool }
+
+fn Interval.new(start: Size, end: Size, breaks: Ticks) -> Interval {
+  require start <= end
+
+  // A break just before `start` is over by the time that the interval begins.
+  Interval { ticks: end - start, has_break: breaks.last_up_to(end) is some(tick) and tick > start }
+}
+
+fn judge_length(interval: Interval, needed: Size, is_cut_off: Bool) -> Outcome {
+  if interval.ticks >= needed { return :met }
+  if interval.has_break { return :depends_on_break(interval.ticks) }
+  if is_cut_off { :off_chart(interval.ticks) } else { :too_short(interval.ticks) }
+}
