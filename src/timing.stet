@@ -37,6 +37,11 @@ table allows(level: Level, value: Value) -> Bool {
 pub fn setup(wave: Wave, level: Level, needed: Size, edge: Size, breaks: Ticks) -> Outcome {
   require 0 < edge < wave.values.size
 
+  // Nothing passes on a tick that is unknown, or that isn't drawn.
+  claim if result is :met {
+    needed <= edge and every tick in edge - needed..=edge { wave.values[tick] is not :unknown }
+  }
+
   if not allows(level, wave.values[edge]) { return :wrong_value(wave.values[edge]) }
 
   change = wave.changes.last_up_to(edge)
@@ -46,6 +51,12 @@ pub fn setup(wave: Wave, level: Level, needed: Size, edge: Size, breaks: Ticks) 
 // Judges whether the wave is at the level when the edge comes, and stays for `needed` ticks.
 pub fn hold(wave: Wave, level: Level, needed: Size, edge: Size, breaks: Ticks) -> Outcome {
   require 0 < edge < wave.values.size
+
+  // Nothing passes on a tick that is unknown, or that isn't drawn.
+  claim if result is :met {
+    edge + needed <= wave.values.size
+      and every tick in edge - 1..edge + needed { wave.values[tick] is not :unknown }
+  }
 
   if not allows(level, wave.values[edge - 1]) { return :wrong_value(wave.values[edge - 1]) }
 

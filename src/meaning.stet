@@ -1,0 +1,116 @@
+// What each kind of requirement means once every break has been given a length, and proofs that
+// timing.stet's verdicts are right for all such lengths.
+//
+// `waits` gives the lengths. It has an item for each tick that is spent in a break, and that item
+// is the drawn tick that follows the break. So [4, 4, 4] makes the break before tick 4 last 3
+// ticks.
+import ./ticks { Ticks }
+import ./timing { Level }
+import ./wave { Value, Wave }
+
+spec fn are_at(waits: [Size], breaks: Ticks) -> Bool {
+  every wait in waits { breaks.list.has(wait) }
+}
+
+spec fn are_longer_than(waits: [Size], ticks: Int, breaks: Ticks) -> Bool {
+  every position in breaks.list { waits.count(wait => wait == position) > ticks }
+}
+
+// The real time from the start of one drawn tick to the start of another.
+spec fn elapsed(start: Int, end: Int, waits: [Size]) -> Int {
+  end - start + waits.count(wait => start < wait <= end)
+}
+
+spec fn is_at(level: Level, value: Value) -> Bool {
+  match level {
+    :steady => value is not :unknown
+    :high => value is :high
+    :low => value is :low
+  }
+}
+
+// Whether the signal has one value, at the level, in all of the ticks first..=last.
+spec fn stays(values: [Value], level: Level, first: Int, last: Int) -> Bool {
+  0 <= first <= last < values.size
+    and every tick in first..=last { is_at(level, values[tick]) and values[tick] == values[first] }
+}
+
+spec fn changes_at(values: [Value], tick: Int) -> Bool {
+  0 < tick < values.size and values[tick - 1] != values[tick]
+}
+
+spec fn setup_holds(values: [Value], level: Level, needed: Int, edge: Int, waits: [Size]) -> Bool {
+  any start in 0..=edge {
+    elapsed(start, edge, waits) >= needed and stays(values, level, start, edge)
+  }
+}
+
+spec fn setup_fails(values: [Value], level: Level, needed: Int, edge: Int, waits: [Size]) -> Bool {
+  not stays(values, level, edge, edge) or any tick in 0..=edge {
+    changes_at(values, tick) and elapsed(tick, edge, waits) < needed
+  }
+}
+
+pub proof fn setup_is_right(
+  wave: Wave,
+  level: Level,
+  needed: Size,
+  edge: Size,
+  breaks: Ticks,
+  waits: [Size],
+) {
+  require 0 < edge < wave.values.size, are_at(waits, breaks)
+
+  spec verdict = timing.setup(wave, level, needed, edge, breaks).verdict()
+  spec is_met = setup_holds(wave.values, level, needed, edge, waits)
+  spec is_broken = setup_fails(wave.values, level, needed, edge, waits)
+
+  claim if verdict is :passed { is_met }
+  claim if verdict is :violated { is_broken }
+  claim if is_met and waits.is_empty() { verdict is :passed }
+  claim if is_broken and are_longer_than(waits, needed, breaks) { verdict is :violated }
+
+  unchanged(wave.values, wave.changes.last_up_to(edge) else 0, edge)
+}
+
+spec fn hold_holds(values: [Value], level: Level, needed: Int, edge: Int, waits: [Size]) -> Bool {
+  any end in edge..=values.size {
+    elapsed(edge, end, waits) >= needed and stays(values, level, edge - 1, end - 1)
+  }
+}
+
+spec fn hold_fails(values: [Value], level: Level, needed: Int, edge: Int, waits: [Size]) -> Bool {
+  not stays(values, level, edge - 1, edge - 1) or any tick in edge..values.size {
+    changes_at(values, tick) and elapsed(edge, tick, waits) < needed
+  }
+}
+
+pub proof fn hold_is_right(
+  wave: Wave,
+  level: Level,
+  needed: Size,
+  edge: Size,
+  breaks: Ticks,
+  waits: [Size],
+) {
+  require 0 < edge < wave.values.size, are_at(waits, breaks)
+
+  spec verdict = timing.hold(wave, level, needed, edge, breaks).verdict()
+  spec is_met = hold_holds(wave.values, level, needed, edge, waits)
+  spec is_broken = hold_fails(wave.values, level, needed, edge, waits)
+
+  claim if verdict is :passed { is_met }
+  claim if verdict is :violated { is_broken }
+  claim if is_met and waits.is_empty() { verdict is :passed }
+  claim if is_broken and are_longer_than(waits, needed, breaks) { verdict is :violated }
+
+  unchanged(wave.values, edge - 1, (wave.changes.first_from(edge) else wave.values.size) - 1)
+}
+
+proof fn unchanged(values: [Value], first: Int, last: Int) {
+  require 0 <= first <= last < values.size
+  require every tick in first + 1..=last { not changes_at(values, tick) }
+  claim every tick in first..=last { values[tick] == values[first] }
+
+  if first < last { unchanged(values, first, last - 1) }
+}
