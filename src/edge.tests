@@ -1,0 +1,20 @@
+import ./document
+
+fn marks(edge: Edge, drawn: Str) -> Text {
+  chart = document.parse("A {drawn}").chart
+  symbols = List.filled_by(chart.columns.size, tick => match edge.at(chart.signals[0].wave, tick) {
+    :absent => "."
+    :possible => "?"
+    :certain => "^"
+  })
+
+  symbols.join("")
+}
+
+test "each kind of edge is found, and an unknown stretch may hide one" {
+  drawn = "‾__‾xx_<A><A><B>‾"
+  expect marks(:rises, drawn) == "...^???.........."
+  expect marks(:falls, drawn) == ".^..???.........."
+  expect marks(:changes, drawn) == ".^.^^?^^.....^..^"
+  expect marks(:settles, drawn) == ".^.^..^^.....^..^"
+}
