@@ -1,28 +1,37 @@
 // Reads a whole input file.
 import ./chart { Chart }
 import ./mistake { Mistake }
+import ./requirement { Requirement }
 import ./row
 
-pub data Document { chart: Chart }
+pub data Document { chart: Chart, requirements: List<Requirement> }
 
 // Lines count from 1.
 pub type Problem = at_line(Int, Mistake) | no_rows
 
 pub fn parse(text: Str) -> Document {
+  // The rows are read first, so that a requirement may stand above the signals that it names.
   var drawn: Chart? = none
-  for index, line in text.lines() {
-    if line.is_blank() or line.trim().starts_with("#") { continue }
-
-    {
-      check_printable(line)
-      add_row(edit drawn, line.trim_end())
-    } catch mistake {
-      fail Problem.at_line(index + 1, mistake)
-    }
-  }
+  for_each_line(text, line => {
+    check_printable(line)
+    if not requirement.is_requirement(line) { add_row(edit drawn, line) }
+  })
 
   chart = take drawn else fail Problem.no_rows
-  Document { chart }
+  var requirements = List<Requirement>()
+  for_each_line(text, line => {
+    if requirement.is_requirement(line) { requirements.push(requirement.parse(line, chart)) }
+  })
+
+  Document { chart, requirements }
+}
+
+// Skips comments and blank lines, and adds the line's number to a mistake.
+fn for_each_line(text: Str, handle: fn(Str) fails Mistake) {
+  for index, line in text.lines() {
+    if line.is_blank() or line.trim().starts_with("#") { continue }
+    handle(line.trim_end()) catch mistake { fail Problem.at_line(index + 1, mistake) }
+  }
 }
 
 // Lines are printed again in the report, so they mustn't be able to control the terminal.

@@ -24,3 +24,9 @@ test "a name is used once" { expect parse("A _\n\nA: _") fails :at_line(3, _) }
 test "a control character is refused" { expect parse("A <\u{1b}[2J>") fails :at_line(1, _) }
 
 test "there has to be a row" { expect parse(each("", "# nothing\n")) fails :no_rows }
+
+test "requirements may come before or after the rows" {
+  text = "require A low 1 before B rises\nA __\nB _‾\nrequire A low 2 after B rises"
+  expect parse(text).requirements.map(each => each.ticks) == [1, 2]
+  expect parse("{text}\nrequire C") fails :at_line(5, _)
+}

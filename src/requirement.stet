@@ -1,0 +1,79 @@
+// Reads a requirement, such as `require DATA steady for 2 ticks before CLK rises`.
+import ./chart { Chart }
+import ./edge { Edge }
+import ./mistake { Mistake }
+import ./timing { Level }
+
+// What the subject has to do about each of the trigger's edges.
+pub type Demand = setup(Level) | hold(Level)
+
+// `subject` and `trigger` are positions in the chart's signals.
+pub data Requirement {
+  text: Text,
+  subject: Size,
+  demand: Demand,
+  ticks: Size,
+  trigger: Size,
+  edge: Edge,
+}
+
+pub fn is_requirement(line: Str) -> Bool { line.words().first() == "require" }
+
+pub fn parse(line: Str, chart: Chart) -> Requirement {
+  require is_requirement(line)
+
+  all = line.words().list()
+  var words = Words { rest: all[1..all.find_where(word => word.starts_with("#")) else all.size] }
+  text = words.rest.join(" ")
+  subject = words.read_signal(chart)
+  (demand, ticks) = words.read_demand()
+  trigger = words.read_signal(chart)
+  edge = words.read("rises, falls, changes or settles", word => Edge.from_name(word))
+  if not words.rest.is_empty() { fail words.expected("the end of the line") }
+
+  Requirement { text, subject, demand, ticks, trigger, edge }
+}
+
+type Words { rest: [Str] }
+
+fn Words.expected(self, what: Str) -> Mistake {
+  found = if @rest.first() is some(word) { "found '{word}'" } else { "the line ends" }
+  Mistake { message: "expected {what}, but {found}" }
+}
+
+// Skips the next word if it's this one.
+fn Words.accept(edit self, word: Str) -> Bool {
+  if @rest.first() != word { return false }
+  @rest = @rest[1..]
+  true
+}
+
+fn Words.read<T>(edit self, what: Str, meaning: fn(Str) -> T?) -> T {
+  word = @rest.first() else fail @expected(what)
+  value = meaning(word) else fail @expected(what)
+  @rest = @rest[1..]
+  value
+}
+
+fn Words.read_signal(edit self, chart: Chart) -> Size {
+  @read("the name of a signal in the chart", word => chart.find(word))
+}
+
+fn Words.read_ticks(edit self) -> Size {
+  ticks = @read("a whole number of ticks", word => Size.of(try word.parse_digits(10)))
+  _ = @accept("ticks") or @accept("tick")
+  ticks
+}
+
+fn Words.read_demand(edit self) -> (Demand, Size) {
+  level = @read("steady, high or low", word => Level.from_name(word))
+  _ = @accept("for")
+  ticks = @read_ticks()
+  if ticks == 0 {
+    fail Mistake { message: "a signal has to be {level.name} for at least 1 tick" }
+  }
+
+  if @accept("before") { return (:setup(level), ticks) }
+  if @accept("after") { return (:hold(level), ticks) }
+  fail @expected("before or after")
+}

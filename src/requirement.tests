@@ -1,0 +1,34 @@
+import ./document
+
+fn parsed(text: Str) -> Requirement { parse("require {text}", document.parse("A _\nB _").chart) }
+
+fn complaint(text: Str) -> Text {
+  _ = parsed(text) catch Mistake(mistake) { return mistake.message }
+  "accepted"
+}
+
+test "setup and hold are read, with or without the filler words" {
+  text = "B steady for 2 ticks before A rises"
+  expect parsed("{text}  # setup")
+    == Requirement { text, subject: 1, demand: :setup(:steady), ticks: 2, trigger: 0, edge: :rises }
+  expect parsed(each("A low 1 after B falls", "A\tlow for 1 tick  after B falls"))
+    is Requirement { subject: 0, demand: :hold(:low), ticks: 1, trigger: 1, edge: :falls, .. }
+}
+
+test "an interval is a whole number of ticks" {
+  number = each("1.5", "-1", "2ns", "99999999999999999999")
+  expect complaint("A steady {number} before B rises")
+    == "expected a whole number of ticks, but found '{number}'"
+  expect complaint("A low 0 before B rises") == "a signal has to be low for at least 1 tick"
+}
+
+test "a requirement that can't be read says what was expected" {
+  expect complaint("") == "expected the name of a signal in the chart, but the line ends"
+  expect complaint("A low 1 after C rises")
+    == "expected the name of a signal in the chart, but found 'C'"
+  expect complaint("A low 1 until B rises") == "expected before or after, but found 'until'"
+  expect complaint("A low 1 after B")
+    == "expected rises, falls, changes or settles, but the line ends"
+  expect complaint("A low 1 after B rises twice")
+    == "expected the end of the line, but found 'twice'"
+}
