@@ -1,0 +1,51 @@
+// Checks a requirement at every edge that it's about.
+import ./chart { Chart }
+import ./edge { Presence }
+import ./requirement { Requirement }
+import ./timing { Outcome, Verdict }
+
+// A place where a requirement didn't pass. If it isn't certain, there may be no edge there at all.
+pub data Finding { tick: Size, is_certain: Bool, outcome: Outcome }
+
+pub fn Finding.is_violation(self) -> Bool { @is_certain and @outcome.verdict() is :violated }
+
+// `edges` counts the certain ones, and `findings` are in order of time.
+pub data Assessment { edges: Size, findings: List<Finding> }
+
+pub fn Assessment.verdict(self) -> Verdict {
+  if @findings.any(finding => finding.is_violation()) { return :violated }
+  if @edges > 0 and @findings.is_empty() { :passed } else { :undecided }
+}
+
+pub fn assess(requirement: Requirement, chart: Chart) -> Assessment {
+  subject = chart.signals[requirement.subject].wave
+  trigger = chart.signals[requirement.trigger].wave
+  edges = List.filled_by(trigger.values.size, tick => requirement.edge.at(trigger, tick))
+  ticks = requirement.ticks
+  match requirement.demand {
+    :setup(level) => at_each(edges, tick => timing.setup(subject, level, ticks, tick, chart.breaks))
+    :hold(level) => at_each(edges, tick => timing.hold(subject, level, ticks, tick, chart.breaks))
+  }
+}
+
+fn at_each(edges: [Presence], judge: fn(Size) -> Outcome) -> Assessment {
+  // A pass takes one real edge, and a pass wherever there may be one.
+  claim (result.verdict() is :passed)
+    == (edges.has(:certain)
+      and every tick, edge in edges { edge is :absent or judge(tick) is :met })
+
+  // A violation takes a real edge.
+  claim (result.verdict() is :violated)
+    == any tick, edge in edges { edge is :certain and judge(tick).verdict() is :violated }
+
+  var findings = List<Finding>()
+  for tick, edge in edges {
+    if edge is :absent { continue }
+    outcome = judge(tick)
+    if outcome is not :met {
+      findings.push(Finding { tick, is_certain: edge is :certain, outcome })
+    }
+  }
+
+  Assessment { edges: edges.count(edge => edge is :certain), findings }
+}
