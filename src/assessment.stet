@@ -9,6 +9,10 @@ pub data Finding { tick: Size, is_certain: Bool, outcome: Outcome }
 
 pub fn Finding.is_violation(self) -> Bool { @is_certain and @outcome.verdict() is :violated }
 
+pub fn Finding.mark(self) -> Char {
+  if @is_violation() { '^' } else { '?' }
+}
+
 // `edges` counts the certain ones, and `findings` are in order of time.
 pub data Assessment { edges: Size, findings: List<Finding> }
 

@@ -2,10 +2,13 @@
 import cli
 import io
 import system
+import ./assessment
 import ./document { Problem }
 import ./report
+import ./timing { Verdict }
 
-// Reads a typed timing chart from FILE or standard input, and lists its transitions.
+// Reads a typed timing chart from FILE or standard input, lists its transitions and checks its
+// requirements. Exits with 1 if one is violated, or else with 3 if one is undecided.
 data Options { file: cli.FileOrDash? }
 
 Options is cli.Cli { file as "FILE" }
@@ -22,15 +25,22 @@ fn describe_problem(problem: Problem) -> Text {
 
 fn report_error(message: Str) -> u8 { io.report(2, "tickcheck: {system.unquoted_line(message)}") }
 
+fn exit_code(verdicts: [Verdict]) -> u8 {
+  claim (result == 0) == every verdict in verdicts { verdict is :passed }
+
+  if verdicts.has(:violated) { 1 } else if verdicts.has(:undecided) { 3 } else { 0 }
+}
+
 fn main() -> u8 {
   options = cli.read<Options>("tickcheck") catch e { return cli.report(e) }
   input = io.reader_or_stdin(options.file?.path()).read_all() catch e { return report_error("{e}") }
   text = input.utf8() else return report_error("the input isn't UTF-8")
   parsed = document.parse(text) catch problem { return report_error(describe_problem(problem)) }
 
-  io.with_stdout(add => add(report.transitions(parsed.chart))) catch e {
+  assessments = parsed.requirements.map(each => assessment.assess(each, parsed.chart))
+  io.with_stdout(add => add(report.write(parsed, assessments))) catch e {
     return report_error("the output is incomplete: {e}")
   }
 
-  0
+  exit_code(assessments.map(each => each.verdict()))
 }

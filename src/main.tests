@@ -21,6 +21,8 @@ test "transitions are listed in order of time" with scenarios {
        5  DATA    <A> -> <B>
        7  CLK     low -> high
 
+    There are no requirements to check.
+
     """
   with_tool(() => {
     write_file("chart", chart)
@@ -39,5 +41,16 @@ test "input that can't be used is refused, with the reason" with scenarios {
     expect run_command("", input: "\nA ‾‾z")
       == refusal("line 2, column 5: 'z' isn't part of a waveform")
     expect run_command("", input: "A _\nA _") == refusal("line 2: there's already a row for A")
+  })
+}
+
+test "the exit code is that of the worst verdict" with scenarios {
+  passed = "A _‾~‾‾\nB __~‾‾\nrequire A high 1 before B rises\n"
+  undecided = "require A high 2 before B rises\n"
+  violated = "require A low 1 before B rises\n"
+  with_tool(() => {
+    expect run_command("", input: passed).exit_code == 0
+    expect run_command("", input: passed + undecided).exit_code == 3
+    expect run_command("", input: passed + violated + undecided).exit_code == 1
   })
 }

@@ -1,36 +1,80 @@
 // Words what the command prints.
-import unicode
+import ./assessment { Assessment, Finding }
 import ./chart { Chart }
-import ./wave { Value }
+import ./document { Document }
+import ./requirement { Requirement }
+import ./timing { Outcome, Verdict }
+import ./transitions
 
-// Lists every change in order of time, and from the top row down within a tick.
-pub fn transitions(chart: Chart) -> Text {
-  var events = List<(Size, List<Text>)>()
-  for tick in chart.breaks.list {
-    events.push((tick, ["~", "", "(a wait of unspecified length)"]))
+// There's one assessment for each of the document's requirements.
+pub fn write(document: Document, assessments: [Assessment]) -> Text {
+  [transitions.list(document.chart), verdicts(document, assessments)].join("\n")
+}
+
+fn verdicts(document: Document, assessments: [Assessment]) -> Text {
+  if assessments.is_empty() { return "There are no requirements to check.\n" }
+
+  var text = ""
+  for index, requirement in document.requirements {
+    assessment = assessments[index]
+    text += "R{index + 1} {assessment.verdict().name}: {requirement.text}\n"
+    for reason in reasons(requirement, assessment, document.chart) { text += "  {reason}\n" }
   }
 
-  for signal in chart.signals {
-    values = signal.wave.values
-    for tick in signal.wave.changes.list {
-      change = "{describe_value(values[tick - 1])} -> {describe_value(values[tick])}"
-      events.push((tick, ["{tick}", signal.name, change]))
+  totals = Verdict.all.map(verdict => {
+    "{assessments.count(each => each.verdict() == verdict)} {verdict.name}"
+  })
+
+  text + "\n{totals.join(", ")}\n"
+}
+
+// Says why a requirement didn't pass, in a line for each place.
+fn reasons(requirement: Requirement, assessment: Assessment, chart: Chart) -> List<Text> {
+  subject = chart.signals[requirement.subject].name
+  trigger = chart.signals[requirement.trigger].name
+  edge = requirement.edge
+  var lines = List<Text>()
+  if assessment.edges == 0 { lines.push("? the chart never shows {trigger} {edge.verb}") }
+
+  for (finding, last) in join_stretches(assessment.findings) {
+    place = if last == finding.tick { "tick {last}" } else { "ticks {finding.tick}-{last}" }
+    reason = if finding.is_certain {
+      "{trigger} {edge.name}, and {explain(finding.outcome, subject, requirement.demand.side())}"
+    } else {
+      "{trigger} may {edge.verb} in an unknown stretch, and that wouldn't pass"
+    }
+
+    lines.push("{finding.mark()} {place}: {reason}")
+  }
+
+  lines
+}
+
+// Keeps one finding for each run of possible edges, and pairs each finding with its last tick.
+fn join_stretches(findings: [Finding]) -> List<(Finding, Size)> {
+  var joined = List<(Finding, Size)>()
+  for finding in findings {
+    continues = joined.last() is some((first, last))
+      and not first.is_certain
+      and not finding.is_certain
+      and finding.tick == last + 1
+    if continues {
+      joined[joined.size - 1].1 = finding.tick
+    } else {
+      joined.push((finding, finding.tick))
     }
   }
 
-  if events.is_empty() { return "No signal changes.\n" }
-
-  events.sort_by_int(event => event.0)
-  var rows: List<List<Text>> = [["tick", "signal", "change"]]
-  for (_, row) in take events { rows.push(row) }
-  unicode.format_table(rows, [:right])
+  joined
 }
 
-fn describe_value(value: Value) -> Text {
-  match value {
-    :low => "low"
-    :high => "high"
-    :unknown => "unknown"
-    :labeled(label) => "<{label}>"
+fn explain(outcome: Outcome, subject: Str, side: Str) -> Text {
+  match outcome {
+    :met => "the requirement is met"
+    :wrong_value(value) => "{subject} is {value.describe()} at that edge"
+    :too_short(0) => "{subject} changes on the same tick"
+    :too_short(ticks) => "{subject} changes only {ticks.with_noun("tick")} {side}"
+    :depends_on_break(ticks) => "the interval is {ticks.with_noun("tick")} plus an unspecified wait"
+    :off_chart(ticks) => "the chart shows only {ticks.with_noun("tick")} {side} that"
   }
 }

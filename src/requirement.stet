@@ -7,6 +7,11 @@ import ./timing { Level }
 // What the subject has to do about each of the trigger's edges.
 pub type Demand = setup(Level) | hold(Level)
 
+// The side of the edge that the interval is on.
+pub fn Demand.side(self) -> Str {
+  if self is :setup(_) { "before" } else { "after" }
+}
+
 // `subject` and `trigger` are positions in the chart's signals.
 pub data Requirement {
   text: Text,

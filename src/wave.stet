@@ -4,6 +4,15 @@ import ./ticks { Ticks }
 // All the ticks of a data value share one copy of its label.
 pub type Value = low | high | unknown | labeled(Frozen<Text>)
 
+pub fn Value.describe(self) -> Text {
+  match self {
+    :low => "low"
+    :high => "high"
+    :unknown => "unknown"
+    :labeled(label) => "<{label}>"
+  }
+}
+
 // `values` has an item for each tick that is drawn. A break takes up none.
 pub type Wave { pub readonly values: List<Value>, pub readonly changes: Ticks }
   // The changes are exactly the ticks whose value differs from the one before.

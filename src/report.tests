@@ -1,0 +1,33 @@
+import ./assessment
+import ./document
+
+fn why(first_row: Str, second_row: Str, rule: Str) -> Text {
+  parsed = document.parse("A {first_row}\nB {second_row}\nrequire {rule}")
+  wanted = parsed.requirements[0]
+  reasons(wanted, assessment.assess(wanted, parsed.chart), parsed.chart).join("\n")
+}
+
+test "a violation says what was measured" {
+  expect why("_‾‾‾", "__‾‾", "A steady 2 before B rises")
+    == "^ tick 2: B rises, and A changes only 1 tick before"
+  expect why("__‾‾", "__‾‾", "A steady 2 after B rises")
+    == "^ tick 2: B rises, and A changes on the same tick"
+  expect why("xxxx", "__‾‾", "A steady 2 before B rises")
+    == "^ tick 2: B rises, and A is unknown at that edge"
+}
+
+test "an undecided requirement says what is missing" {
+  expect why("_‾~‾", "__~‾", "A steady 2 before B rises")
+    == "? tick 2: B rises, and the interval is 1 tick plus an unspecified wait"
+  expect why("____", "__‾‾", "A low 3 after B rises")
+    == "? tick 2: B rises, and the chart shows only 2 ticks after that"
+  expect why("____", "__‾‾", "A low 3 after B falls") == "? the chart never shows B fall"
+}
+
+test "an unknown stretch takes one line" {
+  expect why("‾‾‾‾‾‾‾‾‾", "_xx___x_‾", "A low 1 before B rises") == """
+    ? ticks 1-3: B may rise in an unknown stretch, and that wouldn't pass
+    ? ticks 6-7: B may rise in an unknown stretch, and that wouldn't pass
+    ^ tick 8: B rises, and A is high at that edge
+    """
+}
