@@ -44,6 +44,9 @@ pub fn Chart.add(edit self, row: Row, line: Str) {
 // Returns a signal's position in `signals`.
 pub fn Chart.find(self, name: Str) -> Size? { @positions.get(name) }
 
+// Returns the column just after the waveforms.
+pub fn Chart.width(self) -> Int { @first_row.start + @first_row.cells.size }
+
 fn is_break(cell: Cell) -> Bool { cell is :break_mark }
 
 // A row that is out of line would be checked against different ticks from those that a reader sees

@@ -21,6 +21,10 @@ test "transitions are listed in order of time" with scenarios {
        5  DATA    <A> -> <B>
        7  CLK     low -> high
 
+         0     5
+    CLK  ___‾‾~__‾
+    DATA x<A=>~<B>
+
     There are no requirements to check.
 
     """

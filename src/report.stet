@@ -2,13 +2,15 @@
 import ./assessment { Assessment, Finding }
 import ./chart { Chart }
 import ./document { Document }
+import ./drawing
 import ./requirement { Requirement }
 import ./timing { Outcome, Verdict }
 import ./transitions
 
 // There's one assessment for each of the document's requirements.
 pub fn write(document: Document, assessments: [Assessment]) -> Text {
-  [transitions.list(document.chart), verdicts(document, assessments)].join("\n")
+  marked_chart = drawing.draw(document, assessments)
+  [transitions.list(document.chart), marked_chart, verdicts(document, assessments)].join("\n")
 }
 
 fn verdicts(document: Document, assessments: [Assessment]) -> Text {

@@ -1,0 +1,45 @@
+// Reprints the chart, with a ruler above it and marks under the rows that didn't pass.
+import ./assessment { Assessment, Finding }
+import ./chart { Chart }
+import ./document { Document }
+
+const ruler_step = 5
+
+pub fn draw(document: Document, assessments: [Assessment]) -> Text {
+  chart = document.chart
+  var rows = chart.signals.map(signal => "{signal.line}\n")
+  for index, requirement in document.requirements {
+    findings = assessments[index].findings
+    if findings.is_empty() { continue }
+    rows[requirement.subject] += "{marks(findings, chart)}  R{index + 1}\n"
+  }
+
+  "{ruler(chart)}\n{rows.join("")}"
+}
+
+fn ruler(chart: Chart) -> Text {
+  var line = ""
+  for tick in 0..chart.columns.size by ruler_step {
+    // A number is left out if it would run into the one before.
+    if line.size < chart.columns[tick] { write_at(edit line, chart.columns[tick], "{tick}") }
+  }
+
+  line
+}
+
+fn marks(findings: [Finding], chart: Chart) -> Text {
+  var line = ""
+  for finding in findings {
+    write_at(edit line, chart.columns[finding.tick], "{finding.mark()}")
+  }
+
+  line.pad_end(chart.width())
+}
+
+// The line is ASCII, so its size is its width.
+fn write_at(edit line: Text, column: Size, text: Str) {
+  require line.size <= column
+
+  line += " ".repeat(column - line.size)
+  line += text
+}
