@@ -1,6 +1,6 @@
 // Checks a requirement at every edge that it's about.
 import ./chart { Chart }
-import ./edge { Presence }
+import ./edge { Edge, Presence }
 import ./requirement { Requirement }
 import ./timing { Outcome, Verdict }
 
@@ -29,7 +29,33 @@ pub fn assess(requirement: Requirement, chart: Chart) -> Assessment {
   match requirement.demand {
     :setup(level) => at_each(edges, tick => timing.setup(subject, level, ticks, tick, chart.breaks))
     :hold(level) => at_each(edges, tick => timing.hold(subject, level, ticks, tick, chart.breaks))
+    :response(answer) => assess_response(requirement, answer, edges, chart)
   }
+}
+
+fn assess_response(
+  requirement: Requirement,
+  answer: Edge,
+  edges: [Presence],
+  chart: Chart,
+) -> Assessment {
+  answers = answer.find_all(chart.signals[requirement.subject].wave)
+
+  // An answer may come on the edge's own tick, but an edge can't answer itself.
+  least_delay = if requirement.subject == requirement.trigger { 1 } else { 0 }
+  at_each(edges, tick => {
+    outcome = timing.response(answers, requirement.ticks, tick, tick + least_delay, chart.breaks)
+    is_beside_hidden =
+      break_hides_edges(requirement, chart, tick) or break_hides_edges(requirement, chart, tick + 1)
+    if outcome is :met and is_beside_hidden { :hidden_in_break } else { outcome }
+  })
+}
+
+// Whether a break comes just before this tick, and the trigger may have edges during it.
+fn break_hides_edges(requirement: Requirement, chart: Chart, tick: Int) -> Bool {
+  chart.signals[requirement.trigger].wave.values[tick - 1] is :unknown
+    and requirement.edge is not :settles
+    and chart.breaks.first_from(tick) == tick
 }
 
 fn at_each(edges: [Presence], judge: fn(Size) -> Outcome) -> Assessment {

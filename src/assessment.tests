@@ -23,3 +23,32 @@ test "an edge that may be hidden can stop a pass, but isn't a violation" {
   expect assessed("_______", "__‾_xx_").verdict() == :passed
   expect assessed("_____‾‾", "__‾_xx_").verdict() == :undecided
 }
+
+fn response_outcomes(subject: Str, trigger: Str, edge: Edge = :rises) -> List<Outcome> {
+  rule = "A {edge.name} within 2 after B {edge.name}"
+  assessed(subject, trigger, rule).findings.map(finding => finding.outcome)
+}
+
+test "an answer may come on any tick from the edge's to the limit" {
+  expect response_outcomes(each("__‾‾‾‾", "___‾‾‾", "____‾‾"), "__‾‾‾‾") == []
+  expect response_outcomes("_____‾", "__‾‾‾‾") == [:too_late(5)]
+  expect response_outcomes("_‾‾‾‾", "__‾‾‾") == [:too_late(none)]
+  expect response_outcomes("____", "__‾‾") == [:off_chart(1)]
+  expect response_outcomes("____x‾", "__‾‾‾‾") == [:answer_is_unknown]
+}
+
+test "an answer across a break is undecided, unless it's late already" {
+  expect response_outcomes("__~‾‾‾", "_‾~‾‾‾") == [:depends_on_break(1)]
+  expect response_outcomes("__~__‾", "_‾~‾‾‾") == [:too_late(4)]
+}
+
+test "a trigger that is unknown during a break may go unanswered there" {
+  expect response_outcomes("_‾~", "_x~", :changes) == [:hidden_in_break]
+  expect response_outcomes("_~‾", "x~_", :changes) == [:hidden_in_break]
+  expect response_outcomes("_~‾", "x~_", :settles) == []
+}
+
+test "an edge doesn't answer itself" {
+  expect assessed("_‾‾‾_", "_____", "A changes within 2 after A rises").verdict() == :violated
+  expect assessed("_‾‾__", "_____", "A changes within 2 after A rises").verdict() == :passed
+}

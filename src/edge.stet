@@ -1,4 +1,5 @@
 // The kinds of edge that a requirement can name, and where a wave has them.
+import ./ticks { Ticks }
 import ./wave { Value, Wave }
 
 pub table Edge | verb: Str {
@@ -29,4 +30,16 @@ pub fn Edge.at(self, wave: Wave, tick: Int) -> Presence {
   before = wave.values[tick - 1]
   after = wave.values[tick]
   presence(self, before, after, before != after)
+}
+
+// Where a wave of `size` ticks has one kind of edge. The possible ones include the certain ones.
+pub data Edges { certain: Ticks, possible: Ticks, size: Size }
+
+pub fn Edge.find_all(self, wave: Wave) -> Edges {
+  size = wave.values.size
+  Edges {
+    certain: Ticks.matching(size, tick => @at(wave, tick) is :certain),
+    possible: Ticks.matching(size, tick => @at(wave, tick) is not :absent),
+    size,
+  }
 }

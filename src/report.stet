@@ -3,7 +3,7 @@ import ./assessment { Assessment, Finding }
 import ./chart { Chart }
 import ./document { Document }
 import ./drawing
-import ./requirement { Requirement }
+import ./requirement { Demand, Requirement }
 import ./timing { Outcome, Verdict }
 import ./transitions
 
@@ -41,7 +41,7 @@ fn reasons(requirement: Requirement, assessment: Assessment, chart: Chart) -> Li
   for (finding, last) in join_stretches(assessment.findings) {
     place = if last == finding.tick { "tick {last}" } else { "ticks {finding.tick}-{last}" }
     reason = if finding.is_certain {
-      "{trigger} {edge.name}, and {explain(finding.outcome, subject, requirement.demand.side())}"
+      "{trigger} {edge.name}, and {explain(finding.outcome, subject, requirement.demand)}"
     } else {
       "{trigger} may {edge.verb} in an unknown stretch, and that wouldn't pass"
     }
@@ -70,7 +70,13 @@ fn join_stretches(findings: [Finding]) -> List<(Finding, Size)> {
   joined
 }
 
-fn explain(outcome: Outcome, subject: Str, side: Str) -> Text {
+fn explain(outcome: Outcome, subject: Str, demand: Demand) -> Text {
+  (verb, side) = match demand {
+    :setup(_) => ("change", "before")
+    :hold(_) => ("change", "after")
+    :response(answer) => (answer.verb, "after")
+  }
+
   match outcome {
     :met => "the requirement is met"
     :wrong_value(value) => "{subject} is {value.describe()} at that edge"
@@ -78,5 +84,9 @@ fn explain(outcome: Outcome, subject: Str, side: Str) -> Text {
     :too_short(ticks) => "{subject} changes only {ticks.with_noun("tick")} {side}"
     :depends_on_break(ticks) => "the interval is {ticks.with_noun("tick")} plus an unspecified wait"
     :off_chart(ticks) => "the chart shows only {ticks.with_noun("tick")} {side} that"
+    :too_late(some(tick)) => "{subject} doesn't {verb} before tick {tick}"
+    :too_late(none) => "{subject} doesn't {verb} in the rest of the chart"
+    :answer_is_unknown => "{subject} is unknown where it would have to {verb}"
+    :hidden_in_break => "may do so again in the break, where it's unknown"
   }
 }

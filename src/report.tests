@@ -31,3 +31,14 @@ test "an unknown stretch takes one line" {
     ^ tick 8: B rises, and A is high at that edge
     """
 }
+
+test "a response that doesn't pass says what became of the answer" {
+  rule = "A rises within 1 after B changes"
+  expect why("___‾", "_‾‾‾", rule) == "^ tick 1: B changes, and A doesn't rise before tick 3"
+  expect why("____", "_‾‾‾", rule)
+    == "^ tick 1: B changes, and A doesn't rise in the rest of the chart"
+  expect why("__x‾", "_‾‾‾", rule)
+    == "? tick 1: B changes, and A is unknown where it would have to rise"
+  expect why("_‾~", "_x~", rule)
+    == "? tick 1: B changes, and may do so again in the break, where it's unknown"
+}

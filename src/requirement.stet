@@ -5,12 +5,7 @@ import ./mistake { Mistake }
 import ./timing { Level }
 
 // What the subject has to do about each of the trigger's edges.
-pub type Demand = setup(Level) | hold(Level)
-
-// The side of the edge that the interval is on.
-pub fn Demand.side(self) -> Str {
-  if self is :setup(_) { "before" } else { "after" }
-}
+pub type Demand = setup(Level) | hold(Level) | response(Edge)
 
 // `subject` and `trigger` are positions in the chart's signals.
 pub data Requirement {
@@ -53,6 +48,10 @@ fn Words.accept(edit self, word: Str) -> Bool {
   true
 }
 
+fn Words.read_keyword(edit self, word: Str) {
+  if not @accept(word) { fail @expected(word) }
+}
+
 fn Words.read<T>(edit self, what: Str, meaning: fn(Str) -> T?) -> T {
   word = @rest.first() else fail @expected(what)
   value = meaning(word) else fail @expected(what)
@@ -71,7 +70,12 @@ fn Words.read_ticks(edit self) -> Size {
 }
 
 fn Words.read_demand(edit self) -> (Demand, Size) {
-  level = @read("steady, high or low", word => Level.from_name(word))
+  for answer in Edge.all {
+    if @accept(answer.name) { return @read_response(answer) }
+  }
+
+  choices = "steady, high, low, rises, falls, changes or settles"
+  level = @read(choices, word => Level.from_name(word))
   _ = @accept("for")
   ticks = @read_ticks()
   if ticks == 0 {
@@ -81,4 +85,11 @@ fn Words.read_demand(edit self) -> (Demand, Size) {
   if @accept("before") { return (:setup(level), ticks) }
   if @accept("after") { return (:hold(level), ticks) }
   fail @expected("before or after")
+}
+
+fn Words.read_response(edit self, answer: Edge) -> (Demand, Size) {
+  @read_keyword("within")
+  ticks = @read_ticks()
+  @read_keyword("after")
+  (:response(answer), ticks)
 }

@@ -32,3 +32,9 @@ test "a requirement that can't be read says what was expected" {
   expect complaint("A low 1 after B rises twice")
     == "expected the end of the line, but found 'twice'"
 }
+
+test "a response has an edge and a time limit" {
+  expect parsed("B settles within 0 ticks after A falls")
+    is Requirement { subject: 1, demand: :response(:settles), ticks: 0, edge: :falls, .. }
+  expect complaint("B rises 2 after A falls") == "expected within, but found '2'"
+}

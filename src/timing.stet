@@ -1,6 +1,7 @@
 // Judges the timing of a signal against one edge. meaning.stet proves that the verdicts are right.
 //
 // An edge "at" a tick is the instant at which that tick begins.
+import ./edge { Edges }
 import ./ticks { Ticks }
 import ./wave { Value, Wave }
 
@@ -12,13 +13,16 @@ pub type Outcome =
   | wrong_value(Value)
   | too_short(ticks: Size)
   | depends_on_break(ticks: Size)
-  | off_chart(ticks: Size)  // The chart stops this far from the edge.
+  | off_chart(ticks: Size)   // The chart stops this far from the edge.
+  | too_late(answer: Size?)  // This is the first tick at which the answer may come.
+  | answer_is_unknown
+  | hidden_in_break  // More edges may come during a break, where nothing answers them.
 
 pub fn Outcome.verdict(self) -> Verdict {
   match self {
     :met => :passed
-    :wrong_value(_) | :too_short(_) => :violated
-    :depends_on_break(_) | :off_chart(_) => :undecided
+    :wrong_value(_) | :too_short(_) | :too_late(_) => :violated
+    :depends_on_break(_) | :off_chart(_) | :answer_is_unknown | :hidden_in_break => :undecided
   }
 }
 
@@ -63,6 +67,23 @@ pub fn hold(wave: Wave, level: Level, needed: Size, edge: Size, breaks: Ticks) -
   change = wave.changes.first_from(edge)
   end = change else wave.values.size
   judge_length(Interval(edge, end, breaks), needed, is_cut_off: change is none)
+}
+
+// Judges whether one of the answers, from `earliest` on, comes at most `limit` ticks after the
+// edge.
+pub fn response(answers: Edges, limit: Size, edge: Size, earliest: Size, breaks: Ticks) -> Outcome {
+  require edge <= earliest, edge < answers.size
+
+  if answers.certain.first_from(earliest) is some(answer) and answer - edge <= limit {
+    delay = Interval(edge, answer, breaks)
+    return if delay.has_break { :depends_on_break(delay.ticks) } else { :met }
+  }
+
+  soonest = answers.possible.first_from(earliest)
+  if soonest is some(answer) and answer - edge <= limit { return :answer_is_unknown }
+
+  ticks_left = answers.size - 1 - edge
+  if ticks_left < limit { :off_chart(ticks_left) } else { :too_late(soonest) }
 }
 
 // An interval lasts exactly `ticks`, or with a break in it, at least that.
