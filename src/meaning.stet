@@ -4,6 +4,11 @@
 // `waits` gives the lengths. It has an item for each tick that is spent in a break, and that item
 // is the drawn tick that follows the break. So [4, 4, 4] makes the break before tick 4 last 3
 // ticks.
+//
+// Each proof has four claims. The first two say that a pass or a violation is right for any
+// lengths. The others say that it's enough to hold with the least helpful lengths, or to fail with
+// the most helpful ones, so a break leaves nothing undecided unless its length matters.
+import ./edge { Edges }
 import ./ticks { Ticks }
 import ./timing { Level }
 import ./wave { Value, Wave }
@@ -105,6 +110,34 @@ pub proof fn hold_is_right(
   claim if is_broken and are_longer_than(waits, needed, breaks) { verdict is :violated }
 
   unchanged(wave.values, edge - 1, (wave.changes.first_from(edge) else wave.values.size) - 1)
+}
+
+spec fn is_answered(answers: Ticks, limit: Int, edge: Int, earliest: Int, waits: [Size]) -> Bool {
+  any tick in answers.list { tick >= earliest and elapsed(edge, tick, waits) <= limit }
+}
+
+pub proof fn response_is_right(
+  answers: Edges,
+  limit: Size,
+  edge: Size,
+  earliest: Size,
+  breaks: Ticks,
+  waits: [Size],
+) {
+  require edge <= earliest, edge < answers.size, are_at(waits, breaks)
+  require every tick in answers.certain.list { answers.possible.list.has(tick) }
+
+  spec verdict = timing.response(answers, limit, edge, earliest, breaks).verdict()
+  spec is_met = is_answered(answers.certain, limit, edge, earliest, waits)
+
+  // The chart goes on past the limit, and shows nothing in time that could be an answer.
+  spec is_broken = elapsed(edge, answers.size, waits) > limit
+    and not is_answered(answers.possible, limit, edge, earliest, waits)
+
+  claim if verdict is :passed { is_met }
+  claim if verdict is :violated { is_broken }
+  claim if is_met and are_longer_than(waits, limit, breaks) { verdict is :passed }
+  claim if is_broken and waits.is_empty() { verdict is :violated }
 }
 
 proof fn unchanged(values: [Value], first: Int, last: Int) {
