@@ -1,0 +1,178 @@
+// Compares the printed report with a slow model, which gives the breaks real lengths, in every
+// combination, and then looks at each tick. The model's rows have a letter for each column: 0, 1, x
+// for unknown, A or B for data, and ~ for a break.
+import random
+import ./assessment
+import ./document
+import ./report
+
+type Truth = yes | maybe | no
+
+// The subject is A. `wanted` is a level, or an edge if the kind is "within".
+data Rule { kind: Text, wanted: Text, ticks: Int, is_own_trigger: Bool, edge: Text }
+
+fn has_edge(row: [u8], edge: Str, tick: Int) -> Truth {
+  if tick == 0 { return :no }
+  if tick >= row.size { return :maybe }
+  pair = (row[tick - 1], row[tick])
+  is_drawn = match edge {
+    "rises" => pair is ('0', '1')
+    "falls" => pair is ('1', '0')
+    "changes" => pair.0 != pair.1
+    else => pair.0 != pair.1 and pair.1 != 'x'
+  }
+
+  if is_drawn { return :yes }
+  if edge != "settles" and (pair.0 == 'x' or pair.1 == 'x') { :maybe } else { :no }
+}
+
+fn holds_at(rule: Rule, row: [u8], tick: Int) -> Truth {
+  if rule.kind == "within" {
+    var answers = List.filled_by(rule.ticks + 1, delay => has_edge(row, rule.wanted, tick + delay))
+    if rule.is_own_trigger { answers[0] = :no }
+    return if answers.has(:yes) { :yes } else if answers.has(:maybe) { :maybe } else { :no }
+  }
+
+  first = if rule.kind == "before" { tick - rule.ticks } else { tick - 1 }
+  shown = row[max(first, 0)..min(first + rule.ticks + 1, row.size)]
+  allowed = match rule.wanted {
+    "low" => "0"
+    "high" => "1"
+    else => "01AB"
+  }
+
+  if shown.any(value => value != shown[0] or not allowed.bytes.has(value)) { return :no }
+  if shown.size > rule.ticks { :yes } else { :maybe }
+}
+
+fn verdict_without_breaks(rule: Rule, subject: [u8], trigger: [u8]) -> Text {
+  var has_any_edge = false, has_doubt = false
+  for tick in 0..trigger.size {
+    edge = has_edge(trigger, rule.edge, tick)
+    if edge is :no { continue }
+    holds = holds_at(rule, subject, tick)
+    if edge is :yes and holds is :no { return "violated" }
+    if edge is :yes { has_any_edge = true }
+    if holds is not :yes { has_doubt = true }
+  }
+
+  if has_any_edge and not has_doubt { "passed" } else { "undecided" }
+}
+
+const max_ticks = 3
+const break_lengths = max_ticks + 3
+
+// Each digit of `choice`, in base `break_lengths`, is the length of one break.
+fn stretch(row: [u8], choice: Int) -> List<u8> {
+  var ticks = List<u8>(), digits = choice
+  for value in row {
+    if value != '~' {
+      ticks.push(value)
+    } else {
+      ticks.grow_by(digits % break_lengths, ticks[ticks.size - 1])
+      digits /= break_lengths
+    }
+  }
+
+  ticks
+}
+
+fn verdict(rule: Rule, subject: [u8], trigger: [u8]) -> Text {
+  choices = break_lengths.pow(subject.count(value => value == '~'))
+  verdicts = List.filled_by(choices, choice => {
+    verdict_without_breaks(rule, stretch(subject, choice), stretch(trigger, choice))
+  })
+
+  if verdicts.all(each => each == verdicts[0]) { verdicts[0] } else { "undecided" }
+}
+
+table word(value: u8) -> Str {
+  '0'  => "low"
+  '1'  => "high"
+  'A'  => "<A>"
+  'B'  => "<B>"
+  else => "unknown"
+}
+
+fn transitions(first: [u8], second: [u8]) -> List<Text> {
+  var lines = List<Text>()
+  for tick in 1..first.size {
+    for (name, row) in [("A", first), ("B", second)] {
+      if row[tick - 1] == row[tick] { continue }
+      lines.push("{tick} {name} {word(row[tick - 1])} -> {word(row[tick])}")
+    }
+  }
+
+  lines
+}
+
+fn pick(edit rng: random.Rng, words: Str) -> Text {
+  choices = words.words().list()
+  choices[rng.below(choices.size)]
+}
+
+// Returns a row as the model has it, and as an author would type it.
+fn random_row(edit rng: random.Rng, size: Int, breaks: [Int]) -> (List<u8>, Text) {
+  var row = List<u8>(), typed = ""
+  while row.size < size {
+    width = min(1 + rng.below(6), size - row.size)
+    value = pick(edit rng, if width < 3 { "0 0 1 1 x" } else { "0 0 1 1 x A B" })
+    row.extend(value.repeat(width))
+    typed += match value {
+      "0" => "_".repeat(width)
+      "1" => "-".repeat(width)
+      "x" => "x".repeat(width)
+      else => "<{value}{"=".repeat(width - 3)}>"
+    }
+  }
+
+  for column in breaks {
+    row.insert(column, '~')
+    typed.insert(column, "~")
+  }
+
+  (row, typed.replace("-", "‾"))
+}
+
+fn random_rule(edit rng: random.Rng) -> Rule {
+  edges = "rises falls changes settles"
+  kind = pick(edit rng, "before after within")
+  wanted = pick(edit rng, if kind == "within" { edges } else { "steady steady high low" })
+  ticks = if kind == "within" { rng.below(max_ticks + 1) } else { 1 + rng.below(max_ticks) }
+  Rule { kind, wanted, ticks, is_own_trigger: rng.below(8) == 0, edge: pick(edit rng, edges) }
+}
+
+fn Rule.typed(self) -> Text {
+  interval = if @kind == "within" { "within {@ticks} after" } else { "{@ticks} {@kind}" }
+  "A {@wanted} {interval} {if @is_own_trigger { "A" } else { "B" }} {@edge}"
+}
+
+// Returns the verdict that both gave, with the kind of rule.
+fn compare_on_random_chart(edit rng: random.Rng) -> Text {
+  size = 1 + rng.below(12)
+  breaks = List.filled_by(rng.below(3), _ => 1 + rng.below(size))
+  (first, first_typed) = random_row(edit rng, size, breaks)
+  (second, second_typed) = random_row(edit rng, size, breaks)
+  rule = random_rule(edit rng)
+  input = "A {first_typed}\nB {second_typed}\nrequire {rule.typed()}"
+
+  parsed = document.parse(input)
+  output = report.write(parsed, [assessment.assess(parsed.requirements[0], parsed.chart)])
+
+  expected = verdict(rule, first, if rule.is_own_trigger { first } else { second })
+  expect output.contains("\nR1 {expected}: ")
+  listed = output.lines().filter(line => line.contains(" -> "))
+  expect listed.map(line => line.words().list().join(" "))
+    == transitions(stretch(first, 0), stretch(second, 0))
+  expect output.has('^') == (expected == "violated")
+  "{rule.kind} {expected}"
+}
+
+test "the report agrees with trying each length of each break" {
+  set_time_limit(120s)
+  var rng = random.new(1), seen = Map<Text, Int>()
+  for _ in 0..30_000 { seen.increment(compare_on_random_chart(edit rng)) }
+
+  // Each kind of rule often got each verdict.
+  expect seen.size == 9 and seen.values().all(count => count > 200)
+}
