@@ -69,7 +69,18 @@ fn Words.read_ticks(edit self) -> Size {
   ticks
 }
 
+fn Words.read_steady_ticks(edit self, level: Level) -> Size {
+  ticks = @read_ticks()
+  if ticks == 0 {
+    fail Mistake { message: "a signal has to be {level.name} for at least 1 tick" }
+  }
+
+  ticks
+}
+
 fn Words.read_demand(edit self) -> (Demand, Size) {
+  if @rest.get(1) != "within" and @accept("settles") { return @read_settling() }
+
   for answer in Edge.all {
     if @accept(answer.name) { return @read_response(answer) }
   }
@@ -77,14 +88,18 @@ fn Words.read_demand(edit self) -> (Demand, Size) {
   choices = "steady, high, low, rises, falls, changes or settles"
   level = @read(choices, word => Level.from_name(word))
   _ = @accept("for")
-  ticks = @read_ticks()
-  if ticks == 0 {
-    fail Mistake { message: "a signal has to be {level.name} for at least 1 tick" }
-  }
-
+  ticks = @read_steady_ticks(level)
   if @accept("before") { return (:setup(level), ticks) }
   if @accept("after") { return (:hold(level), ticks) }
   fail @expected("before or after")
+}
+
+// "settles 2 ticks before" is another way to ask for a setup time, which is 1 tick if it's left
+// out.
+fn Words.read_settling(edit self) -> (Demand, Size) {
+  ticks = if @rest.first() == "before" { 1 } else { @read_steady_ticks(:steady) }
+  @read_keyword("before")
+  (:setup(:steady), ticks)
 }
 
 fn Words.read_response(edit self, answer: Edge) -> (Demand, Size) {

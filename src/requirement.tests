@@ -38,3 +38,11 @@ test "a response has an edge and a time limit" {
     is Requirement { subject: 1, demand: :response(:settles), ticks: 0, edge: :falls, .. }
   expect complaint("B rises 2 after A falls") == "expected within, but found '2'"
 }
+
+test "settling before an edge is a setup time" {
+  expect parsed("A settles before B changes")
+    is Requirement { demand: :setup(:steady), ticks: 1, .. }
+  expect parsed("A settles 3 ticks before B rises")
+    is Requirement { demand: :setup(:steady), ticks: 3, .. }
+  expect complaint("A settles 3 after B rises") == "expected before, but found 'after'"
+}
