@@ -60,6 +60,11 @@ fn Row.read_waveform(edit self, text: Str) {
 
 fn is_unknown_mark(symbol: Char) -> Bool { symbol is 'x' | 'X' | '?' }
 
+// Labels such as XX, 0xXX and A? stand for unknown data, but Tx is a name.
+fn is_unknown_label(label: Str) -> Bool {
+  label.has('?') or label.trim_prefix("0x").chars.all(is_unknown_mark)
+}
+
 // A slope is the first tick of its level. Some authors type `//` for a break, and reading that as
 // two high ticks would give wrong verdicts, so a slope has to change the level.
 fn Row.read_slope(edit self, take level: Value) {
@@ -81,8 +86,7 @@ fn Row.read_data(edit self, text: Str, open: Ascii, close: Ascii) -> Size {
   label = unicode.trim_where(pieces.join(""), symbol => symbol == '=' or symbol.is_space())
   if label.is_empty() { fail @mistake("this data value has no label") }
 
-  is_unknown = label.chars.all(is_unknown_mark)
-  cell = Cell.tick(if is_unknown { :unknown } else { :labeled(Frozen.of(label)) })
+  cell = Cell.tick(if is_unknown_label(label) { :unknown } else { :labeled(Frozen.of(label)) })
   @cells.push(cell)
   for index, piece in pieces {
     if index > 0 { @cells.push(:break_mark) }

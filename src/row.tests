@@ -25,6 +25,7 @@ test "a data value covers its brackets and its padding" {
 
 test "a label made of unknown marks is unknown" {
   expect spelled("A <XX>[?]") == "? ? ? ? ? ? ?"
+  expect spelled(each("A <0xXX>", "A <0x1?>")) == "? ? ? ? ? ?"
   expect spelled("A <0x1>") == "0x1 0x1 0x1 0x1 0x1"
 }
 
