@@ -42,7 +42,15 @@ fn check_printable(line: Str) {
 }
 
 fn add_row(edit drawn: Chart?, line: Str) {
-  parsed = row.parse(line)
+  parsed = row.parse(line) catch mistake {
+    is_sentence = line.cut('#').0.words().any(word => word is "before" | "after")
+    fail if is_sentence {
+      Mistake { message: "a requirement has to begin with 'require'" }
+    } else {
+      mistake
+    }
+  }
+
   var chart = drawn.take() else Chart.laid_out_like(parsed)
   chart.add(parsed, line)
   drawn = chart

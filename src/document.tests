@@ -30,3 +30,10 @@ test "requirements may come before or after the rows" {
   expect parse(text).requirements.map(each => each.ticks) == [1, 2]
   expect parse("{text}\nrequire C") fails :at_line(5, _)
 }
+
+test "a requirement without its first word isn't reported as a bad row" {
+  expect parse("A _\nA low 1 before A rises") fails :at_line(2, Mistake {
+    message: "a requirement has to begin with 'require'",
+    ..,
+  })
+}
