@@ -20,3 +20,28 @@ echo 'CLK __‾‾' > chart
 expect 0 '2  CLK     low -> high' chart
 expect 2 'no such file or folder' missing
 expect 0 usage --help
+
+cat > chart <<'EOF'
+CLK  ____~_‾‾
+DATA xxx<~A=>
+require DATA steady for 2 ticks before CLK rises
+EOF
+expect 0 '1 passed, 0 undecided, 0 violated' < chart
+echo 'require DATA steady for 3 ticks before CLK rises' >> chart
+expect 3 '1 passed, 1 undecided, 0 violated' chart
+echo 'require CLK high for 1 tick before DATA settles' >> chart
+expect 1 '1 passed, 1 undecided, 1 violated' chart
+
+# These would take many minutes if the work grew with the square of a chart's width or height.
+awk 'BEGIN {
+  printf "C "; for (i = 0; i < 500000; i++) printf "_-"
+  printf "\nD <"; for (i = 2; i < 1000000; i++) printf "L"
+  print ">\nrequire D steady 500000 before C rises"
+  print "require D changes within 500000 after C rises"
+}' > wide
+expect 1 '0 passed, 1 undecided, 1 violated' wide
+
+awk 'BEGIN {
+  for (i = 0; i < 100000; i++) printf "S%-6d __~_-\nrequire S%d rises within 0 after S0 rises\n", i, i
+}' > tall
+expect 0 '100000 passed, 0 undecided, 0 violated' tall
