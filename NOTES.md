@@ -20,3 +20,17 @@
 5. Intervals are exact: two ticks are enough for "2 ticks", and one is not.
 6. Every change of a signal is listed, nothing else is, and no edge goes unchecked.
 7. The chart is reprinted as it was typed, with each violation marked under its own column.
+
+## Other rules
+- Names and keywords are case-sensitive. A colon after a row's name is dropped. No signal can be
+  named `require`, or have a name that begins with `#`.
+- Neighboring data values with the same label are one value, with no transition between them.
+- A label is unknown if it has a `?`, or nothing but `x` and `X` after an optional `0x`. Any other
+  label is a known value, even `10xx`.
+- Columns are counted as a terminal shows them, so a wide character in a label takes two ticks.
+- A row is refused if it has a tab, a gap in its waveform, or a slope to the level that it already
+  has, such as `//`. A row or a requirement is refused if it has another control character.
+- Neighboring break marks are one break.
+- The first tick is never an edge.
+- One answer may serve several edges in a `within` requirement, but no edge answers itself.
+- Only the first mistake in the input is reported, and those in rows come first.
