@@ -42,6 +42,7 @@ awk 'BEGIN {
 expect 1 '0 passed, 1 undecided, 1 violated' wide
 
 awk 'BEGIN {
-  for (i = 0; i < 100000; i++) printf "S%-6d __~_-\nrequire S%d rises within 0 after S0 rises\n", i, i
+  print "GO      __~_-"
+  for (i = 0; i < 100000; i++) printf "S%-6d __~_-\nrequire S%d rises within 0 after GO rises\n", i, i
 }' > tall
 expect 0 '100000 passed, 0 undecided, 0 violated' tall
