@@ -52,3 +52,24 @@ test "an edge doesn't answer itself" {
   expect assessed("_‾‾‾_", "_____", "A changes within 2 after A rises").verdict() == :violated
   expect assessed("_‾‾__", "_____", "A changes within 2 after A rises").verdict() == :passed
 }
+
+fn own_outcome(row: Str, rule: Str, edge: Size) -> Outcome {
+  parsed = document.parse("A {row}\nrequire {rule}")
+  findings = assess(parsed.requirements[0], parsed.chart).findings
+  findings.first_where(finding => finding.tick == edge)?.outcome else :met
+}
+
+test "a pulse of N ticks meets N and violates N + 1, measured from either end" {
+  (level, pulse, opposite) = each(
+    ("high", "‾".repeat(each(1..=4)), "___"),
+    ("low", "_".repeat(each(1..=4)), "‾‾‾"),
+    ("steady", "<A{"=".repeat(each(0..=2))}>", "___"),
+  )
+  width = pulse.char_count()
+
+  // None of these breaks is in the pulse.
+  row = "{each(opposite, "xxx", "<B>")}{each("", "~")}{pulse}{each(opposite, "x~x", "<~B>")}"
+  (side, edge) = each(("after", 3), ("before", 3 + width))
+  expect own_outcome(row, "A {level} {width} {side} A changes", edge) == :met
+  expect own_outcome(row, "A {level} {width + 1} {side} A changes", edge) == :too_short(width)
+}

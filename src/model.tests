@@ -33,8 +33,11 @@ fn holds_at(rule: Rule, row: [u8], tick: Int) -> Truth {
     return if answers.has(:yes) { :yes } else if answers.has(:maybe) { :maybe } else { :no }
   }
 
-  first = if rule.kind == "before" { tick - rule.ticks } else { tick - 1 }
-  shown = row[max(first, 0)..min(first + rule.ticks + 1, row.size)]
+  // Against another signal's edge, the value has to last for a tick on the far side of it too.
+  overlap = if rule.is_own_trigger { 0 } else { 1 }
+  first = if rule.kind == "before" { tick - rule.ticks } else { tick - overlap }
+  width = rule.ticks + overlap
+  shown = row[max(first, 0)..min(first + width, row.size)]
   allowed = match rule.wanted {
     "low" => "0"
     "high" => "1"
@@ -42,7 +45,7 @@ fn holds_at(rule: Rule, row: [u8], tick: Int) -> Truth {
   }
 
   if shown.any(value => value != shown[0] or not allowed.bytes.has(value)) { return :no }
-  if shown.size > rule.ticks { :yes } else { :maybe }
+  if shown.size == width { :yes } else { :maybe }
 }
 
 fn verdict_without_breaks(rule: Rule, subject: [u8], trigger: [u8]) -> Text {
@@ -175,4 +178,30 @@ test "the report agrees with trying each length of each break" {
 
   // Each kind of rule often got each verdict.
   expect seen.size == 9 and seen.values().all(count => count > 200)
+}
+
+// Returns every row of up to `columns` columns, apart from those with data or neighboring breaks.
+fn short_rows(columns: Size) -> List<Text> {
+  if columns == 1 { return ["0", "1", "x"] }
+
+  longer = short_rows(columns - 1).flat_map(row => ["0", "1", "x", "~"].map(last => row + last))
+  short_rows(1) + longer.filter(row => not row.contains("~~"))
+}
+
+// Random charts seldom have the rows that matter most here, such as x~101, so this tries them all.
+test "a signal measured from its own edges agrees with the model on every short row" {
+  set_time_limit(120s)
+  rule = Rule {
+    kind: each("before", "after"),
+    wanted: each("steady", "high", "low"),
+    ticks: each(1..=2),
+    is_own_trigger: true,
+    edge: each("rises", "falls", "changes", "settles"),
+  }
+
+  for row in short_rows(5) {
+    parsed = document.parse("A {row.replace("0", "_").replace("1", "‾")}\nrequire {rule.typed()}")
+    found = assessment.assess(parsed.requirements[0], parsed.chart).verdict()
+    expect "{row} {found.name}" == "{row} {verdict(rule, row, row)}"
+  }
 }
