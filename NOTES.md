@@ -5,7 +5,7 @@
   can't pass on time that a break might not give it.
 - **What happens during a break?** Taken as nothing: each signal keeps its value. If the two sides
   of the mark differ, the change comes when the wait ends.
-- **Is a signal steady if it changes on the very tick of the clock's edge?** Taken as no, both
+- **Is a signal steady if it changes on the very tick of another signal's edge?** Taken as no, both
   before the edge and after it, since that is a race.
 - **Does an unknown clock rise?** It may, at any tick of the unknown stretch or at either end. A
   requirement that wouldn't pass at each of those ticks is undecided.
@@ -20,6 +20,8 @@
 5. Intervals are exact: two ticks are enough for "2 ticks", and one is not.
 6. Every change of a signal is listed, nothing else is, and no edge goes unchecked.
 7. The chart is reprinted as it was typed, with each violation marked under its own column.
+8. A known pulse of exactly N ticks, with both ends drawn, meets a requirement of N ticks and
+   violates one of N + 1, measured from either end, unless a break is in it.
 
 ## Other rules
 - Names and keywords are case-sensitive. A colon after a row's name is dropped. No signal can be
@@ -33,4 +35,6 @@
 - Neighboring break marks are one break.
 - The first tick is never an edge.
 - One answer may serve several edges in a `within` requirement, but no edge answers itself.
+- A signal may have edges during a break in which it's unknown, and no pulse width passes at those.
+  So `_‾‾x~` leaves `A steady 1 before A changes` undecided, though `_‾‾x` passes.
 - Only the first mistake in the input is reported, and those in rows come first.

@@ -26,9 +26,22 @@ pub fn assess(requirement: Requirement, chart: Chart) -> Assessment {
   trigger = chart.signals[requirement.trigger].wave
   edges = List.filled_by(trigger.values.size, tick => requirement.edge.at(trigger, tick))
   ticks = requirement.ticks
+  is_own = requirement.is_own_trigger()
+
+  // A signal is unknown on both sides of an edge that it hides in a break, so it can't pass there.
+  // The edge at the far end of that unknown value shows as much, unless the chart stops first.
   match requirement.demand {
-    :setup(level) => at_each(edges, tick => timing.setup(subject, level, ticks, tick, chart.breaks))
-    :hold(level) => at_each(edges, tick => timing.hold(subject, level, ticks, tick, chart.breaks))
+    :setup(level) => at_each(edges, tick => {
+      outcome = timing.setup(subject, level, ticks, tick, is_own, chart.breaks)
+      ends_hidden =
+        is_own and tick + 1 == edges.size and break_hides_edges(requirement, chart, tick + 1)
+      if outcome is :met and ends_hidden { :hidden_in_break } else { outcome }
+    })
+    :hold(level) => at_each(edges, tick => {
+      outcome = timing.hold(subject, level, ticks, tick, is_own, chart.breaks)
+      starts_hidden = is_own and tick == 1 and break_hides_edges(requirement, chart, tick)
+      if outcome is :met and starts_hidden { :hidden_in_break } else { outcome }
+    })
     :response(answer) => assess_response(requirement, answer, edges, chart)
   }
 }
@@ -42,7 +55,7 @@ fn assess_response(
   answers = answer.find_all(chart.signals[requirement.subject].wave)
 
   // An answer may come on the edge's own tick, but an edge can't answer itself.
-  least_delay = if requirement.subject == requirement.trigger { 1 } else { 0 }
+  least_delay = if requirement.is_own_trigger() { 1 } else { 0 }
   at_each(edges, tick => {
     outcome = timing.response(answers, requirement.ticks, tick, tick + least_delay, chart.breaks)
     is_beside_hidden =

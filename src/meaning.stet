@@ -44,14 +44,34 @@ spec fn changes_at(values: [Value], tick: Int) -> Bool {
   0 < tick < values.size and values[tick - 1] != values[tick]
 }
 
-spec fn setup_holds(values: [Value], level: Level, needed: Int, edge: Int, waits: [Size]) -> Bool {
-  any start in 0..=edge {
-    elapsed(start, edge, waits) >= needed and stays(values, level, start, edge)
+// How many ticks on the far side of the edge the value has to cover too, so that there's no race.
+spec fn overlap(is_own_edge: Bool) -> Int {
+  if is_own_edge { 0 } else { 1 }
+}
+
+// `last` is the last tick that has to have the value.
+spec fn setup_holds(
+  values: [Value],
+  level: Level,
+  needed: Int,
+  edge: Int,
+  last: Int,
+  waits: [Size],
+) -> Bool {
+  any start in 0..=last {
+    elapsed(start, edge, waits) >= needed and stays(values, level, start, last)
   }
 }
 
-spec fn setup_fails(values: [Value], level: Level, needed: Int, edge: Int, waits: [Size]) -> Bool {
-  not stays(values, level, edge, edge) or any tick in 0..=edge {
+spec fn setup_fails(
+  values: [Value],
+  level: Level,
+  needed: Int,
+  edge: Int,
+  last: Int,
+  waits: [Size],
+) -> Bool {
+  not stays(values, level, last, last) or any tick in 0..=last {
     changes_at(values, tick) and elapsed(tick, edge, waits) < needed
   }
 }
@@ -61,31 +81,48 @@ pub proof fn setup_is_right(
   level: Level,
   needed: Size,
   edge: Size,
+  is_own_edge: Bool,
   breaks: Ticks,
   waits: [Size],
 ) {
   require 0 < edge < wave.values.size, are_at(waits, breaks)
 
-  spec verdict = timing.setup(wave, level, needed, edge, breaks).verdict()
-  spec is_met = setup_holds(wave.values, level, needed, edge, waits)
-  spec is_broken = setup_fails(wave.values, level, needed, edge, waits)
+  spec verdict = timing.setup(wave, level, needed, edge, is_own_edge, breaks).verdict()
+  spec last = edge - 1 + overlap(is_own_edge)
+  spec is_met = setup_holds(wave.values, level, needed, edge, last, waits)
+  spec is_broken = setup_fails(wave.values, level, needed, edge, last, waits)
 
   claim if verdict is :passed { is_met }
   claim if verdict is :violated { is_broken }
   claim if is_met and waits.is_empty() { verdict is :passed }
   claim if is_broken and are_longer_than(waits, needed, breaks) { verdict is :violated }
 
-  unchanged(wave.values, wave.changes.last_up_to(edge) else 0, edge)
+  unchanged(wave.values, wave.changes.last_up_to(last) else 0, last)
 }
 
-spec fn hold_holds(values: [Value], level: Level, needed: Int, edge: Int, waits: [Size]) -> Bool {
+// `first` is the first tick that has to have the value.
+spec fn hold_holds(
+  values: [Value],
+  level: Level,
+  needed: Int,
+  edge: Int,
+  first: Int,
+  waits: [Size],
+) -> Bool {
   any end in edge..=values.size {
-    elapsed(edge, end, waits) >= needed and stays(values, level, edge - 1, end - 1)
+    elapsed(edge, end, waits) >= needed and stays(values, level, first, end - 1)
   }
 }
 
-spec fn hold_fails(values: [Value], level: Level, needed: Int, edge: Int, waits: [Size]) -> Bool {
-  not stays(values, level, edge - 1, edge - 1) or any tick in edge..values.size {
+spec fn hold_fails(
+  values: [Value],
+  level: Level,
+  needed: Int,
+  edge: Int,
+  first: Int,
+  waits: [Size],
+) -> Bool {
+  not stays(values, level, first, first) or any tick in first + 1..values.size {
     changes_at(values, tick) and elapsed(edge, tick, waits) < needed
   }
 }
@@ -95,21 +132,23 @@ pub proof fn hold_is_right(
   level: Level,
   needed: Size,
   edge: Size,
+  is_own_edge: Bool,
   breaks: Ticks,
   waits: [Size],
 ) {
   require 0 < edge < wave.values.size, are_at(waits, breaks)
 
-  spec verdict = timing.hold(wave, level, needed, edge, breaks).verdict()
-  spec is_met = hold_holds(wave.values, level, needed, edge, waits)
-  spec is_broken = hold_fails(wave.values, level, needed, edge, waits)
+  spec verdict = timing.hold(wave, level, needed, edge, is_own_edge, breaks).verdict()
+  spec first = edge - overlap(is_own_edge)
+  spec is_met = hold_holds(wave.values, level, needed, edge, first, waits)
+  spec is_broken = hold_fails(wave.values, level, needed, edge, first, waits)
 
   claim if verdict is :passed { is_met }
   claim if verdict is :violated { is_broken }
   claim if is_met and waits.is_empty() { verdict is :passed }
   claim if is_broken and are_longer_than(waits, needed, breaks) { verdict is :violated }
 
-  unchanged(wave.values, edge - 1, (wave.changes.first_from(edge) else wave.values.size) - 1)
+  unchanged(wave.values, first, (wave.changes.first_from(first + 1) else wave.values.size) - 1)
 }
 
 spec fn is_answered(answers: Ticks, limit: Int, edge: Int, earliest: Int, waits: [Size]) -> Bool {

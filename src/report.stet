@@ -3,7 +3,7 @@ import ./assessment { Assessment, Finding }
 import ./chart { Chart }
 import ./document { Document }
 import ./drawing
-import ./requirement { Demand, Requirement }
+import ./requirement { Requirement }
 import ./timing { Outcome, Verdict }
 import ./transitions
 
@@ -41,7 +41,7 @@ fn reasons(requirement: Requirement, assessment: Assessment, chart: Chart) -> Li
   for (finding, last) in join_stretches(assessment.findings) {
     place = if last == finding.tick { "tick {last}" } else { "ticks {finding.tick}-{last}" }
     reason = if finding.is_certain {
-      "{trigger} {edge.name}, and {explain(finding.outcome, subject, requirement.demand)}"
+      "{trigger} {edge.name}, and {explain(finding.outcome, subject, requirement)}"
     } else {
       "{trigger} may {edge.verb} in an unknown stretch, and that wouldn't pass"
     }
@@ -70,16 +70,17 @@ fn join_stretches(findings: [Finding]) -> List<(Finding, Size)> {
   joined
 }
 
-fn explain(outcome: Outcome, subject: Str, demand: Demand) -> Text {
-  (verb, side) = match demand {
+fn explain(outcome: Outcome, subject: Str, requirement: Requirement) -> Text {
+  (verb, side) = match requirement.demand {
     :setup(_) => ("change", "before")
     :hold(_) => ("change", "after")
     :response(answer) => (answer.verb, "after")
   }
 
+  place = if requirement.is_own_trigger() { side } else { "at" }
   match outcome {
     :met => "the requirement is met"
-    :wrong_value(value) => "{subject} is {value.describe()} at that edge"
+    :wrong_value(value) => "{subject} is {value.describe()} {place} that edge"
     :too_short(0) => "{subject} changes on the same tick"
     :too_short(ticks) => "{subject} changes only {ticks.with_noun("tick")} {side}"
     :depends_on_break(ticks) => "the interval is {ticks.with_noun("tick")} plus an unspecified wait"

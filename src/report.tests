@@ -42,3 +42,19 @@ test "a response that doesn't pass says what became of the answer" {
   expect why("_‾~", "_x~", rule)
     == "? tick 1: B changes, and may do so again in the break, where it's unknown"
 }
+
+test "a pulse width is undecided if a break at an end of the chart may hide the signal's own edges" {
+  expect why("_‾‾x", "____", "A steady 1 before A changes") == ""
+  expect why("_‾‾x~", "____~", "A steady 1 before A changes")
+    == "? tick 3: A changes, and may do so again in the break, where it's unknown"
+  expect why("x‾_‾", "____", "A high 1 after A rises") == ""
+  expect why("x~‾_‾", "_~___", "A high 1 after A rises")
+    == "? tick 1: A may rise in an unknown stretch, and that wouldn't pass"
+}
+
+test "a break in an unknown stretch adds no mark to a pulse that is wide enough" {
+  expect why("_‾x~_", "___~_", "A steady 1 before A changes")
+    == "^ tick 3: A changes, and A is unknown before that edge"
+  expect why("_x~‾_", "__~__", "A steady 1 after A changes")
+    == "^ tick 1: A changes, and A is unknown after that edge"
+}

@@ -17,6 +17,8 @@ pub data Requirement {
   edge: Edge,
 }
 
+pub fn Requirement.is_own_trigger(self) -> Bool { @subject == @trigger }
+
 pub fn is_requirement(line: Str) -> Bool { line.words().first() == "require" }
 
 pub fn parse(line: Str, chart: Chart) -> Requirement {

@@ -1,6 +1,8 @@
 // Judges the timing of a signal against one edge. meaning.stet proves that the verdicts are right.
 //
-// An edge "at" a tick is the instant at which that tick begins.
+// An edge "at" a tick is the instant at which that tick begins. A change at that instant is a race
+// if the edge is another signal's. If it's the wave's own edge, it just ends one value and begins
+// the next.
 import ./edge { Edges }
 import ./ticks { Ticks }
 import ./wave { Value, Wave }
@@ -16,7 +18,7 @@ pub type Outcome =
   | off_chart(ticks: Size)   // The chart stops this far from the edge.
   | too_late(answer: Size?)  // This is the first tick at which the answer may come.
   | answer_is_unknown
-  | hidden_in_break  // More edges may come during a break, where nothing answers them.
+  | hidden_in_break  // More edges may come during a break, and they wouldn't pass.
 
 pub fn Outcome.verdict(self) -> Verdict {
   match self {
@@ -38,33 +40,52 @@ table allows(level: Level, value: Value) -> Bool {
 }
 
 // Judges whether the wave has been at the level for `needed` ticks when the edge comes.
-pub fn setup(wave: Wave, level: Level, needed: Size, edge: Size, breaks: Ticks) -> Outcome {
+pub fn setup(
+  wave: Wave,
+  level: Level,
+  needed: Size,
+  edge: Size,
+  is_own_edge: Bool,
+  breaks: Ticks,
+) -> Outcome {
   require 0 < edge < wave.values.size
 
   // Nothing passes on a tick that is unknown, or that isn't drawn.
   claim if result is :met {
-    needed <= edge and every tick in edge - needed..=edge { wave.values[tick] is not :unknown }
+    needed <= edge
+      and every tick in edge - needed..edge { wave.values[tick] is not :unknown }
+      and (is_own_edge or wave.values[edge] is not :unknown)
   }
 
-  if not allows(level, wave.values[edge]) { return :wrong_value(wave.values[edge]) }
+  last = if is_own_edge { edge - 1 } else { edge }
+  if not allows(level, wave.values[last]) { return :wrong_value(wave.values[last]) }
 
-  change = wave.changes.last_up_to(edge)
+  change = wave.changes.last_up_to(last)
   judge_length(Interval(change else 0, edge, breaks), needed, is_cut_off: change is none)
 }
 
 // Judges whether the wave is at the level when the edge comes, and stays for `needed` ticks.
-pub fn hold(wave: Wave, level: Level, needed: Size, edge: Size, breaks: Ticks) -> Outcome {
+pub fn hold(
+  wave: Wave,
+  level: Level,
+  needed: Size,
+  edge: Size,
+  is_own_edge: Bool,
+  breaks: Ticks,
+) -> Outcome {
   require 0 < edge < wave.values.size
 
   // Nothing passes on a tick that is unknown, or that isn't drawn.
   claim if result is :met {
     edge + needed <= wave.values.size
-      and every tick in edge - 1..edge + needed { wave.values[tick] is not :unknown }
+      and every tick in edge..edge + needed { wave.values[tick] is not :unknown }
+      and (is_own_edge or wave.values[edge - 1] is not :unknown)
   }
 
-  if not allows(level, wave.values[edge - 1]) { return :wrong_value(wave.values[edge - 1]) }
+  first = if is_own_edge { edge } else { edge - 1 }
+  if not allows(level, wave.values[first]) { return :wrong_value(wave.values[first]) }
 
-  change = wave.changes.first_from(edge)
+  change = wave.changes.first_from(first + 1)
   end = change else wave.values.size
   judge_length(Interval(edge, end, breaks), needed, is_cut_off: change is none)
 }

@@ -2,12 +2,12 @@ import ./document
 
 fn setup_of(drawn: Str, level: Level, needed: Size, edge: Size) -> Outcome {
   chart = document.parse("A {drawn}").chart
-  setup(chart.signals[0].wave, level, needed, edge, chart.breaks)
+  setup(chart.signals[0].wave, level, needed, edge, is_own_edge: false, chart.breaks)
 }
 
 fn hold_of(drawn: Str, level: Level, needed: Size, edge: Size) -> Outcome {
   chart = document.parse("A {drawn}").chart
-  hold(chart.signals[0].wave, level, needed, edge, chart.breaks)
+  hold(chart.signals[0].wave, level, needed, edge, is_own_edge: false, chart.breaks)
 }
 
 test "intervals are exact" {
