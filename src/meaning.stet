@@ -5,12 +5,12 @@
 // is the drawn tick that follows the break. So [4, 4, 4] makes the break before tick 4 last 3
 // ticks.
 //
-// Each proof has four claims. The first two say that a pass or a violation is right for any
+// Each kind's proof has four claims. The first two say that a pass or a violation is right for any
 // lengths. The others say that it's enough to hold with the least helpful lengths, or to fail with
 // the most helpful ones, so a break leaves nothing undecided unless its length matters.
 import ./edge { Edges }
 import ./ticks { Ticks }
-import ./timing { Level }
+import ./timing { Level, Verdict }
 import ./wave { Value, Wave }
 
 spec fn are_at(waits: [Size], breaks: Ticks) -> Bool {
@@ -149,6 +149,27 @@ pub proof fn hold_is_right(
   claim if is_broken and are_longer_than(waits, needed, breaks) { verdict is :violated }
 
   unchanged(wave.values, first, (wave.changes.first_from(first + 1) else wave.values.size) - 1)
+}
+
+// A pulse with both ends drawn meets a requirement of its own width or less, measured from either
+// end. It violates any longer one, unless a break is in it, which leaves that undecided.
+pub proof fn pulse_width_is_exact(
+  wave: Wave,
+  level: Level,
+  needed: Size,
+  start: Size,
+  end: Size,
+  breaks: Ticks,
+) {
+  require changes_at(wave.values, start), changes_at(wave.values, end)
+  require stays(wave.values, level, start, end - 1)
+
+  spec has_break = any tick in breaks.list { start < tick <= end }
+  spec if_too_short = if has_break { Verdict.undecided } else { Verdict.violated }
+  spec expected = if end - start >= needed { Verdict.passed } else { if_too_short }
+
+  claim timing.setup(wave, level, needed, end, is_own_edge: true, breaks).verdict() == expected
+  claim timing.hold(wave, level, needed, start, is_own_edge: true, breaks).verdict() == expected
 }
 
 spec fn is_answered(answers: Ticks, limit: Int, edge: Int, earliest: Int, waits: [Size]) -> Bool {
