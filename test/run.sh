@@ -42,6 +42,14 @@ awk 'BEGIN {
 expect 1 '0 passed, 1 undecided, 1 violated' wide
 
 awk 'BEGIN {
+  printf "C _"; for (i = 0; i < 250000; i++) printf "--__"
+  print "\nrequire C high 2 before C falls"
+  print "require C high 2 after C rises"
+  print "require C high 3 after C rises"
+}' > pulses
+expect 1 '2 passed, 0 undecided, 1 violated' pulses
+
+awk 'BEGIN {
   print "GO      __~_-"
   for (i = 0; i < 100000; i++) printf "S%-6d __~_-\nrequire S%d rises within 0 after GO rises\n", i, i
 }' > tall
