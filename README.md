@@ -93,7 +93,20 @@ Each is checked at every one of B's edges. `for` and `ticks` may be left out.
 
 In place of `steady`, write `high` or `low` to ask for that level. An edge is `rises` (low to high),
 `falls` (high to low), `changes` (any transition) or `settles` (a transition to a known value). A
-signal that changes on the same tick as the edge is steady neither before it nor after it.
+signal that changes on the same tick as another's edge is steady neither before it nor after it.
+
+To ask for a minimum **pulse width**, name the same signal twice. Both of these pass:
+
+```
+SCK  ___‾‾__‾‾___
+require SCK high for 2 ticks before SCK falls
+require SCK high for 2 ticks after SCK rises
+```
+
+`before` asks about the value that the edge ends, and `after` about the one that it begins. That
+value has to be known, be at the level asked for, and last at least that many ticks. A break just
+before an edge belongs to the value that the edge ends. This works with every level and every kind
+of edge, so `require DATA steady for 3 ticks after DATA settles` checks the width of data values.
 
 A requirement is **undecided** if its result depends on the length of a break, on an edge that an
 unknown stretch may hide, or on time outside the chart. So is one whose edge never comes.
@@ -103,12 +116,16 @@ Proved, for the values and breaks that were read from the chart:
 - At one edge, a pass holds however long each break is, and a violation fails however long each is.
   What holds for all lengths is passed, and what fails for all lengths is violated. The intervals
   are exact (src/meaning.stet).
+- A known pulse of N ticks, with both ends drawn, meets a width of N or less, measured from either
+  end. It violates a greater one, unless a break is in it, which leaves that undecided.
 - A signal isn't passed as steady, high or low if a tick in the interval is unknown or isn't drawn.
 - The changes found in a signal are exactly the ticks at which its value differs from the last.
 - A requirement passes only if it does at every edge that was found, certain or possible, and is
   violated exactly when it is at a certain one.
 
 Only tested: reading charts and requirements, telling which kind of edge a change is, handing each
-requirement to the right check, edges that an unknown signal may have during a break, and all that
-is printed. The verdicts and transitions of 30,000 random charts are compared with those of a slow
-model that tries each short length for each break (src/model.tests).
+requirement to the right check (which includes telling a signal's own edge from another's), edges
+that an unknown signal may have during a break, and all that is printed. The verdicts and
+transitions of 30,000 random charts are compared with those of a slow model that tries each short
+length for each break (src/model.tests). So are the verdicts on pulse widths of 1 and 2 ticks, in
+rows of up to five columns with every mix of highs, lows, unknowns and breaks between or after them.
