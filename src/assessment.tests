@@ -59,6 +59,11 @@ fn own_outcome(row: Str, rule: Str, edge: Size) -> Outcome {
   findings.first_where(finding => finding.tick == edge)?.outcome else :met
 }
 
+test "a break before the first tick is outside the chart, so it hides no edges" {
+  expect own_outcome("~x‾‾", "A high 2 after A rises", edge: 1) == :met
+  expect own_outcome("x~‾‾", "A high 2 after A rises", edge: 1) == :hidden_in_break
+}
+
 test "a pulse of N ticks meets N and violates N + 1, measured from either end" {
   (level, pulse, opposite) = each(
     ("high", "‾".repeat(each(1..=4)), "___"),
