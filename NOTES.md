@@ -6,7 +6,8 @@
 - **What happens during a break?** Taken as nothing: each signal keeps its value. If the two sides
   of the mark differ, the change comes when the wait ends.
 - **What about a break before the first tick?** Taken as time outside the chart. It doesn't lengthen
-  the first value or hide edges, so `~x‾‾` passes `A high 2 after A rises`, and `x~‾‾` doesn't.
+  the first value or hide edges, so `~x‾‾_‾‾` passes `A high 2 after A rises`, while `x~‾‾_‾‾` leaves
+  it undecided.
 - **Is a signal steady if it changes on the very tick of another signal's edge?** Taken as no, both
   before the edge and after it, since that is a race.
 - **Does an unknown clock rise?** It may, at any tick of the unknown stretch or at either end. A

@@ -53,15 +53,30 @@ test "an edge doesn't answer itself" {
   expect assessed("_‾‾__", "_____", "A changes within 2 after A rises").verdict() == :passed
 }
 
+fn assessed_alone(row: Str, rule: Str) -> Assessment { assessed(row, row, rule) }
+
 fn own_outcome(row: Str, rule: Str, edge: Size) -> Outcome {
-  parsed = document.parse("A {row}\nrequire {rule}")
-  findings = assess(parsed.requirements[0], parsed.chart).findings
+  findings = assessed_alone(row, rule).findings
   findings.first_where(finding => finding.tick == edge)?.outcome else :met
 }
 
 test "a break before the first tick is outside the chart, so it hides no edges" {
-  expect own_outcome("~x‾‾", "A high 2 after A rises", edge: 1) == :met
-  expect own_outcome("x~‾‾", "A high 2 after A rises", edge: 1) == :hidden_in_break
+  rule = "A high 2 after A rises"
+  expect own_outcome("~x‾‾", rule, edge: 1) == :met
+  expect own_outcome("x~‾‾", rule, edge: 1) == :hidden_in_break
+  expect assessed_alone("~x‾‾_‾‾", rule).verdict() == :passed
+  expect assessed_alone("x~‾‾_‾‾", rule).verdict() == :undecided
+}
+
+test "a break before the first tick doesn't lengthen the first value" {
+  rule = "A low 2 before A rises"
+  expect own_outcome("~_‾", rule, edge: 1) == :off_chart(1)
+  expect assessed_alone("~_‾", rule).verdict() == :undecided
+}
+
+test "an edge that is only possible can't make a pass by itself" {
+  found = assessed_alone(each("x‾‾", "~x‾‾"), "A high 2 after A rises")
+  expect found.findings == [] and found.verdict() == :undecided
 }
 
 test "a pulse of N ticks meets N and violates N + 1, measured from either end" {
