@@ -27,6 +27,8 @@ fn report_error(message: Str) -> u8 { io.report(2, "tickcheck: {system.unquoted_
 
 fn exit_code(verdicts: [Verdict]) -> u8 {
   claim (result == 0) == every verdict in verdicts { verdict is :passed }
+  claim (result == 1) == any verdict in verdicts { verdict is :violated }
+  claim result is 0 | 1 | 3
 
   if verdicts.has(:violated) { 1 } else if verdicts.has(:undecided) { 3 } else { 0 }
 }

@@ -56,6 +56,15 @@ test "the exit code is that of the worst verdict" with scenarios {
     expect run_command("", input: passed).exit_code == 0
     expect run_command("", input: passed + undecided).exit_code == 3
     expect run_command("", input: passed + violated + undecided).exit_code == 1
+    expect run_command("", input: passed + undecided + violated).exit_code == 1
+  })
+}
+
+test "a wrong command line exits with 2, which no verdict does" with scenarios {
+  with_tool(() => {
+    expect run_command("--strict") == refusal("unknown option --strict (see --help)")
+    expect run_command("a b")
+      == refusal("too many arguments for [FILE]: expected at most 1 (see --help)")
   })
 }
 

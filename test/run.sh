@@ -32,6 +32,14 @@ expect 3 '1 passed, 1 undecided, 0 violated' chart
 echo 'require CLK high for 1 tick before DATA settles' >> chart
 expect 1 '1 passed, 1 undecided, 1 violated' chart
 
+# A report that can't be written exits with 2, whatever its verdicts were.
+if [ -w /dev/full ]; then
+  code=0
+  "$PROGRAM" chart > /dev/full 2> out || code=$?
+  [ "$code" = 2 ] || { echo "expected exit code 2 for a full disk, but got $code"; exit 1; }
+  grep -qF 'the output is incomplete' out
+fi
+
 # These would take many minutes if the work grew with the square of a chart's width or height.
 awk 'BEGIN {
   printf "C "; for (i = 0; i < 500000; i++) printf "_-"
