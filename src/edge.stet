@@ -11,6 +11,23 @@ pub table Edge | verb: Str {
 
 pub type Presence = absent | possible | certain
 
+// What each kind of edge means: the signal is drawn doing this as `tick` begins.
+pub spec fn Edge.is_shown(self, values: [Value], tick: Int) -> Bool {
+  0 < tick < values.size and match self {
+    :rises => values[tick - 1] is :low and values[tick] is :high
+    :falls => values[tick - 1] is :high and values[tick] is :low
+    :changes => values[tick - 1] != values[tick]
+    :settles => values[tick - 1] != values[tick] and values[tick] is not :unknown
+  }
+}
+
+// An unknown stretch may hide an edge at any of its ticks, or at either end.
+pub spec fn Edge.may_come(self, values: [Value], tick: Int) -> Bool {
+  is_beside_unknown =
+    0 < tick < values.size and (values[tick - 1] is :unknown or values[tick] is :unknown)
+  @is_shown(values, tick) or (is_beside_unknown and self is not :settles)
+}
+
 // Anything may happen in an unknown stretch, except that the signal doesn't settle there.
 table presence(edge: Edge, before: Value, after: Value, differ: Bool) -> Presence {
   :rises   | :low     | :high    | _    => :certain
@@ -25,6 +42,9 @@ table presence(edge: Edge, before: Value, after: Value, differ: Bool) -> Presenc
 
 // Says whether the wave has this edge as `tick` begins. A chart's first tick is never an edge.
 pub fn Edge.at(self, wave: Wave, tick: Int) -> Presence {
+  claim (result is :certain) == @is_shown(wave.values, tick)
+  claim (result is not :absent) == @may_come(wave.values, tick)
+
   if not (0 < tick < wave.values.size) { return :absent }
 
   before = wave.values[tick - 1]
@@ -36,6 +56,14 @@ pub fn Edge.at(self, wave: Wave, tick: Int) -> Presence {
 pub data Edges { certain: Ticks, possible: Ticks, size: Size }
 
 pub fn Edge.find_all(self, wave: Wave) -> Edges {
+  claim result.size == wave.values.size
+  claim every tick in result.certain.list { @is_shown(wave.values, tick) }
+  claim every tick in result.possible.list { @may_come(wave.values, tick) }
+  claim every tick in 0..wave.values.size {
+    result.certain.list.has(tick) == @is_shown(wave.values, tick)
+      and result.possible.list.has(tick) == @may_come(wave.values, tick)
+  }
+
   size = wave.values.size
   Edges {
     certain: Ticks.matching(size, tick => @at(wave, tick) is :certain),
