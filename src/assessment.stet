@@ -16,6 +16,12 @@ pub fn Finding.mark(self) -> Char {
 // `edges` counts the certain ones, and `findings` are in order of time.
 pub data Assessment { edges: Size, findings: List<Finding> }
 
+pub spec fn are_in_order(findings: [Finding]) -> Bool {
+  every later in 0..findings.size {
+    every earlier in 0..later { findings[earlier].tick < findings[later].tick }
+  }
+}
+
 pub fn Assessment.verdict(self) -> Verdict {
   if @findings.any(finding => finding.is_violation()) { return :violated }
   if @edges > 0 and @findings.is_empty() { :passed } else { :undecided }
@@ -80,6 +86,22 @@ fn at_each(edges: [Presence], judge: fn(Size) -> Outcome) -> Assessment {
   // A violation takes a real edge.
   claim (result.verdict() is :violated)
     == any tick, edge in edges { edge is :certain and judge(tick).verdict() is :violated }
+
+  // The findings are the edges that don't pass, each once and in order, with what is wrong there.
+  claim are_in_order(result.findings)
+  claim every finding in result.findings {
+    finding.tick < edges.size
+      and edges[finding.tick] is not :absent
+      and finding.is_certain == (edges[finding.tick] is :certain)
+      and finding.outcome == judge(finding.tick)
+      and finding.outcome is not :met
+  }
+
+  claim every tick, edge in edges {
+    edge is :absent
+      or judge(tick) is :met
+      or any finding in result.findings { finding.tick == tick }
+  }
 
   var findings = List<Finding>()
   for tick, edge in edges {
