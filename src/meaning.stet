@@ -13,16 +13,16 @@ import ./ticks { Ticks }
 import ./timing { Level, Verdict }
 import ./wave { Value, Wave }
 
-spec fn are_at(waits: [Size], breaks: Ticks) -> Bool {
+pub spec fn are_at(waits: [Size], breaks: Ticks) -> Bool {
   every wait in waits { breaks.list.has(wait) }
 }
 
-spec fn are_longer_than(waits: [Size], ticks: Int, breaks: Ticks) -> Bool {
+pub spec fn are_longer_than(waits: [Size], ticks: Int, breaks: Ticks) -> Bool {
   every position in breaks.list { waits.count(wait => wait == position) > ticks }
 }
 
 // The real time from the start of one drawn tick to the start of another.
-spec fn elapsed(start: Int, end: Int, waits: [Size]) -> Int {
+pub spec fn elapsed(start: Int, end: Int, waits: [Size]) -> Int {
   end - start + waits.count(wait => start < wait <= end)
 }
 
@@ -35,12 +35,12 @@ spec fn is_at(level: Level, value: Value) -> Bool {
 }
 
 // Whether the signal has one value, at the level, in all of the ticks first..=last.
-spec fn stays(values: [Value], level: Level, first: Int, last: Int) -> Bool {
+pub spec fn stays(values: [Value], level: Level, first: Int, last: Int) -> Bool {
   0 <= first <= last < values.size
     and every tick in first..=last { is_at(level, values[tick]) and values[tick] == values[first] }
 }
 
-spec fn changes_at(values: [Value], tick: Int) -> Bool {
+pub spec fn changes_at(values: [Value], tick: Int) -> Bool {
   0 < tick < values.size and values[tick - 1] != values[tick]
 }
 
