@@ -1,8 +1,10 @@
 // Checks a requirement at every edge that it's about.
 import ./chart { Chart }
-import ./edge { Edge, Presence }
+import ./edge { Edges, Presence }
+import ./edge_proofs { are_answers_to }
 import ./requirement { Requirement }
-import ./timing { Outcome, Verdict }
+import ./rules { always_fails_at, always_holds_at }
+import ./timing { Level, Outcome, Verdict }
 
 // A place where a requirement didn't pass. If it isn't certain, there may be no edge there at all.
 pub data Finding { tick: Size, is_certain: Bool, outcome: Outcome }
@@ -28,46 +30,86 @@ pub fn Assessment.verdict(self) -> Verdict {
 }
 
 pub fn assess(requirement: Requirement, chart: Chart) -> Assessment {
+  spec drawn = rules.values_of(chart, requirement.trigger)
+
+  // A violation is found at just the certain edges that fail however long each break is.
+  claim every tick in 0..chart.columns.size {
+    (any finding in result.findings { finding.tick == tick and finding.is_violation() })
+      == (requirement.edge.is_shown(drawn, tick) and always_fails_at(requirement, chart, tick))
+  }
+
+  // No edge goes unchecked, and nothing is found where there can't be one.
+  claim every tick in 0..chart.columns.size {
+    if requirement.edge.may_come(drawn, tick) and not always_holds_at(requirement, chart, tick) {
+      any finding in result.findings { finding.tick == tick }
+    }
+  }
+
+  claim every finding in result.findings { requirement.edge.may_come(drawn, finding.tick) }
+  claim are_in_order(result.findings)
+
   subject = chart.signals[requirement.subject].wave
   trigger = chart.signals[requirement.trigger].wave
   edges = List.filled_by(trigger.values.size, tick => requirement.edge.at(trigger, tick))
-  ticks = requirement.ticks
-  is_own = requirement.is_own_trigger()
-
-  // A signal is unknown on both sides of an edge that it hides in a break, so it can't pass there.
-  // The edge at the far end of that unknown value shows as much, unless the chart stops first.
   match requirement.demand {
-    :setup(level) => at_each(edges, tick => {
-      outcome = timing.setup(subject, level, ticks, tick, is_own, chart.breaks)
-      ends_hidden =
-        is_own and tick + 1 == edges.size and break_hides_edges(requirement, chart, tick + 1)
-      if outcome is :met and ends_hidden { :hidden_in_break } else { outcome }
-    })
-    :hold(level) => at_each(edges, tick => {
-      outcome = timing.hold(subject, level, ticks, tick, is_own, chart.breaks)
-      starts_hidden = is_own and tick == 1 and break_hides_edges(requirement, chart, tick)
-      if outcome is :met and starts_hidden { :hidden_in_break } else { outcome }
-    })
-    :response(answer) => assess_response(requirement, answer, edges, chart)
+    :setup(level) => at_each(edges, tick => judge_setup(requirement, level, chart, tick))
+    :hold(level) => at_each(edges, tick => judge_hold(requirement, level, chart, tick))
+    :response(answer) => {
+      answers = answer.find_all(subject)
+      at_each(edges, tick => judge_response(requirement, answers, chart, tick))
+    }
   }
 }
 
-fn assess_response(
-  requirement: Requirement,
-  answer: Edge,
-  edges: [Presence],
-  chart: Chart,
-) -> Assessment {
-  answers = answer.find_all(chart.signals[requirement.subject].wave)
+// A signal is unknown on both sides of an edge that it hides in a break, so it can't pass there.
+// The edge at the far end of that unknown value shows as much, unless the chart stops first.
+fn judge_setup(requirement: Requirement, level: Level, chart: Chart, tick: Size) -> Outcome {
+  require 0 < tick < chart.columns.size, requirement.demand == :setup(level)
+  claim is_outcome_at(requirement, chart, tick, result)
+
+  subject = chart.signals[requirement.subject].wave
+  is_own = requirement.is_own_trigger()
+  outcome = timing.setup(subject, level, requirement.ticks, tick, is_own, chart.breaks)
+  proof edge_proofs.setup_is_exact(requirement, level, chart, tick)
+  ends_hidden =
+    is_own and tick + 1 == chart.columns.size and break_hides_edges(requirement, chart, tick + 1)
+  if outcome is :met and ends_hidden { :hidden_in_break } else { outcome }
+}
+
+// This mirrors `judge_setup`, at the start of the chart.
+fn judge_hold(requirement: Requirement, level: Level, chart: Chart, tick: Size) -> Outcome {
+  require 0 < tick < chart.columns.size, requirement.demand == :hold(level)
+  claim is_outcome_at(requirement, chart, tick, result)
+
+  subject = chart.signals[requirement.subject].wave
+  is_own = requirement.is_own_trigger()
+  outcome = timing.hold(subject, level, requirement.ticks, tick, is_own, chart.breaks)
+  proof edge_proofs.hold_is_exact(requirement, level, chart, tick)
+  starts_hidden = is_own and tick == 1 and break_hides_edges(requirement, chart, tick)
+  if outcome is :met and starts_hidden { :hidden_in_break } else { outcome }
+}
+
+fn judge_response(requirement: Requirement, answers: Edges, chart: Chart, tick: Size) -> Outcome {
+  require 0 < tick < chart.columns.size
+  claim if are_answers_to(requirement, chart, answers) {
+    is_outcome_at(requirement, chart, tick, result)
+  }
 
   // An answer may come on the edge's own tick, but an edge can't answer itself.
-  least_delay = if requirement.is_own_trigger() { 1 } else { 0 }
-  at_each(edges, tick => {
-    outcome = timing.response(answers, requirement.ticks, tick, tick + least_delay, chart.breaks)
-    is_beside_hidden =
-      break_hides_edges(requirement, chart, tick) or break_hides_edges(requirement, chart, tick + 1)
-    if outcome is :met and is_beside_hidden { :hidden_in_break } else { outcome }
-  })
+  earliest = if requirement.is_own_trigger() { tick + 1 } else { tick }
+  outcome = timing.response(answers, requirement.ticks, tick, earliest, chart.breaks)
+  proof if are_answers_to(requirement, chart, answers) {
+    edge_proofs.response_is_exact(requirement, answers, chart, tick, earliest)
+  }
+
+  is_beside_hidden =
+    break_hides_edges(requirement, chart, tick) or break_hides_edges(requirement, chart, tick + 1)
+  if outcome is :met and is_beside_hidden { :hidden_in_break } else { outcome }
+}
+
+spec fn is_outcome_at(requirement: Requirement, chart: Chart, tick: Int, outcome: Outcome) -> Bool {
+  verdict = if outcome is :hidden_in_break { Verdict.passed } else { outcome.verdict() }
+  edge_proofs.is_verdict_at(requirement, chart, tick, verdict)
 }
 
 // Whether a break comes just before this tick, and the trigger may have edges during it.
@@ -78,15 +120,6 @@ fn break_hides_edges(requirement: Requirement, chart: Chart, tick: Int) -> Bool 
 }
 
 fn at_each(edges: [Presence], judge: fn(Size) -> Outcome) -> Assessment {
-  // A pass takes one real edge, and a pass wherever there may be one.
-  claim (result.verdict() is :passed)
-    == (edges.has(:certain)
-      and every tick, edge in edges { edge is :absent or judge(tick) is :met })
-
-  // A violation takes a real edge.
-  claim (result.verdict() is :violated)
-    == any tick, edge in edges { edge is :certain and judge(tick).verdict() is :violated }
-
   // The findings are the edges that don't pass, each once and in order, with what is wrong there.
   claim are_in_order(result.findings)
   claim every finding in result.findings {
@@ -103,8 +136,20 @@ fn at_each(edges: [Presence], judge: fn(Size) -> Outcome) -> Assessment {
       or any finding in result.findings { finding.tick == tick }
   }
 
+  // A pass takes one real edge, and a pass wherever there may be one.
+  claim (result.verdict() is :passed)
+    == (edges.has(:certain)
+      and every tick, edge in edges { edge is :absent or judge(tick) is :met })
+
+  // A violation takes a real edge.
+  claim (result.verdict() is :violated)
+    == any tick, edge in edges { edge is :certain and judge(tick).verdict() is :violated }
+
   var findings = List<Finding>()
   for tick, edge in edges {
+    invariant are_in_order(findings)
+    invariant every finding in findings { finding.tick < tick }
+
     if edge is :absent { continue }
     outcome = judge(tick)
     if outcome is not :met {
@@ -112,5 +157,7 @@ fn at_each(edges: [Presence], judge: fn(Size) -> Outcome) -> Assessment {
     }
   }
 
-  Assessment { edges: edges.count(edge => edge is :certain), findings }
+  certain = edges.count(edge => edge is :certain)
+  prove (certain > 0) == edges.has(:certain)
+  Assessment { edges: certain, findings }
 }

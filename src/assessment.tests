@@ -1,4 +1,5 @@
 import ./document
+import ./edge { Edge }
 
 fn assessed(subject: Str, trigger: Str, rule: Str = "A low 2 before B rises") -> Assessment {
   parsed = document.parse("A {subject}\nB {trigger}\nrequire {rule}")

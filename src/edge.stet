@@ -55,14 +55,18 @@ pub fn Edge.at(self, wave: Wave, tick: Int) -> Presence {
 // Where a wave of `size` ticks has one kind of edge. The possible ones include the certain ones.
 pub data Edges { certain: Ticks, possible: Ticks, size: Size }
 
+pub spec fn Edge.is_listed_in(self, edges: Edges, values: [Value]) -> Bool {
+  edges.size == values.size
+    and every tick in edges.certain.list { @is_shown(values, tick) }
+    and every tick in edges.possible.list { @may_come(values, tick) }
+    and every tick in 0..values.size {
+      edges.certain.list.has(tick) == @is_shown(values, tick)
+        and edges.possible.list.has(tick) == @may_come(values, tick)
+    }
+}
+
 pub fn Edge.find_all(self, wave: Wave) -> Edges {
-  claim result.size == wave.values.size
-  claim every tick in result.certain.list { @is_shown(wave.values, tick) }
-  claim every tick in result.possible.list { @may_come(wave.values, tick) }
-  claim every tick in 0..wave.values.size {
-    result.certain.list.has(tick) == @is_shown(wave.values, tick)
-      and result.possible.list.has(tick) == @may_come(wave.values, tick)
-  }
+  claim @is_listed_in(result, wave.values)
 
   size = wave.values.size
   Edges {

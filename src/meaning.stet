@@ -50,7 +50,7 @@ spec fn overlap(is_own_edge: Bool) -> Int {
 }
 
 // `last` is the last tick that has to have the value.
-spec fn setup_holds(
+pub spec fn setup_holds(
   values: [Value],
   level: Level,
   needed: Int,
@@ -63,7 +63,7 @@ spec fn setup_holds(
   }
 }
 
-spec fn setup_fails(
+pub spec fn setup_fails(
   values: [Value],
   level: Level,
   needed: Int,
@@ -101,7 +101,7 @@ pub proof fn setup_is_right(
 }
 
 // `first` is the first tick that has to have the value.
-spec fn hold_holds(
+pub spec fn hold_holds(
   values: [Value],
   level: Level,
   needed: Int,
@@ -114,7 +114,7 @@ spec fn hold_holds(
   }
 }
 
-spec fn hold_fails(
+pub spec fn hold_fails(
   values: [Value],
   level: Level,
   needed: Int,
@@ -172,7 +172,13 @@ pub proof fn pulse_width_is_exact(
   claim timing.hold(wave, level, needed, start, is_own_edge: true, breaks).verdict() == expected
 }
 
-spec fn is_answered(answers: Ticks, limit: Int, edge: Int, earliest: Int, waits: [Size]) -> Bool {
+pub spec fn is_answered(
+  answers: Ticks,
+  limit: Int,
+  edge: Int,
+  earliest: Int,
+  waits: [Size],
+) -> Bool {
   any tick in answers.list { tick >= earliest and elapsed(edge, tick, waits) <= limit }
 }
 
@@ -200,7 +206,7 @@ pub proof fn response_is_right(
   claim if is_broken and waits.is_empty() { verdict is :violated }
 }
 
-proof fn unchanged(values: [Value], first: Int, last: Int) {
+pub proof fn unchanged(values: [Value], first: Int, last: Int) {
   require 0 <= first <= last < values.size
   require every tick in first + 1..=last { not changes_at(values, tick) }
   claim every tick in first..=last { values[tick] == values[first] }

@@ -15,7 +15,7 @@ pub data Requirement {
   ticks: Size,
   trigger: Size,
   edge: Edge,
-}
+} where ticks > 0 or demand is :response(_)
 
 pub fn Requirement.is_own_trigger(self) -> Bool { @subject == @trigger }
 

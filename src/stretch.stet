@@ -76,6 +76,13 @@ pub proof fn stretching_keeps_values(values: [Value], waits: [Size]) {
   if values.size > 0 { stretching_keeps_values(values[..values.size - 1], waits) }
 }
 
+pub proof fn no_waits_change_nothing(values: [Value]) {
+  claim stretched(values, []) == values
+  claim every tick in 0..=values.size { start_of(tick, []) == tick }
+
+  if values.size > 0 { no_waits_change_nothing(values[..values.size - 1]) }
+}
+
 pub proof fn stays_when_stretched(
   values: [Value],
   level: Level,

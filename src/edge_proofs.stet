@@ -1,0 +1,313 @@
+// Carries meaning.stet's proofs over to the terms of rules.stet, one edge at a time.
+import ./chart { Chart }
+import ./edge { Edge, Edges }
+import ./meaning { are_at, are_longer_than, changes_at, stays }
+import ./requirement { Requirement }
+import ./rules { always_fails_at, always_holds_at, fails_at, holds_at, subject_with, values_of }
+import ./stretch { Lengths, all_lasting, start_of, stretched, tick_of }
+import ./timing { Level, Verdict }
+import ./wave { Value }
+
+// Makes every break longer than the requirement's interval.
+pub spec fn long_waits(requirement: Requirement, chart: Chart) -> [Size] {
+  all_lasting(requirement.ticks + 1, chart.breaks)
+}
+
+// The lengths that help the most. More time helps a value to stay, and makes an answer late.
+pub spec fn best_waits(requirement: Requirement, chart: Chart) -> [Size] {
+  if requirement.demand is :response(_) { [] } else { long_waits(requirement, chart) }
+}
+
+pub spec fn is_inner_tick(requirement: Requirement, chart: Chart, tick: Int) -> Bool {
+  requirement.subject < chart.signals.size and 0 < tick < chart.columns.size
+}
+
+// Whether this is the verdict at one edge: passed or violated if all lengths agree on that.
+pub spec fn is_verdict_at(
+  requirement: Requirement,
+  chart: Chart,
+  edge: Int,
+  verdict: Verdict,
+) -> Bool {
+  (verdict is :passed) == always_holds_at(requirement, chart, edge)
+    and (verdict is :violated) == always_fails_at(requirement, chart, edge)
+}
+
+spec fn holds_with(waits: [Size], requirement: Requirement, chart: Chart, edge: Int) -> Bool {
+  holds_at(requirement, subject_with(waits, requirement, chart), start_of(edge, waits))
+}
+
+spec fn fails_with(waits: [Size], requirement: Requirement, chart: Chart, edge: Int) -> Bool {
+  fails_at(requirement, subject_with(waits, requirement, chart), start_of(edge, waits))
+}
+
+pub proof fn setup_is_exact(requirement: Requirement, level: Level, chart: Chart, edge: Size) {
+  require requirement.demand == :setup(level), is_inner_tick(requirement, chart, edge)
+
+  spec wave = chart.signals[requirement.subject].wave
+  spec is_own = requirement.is_own_trigger()
+  spec verdict = timing.setup(wave, level, requirement.ticks, edge, is_own, chart.breaks).verdict()
+  claim is_verdict_at(requirement, chart, edge, verdict)
+  claim if fails_with(best_waits(requirement, chart), requirement, chart, edge) {
+    verdict is :violated
+  }
+
+  prove every lengths: Lengths {
+    if are_at(lengths.waits, chart.breaks) {
+      is_bounded(lengths.waits, requirement, chart, edge, verdict)
+    }
+  } by {
+    meaning.setup_is_right(
+      wave, level, requirement.ticks, edge, is_own, chart.breaks, lengths.waits,
+    )
+    setup_agrees(requirement, level, wave.values, edge, lengths.waits)
+  }
+
+  bounds_give_verdict(requirement, chart, edge, verdict)
+}
+
+pub proof fn hold_is_exact(requirement: Requirement, level: Level, chart: Chart, edge: Size) {
+  require requirement.demand == :hold(level), is_inner_tick(requirement, chart, edge)
+
+  spec wave = chart.signals[requirement.subject].wave
+  spec is_own = requirement.is_own_trigger()
+  spec verdict = timing.hold(wave, level, requirement.ticks, edge, is_own, chart.breaks).verdict()
+  claim is_verdict_at(requirement, chart, edge, verdict)
+  claim if fails_with(best_waits(requirement, chart), requirement, chart, edge) {
+    verdict is :violated
+  }
+
+  prove every lengths: Lengths {
+    if are_at(lengths.waits, chart.breaks) {
+      is_bounded(lengths.waits, requirement, chart, edge, verdict)
+    }
+  } by {
+    meaning.hold_is_right(wave, level, requirement.ticks, edge, is_own, chart.breaks, lengths.waits)
+    hold_agrees(requirement, level, wave.values, edge, lengths.waits)
+  }
+
+  bounds_give_verdict(requirement, chart, edge, verdict)
+}
+
+pub spec fn are_answers_to(requirement: Requirement, chart: Chart, answers: Edges) -> Bool {
+  requirement.subject < chart.signals.size
+    and requirement.demand is :response(answer)
+    and answer.is_listed_in(answers, values_of(chart, requirement.subject))
+}
+
+pub proof fn response_is_exact(
+  requirement: Requirement,
+  answers: Edges,
+  chart: Chart,
+  edge: Size,
+  earliest: Size,
+) {
+  require are_answers_to(requirement, chart, answers), is_inner_tick(requirement, chart, edge)
+  require earliest == rules.window(requirement, edge).0
+
+  spec verdict = timing.response(answers, requirement.ticks, edge, earliest, chart.breaks).verdict()
+  claim is_verdict_at(requirement, chart, edge, verdict)
+
+  spec values = values_of(chart, requirement.subject)
+  prove (verdict is :violated) == fails_at(requirement, values, edge)
+  stretch.no_waits_change_nothing(values)
+  prove every lengths: Lengths {
+    if are_at(lengths.waits, chart.breaks) {
+      is_bounded(lengths.waits, requirement, chart, edge, verdict)
+    }
+  } by {
+    meaning.response_is_right(
+      answers, requirement.ticks, edge, earliest, chart.breaks, lengths.waits,
+    )
+    if requirement.demand is :response(answer) {
+      response_agrees(requirement, answer, answers, values, edge, lengths.waits)
+      if verdict is :violated {
+        late_stays_late(requirement, answer, values, edge, lengths.waits)
+      }
+    }
+  }
+
+  bounds_give_verdict(requirement, chart, edge, verdict)
+}
+
+// What meaning.stet's four claims say about one choice of lengths.
+spec fn is_bounded(
+  waits: [Size],
+  requirement: Requirement,
+  chart: Chart,
+  edge: Int,
+  verdict: Verdict,
+) -> Bool {
+  holds = holds_with(waits, requirement, chart, edge)
+  is_broken = fails_with(waits, requirement, chart, edge)
+  is_long = are_longer_than(waits, requirement.ticks, chart.breaks)
+  (is_best, is_worst) = if requirement.demand is :response(_) {
+    (waits.is_empty(), is_long)
+  } else {
+    (is_long, waits.is_empty())
+  }
+
+  match verdict {
+    :passed => holds and not (is_broken and is_best)
+    :violated => is_broken and not (holds and is_worst)
+    :undecided => not (holds and is_worst) and not (is_broken and is_best)
+  }
+}
+
+proof fn bounds_give_verdict(requirement: Requirement, chart: Chart, edge: Int, verdict: Verdict) {
+  require every lengths: Lengths {
+    if are_at(lengths.waits, chart.breaks) {
+      is_bounded(lengths.waits, requirement, chart, edge, verdict)
+    }
+  }
+
+  claim is_verdict_at(requirement, chart, edge, verdict)
+  claim if fails_with(best_waits(requirement, chart), requirement, chart, edge) {
+    verdict is :violated
+  }
+
+  spec short = Lengths { waits: [] }
+  spec long = Lengths { waits: long_waits(requirement, chart) }
+  prove is_bounded(short.waits, requirement, chart, edge, verdict)
+  prove is_bounded(long.waits, requirement, chart, edge, verdict)
+}
+
+proof fn setup_agrees(
+  requirement: Requirement,
+  level: Level,
+  values: [Value],
+  edge: Int,
+  waits: [Size],
+) {
+  require requirement.demand == :setup(level), 0 < edge < values.size
+
+  spec last = if requirement.is_own_trigger() { edge - 1 } else { edge }
+  spec subject = stretched(values, waits)
+  claim holds_at(requirement, subject, start_of(edge, waits))
+    == meaning.setup_holds(values, level, requirement.ticks, edge, last, waits)
+  claim fails_at(requirement, subject, start_of(edge, waits))
+    == meaning.setup_fails(values, level, requirement.ticks, edge, last, waits)
+
+  stretch.stretching_keeps_values(values, waits)
+  spec moments = rules.window(requirement, start_of(edge, waits))
+  spec first = tick_of(max(moments.0, 0), waits)
+  prove tick_of(moments.1, waits) == last
+  stretch.stays_when_stretched(values, level, max(moments.0, 0), moments.1, waits)
+  prove every tick in 0..=edge {
+    meaning.elapsed(tick, edge, waits) == start_of(edge, waits) - start_of(tick, waits)
+  } by {
+    stretch.starts_differ_by_elapsed(tick, edge, waits)
+  }
+
+  stays_unless_changed(values, level, first, last)
+}
+
+proof fn hold_agrees(
+  requirement: Requirement,
+  level: Level,
+  values: [Value],
+  edge: Int,
+  waits: [Size],
+) {
+  require requirement.demand == :hold(level), 0 < edge < values.size
+
+  spec first = if requirement.is_own_trigger() { edge } else { edge - 1 }
+  spec subject = stretched(values, waits)
+  claim holds_at(requirement, subject, start_of(edge, waits))
+    == meaning.hold_holds(values, level, requirement.ticks, edge, first, waits)
+  claim fails_at(requirement, subject, start_of(edge, waits))
+    == meaning.hold_fails(values, level, requirement.ticks, edge, first, waits)
+
+  stretch.stretching_keeps_values(values, waits)
+  spec moments = rules.window(requirement, start_of(edge, waits))
+  spec last_moment = min(moments.1, subject.size - 1)
+  spec last = tick_of(last_moment, waits)
+  prove tick_of(moments.0, waits) == first
+  stretch.stays_when_stretched(values, level, moments.0, last_moment, waits)
+  prove every tick in edge..=values.size {
+    meaning.elapsed(edge, tick, waits) == start_of(tick, waits) - start_of(edge, waits)
+  } by {
+    stretch.starts_differ_by_elapsed(edge, tick, waits)
+  }
+
+  stays_unless_changed(values, level, first, last)
+}
+
+proof fn stays_unless_changed(values: [Value], level: Level, first: Int, last: Int) {
+  require 0 <= first <= last < values.size
+  claim stays(values, level, first, last)
+    == (stays(values, level, first, first)
+      and every tick in first + 1..=last { not changes_at(values, tick) })
+  claim if stays(values, level, first, last) { stays(values, level, last, last) }
+  claim if stays(values, level, last, last)
+      and every tick in first + 1..=last { not changes_at(values, tick) } {
+    stays(values, level, first, last)
+  }
+
+  if every tick in first + 1..=last { not changes_at(values, tick) } {
+    meaning.unchanged(values, first, last)
+  }
+}
+
+proof fn response_agrees(
+  requirement: Requirement,
+  answer: Edge,
+  answers: Edges,
+  values: [Value],
+  edge: Int,
+  waits: [Size],
+) {
+  require requirement.demand == :response(answer), 0 < edge < values.size
+  require answer.is_listed_in(answers, values)
+
+  spec earliest = rules.window(requirement, edge).0
+  spec subject = stretched(values, waits)
+  claim holds_at(requirement, subject, start_of(edge, waits))
+    == meaning.is_answered(answers.certain, requirement.ticks, edge, earliest, waits)
+
+  prove every tick in edge..=values.size {
+    meaning.elapsed(edge, tick, waits) == start_of(tick, waits) - start_of(edge, waits)
+  } by {
+    stretch.starts_differ_by_elapsed(edge, tick, waits)
+  }
+
+  prove every tick in answers.certain.list { answer.is_shown(subject, start_of(tick, waits)) } by {
+    stretch.edges_when_stretched(answer, values, start_of(tick, waits), waits)
+  }
+
+  prove every moment in 0..subject.size {
+    if answer.is_shown(subject, moment) {
+      moment == start_of(tick_of(moment, waits), waits)
+        and answer.is_shown(values, tick_of(moment, waits))
+    }
+  } by {
+    stretch.edges_when_stretched(answer, values, moment, waits)
+  }
+}
+
+// An answer that is late when the breaks take no time is late however long they take.
+proof fn late_stays_late(
+  requirement: Requirement,
+  answer: Edge,
+  values: [Value],
+  edge: Int,
+  waits: [Size],
+) {
+  require requirement.demand == :response(answer), 0 < edge, fails_at(requirement, values, edge)
+  claim fails_at(requirement, stretched(values, waits), start_of(edge, waits))
+
+  stretch.stretching_keeps_values(values, waits)
+  spec moments = rules.window(requirement, start_of(edge, waits))
+  prove every moment in moments.0..=moments.1 {
+    not answer.may_come(stretched(values, waits), moment)
+  } by {
+    stretch.edges_when_stretched(answer, values, moment, waits)
+    spec tick = tick_of(moment, waits)
+    prove edge <= tick <= edge + requirement.ticks
+    if moment == start_of(tick, waits) {
+      prove not answer.may_come(values, tick)
+    } else {
+      prove not answer.may_come(values, tick + 1)
+    }
+  }
+}

@@ -1,0 +1,66 @@
+// What a whole requirement means. The first half is about signals with no breaks, and only looks at
+// their values tick by tick. The second tries that on every length of every break.
+//
+// assessment.stet claims to give these answers. They share no logic with it, and must stay so.
+import ./chart { Chart }
+import ./meaning { are_at, stays }
+import ./requirement { Requirement }
+import ./stretch { Lengths, start_of, stretched }
+import ./wave { Value }
+
+// The ticks that a requirement looks at, for an edge at this tick. Another signal's edge is a race,
+// so a value has to cover a tick on the far side of it too. And an edge can't answer itself.
+pub spec fn window(requirement: Requirement, edge: Int) -> (Int, Int) {
+  is_own = requirement.subject == requirement.trigger
+  match requirement.demand {
+    :setup(_) => (edge - requirement.ticks, if is_own { edge - 1 } else { edge })
+    :hold(_) => (if is_own { edge } else { edge - 1 }, edge + requirement.ticks - 1)
+    :response(_) => (if is_own { edge + 1 } else { edge }, edge + requirement.ticks)
+  }
+}
+
+// The subject is drawn doing what is asked.
+pub spec fn holds_at(requirement: Requirement, subject: [Value], edge: Int) -> Bool {
+  (first, last) = window(requirement, edge)
+  match requirement.demand {
+    :setup(level) | :hold(level) => stays(subject, level, first, last)
+    :response(answer) => any tick in first..=last { answer.is_shown(subject, tick) }
+  }
+}
+
+// What is drawn breaks the requirement, whatever happens outside the chart.
+pub spec fn fails_at(requirement: Requirement, subject: [Value], edge: Int) -> Bool {
+  (first, last) = window(requirement, edge)
+  match requirement.demand {
+    :setup(level) | :hold(level) =>
+      not stays(subject, level, max(first, 0), min(last, subject.size - 1))
+    :response(answer) => last < subject.size
+      and every tick in first..=last { not answer.may_come(subject, tick) }
+  }
+}
+
+pub spec fn values_of(chart: Chart, signal: Int) -> [Value] {
+  if chart.signals.get(signal) is some(found) { found.wave.values } else { [] }
+}
+
+pub spec fn subject_with(waits: [Size], requirement: Requirement, chart: Chart) -> [Value] {
+  stretched(values_of(chart, requirement.subject), waits)
+}
+
+pub spec fn always_holds_at(requirement: Requirement, chart: Chart, tick: Int) -> Bool {
+  every lengths: Lengths {
+    waits = lengths.waits
+    if are_at(waits, chart.breaks) {
+      holds_at(requirement, subject_with(waits, requirement, chart), start_of(tick, waits))
+    }
+  }
+}
+
+pub spec fn always_fails_at(requirement: Requirement, chart: Chart, tick: Int) -> Bool {
+  every lengths: Lengths {
+    waits = lengths.waits
+    if are_at(waits, chart.breaks) {
+      fails_at(requirement, subject_with(waits, requirement, chart), start_of(tick, waits))
+    }
+  }
+}
