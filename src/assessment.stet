@@ -5,6 +5,7 @@ import ./edge_proofs { are_answers_to }
 import ./requirement { Requirement }
 import ./rules { always_fails_at, always_holds_at }
 import ./timing { Level, Outcome, Verdict }
+import ./verdict_proofs
 
 // A place where a requirement didn't pass. If it isn't certain, there may be no edge there at all.
 pub data Finding { tick: Size, is_certain: Bool, outcome: Outcome }
@@ -32,6 +33,9 @@ pub fn Assessment.verdict(self) -> Verdict {
 pub fn assess(requirement: Requirement, chart: Chart) -> Assessment {
   spec drawn = rules.values_of(chart, requirement.trigger)
 
+  // A requirement is violated exactly when it fails however long each break is.
+  claim (result.verdict() is :violated) == rules.is_always_violated(requirement, chart)
+
   // A violation is found at just the certain edges that fail however long each break is.
   claim every tick in 0..chart.columns.size {
     (any finding in result.findings { finding.tick == tick and finding.is_violation() })
@@ -51,6 +55,7 @@ pub fn assess(requirement: Requirement, chart: Chart) -> Assessment {
   subject = chart.signals[requirement.subject].wave
   trigger = chart.signals[requirement.trigger].wave
   edges = List.filled_by(trigger.values.size, tick => requirement.edge.at(trigger, tick))
+  proof verdict_proofs.one_edge_decides_a_violation(requirement, chart)
   match requirement.demand {
     :setup(level) => at_each(edges, tick => judge_setup(requirement, level, chart, tick))
     :hold(level) => at_each(edges, tick => judge_hold(requirement, level, chart, tick))

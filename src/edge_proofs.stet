@@ -37,7 +37,7 @@ spec fn holds_with(waits: [Size], requirement: Requirement, chart: Chart, edge: 
   holds_at(requirement, subject_with(waits, requirement, chart), start_of(edge, waits))
 }
 
-spec fn fails_with(waits: [Size], requirement: Requirement, chart: Chart, edge: Int) -> Bool {
+pub spec fn fails_with(waits: [Size], requirement: Requirement, chart: Chart, edge: Int) -> Bool {
   fails_at(requirement, subject_with(waits, requirement, chart), start_of(edge, waits))
 }
 
@@ -128,6 +128,22 @@ pub proof fn response_is_exact(
   }
 
   bounds_give_verdict(requirement, chart, edge, verdict)
+}
+
+pub proof fn best_waits_decide(requirement: Requirement, chart: Chart, edge: Size) {
+  require is_inner_tick(requirement, chart, edge)
+  require fails_with(best_waits(requirement, chart), requirement, chart, edge)
+  claim always_fails_at(requirement, chart, edge)
+
+  spec values = values_of(chart, requirement.subject)
+  if requirement.demand is :setup(level) { setup_is_exact(requirement, level, chart, edge) }
+  if requirement.demand is :hold(level) { hold_is_exact(requirement, level, chart, edge) }
+  if requirement.demand is :response(answer) {
+    stretch.no_waits_change_nothing(values)
+    prove every lengths: Lengths { fails_with(lengths.waits, requirement, chart, edge) } by {
+      late_stays_late(requirement, answer, values, edge, lengths.waits)
+    }
+  }
 }
 
 // What meaning.stet's four claims say about one choice of lengths.

@@ -47,6 +47,10 @@ pub spec fn subject_with(waits: [Size], requirement: Requirement, chart: Chart) 
   stretched(values_of(chart, requirement.subject), waits)
 }
 
+pub spec fn trigger_with(waits: [Size], requirement: Requirement, chart: Chart) -> [Value] {
+  stretched(values_of(chart, requirement.trigger), waits)
+}
+
 pub spec fn always_holds_at(requirement: Requirement, chart: Chart, tick: Int) -> Bool {
   every lengths: Lengths {
     waits = lengths.waits
@@ -61,6 +65,26 @@ pub spec fn always_fails_at(requirement: Requirement, chart: Chart, tick: Int) -
     waits = lengths.waits
     if are_at(waits, chart.breaks) {
       fails_at(requirement, subject_with(waits, requirement, chart), start_of(tick, waits))
+    }
+  }
+}
+
+// It fails at an edge that is certain.
+pub spec fn is_violated(requirement: Requirement, subject: [Value], trigger: [Value]) -> Bool {
+  any tick in 0..trigger.size {
+    requirement.edge.is_shown(trigger, tick) and fails_at(requirement, subject, tick)
+  }
+}
+
+pub spec fn is_always_violated(requirement: Requirement, chart: Chart) -> Bool {
+  every lengths: Lengths {
+    waits = lengths.waits
+    if are_at(waits, chart.breaks) {
+      is_violated(
+        requirement,
+        subject_with(waits, requirement, chart),
+        trigger_with(waits, requirement, chart),
+      )
     }
   }
 }
