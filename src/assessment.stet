@@ -31,9 +31,13 @@ pub fn Assessment.verdict(self) -> Verdict {
 }
 
 pub fn assess(requirement: Requirement, chart: Chart) -> Assessment {
+  require requirement.subject < chart.signals.size, requirement.trigger < chart.signals.size
+
   spec drawn = rules.values_of(chart, requirement.trigger)
 
-  // A requirement is violated exactly when it fails however long each break is.
+  // A requirement is passed exactly when it holds however long each break is, and violated exactly
+  // when it fails however long each is.
+  claim (result.verdict() is :passed) == rules.is_always_met(requirement, chart)
   claim (result.verdict() is :violated) == rules.is_always_violated(requirement, chart)
 
   // A violation is found at just the certain edges that fail however long each break is.
@@ -42,25 +46,31 @@ pub fn assess(requirement: Requirement, chart: Chart) -> Assessment {
       == (requirement.edge.is_shown(drawn, tick) and always_fails_at(requirement, chart, tick))
   }
 
-  // No edge goes unchecked, and nothing is found where there can't be one.
+  // No edge goes unchecked, and nothing is found at one that always passes, unless that's for the
+  // edges in a break beside it.
   claim every tick in 0..chart.columns.size {
     if requirement.edge.may_come(drawn, tick) and not always_holds_at(requirement, chart, tick) {
       any finding in result.findings { finding.tick == tick }
     }
   }
 
-  claim every finding in result.findings { requirement.edge.may_come(drawn, finding.tick) }
+  claim every finding in result.findings {
+    requirement.edge.may_come(drawn, finding.tick)
+      and (not always_holds_at(requirement, chart, finding.tick)
+        or verdict_proofs.stands_for_hidden(requirement, chart, finding.tick))
+  }
+
   claim are_in_order(result.findings)
 
-  subject = chart.signals[requirement.subject].wave
   trigger = chart.signals[requirement.trigger].wave
   edges = List.filled_by(trigger.values.size, tick => requirement.edge.at(trigger, tick))
+  proof verdict_proofs.drawn_edges_decide_a_pass(requirement, chart)
   proof verdict_proofs.one_edge_decides_a_violation(requirement, chart)
   match requirement.demand {
     :setup(level) => at_each(edges, tick => judge_setup(requirement, level, chart, tick))
     :hold(level) => at_each(edges, tick => judge_hold(requirement, level, chart, tick))
     :response(answer) => {
-      answers = answer.find_all(subject)
+      answers = answer.find_all(chart.signals[requirement.subject].wave)
       at_each(edges, tick => judge_response(requirement, answers, chart, tick))
     }
   }
@@ -115,10 +125,14 @@ fn judge_response(requirement: Requirement, answers: Edges, chart: Chart, tick: 
 spec fn is_outcome_at(requirement: Requirement, chart: Chart, tick: Int, outcome: Outcome) -> Bool {
   verdict = if outcome is :hidden_in_break { Verdict.passed } else { outcome.verdict() }
   edge_proofs.is_verdict_at(requirement, chart, tick, verdict)
+    and (outcome is :hidden_in_break)
+      == (verdict is :passed and verdict_proofs.stands_for_hidden(requirement, chart, tick))
 }
 
 // Whether a break comes just before this tick, and the trigger may have edges during it.
 fn break_hides_edges(requirement: Requirement, chart: Chart, tick: Int) -> Bool {
+  claim result == verdict_proofs.hides_edges(requirement, chart, tick)
+
   chart.signals[requirement.trigger].wave.values[tick - 1] is :unknown
     and requirement.edge is not :settles
     and chart.breaks.first_from(tick) == tick

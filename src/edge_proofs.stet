@@ -33,7 +33,7 @@ pub spec fn is_verdict_at(
     and (verdict is :violated) == always_fails_at(requirement, chart, edge)
 }
 
-spec fn holds_with(waits: [Size], requirement: Requirement, chart: Chart, edge: Int) -> Bool {
+pub spec fn holds_with(waits: [Size], requirement: Requirement, chart: Chart, edge: Int) -> Bool {
   holds_at(requirement, subject_with(waits, requirement, chart), start_of(edge, waits))
 }
 

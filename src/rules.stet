@@ -1,7 +1,7 @@
-// What a whole requirement means. The first half is about signals with no breaks, and only looks at
-// their values tick by tick. The second tries that on every length of every break.
+// What a whole requirement means. `holds_at` and `fails_at` are about a signal with no breaks, and
+// only look at its values tick by tick. The rest tries those on every length of every break.
 //
-// assessment.stet claims to give these answers. They share no logic with it, and must stay so.
+// assessment.stet claims to give these answers, so they mustn't call the code that finds them.
 import ./chart { Chart }
 import ./meaning { are_at, stays }
 import ./requirement { Requirement }
@@ -69,22 +69,33 @@ pub spec fn always_fails_at(requirement: Requirement, chart: Chart, tick: Int) -
   }
 }
 
-// It fails at an edge that is certain.
-pub spec fn is_violated(requirement: Requirement, subject: [Value], trigger: [Value]) -> Bool {
+// With these lengths, there's a certain edge, and the requirement holds wherever there may be one.
+pub spec fn is_met_with(waits: [Size], requirement: Requirement, chart: Chart) -> Bool {
+  subject = subject_with(waits, requirement, chart)
+  trigger = trigger_with(waits, requirement, chart)
+  (any tick in 0..trigger.size { requirement.edge.is_shown(trigger, tick) })
+    and every tick in 0..trigger.size {
+      if requirement.edge.may_come(trigger, tick) { holds_at(requirement, subject, tick) }
+    }
+}
+
+// With these lengths, the requirement fails at a certain edge.
+pub spec fn is_violated_with(waits: [Size], requirement: Requirement, chart: Chart) -> Bool {
+  subject = subject_with(waits, requirement, chart)
+  trigger = trigger_with(waits, requirement, chart)
   any tick in 0..trigger.size {
     requirement.edge.is_shown(trigger, tick) and fails_at(requirement, subject, tick)
   }
 }
 
+pub spec fn is_always_met(requirement: Requirement, chart: Chart) -> Bool {
+  every lengths: Lengths {
+    if are_at(lengths.waits, chart.breaks) { is_met_with(lengths.waits, requirement, chart) }
+  }
+}
+
 pub spec fn is_always_violated(requirement: Requirement, chart: Chart) -> Bool {
   every lengths: Lengths {
-    waits = lengths.waits
-    if are_at(waits, chart.breaks) {
-      is_violated(
-        requirement,
-        subject_with(waits, requirement, chart),
-        trigger_with(waits, requirement, chart),
-      )
-    }
+    if are_at(lengths.waits, chart.breaks) { is_violated_with(lengths.waits, requirement, chart) }
   }
 }
