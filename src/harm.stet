@@ -1,0 +1,108 @@
+// Verdicts that would mislead an author, and proofs that `assess` never gives them. These speak of
+// the chart as it's drawn, so a mistake in rules.stet's definitions can't hide one.
+import ./assessment { assess }
+import ./chart { Chart }
+import ./edge_proofs
+import ./meaning { changes_at, stays }
+import ./requirement { Requirement }
+import ./rules { values_of }
+import ./stretch { Lengths }
+import ./timing { Level }
+import ./verdict_proofs { names_signals }
+
+// Nothing is passed or violated unless the trigger really changes.
+pub proof fn a_decision_takes_a_change(requirement: Requirement, chart: Chart) {
+  require names_signals(requirement, chart)
+
+  spec trigger = values_of(chart, requirement.trigger)
+  claim if assess(requirement, chart).verdict() is not :undecided {
+    any tick in 0..trigger.size { changes_at(trigger, tick) }
+  }
+
+  without_waits(requirement, chart)
+}
+
+// A signal never passes as steady, high or low if it's unknown or not drawn in the interval of any
+// edge, even one that is only possible.
+pub proof fn unknown_is_never_steady(requirement: Requirement, chart: Chart, edge: Int) {
+  require names_signals(requirement, chart)
+  require requirement.edge.may_come(values_of(chart, requirement.trigger), edge)
+
+  spec subject = values_of(chart, requirement.subject)
+  spec is_passed = assess(requirement, chart).verdict() is :passed
+  claim if is_passed and requirement.demand is :setup(_) {
+    every tick in edge - requirement.ticks..edge {
+      subject.get(tick) is some(value) and value is not :unknown
+    }
+  }
+
+  claim if is_passed and requirement.demand is :hold(_) {
+    every tick in edge..edge + requirement.ticks {
+      subject.get(tick) is some(value) and value is not :unknown
+    }
+  }
+
+  without_waits(requirement, chart)
+}
+
+// A signal that changes on the very tick of another's edge is never steady for it.
+pub proof fn a_race_is_violated(requirement: Requirement, chart: Chart, edge: Int) {
+  require names_signals(requirement, chart), requirement.subject != requirement.trigger
+  require requirement.demand is not :response(_)
+  require requirement.edge.is_shown(values_of(chart, requirement.trigger), edge)
+  require changes_at(values_of(chart, requirement.subject), edge)
+  claim assess(requirement, chart).verdict() is :violated
+
+  if requirement.demand is :setup(level) {
+    edge_proofs.setup_is_exact(requirement, level, chart, edge)
+  }
+
+  if requirement.demand is :hold(level) {
+    edge_proofs.hold_is_exact(requirement, level, chart, edge)
+  }
+}
+
+// A pulse with no break in it is marked as a violation exactly when it's too narrow, measured from
+// either end.
+pub proof fn only_a_narrow_pulse_is_marked(
+  requirement: Requirement,
+  chart: Chart,
+  level: Level,
+  start: Size,
+  end: Size,
+) {
+  spec values = values_of(chart, requirement.subject)
+  spec edge = if requirement.demand is :setup(_) { end } else { start }
+
+  require names_signals(requirement, chart), requirement.subject == requirement.trigger
+  require requirement.demand == :setup(level) or requirement.demand == :hold(level)
+  require changes_at(values, start), changes_at(values, end), stays(values, level, start, end - 1)
+  require requirement.edge.is_shown(values, edge)
+  require not any tick in chart.breaks.list { start < tick <= end }
+
+  claim (any finding in assess(requirement, chart).findings {
+    finding.tick == edge and finding.is_violation()
+  }) == (end - start < requirement.ticks)
+
+  spec wave = chart.signals[requirement.subject].wave
+  meaning.pulse_width_is_exact(wave, level, requirement.ticks, start, end, chart.breaks)
+  if requirement.demand is :setup(_) {
+    edge_proofs.setup_is_exact(requirement, level, chart, edge)
+  } else {
+    edge_proofs.hold_is_exact(requirement, level, chart, edge)
+  }
+}
+
+proof fn without_waits(requirement: Requirement, chart: Chart) {
+  claim rules.subject_with([], requirement, chart) == values_of(chart, requirement.subject)
+  claim rules.trigger_with([], requirement, chart) == values_of(chart, requirement.trigger)
+  claim if rules.is_always_met(requirement, chart) { rules.is_met_with([], requirement, chart) }
+  claim if rules.is_always_violated(requirement, chart) {
+    rules.is_violated_with([], requirement, chart)
+  }
+
+  spec short = Lengths { waits: [] }
+  prove meaning.are_at(short.waits, chart.breaks)
+  stretch.no_waits_change_nothing(values_of(chart, requirement.subject))
+  stretch.no_waits_change_nothing(values_of(chart, requirement.trigger))
+}
