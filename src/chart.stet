@@ -15,6 +15,12 @@ pub type Chart {
   first_row: Row,
 }
   claim is_layout_of(@first_row, @columns, @breaks)
+
+  // No two ticks share a column, so nor can two marks.
+  claim every tick, column in @columns {
+    column < @first_row.start + @first_row.cells.size
+      and every earlier in 0..tick { @columns[earlier] < column }
+  }
   claim every signal in @signals { signal.wave.values.size == @columns.size }
 
 // The tick that a cell shows. For a break mark, it's the tick that comes after the break.

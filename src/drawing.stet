@@ -28,17 +28,34 @@ fn ruler(chart: Chart) -> Text {
 }
 
 fn marks(findings: [Finding], chart: Chart) -> Text {
+  claim result.size == chart.width() and is_marked(result, findings, chart)
+
   var line = ""
-  for finding in findings {
+  for index, finding in findings {
+    invariant line.size <= chart.width() and is_marked(line, findings[..index], chart)
+
     write_at(edit line, chart.columns[finding.tick], "{finding.mark()}")
   }
 
-  line.pad_end(chart.width())
+  write_at(edit line, chart.width(), "")
+  line
+}
+
+// Each finding's column has its mark, and every other column is blank.
+spec fn is_marked(line: [u8], findings: [Finding], chart: Chart) -> Bool {
+  (every finding in findings {
+    chart.columns.get(finding.tick) is some(column)
+      and line.get(column) == if finding.is_violation() { '^' } else { '?' }
+  })
+    and every column, symbol in line {
+      symbol == ' ' or any finding in findings { chart.columns.get(finding.tick) == column }
+    }
 }
 
 // The line is ASCII, so its size is its width.
 fn write_at(edit line: Text, column: Size, text: Str) {
   require line.size <= column
+  claim line == old line + repeated_byte(' ', column - (old line).size) + text
 
   line += " ".repeat(column - line.size)
   line += text
