@@ -40,4 +40,7 @@
 - One answer may serve several edges in a `within` requirement, but no edge answers itself.
 - A signal may have edges during a break in which it's unknown, and no pulse width passes at those.
   So `_‾‾x~` leaves `A steady 1 before A changes` undecided, though `_‾‾x` passes.
+- Edges in a break have no column, so their `?` goes on the edges drawn beside the break: on both
+  for `within`, and for a pulse width only if neither has a mark already.
+- A row is reprinted with its comment, but without spaces at its end. Other lines aren't reprinted.
 - Only the first mistake in the input is reported, and those in rows come first.

@@ -1,5 +1,7 @@
 // These tests run the real main on a simulated machine.
+import random
 import server/scenarios { CommandResult, run_command, write_file }
+import ./samples
 
 fn with_tool(scene: fn()) { scenarios.run(main, autostart: false, scene) }
 
@@ -66,6 +68,23 @@ test "a wrong command line exits with 2, which no verdict does" with scenarios {
     expect run_command("a b")
       == refusal("too many arguments for [FILE]: expected at most 1 (see --help)")
   })
+}
+
+test "a random file gets the model's transitions, marks, verdicts and exit code" with scenarios {
+  set_time_limit(120s)
+  var rng = random.new(each(1..=4)), exit_codes = Map<Int, Int>()
+  with_tool(() => {
+    for _ in 0..1000 {
+      sample = samples.random_sample(edit rng)
+      found = run_command("", sample.input)
+      expect (sample.input, found.stderr) == (sample.input, "")
+      expect samples.without_wording(found.stdout) == sample.report
+      expect found.exit_code == sample.exit_code
+      exit_codes.increment(found.exit_code)
+    }
+  })
+
+  expect exit_codes.size == 3 and exit_codes.values().all(count => count > 100)
 }
 
 fn expect_report(input: Str, exit_code: u8, stdout: Str) {

@@ -6,12 +6,12 @@ import ./assessment
 import ./document
 import ./report
 
-type Truth = yes | maybe | no
+pub type Truth = yes | maybe | no
 
 // The subject is A. `wanted` is a level, or an edge if the kind is "within".
-data Rule { kind: Text, wanted: Text, ticks: Int, is_own_trigger: Bool, edge: Text }
+pub data Rule { kind: Text, wanted: Text, ticks: Int, is_own_trigger: Bool, edge: Text }
 
-fn has_edge(row: [u8], edge: Str, tick: Int) -> Truth {
+pub fn has_edge(row: [u8], edge: Str, tick: Int) -> Truth {
   if tick == 0 { return :no }
   if tick >= row.size { return :maybe }
   pair = (row[tick - 1], row[tick])
@@ -26,7 +26,7 @@ fn has_edge(row: [u8], edge: Str, tick: Int) -> Truth {
   if edge != "settles" and (pair.0 == 'x' or pair.1 == 'x') { :maybe } else { :no }
 }
 
-fn holds_at(rule: Rule, row: [u8], tick: Int) -> Truth {
+pub fn holds_at(rule: Rule, row: [u8], tick: Int) -> Truth {
   if rule.kind == "within" {
     var answers = List.filled_by(rule.ticks + 1, delay => has_edge(row, rule.wanted, tick + delay))
     if rule.is_own_trigger { answers[0] = :no }
@@ -48,7 +48,7 @@ fn holds_at(rule: Rule, row: [u8], tick: Int) -> Truth {
   if shown.size == width { :yes } else { :maybe }
 }
 
-fn verdict_without_breaks(rule: Rule, subject: [u8], trigger: [u8]) -> Text {
+pub fn verdict_without_breaks(rule: Rule, subject: [u8], trigger: [u8]) -> Text {
   var has_any_edge = false, has_doubt = false
   for tick in 0..trigger.size {
     edge = has_edge(trigger, rule.edge, tick)
@@ -109,7 +109,7 @@ fn transitions(first: [u8], second: [u8]) -> List<Text> {
   lines
 }
 
-fn pick(edit rng: random.Rng, words: Str) -> Text {
+pub fn pick(edit rng: random.Rng, words: Str) -> Text {
   choices = words.words().list()
   choices[rng.below(choices.size)]
 }

@@ -1,0 +1,304 @@
+// Makes up whole input files, in every notation, along with the report that each should get. Rows
+// have a letter for each tick, as in model.tests, which says what holds once there are no breaks.
+import random
+import ./model { Rule, has_edge, holds_at, pick }
+
+// `report` has only the start of each reason, such as "  ^ tick 4".
+pub data Sample { input: Text, report: Text, exit_code: Int }
+
+// `break_marks` counts those before each tick, and its last item those after the last tick.
+data Layout { start: Int, size: Int, break_marks: List<Int> }
+
+fn Layout.column(self, tick: Int) -> Int { @start + tick + @break_marks[..tick + 1].sum() }
+
+data Name { text: Text, width: Int }
+
+const names: List<Name> = [
+  Name { text: "A", width: 1 },
+  Name { text: "a", width: 1 },
+  Name { text: "/CS", width: 3 },
+  Name { text: "時計", width: 4 },
+  Name { text: "high", width: 4 },
+  Name { text: "DATA[7]", width: 7 },
+]
+
+data Row { name: Name, values: List<u8>, line: Text }
+data Check { rule: Rule, subject: Int, trigger: Int, text: Text }
+
+fn sometimes(edit rng: random.Rng, text: Str) -> Text {
+  if rng.below(2) == 0 { text } else { "" }
+}
+
+fn random_layout(edit rng: random.Rng) -> Layout {
+  size = 1 + rng.below(24)
+  var break_marks = List.filled(size + 1, 0)
+  for _ in 0..rng.below(4) {
+    // Breaks matter most at the ends, and beside the first tick.
+    anywhere = rng.below(size + 1)
+    break_marks[[0, 1, size, anywhere, anywhere, anywhere][rng.below(6)]] += 1
+  }
+
+  Layout { start: 11 + rng.below(3), size, break_marks }
+}
+
+// Returns what is typed for each tick of one value. A wide letter leaves the next tick empty.
+fn random_symbols(edit rng: random.Rng, value: u8, width: Int, is_new: Bool) -> List<Text> {
+  if value is '0' | '1' {
+    (level, slope) = if value == '0' { ("_", `\`) } else { ("‾ ¯ -", "/") }
+    var symbols = List.filled_by(width, _ => pick(edit rng, level))
+    if is_new and rng.below(2) == 0 { symbols[0] = slope }
+    return symbols
+  }
+
+  if value == 'x' and (width < 3 or rng.below(2) == 0) {
+    return List.filled_by(width, _ => pick(edit rng, "x X ?"))
+  }
+
+  (open, padding, close) = if rng.below(2) == 0 { ("<", "=", ">") } else { ("[", " ", "]") }
+  var symbols: List<Text> = [open]
+  match value {
+    'A' => symbols.push("A")
+    'B' => symbols.append(["値", ""])
+    else => symbols.push(pick(edit rng, "x X ?"))
+  }
+
+  symbols.grow_to(width - 1, padding)
+  symbols.push(close)
+  symbols
+}
+
+fn random_row(edit rng: random.Rng, name: Name, layout: Layout) -> Row {
+  var values = List<u8>(), symbols = List<Text>()
+  while values.size < layout.size {
+    width = min(1 + rng.below(1 + rng.below(12)), layout.size - values.size)
+    var choices = "0 0 0 1 1 1 x"
+    if width >= 3 { choices += " A" }
+    if width >= 4 and layout.break_marks[values.size + 2] == 0 { choices += " B" }
+    value = pick(edit rng, choices)[0]
+    symbols.append(random_symbols(edit rng, value, width, is_new: values.last() != value))
+    values.grow_by(width, value)
+  }
+
+  indent = sometimes(edit rng, "  ")
+  colon = sometimes(edit rng, ":")
+  var line = indent + name.text + colon
+  line += " ".repeat(layout.start - indent.size - name.width - colon.size)
+  for tick, count in layout.break_marks {
+    for _ in 0..count { line += pick(edit rng, "~ ≈") }
+    if tick < layout.size { line += symbols[tick] }
+  }
+
+  Row { name, values, line: line + sometimes(edit rng, "  # _‾ ^ ?") }
+}
+
+fn random_check(edit rng: random.Rng, rows: [Row]) -> Check {
+  edges = "rises falls changes settles"
+  subject = rng.below(rows.size)
+  trigger = rng.below(rows.size)
+  kind = pick(edit rng, "before after within")
+  wanted = pick(edit rng, if kind == "within" { edges } else { "steady steady high low" })
+  ticks = rng.below([2, 4, 8, 30][rng.below(4)]) + if kind == "within" { 0 } else { 1 }
+  rule = Rule {
+    kind,
+    wanted,
+    ticks,
+    is_own_trigger: subject == trigger,
+    edge: pick(edit rng, edges),
+  }
+
+  unit = pick(edit rng, "tick ticks")
+  interval = "{ticks}{sometimes(edit rng, " {unit}")}"
+  demand = if kind == "within" {
+    "{wanted} within {interval} after"
+  } else if kind == "before" and wanted == "steady" and rng.below(2) == 0 {
+    if ticks == 1 { "settles before" } else { "settles {interval} before" }
+  } else {
+    "{wanted} {sometimes(edit rng, "for ")}{interval} {kind}"
+  }
+
+  text = "{rows[subject].name.text} {demand} {rows[trigger].name.text} {rule.edge}"
+  Check { rule, subject, trigger, text }
+}
+
+// Returns every way to give each break one of these lengths, as the tick that each moment shows.
+fn timelines(layout: Layout, lengths: [Int]) -> List<List<Int>> {
+  var all: List<List<Int>> = [[]]
+  for tick in 0..layout.size {
+    waits: List<Int> = if layout.break_marks[tick + 1] > 0 { copy lengths } else { [0] }
+    all = all.flat_map(earlier => waits.map(wait => earlier + List.filled(1 + wait, tick)))
+  }
+
+  all
+}
+
+// `marks` has a '^', a '?' or a space for each tick.
+data Judged { verdict: Text, marks: List<u8> }
+
+fn judge(check: Check, rows: [Row], layout: Layout) -> Judged {
+  rule = check.rule
+  var verdicts = Set<Text>(), unsafe_breaks = Set<Int>()
+  var may_not_pass = Set<Int>(), may_not_fail = Set<Int>()
+  for timeline in timelines(layout, [0, 1, rule.ticks + 2]) {
+    subject = timeline.map(tick => rows[check.subject].values[tick])
+    trigger = timeline.map(tick => rows[check.trigger].values[tick])
+    verdicts.add(model.verdict_without_breaks(rule, subject, trigger))
+    for moment, tick in timeline {
+      edge = has_edge(trigger, rule.edge, moment)
+      if edge is :no { continue }
+      holds = holds_at(rule, subject, moment)
+      if timeline[moment - 1] == tick {
+        if holds is not :yes { unsafe_breaks.add(tick + 1) }
+      } else {
+        if holds is not :yes { may_not_pass.add(tick) }
+        if holds is not :no or edge is not :yes { may_not_fail.add(tick) }
+      }
+    }
+  }
+
+  var marks = List.filled(layout.size, u8(' '))
+  for tick in may_not_pass {
+    marks[tick] = if may_not_fail.has(tick) { '?' } else { '^' }
+  }
+
+  // An edge in a break has no column, so it's marked beside the break, as NOTES.md says.
+  for after in unsafe_breaks {
+    beside = [after - 1, after].filter(tick => 0 < tick < layout.size)
+    if rule.kind != "within" and beside.any(tick => may_not_pass.has(tick)) { continue }
+    for tick in beside {
+      if marks[tick] == ' ' { marks[tick] = '?' }
+    }
+  }
+
+  Judged { verdict: if verdicts.size == 1 { verdicts.keys()[0] } else { "undecided" }, marks }
+}
+
+table word(value: u8) -> Str {
+  '0'  => "low"
+  '1'  => "high"
+  'A'  => "<A>"
+  'B'  => "<値>"
+  else => "unknown"
+}
+
+fn transitions(rows: [Row], layout: Layout) -> Text {
+  changing = rows.filter(row => row.values.any(value => value != row.values[0]))
+  width = max(changing.map(row => row.name.width).max() else 0, "signal".size)
+  var lines = ""
+  for tick, count in layout.break_marks {
+    if count > 0 {
+      lines += "   ~  {" ".repeat(width)}  (a wait of unspecified length)\n"
+    }
+
+    if not (0 < tick < layout.size) { continue }
+    for row in rows {
+      if row.values[tick - 1] == row.values[tick] { continue }
+      lines += "{"{tick}".pad_start(4)}  {row.name.text}{" ".repeat(width - row.name.width)}  "
+      lines += "{word(row.values[tick - 1])} -> {word(row.values[tick])}\n"
+    }
+  }
+
+  if lines.is_empty() { return "No signal changes.\n" }
+  "tick  {"signal".pad_end(width)}  change\n{lines}"
+}
+
+fn marked_chart(rows: [Row], layout: Layout, checks: [Check], results: [Judged]) -> Text {
+  var text = ""
+  for tick in 0..layout.size by 5 { text = text.pad_end(layout.column(tick)) + "{tick}" }
+  text += "\n"
+  for position, row in rows {
+    text += "{row.line}\n"
+    for index, result in results {
+      if checks[index].subject != position or result.marks.all(mark => mark == ' ') { continue }
+      var line = List.filled(layout.column(layout.size), u8(' '))
+      for tick, mark in result.marks { line[layout.column(tick)] = mark }
+      text += "{line.utf8_lossy()}  R{index + 1}\n"
+    }
+  }
+
+  text
+}
+
+// A run of marks at edges that are only possible gets one line.
+fn places(check: Check, trigger: [u8], marks: [u8]) -> Text {
+  edges = List.filled_by(marks.size, tick => has_edge(trigger, check.rule.edge, tick))
+  var text = "", tick = 0
+  if not edges.has(:yes) { text += "  ? the chart never shows\n" }
+  while tick < marks.size {
+    first = tick
+    tick += 1
+    if marks[first] == ' ' { continue }
+    while tick < marks.size
+        and marks[tick] == '?'
+        and edges[first..tick + 1].all(edge => edge is :maybe) {
+      tick += 1
+    }
+
+    place = if tick == first + 1 { "tick {first}" } else { "ticks {first}-{tick - 1}" }
+    text += "  {Char(marks[first])} {place}\n"
+  }
+
+  text
+}
+
+fn verdicts(rows: [Row], checks: [Check], results: [Judged]) -> Text {
+  if checks.is_empty() { return "There are no requirements to check.\n" }
+
+  var text = ""
+  for index, check in checks {
+    text += "R{index + 1} {results[index].verdict}: {check.text}\n"
+    text += places(check, rows[check.trigger].values, results[index].marks)
+  }
+
+  totals = ["passed", "undecided", "violated"].map(verdict => {
+    "{results.count(result => result.verdict == verdict)} {verdict}"
+  })
+
+  "{text}\n{totals.join(", ")}\n"
+}
+
+// Requirements, comments and blank lines may stand anywhere among the rows.
+fn typed(edit rng: random.Rng, rows: [Row], checks: [Check]) -> Text {
+  var lines = rows.map(row => row.line + sometimes(edit rng, "  ")), earliest = 0
+  for check in checks {
+    earliest += rng.below(lines.size + 1 - earliest)
+    lines.insert(earliest, "require {check.text}{sometimes(edit rng, " # why")}")
+    earliest += 1
+  }
+
+  for _ in 0..rng.below(3) {
+    lines.insert(rng.below(lines.size + 1), sometimes(edit rng, " # X _‾"))
+  }
+
+  line_end = sometimes(edit rng, "\r") + "\n"
+  lines.join(line_end) + sometimes(edit rng, line_end)
+}
+
+pub fn random_sample(edit rng: random.Rng) -> Sample {
+  layout = random_layout(edit rng)
+  var shuffled = copy names
+  rng.shuffle(edit shuffled)
+  rows = shuffled[..1 + rng.below(4)].map(name => random_row(edit rng, name, layout))
+  checks = List.filled_by(rng.below([2, 5, 12][rng.below(3)]), _ => random_check(edit rng, rows))
+  results = checks.map(check => judge(check, rows, layout))
+
+  parts = [
+    transitions(rows, layout),
+    marked_chart(rows, layout, checks, results),
+    verdicts(rows, checks, results),
+  ]
+
+  found = results.map(result => result.verdict)
+  exit_code = if found.has("violated") { 1 } else if found.has("undecided") { 3 } else { 0 }
+  Sample { input: typed(edit rng, rows, checks), report: parts.join("\n"), exit_code }
+}
+
+// Cuts each reason in a real report down to what a sample has of it. report.tests has the wording.
+pub fn without_wording(report: Str) -> Text {
+  lines = report.split('\n').map(line => {
+    if line.starts_with("  ? the chart never shows ") { return "  ? the chart never shows" }
+    is_reason = line.starts_with("  ? tick") or line.starts_with("  ^ tick")
+    "{if is_reason { line.cut(':').0 } else { line }}"
+  })
+
+  lines.join("\n")
+}
