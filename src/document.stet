@@ -13,14 +13,17 @@ pub fn parse(text: Str) -> Document {
   // The rows are read first, so that a requirement may stand above the signals that it names.
   var drawn: Chart? = none
   for_each_line(text, line => {
+    if requirement.is_requirement(line) { return }
     check_printable(line)
-    if not requirement.is_requirement(line) { add_row(edit drawn, line) }
+    add_row(edit drawn, line)
   })
 
   chart = take drawn else fail Problem.no_rows
   var requirements = List<Requirement>()
   for_each_line(text, line => {
-    if requirement.is_requirement(line) { requirements.push(requirement.parse(line, chart)) }
+    if not requirement.is_requirement(line) { return }
+    check_printable(line)
+    requirements.push(requirement.parse(line, chart))
   })
 
   Document { chart, requirements }

@@ -23,6 +23,19 @@ test "a name is used once" { expect parse("A _\n\nA: _") fails :at_line(3, _) }
 
 test "a control character is refused" { expect parse("A <\u{1b}[2J>") fails :at_line(1, _) }
 
+test "a mistake in a row is reported before any in a requirement" {
+  bad_requirement = each("require C", "require A\u{1b} low 1 before A rises")
+  expect parse("{bad_requirement}\nA _z") fails :at_line(2, _)
+  expect parse("{bad_requirement}\nA __") fails :at_line(1, _)
+}
+
+test "a control character in a requirement's comment is refused too" {
+  expect parse("A _\nrequire A low 1 before A rises # \u{1b}") fails :at_line(2, Mistake {
+    message: "this line has a control character in it",
+    ..,
+  })
+}
+
 test "there has to be a row" { expect parse(each("", "# nothing\n")) fails :no_rows }
 
 test "requirements may come before or after the rows" {
