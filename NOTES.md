@@ -27,8 +27,8 @@
    violates one of N + 1, measured from either end, unless a break is in it.
 
 ## Other rules
-- Names and keywords are case-sensitive. A colon after a row's name is dropped. No signal can be
-  named `require`, or have a name that begins with `#`.
+- Names and keywords are case-sensitive. A colon after a row's name is dropped. A row named
+  `require` needs that colon, and no name can begin with `#`.
 - Neighboring data values with the same label are one value, with no transition between them.
 - A label is unknown if it has a `?`, or nothing but `x` and `X` after an optional `0x`. Any other
   label is a known value, even `10xx`.

@@ -23,6 +23,12 @@ pub type Chart {
   }
   claim every signal in @signals { signal.wave.values.size == @columns.size }
 
+  // Each name leads to its own row.
+  claim every name, position in @positions {
+    @signals.get(position) is some(signal) and signal.name == name
+  }
+  claim every position, signal in @signals { @positions.get(signal.name) == position }
+
 // The tick that a cell shows. For a break mark, it's the tick that comes after the break.
 spec fn tick_at(cells: [Cell], index: Int) -> Int {
   claim result >= 0
@@ -128,7 +134,14 @@ proof fn ticks_line_up(cells: [Cell], others: [Cell], end: Int) {
 }
 
 // Returns a signal's position in `signals`.
-pub fn Chart.find(self, name: Str) -> Size? { @positions.get(name) }
+pub fn Chart.find(self, name: Str) -> Size? {
+  claim if result is some(found) { found < @signals.size and @signals[found].name == name }
+  claim every position, signal in @signals {
+    if signal.name == name { result == position }
+  }
+
+  @positions.get(name)
+}
 
 // Returns the column just after the waveforms.
 pub fn Chart.width(self) -> Int { @first_row.start + @first_row.cells.size }

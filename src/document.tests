@@ -21,6 +21,11 @@ test "rows have to line up" {
 
 test "a name is used once" { expect parse("A _\n\nA: _") fails :at_line(3, _) }
 
+test "a row named require needs its colon, and one that begins with # is a comment" {
+  expect parse("require: _‾\n#A       __").chart.signals.map(signal => signal.name) == ["require"]
+  expect parse("A       _‾\nrequire _‾") fails :at_line(2, _)
+}
+
 test "a control character is refused" { expect parse("A <\u{1b}[2J>") fails :at_line(1, _) }
 
 test "a mistake in a row is reported before any in a requirement" {
