@@ -54,6 +54,17 @@ test "an edge doesn't answer itself" {
   expect assessed("_‾‾__", "_____", "A changes within 2 after A rises").verdict() == :passed
 }
 
+test "one answer may serve several edges" {
+  expect assessed("____‾", "_‾_‾‾", "A rises within 3 after B rises").verdict() == :passed
+}
+
+test "the longest interval that can be written is judged like any other" {
+  longest = 1 << 56
+  expect assessed("_‾‾~_", "__‾~‾", "A high {longest} after B rises").verdict() == :undecided
+  expect assessed("_‾‾_", "__‾‾", "A high {longest} before B rises").verdict() == :violated
+  expect assessed("_‾‾_", "__‾‾", "A falls within {longest} after B rises").verdict() == :passed
+}
+
 fn assessed_alone(row: Str, rule: Str) -> Assessment { assessed(row, row, rule) }
 
 fn own_outcome(row: Str, rule: Str, edge: Size) -> Outcome {

@@ -29,3 +29,8 @@ test "an undecided edge gets a question mark, and a pass gets no line" {
   chart = "A _‾~‾\nB __~‾\nrequire A high 1 before B rises\nrequire A high 2 before B rises"
   expect drawn(chart) == "  0\nA _‾~‾\n     ?  R2\nB __~‾\n"
 }
+
+test "the ruler leaves out a number that would run into the one before" {
+  line = drawn("A {"_".repeat(10_011)}").cut('\n').0
+  expect line[2 + 9995..] == "9995 10000     10010"
+}
