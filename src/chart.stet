@@ -113,12 +113,7 @@ fn values_of(row: Row) -> List<Value> {
   claim result.size == tick_at(row.cells, row.cells.size) and are_values_of(row, result)
 
   var values = List<Value>()
-  for index, cell in row.cells {
-    invariant values.size == tick_at(row.cells, index)
-    invariant every done in 0..index {
-      if row.cells[done] is :tick(value) { values.get(tick_at(row.cells, done)) == value }
-    }
-
+  for cell in row.cells {
     if cell is :tick(value) { values.push(value) }
   }
 

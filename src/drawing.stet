@@ -31,9 +31,7 @@ fn marks(findings: [Finding], chart: Chart) -> Text {
   claim result.size == chart.width() and is_marked(result, findings, chart)
 
   var line = ""
-  for index, finding in findings {
-    invariant line.size <= chart.width() and is_marked(line, findings[..index], chart)
-
+  for finding in findings {
     write_at(edit line, chart.columns[finding.tick], "{finding.mark()}")
   }
 

@@ -238,7 +238,6 @@ proof fn hold_agrees(
   spec moments = rules.window(requirement, start_of(edge, waits))
   spec last_moment = min(moments.1, subject.size - 1)
   spec last = tick_of(last_moment, waits)
-  prove tick_of(moments.0, waits) == first
   stretch.stays_when_stretched(values, level, moments.0, last_moment, waits)
   prove every tick in edge..=values.size {
     meaning.elapsed(edge, tick, waits) == start_of(tick, waits) - start_of(edge, waits)
@@ -258,10 +257,6 @@ proof fn stays_unless_changed(values: [Value], level: Level, first: Int, last: I
   claim if stays(values, level, last, last)
       and every tick in first + 1..=last { not changes_at(values, tick) } {
     stays(values, level, first, last)
-  }
-
-  if every tick in first + 1..=last { not changes_at(values, tick) } {
-    meaning.unchanged(values, first, last)
   }
 }
 
@@ -283,8 +278,6 @@ proof fn response_agrees(
 
   prove every tick in edge..=values.size {
     meaning.elapsed(edge, tick, waits) == start_of(tick, waits) - start_of(edge, waits)
-  } by {
-    stretch.starts_differ_by_elapsed(edge, tick, waits)
   }
 
   prove every tick in answers.certain.list { answer.is_shown(subject, start_of(tick, waits)) } by {
@@ -313,17 +306,4 @@ proof fn late_stays_late(
   claim fails_at(requirement, stretched(values, waits), start_of(edge, waits))
 
   stretch.stretching_keeps_values(values, waits)
-  spec moments = rules.window(requirement, start_of(edge, waits))
-  prove every moment in moments.0..=moments.1 {
-    not answer.may_come(stretched(values, waits), moment)
-  } by {
-    stretch.edges_when_stretched(answer, values, moment, waits)
-    spec tick = tick_of(moment, waits)
-    prove edge <= tick <= edge + requirement.ticks
-    if moment == start_of(tick, waits) {
-      prove not answer.may_come(values, tick)
-    } else {
-      prove not answer.may_come(values, tick + 1)
-    }
-  }
 }

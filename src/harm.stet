@@ -18,8 +18,6 @@ pub proof fn a_decision_takes_a_change(requirement: Requirement, chart: Chart) {
   claim if assess(requirement, chart).verdict() is not :undecided {
     any tick in 0..trigger.size { changes_at(trigger, tick) }
   }
-
-  without_waits(requirement, chart)
 }
 
 // A signal never passes as steady, high or low if it's unknown or not drawn in the interval of any
@@ -101,8 +99,6 @@ proof fn without_waits(requirement: Requirement, chart: Chart) {
     rules.is_violated_with([], requirement, chart)
   }
 
-  spec short = Lengths { waits: [] }
-  prove meaning.are_at(short.waits, chart.breaks)
   stretch.no_waits_change_nothing(values_of(chart, requirement.subject))
   stretch.no_waits_change_nothing(values_of(chart, requirement.trigger))
 }

@@ -206,7 +206,7 @@ pub proof fn response_is_right(
   claim if is_broken and waits.is_empty() { verdict is :violated }
 }
 
-pub proof fn unchanged(values: [Value], first: Int, last: Int) {
+proof fn unchanged(values: [Value], first: Int, last: Int) {
   require 0 <= first <= last < values.size
   require every tick in first + 1..=last { not changes_at(values, tick) }
   claim every tick in first..=last { values[tick] == values[first] }

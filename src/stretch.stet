@@ -95,9 +95,6 @@ pub proof fn stays_when_stretched(
     == stays(values, level, tick_of(first, waits), tick_of(last, waits))
 
   stretching_keeps_values(values, waits)
-  prove every tick in tick_of(first, waits) + 1..=tick_of(last, waits) {
-    first < start_of(tick, waits) <= last and tick_of(start_of(tick, waits), waits) == tick
-  }
 }
 
 // A break adds no certain edge. It adds possible ones just where the signal is unknown.
@@ -112,7 +109,6 @@ pub proof fn edges_when_stretched(edge: Edge, values: [Value], moment: Int, wait
     == if is_drawn { edge.may_come(values, tick) } else { is_hidden }
 
   stretching_keeps_values(values, waits)
-  prove tick_of(moment - 1, waits) == if is_drawn { tick - 1 } else { tick }
 }
 
 pub proof fn edges_keep_their_ticks(edge: Edge, values: [Value], waits: [Size]) {
@@ -121,8 +117,6 @@ pub proof fn edges_keep_their_ticks(edge: Edge, values: [Value], waits: [Size]) 
   claim every tick in 0..values.size {
     edge.is_shown(real, start_of(tick, waits)) == edge.is_shown(values, tick)
       and edge.may_come(real, start_of(tick, waits)) == edge.may_come(values, tick)
-  } by {
-    edges_when_stretched(edge, values, start_of(tick, waits), waits)
   }
 
   claim every moment in 0..real.size {
@@ -131,9 +125,5 @@ pub proof fn edges_keep_their_ticks(edge: Edge, values: [Value], waits: [Size]) 
         moment == start_of(tick, waits) and edge.is_shown(values, tick)
       }
     }
-  } by {
-    edges_when_stretched(edge, values, moment, waits)
   }
-
-  stretching_keeps_values(values, waits)
 }

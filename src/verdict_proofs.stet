@@ -33,7 +33,6 @@ pub proof fn one_edge_decides_a_violation(requirement: Requirement, chart: Chart
 
   claim if rules.is_always_violated(requirement, chart) { has_bad_edge } by {
     spec best = Lengths { waits: best_waits(requirement, chart) }
-    prove is_violated_with(best.waits, requirement, chart)
     stretch.edges_keep_their_ticks(requirement.edge, drawn, best.waits)
     prove every tick in 1..drawn.size {
       if edge_proofs.fails_with(best.waits, requirement, chart, tick) {
@@ -90,9 +89,9 @@ pub proof fn drawn_edges_decide_a_pass(requirement: Requirement, chart: Chart) {
 
   claim if rules.is_always_met(requirement, chart) { passes_as_drawn(requirement, chart) } by {
     spec long = Lengths { waits: long_waits(requirement, chart) }
-    prove is_met_with(long.waits, requirement, chart)
     stretch.edges_keep_their_ticks(requirement.edge, drawn, long.waits)
     prove every tick in 1..drawn.size { not stands_for_hidden(requirement, chart, tick) } by {
+      // The break may be on either side of the edge.
       if hides_edges(requirement, chart, tick) { hidden_edge_fails(requirement, chart, tick) }
       if hides_edges(requirement, chart, tick + 1) {
         hidden_edge_fails(requirement, chart, tick + 1)
@@ -107,7 +106,6 @@ pub proof fn drawn_edges_decide_a_pass(requirement: Requirement, chart: Chart) {
           holds_with(lengths.waits, requirement, chart, tick)
         }
       } by {
-        prove is_met_with(lengths.waits, requirement, chart)
         stretch.edges_keep_their_ticks(requirement.edge, drawn, lengths.waits)
       }
     }
@@ -121,7 +119,6 @@ proof fn passes_with(waits: [Size], requirement: Requirement, chart: Chart) {
 
   spec drawn = values_of(chart, requirement.trigger)
   spec trigger = trigger_with(waits, requirement, chart)
-  spec lengths = Lengths { waits }
   stretch.edges_keep_their_ticks(requirement.edge, drawn, waits)
   prove every moment in 0..trigger.size {
     if requirement.edge.may_come(trigger, moment) {
@@ -130,11 +127,7 @@ proof fn passes_with(waits: [Size], requirement: Requirement, chart: Chart) {
   } by {
     spec tick = tick_of(moment, waits)
     stretch.edges_when_stretched(requirement.edge, drawn, moment, waits)
-    if moment == start_of(tick, waits) {
-      prove holds_with(lengths.waits, requirement, chart, tick)
-    } else {
-      hidden_edge_holds(requirement, chart, moment, waits)
-    }
+    if moment != start_of(tick, waits) { hidden_edge_holds(requirement, chart, moment, waits) }
   }
 }
 
@@ -184,6 +177,8 @@ proof fn hidden_edge_fails(requirement: Requirement, chart: Chart, tick: Int) {
   spec drawn = values_of(chart, requirement.trigger)
   spec hidden = start_of(tick - 1, waits) + 1
   prove start_of(tick, waits) > hidden + requirement.ticks
+
+  // The whole interval around this edge lies in the break, where nothing changes.
   prove every moment in hidden - 1..=hidden + requirement.ticks {
     tick_of(moment, waits) == tick - 1
   }
@@ -193,8 +188,6 @@ proof fn hidden_edge_fails(requirement: Requirement, chart: Chart, tick: Int) {
   if requirement.demand is :response(answer) {
     prove every moment in hidden..=hidden + requirement.ticks {
       not answer.is_shown(stretched(values, waits), moment)
-    } by {
-      stretch.edges_when_stretched(answer, values, moment, waits)
     }
   }
 }
