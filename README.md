@@ -112,20 +112,46 @@ A requirement is **undecided** if its result depends on the length of a break, o
 unknown stretch may hide, or on time outside the chart. So is one whose edge never comes.
 
 ## What's proved and what's tested
-Proved, for the values and breaks that were read from the chart:
-- At one edge, a pass holds however long each break is, and a violation fails however long each is.
-  What holds for all lengths is passed, and what fails for all lengths is violated. The intervals
-  are exact (src/meaning.stet).
-- A known pulse of N ticks, with both ends drawn, meets a width of N or less, measured from either
-  end. It violates a greater one, unless a break is in it, which leaves that undecided.
-- A signal isn't passed as steady, high or low if a tick in the interval is unknown or isn't drawn.
-- The changes found in a signal are exactly the ticks at which its value differs from the last.
-- A requirement passes only if it does at every edge that was found, certain or possible, and is
-  violated exactly when it is at a certain one.
+The proofs begin with rows and requirements that have been read, and end with the verdicts, the
+lines of marks and the exit code. They're about runs that finish: that the program never panics or
+runs out of memory isn't proved.
 
-Only tested: reading charts and requirements, telling which kind of edge a change is, handing each
-requirement to the right check (which includes telling a signal's own edge from another's), edges
-that an unknown signal may have during a break, and all that is printed. The verdicts and
-transitions of 30,000 random charts are compared with those of a slow model that tries each short
-length for each break (src/model.tests). So are the verdicts on pulse widths of 1 and 2 ticks, in
-rows of up to five columns with every mix of highs, lows, unknowns and breaks between or after them.
+**Proved:**
+- Each row's values, ticks and breaks are placed where that row has them, and a name leads to its
+  own row (src/chart.stet).
+- The changes found in a signal are exactly the ticks at which its value differs from the last. Each
+  kind of edge is found just where it's drawn, or where an unknown stretch may hide it
+  (src/wave.stet, src/edge.stet).
+- A requirement is passed exactly when it holds however long each break is, and violated exactly
+  when it fails however long each is. That includes the edges that an unknown signal may have during
+  a break. src/rules.stet says what holding and failing mean, in whole ticks, and
+  src/assessment.stet has the claims.
+- A `^` is chosen for just the certain edges that fail however long each break is. Every other edge
+  that may not pass, certain or possible, gets a `?`. An edge that always passes gets one only if
+  it's beside a break that may hide more edges.
+- A line of marks has each of those in its tick's column, and is blank elsewhere (src/drawing.stet).
+- A signal isn't passed as steady, high or low if a tick in the interval is unknown or isn't drawn,
+  and that requirement is violated if the signal changes on the tick of another's certain edge.
+  Nothing is passed or violated unless the signal whose edges it names changes (src/harm.stet).
+- A known pulse of N ticks, with both ends drawn, meets a width of N or less, measured from either
+  end. It violates a greater one, unless a break is in it, which leaves that undecided
+  (src/meaning.stet). The edge of a pulse that is wide enough may still get a `?` for a break beside
+  it, as above.
+- Given the verdicts, the exit code is 0 exactly when all passed, 1 exactly when one is violated,
+  and otherwise 3.
+
+**Checked as it runs:** that a requirement names rows of the chart and asks for a value to be kept
+for at least 1 tick, and that marks are written from left to right.
+
+**Only tested:** reading the text of rows and requirements, which includes the width of each
+character; which row a line of marks goes under; reprinting the rows; the ruler, the table of
+transitions and all wording; and main's passing of the results from one step to the next.
+- 4,000 random files go through main, with up to four rows, eleven requirements and three breaks,
+  and intervals of up to 30 ticks. Each report is compared with a model's, character for character
+  apart from the wording of reasons, and so is the exit code (src/samples.tests).
+- The verdicts and transitions of 30,000 small random charts are compared with those of a slow model
+  that tries each short length for each break (src/model.tests). So are the verdicts on pulse widths
+  of 1 and 2 ticks, in rows of up to five columns with every mix of highs, lows, unknowns and breaks
+  between or after them.
+- Refusals and the wording of reasons are tested by examples, and test/run.sh tries very wide and
+  very tall charts on the built program.
