@@ -113,6 +113,7 @@ fn values_of(row: Row) -> List<Value> {
   claim result.size == tick_at(row.cells, row.cells.size) and are_values_of(row, result)
 
   var values = List<Value>()
+  values.reserve(row.cells.size)
   for cell in row.cells {
     if cell is :tick(value) { values.push(value) }
   }
