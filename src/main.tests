@@ -274,3 +274,27 @@ test "another signal's edge is still a race, even if its row is the same" with s
     """
   expect_report(chart, exit_code: 1, expected)
 }
+
+test "two unknown bytes aren't steady" with scenarios {
+  chart = """
+    DATA [XX XX]
+    CLK  ____‾‾‾
+    require DATA steady for 2 ticks before CLK rises
+    """
+  expected = """
+    tick  signal  change
+       4  CLK     low -> high
+
+         0    5
+    DATA [XX XX]
+             ^    R1
+    CLK  ____‾‾‾
+
+    R1 violated: DATA steady for 2 ticks before CLK rises
+      ^ tick 4: CLK rises, and DATA is unknown at that edge
+
+    0 passed, 0 undecided, 1 violated
+
+    """
+  expect_report(chart, exit_code: 1, expected)
+}
