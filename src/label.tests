@@ -1,0 +1,77 @@
+// Makes up data values as authors write them, and checks what a clock edge makes of each.
+import random
+import ./assessment
+import ./document
+import ./model { pick }
+import ./timing { Verdict }
+
+// Asks whether the value, which has to be ASCII, is steady from end to end.
+fn steadiness(value: Str) -> Verdict {
+  clock = value.split('~').map(piece => "_".repeat(piece.size)).join("~")
+  parsed = document.parse("""
+    D {value}
+    C {clock[..clock.size - 1]}‾
+    require D steady {clock.count("_") - 1} before C rises
+    """)
+  assessment.assess(parsed.requirements[0], parsed.chart).verdict()
+}
+
+fn some_of(edit rng: random.Rng, symbols: Str, count: Int) -> Text {
+  List.filled_by(count, _ => pick(edit rng, symbols)).join("")
+}
+
+// Pads a label and puts it in brackets, with breaks anywhere between them.
+fn bracketed(edit rng: random.Rng, label: Str) -> Text {
+  (open, padding, close) = if rng.chance(0.5) { ("<", "=", ">") } else { ("[", " ", "]") }
+  var inside = padding.repeat(rng.below(3)) + label + padding.repeat(rng.below(3))
+  for _ in 0..rng.below(3) { inside.insert(rng.below(inside.size + 1), "~") }
+  "{open}{inside}{close}"
+}
+
+// Returns a number with a * for each digit that may be left unknown. It has at least one.
+fn random_number(edit rng: random.Rng) -> Text {
+  if rng.chance(0.5) {
+    groups = List.filled_by(1 + rng.below(2), _ => "*".repeat(2 + rng.below(3)))
+    (before, after) = [("", ""), ("$", ""), ("", "h"), ("", "b")][rng.below(4)]
+    return "{before}{groups.join("_")}{after}"
+  }
+
+  base = pick(edit rng, "0x 0X 0b 0B 8'h 16'H 4'b 'b 6'o 8'd 8'sh")
+  digits = if base[base.size - 1] is 'x' | 'X' | 'h' | 'H' { "0 9 A f * _" } else { "0 1 * _" }
+  "{base}{some_of(edit rng, digits, rng.below(4))}*{some_of(edit rng, digits, rng.below(4))}"
+}
+
+// Puts the number alone, or among other words.
+fn random_label(edit rng: random.Rng) -> Text {
+  var words: List<Text> = [random_number(edit rng)]
+  for _ in 0..rng.below(3) {
+    words.insert(rng.below(words.size + 1), pick(edit rng, "addr A5 0x3C Tx"))
+  }
+
+  words.join([" ", "=", " = ", ":", ", ", "-", "/", "."][rng.below(8)])
+}
+
+test "a value is steady if all of its digits are given, and not if any is left unknown" {
+  var rng = random.new(1)
+  for _ in 0..3000 {
+    value = bracketed(edit rng, random_label(edit rng))
+    known = value.replace("*", "1")
+    unknown = value.replace("*", pick(edit rng, "x X ?"))
+    expect (known, steadiness(known)) == (known, :passed)
+    expect (unknown, steadiness(unknown)) == (unknown, :violated)
+  }
+}
+
+test "nothing but unknown marks and padding is never steady" {
+  var rng = random.new(2)
+  for _ in 0..1000 {
+    marks = some_of(edit rng, "x X = .", rng.below(8)).replace(".", " ")
+    value = bracketed(edit rng, marks + pick(edit rng, "x X"))
+    expect (value, steadiness(value)) == (value, :violated)
+  }
+}
+
+test "a name with an x in it is steady" {
+  name = each("Tx", "EAX", "bx", "Xh", "XOFF", "Exxon", "ACCEL X", "OUT_X_L", "X+", "4 x 8", "0box")
+  expect steadiness("[{name}]") == :passed
+}
