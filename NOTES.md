@@ -30,8 +30,10 @@
 - Names and keywords are case-sensitive. A colon after a row's name is dropped. A row named
   `require` needs that colon, and no name can begin with `#`.
 - Neighboring data values with the same label are one value, with no transition between them.
-- A label is unknown if it has a `?`, or nothing but `x` and `X` after an optional `0x`. Any other
-  label is a known value, even `10xx`.
+- A label is unknown if it has a `?`, or is nothing but x's and padding after an optional `0x`. So
+  is one with a word of two or more x's (`A5 XX`, `XXXX_XXXX`, `$XX`, `XXh`), or with a number that
+  has a base before it and an x for a digit (`0xAX`, `0b10xx`, `8'hxx`). Case doesn't matter there.
+  Any other label is a known value, such as `Tx`, `ACCEL X` and `10xx`.
 - Columns are counted as a terminal shows them, so a wide character in a label takes two ticks.
 - A row is refused if it has a tab, a gap in its waveform, or a slope to the level that it already
   has, such as `//`. A row or a requirement is refused if it has another control character.

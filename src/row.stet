@@ -1,5 +1,6 @@
 // Reads one row of a chart, such as `DATA  xx<A5=~==>xx`.
 import unicode
+import ./label
 import ./mistake { Mistake }
 import ./wave { Value }
 
@@ -43,11 +44,11 @@ fn Row.read_waveform(edit self, text: Str) {
     match symbol {
       '_' => @cells.push(:tick(:low))
       '‾' | '¯' | '-' => @cells.push(:tick(:high))
+      'x' | 'X' | '?' => @cells.push(:tick(:unknown))
       '/' => @read_slope(:high)
       '\\' => @read_slope(:low)
       '<' => rest = rest[@read_data(rest, '<', '>')..]
       '[' => rest = rest[@read_data(rest, '[', ']')..]
-      _ if is_unknown_mark(symbol) => @cells.push(:tick(:unknown))
       _ if is_break_mark(symbol) => @cells.push(:break_mark)
       else => fail @mistake("'{symbol}' isn't part of a waveform")
     }
@@ -56,13 +57,6 @@ fn Row.read_waveform(edit self, text: Str) {
   if not rest.is_blank() and not rest.trim().starts_with("#") {
     fail @mistake("a waveform can't have a gap in it")
   }
-}
-
-fn is_unknown_mark(symbol: Char) -> Bool { symbol is 'x' | 'X' | '?' }
-
-// Labels such as XX, 0xXX and A? stand for unknown data, but Tx is a name.
-fn is_unknown_label(label: Str) -> Bool {
-  label.has('?') or label.trim_prefix("0x").chars.all(is_unknown_mark)
 }
 
 // A slope is the first tick of its level. Some authors type `//` for a break, and reading that as
@@ -83,10 +77,8 @@ fn Row.read_data(edit self, text: Str, open: Ascii, close: Ascii) -> Size {
   }
 
   pieces = unicode.split_where(inside, is_break_mark)
-  label = unicode.trim_where(pieces.join(""), symbol => symbol == '=' or symbol.is_space())
-  if label.is_empty() { fail @mistake("this data value has no label") }
-
-  cell = Cell.tick(if is_unknown_label(label) { :unknown } else { :labeled(Frozen.of(label)) })
+  value = label.read(pieces.join("")) else fail @mistake("this data value has no label")
+  cell = Cell.tick(value)
   @cells.push(cell)
   for index, piece in pieces {
     if index > 0 { @cells.push(:break_mark) }
