@@ -298,3 +298,30 @@ test "two unknown bytes aren't steady" with scenarios {
     """
   expect_report(chart, exit_code: 1, expected)
 }
+
+test "data that changes inside one pair of brackets is refused" with scenarios {
+  chart = """
+    DATA <A5==X==3C>
+    CLK  _____‾‾‾‾‾‾
+    require DATA steady for 2 ticks before CLK rises
+    """
+  complaint = "this data value has more than one label, so give each its own brackets"
+  with_tool(() => {
+    expect run_command("", input: chart) == refusal("line 1, column 6: {complaint}")
+  })
+}
+
+test "a label that is repeated after a break is the same value" with scenarios {
+  expected = """
+    tick  signal  change
+       1  D       unknown -> <A5>
+       ~          (a wait of unspecified length)
+
+      0     5    10
+    D x<A5=~=A5><A5>
+
+    There are no requirements to check.
+
+    """
+  expect_report("D x<A5=~=A5><A5>", exit_code: 0, expected)
+}
