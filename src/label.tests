@@ -2,6 +2,7 @@
 import random
 import ./assessment
 import ./document
+import ./mistake { Mistake }
 import ./model { pick }
 import ./timing { Verdict }
 
@@ -74,4 +75,32 @@ test "nothing but unknown marks and padding is never steady" {
 test "a name with an x in it is steady" {
   name = each("Tx", "EAX", "bx", "Xh", "XOFF", "Exxon", "ACCEL X", "OUT_X_L", "X+", "4 x 8", "0box")
   expect steadiness("[{name}]") == :passed
+}
+
+test "labels that stand apart in one pair of brackets have to be the same value" {
+  labels = ["A5", "a5", "3C", "CMD = 3", "read 2", "X", "0xXX"]
+  var rng = random.new(3)
+  for _ in 0..3000 {
+    (open, padding, close) = if rng.chance(0.5) { ("<", "=", ">") } else { ("[", " ", "]") }
+    chosen = List.filled_by(2 + rng.below(2), _ => labels[rng.below(labels.size)])
+    var inside = "{chosen[0]}"
+    for later in chosen[1..] {
+      inside += padding.repeat(1 + rng.below(3)) + "~".repeat(rng.below(2)) + padding + later
+    }
+
+    // What each label means is taken from brackets of its own.
+    alone = chosen.map(each => values_in("[{each}]")[0])
+    together = "{open}{inside}{close}"
+    if alone.all(value => value == alone[0]) {
+      expect (together, values_in(together)) == (together, [alone[0]])
+    } else {
+      expect values_in(together) fails :at_line(1, Mistake { column: some(2), .. })
+    }
+  }
+}
+
+fn values_in(waveform: Str) -> List<Value> {
+  var values = copy document.parse("D {waveform}").chart.signals[0].wave.values
+  values.dedup()
+  values
 }
