@@ -34,6 +34,8 @@
   is one with a word of two or more x's (`A5 XX`, `XXXX_XXXX`, `$XX`, `XXh`), or with a number that
   has a base before it and an x for a digit (`0xAX`, `0b10xx`, `8'hxx`). Case doesn't matter there.
   Any other label is a known value, such as `Tx`, `ACCEL X` and `10xx`.
+- `==` or two spaces end a label, even with a break between them. A label may be repeated in its
+  brackets, as in `<A5=~=A5>`, but a row is refused if they hold different ones, as `<A5==X==3C>` does.
 - Columns are counted as a terminal shows them, so a wide character in a label takes two ticks.
 - A row is refused if it has a tab, a gap in its waveform, or a slope to the level that it already
   has, such as `//`. A row or a requirement is refused if it has another control character.

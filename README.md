@@ -77,7 +77,7 @@ start, break and end in the same columns. A word that begins with `#` starts a c
 | `_` | low |
 | `‾`, `¯` or `-` | high |
 | `/` and `\` | the first tick of a high and of a low, if you like to draw slopes |
-| `<A5===>` or `[A5   ]` | a data value, from bracket to bracket, padded with `=` or spaces |
+| `<A5===>` or `[A5   ]` | a data value, from bracket to bracket, padded with `=` or spaces. Each new value needs brackets of its own, as in `<A5==><3C=>`. |
 | `x`, `X` or `?` | unknown, as are labels such as `<XX>`, `[A5 XX]`, `<0xAX>`, `<8'hxx>` and `<A?>` |
 | `~` or `≈` | a break: a wait of zero or more ticks, in which every signal keeps its value. Tick numbers skip it. |
 

@@ -2,8 +2,14 @@
 import unicode
 import ./wave { Value }
 
+// Returns the value of each label. It takes `==` or two spaces to set labels apart, so `CMD = 3`
+// is one.
+pub fn read_all(text: Str) -> List<Value> {
+  text.replace("==", "  ").split_text("  ").filter_map(read)
+}
+
 // Returns none if there's nothing but padding.
-pub fn read(text: Str) -> Value? {
+fn read(text: Str) -> Value? {
   label = unicode.trim_where(text, is_padding)
   if label.is_empty() { return none }
   if is_unknown(label) { :unknown } else { :labeled(Frozen.of(label)) }

@@ -77,7 +77,14 @@ fn Row.read_data(edit self, text: Str, open: Ascii, close: Ascii) -> Size {
   }
 
   pieces = unicode.split_where(inside, is_break_mark)
-  value = label.read(pieces.join("")) else fail @mistake("this data value has no label")
+  values = label.read_all(pieces.join(""))
+  value = values.first() else fail @mistake("this data value has no label")
+
+  // Reading <A5==X==3C> as one value would hide a change, and pass the data as steady.
+  if values.any(other => other != value) {
+    fail @mistake("this data value has more than one label, so give each its own brackets")
+  }
+
   cell = Cell.tick(value)
   @cells.push(cell)
   for index, piece in pieces {
