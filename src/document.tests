@@ -41,6 +41,13 @@ test "a control character in a requirement's comment is refused too" {
   })
 }
 
+test "a comment that ends with a lone CR doesn't hide the requirement after it" {
+  expect parse("A _‾\n# setup\rrequire A high 1 before A rises\n") fails :at_line(2, Mistake {
+    message: "this line has a control character in it",
+    ..,
+  })
+}
+
 test "there has to be a row" { expect parse(each("", "# nothing\n")) fails :no_rows }
 
 test "requirements may come before or after the rows" {
