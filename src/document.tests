@@ -48,6 +48,18 @@ test "a comment that ends with a lone CR doesn't hide the requirement after it" 
   })
 }
 
+test "no line is lost behind any other line ending that Unicode has" {
+  rule = "require A low 1 before A rises"
+  first = each("", "# why", "  # why", "B __", "B __ # why", rule, "{rule} # why")
+  ending = each("\r", "\u{b}", "\u{c}", "\u{85}", "\u{2028}", "\u{2029}")
+  expect parse("A _‾\n{first}{ending}{each("C __", rule)}\n") fails :at_line(2, _)
+}
+
+test "a comment line may have any other character, and a page break at either end" {
+  comment = each("#\tsetup", "# \u{200f}שלום", "\u{c}# page 2\u{c}")
+  expect parse("{comment}\nA _").chart.signals.size == 1
+}
+
 test "there has to be a row" { expect parse(each("", "# nothing\n")) fails :no_rows }
 
 test "requirements may come before or after the rows" {
