@@ -39,6 +39,7 @@
 - Columns are counted as a terminal shows them, so a wide character in a label takes two ticks.
 - A row is refused if it has a tab, a gap in its waveform, or a slope to the level that it already
   has, such as `//`. A row or a requirement is refused if it has another control character.
+- Lines end with LF or CR LF. A comment with another line ending in it, such as a lone CR, is refused.
 - Neighboring break marks are one break.
 - The first tick is never an edge.
 - One answer may serve several edges in a `within` requirement, but no edge answers itself.

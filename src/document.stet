@@ -32,9 +32,19 @@ pub fn parse(text: Str) -> Document {
 // Skips comments and blank lines, and adds the line's number to a mistake.
 fn for_each_line(text: Str, handle: fn(Str) fails Mistake) {
   for index, line in text.lines() {
-    if line.is_blank() or line.trim().starts_with("#") { continue }
+    if line.is_blank() or is_comment(line) { continue }
     handle(line.trim_end()) catch mistake { fail Problem.at_line(index + 1, mistake) }
   }
+}
+
+// An editor may show what follows another kind of line ending as a line of its own, so that mustn't
+// be skipped. Such a line is left for `check_printable` to refuse.
+fn is_comment(line: Str) -> Bool {
+  line.trim().starts_with("#") and not line.trim().chars.any(is_line_ending)
+}
+
+fn is_line_ending(symbol: Char) -> Bool {
+  symbol is '\r' | '\u{b}' | '\u{c}' | '\u{85}' | '\u{2028}' | '\u{2029}'
 }
 
 // Lines are printed again in the report, so they mustn't be able to control the terminal.

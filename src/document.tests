@@ -55,6 +55,11 @@ test "no line is lost behind any other line ending that Unicode has" {
   expect parse("A _‾\n{first}{ending}{each("C __", rule)}\n") fails :at_line(2, _)
 }
 
+test "a comment doesn't become a row by having a line ending at its very end" {
+  ending = each("\u{b}", "\u{85}", "\u{2028}", "\u{2029}")
+  expect parse("#A _{ending}\nBB _") fails :at_line(1, _)
+}
+
 test "a comment line may have any other character, and a page break at either end" {
   comment = each("#\tsetup", "# \u{200f}שלום", "\u{c}# page 2\u{c}")
   expect parse("{comment}\nA _").chart.signals.size == 1
