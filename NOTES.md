@@ -1,13 +1,27 @@
 # Notes
 
 ## Open questions about the spec
+- **Is a slope on the first tick an edge?** Taken as no: the first tick never is. So `CLK /‾\__/‾`
+  over `D xx<A==>` passes `D steady 2 before CLK rises`, though D is unknown at the first `/`. It
+  could be checked as an edge, or the row could be refused.
+- **Are `<10xx>`, `<A5=X=3C>`, `[A5 X 3C]` and `<Z>` known values?** Taken as yes, so they pass as
+  steady, since they can't be told from names such as `24xx` and `read X axis`. Taking them as
+  unknown would make such names violate requirements. Likewise the `-` in `---<A5>---` is high,
+  though some authors mean a floating bus.
+- **Does a signal rise if it goes from low to high by way of data?** Taken as no, so that place in
+  `_<1>‾` isn't checked. It could be a possible edge, as in an unknown stretch.
+- **May a change be its own settling?** Taken as no: no edge answers itself. So
+  `D settles within 2 after D changes` never passes, and `<A>xx<B===>` violates it where B begins.
+  An edge could be allowed to answer itself when the requirement names two kinds of edge.
+- **Is `#CS ‾‾__` a row?** Taken as a comment, so it's left out without a warning, though a
+  requirement that names it is refused.
 - **Can a break last no time at all?** Taken as yes: it adds zero or more ticks. So a requirement
   can't pass on time that a break might not give it.
 - **What happens during a break?** Taken as nothing: each signal keeps its value. If the two sides
   of the mark differ, the change comes when the wait ends.
 - **What about a break before the first tick?** Taken as time outside the chart. It doesn't lengthen
   the first value or hide edges, so `~x‾‾_‾‾` passes `A high 2 after A rises`, while `x~‾‾_‾‾` leaves
-  it undecided.
+  it undecided. The same goes for `within`. Such a break could be refused instead.
 - **Is a signal steady if it changes on the very tick of another signal's edge?** Taken as no, both
   before the edge and after it, since that is a race.
 - **Does an unknown clock rise?** It may, at any tick of the unknown stretch or at either end. A
@@ -35,14 +49,13 @@
   has a base before it and an x for a digit (`0xAX`, `0b10xx`, `8'hxx`). Case doesn't matter there.
   Any other label is a known value, such as `Tx`, `ACCEL X` and `10xx`.
 - `==` or two spaces end a label, even with a break between them. A label may be repeated in its
-  brackets, as in `<A5=~=A5>`, but a row is refused if they hold different ones, as `<A5==X==3C>` does.
+  brackets, as in `<A5=~=A5>`, but different ones are refused, as in `<A5==X==3C>`.
 - Columns are counted as a terminal shows them, so a wide character in a label takes two ticks.
 - A row is refused if it has a tab, a gap in its waveform, or a slope to the level that it already
   has, such as `//`. A row or a requirement is refused if it has another control character.
-- Lines end with LF or CR LF. A comment with another line ending in it, such as a lone CR, is refused.
+- Lines end with LF or CR LF. A comment is refused if it has another line ending, such as a lone CR.
 - Neighboring break marks are one break.
-- The first tick is never an edge.
-- One answer may serve several edges in a `within` requirement, but no edge answers itself.
+- One answer may serve several edges in a `within` requirement.
 - A signal may have edges during a break in which it's unknown, and no pulse width passes at those.
   So `_‾‾x~` leaves `A steady 1 before A changes` undecided, though `_‾‾x` passes.
 - Edges in a break have no column, so their `?` goes on the edges drawn beside the break: on both
