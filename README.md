@@ -67,6 +67,7 @@ about, in the column of the edge.
 | 1 | A requirement is violated. |
 | 2 | The input or the command line is wrong, or the report couldn't be written. |
 | 3 | None is violated, but one is undecided. |
+| 141 | The report went to a pipe that closed early, as with `head`. |
 
 ## Charts
 A row is a name, spaces and a waveform. Each column is one tick, counted from 0. All rows have to
@@ -94,6 +95,8 @@ Each is checked at every one of B's edges. `for` and `ticks` may be left out.
 In place of `steady`, write `high` or `low` to ask for that level. An edge is `rises` (low to high),
 `falls` (high to low), `changes` (any transition) or `settles` (a transition to a known value). A
 signal that changes on the same tick as another's edge is steady neither before it nor after it.
+The first tick is never an edge, even if it's drawn as a slope, and no edge answers itself in a
+`within` requirement.
 
 To ask for a minimum **pulse width**, name the same signal twice. Both of these pass:
 
@@ -114,7 +117,8 @@ unknown stretch may hide, or on time outside the chart. So is one whose edge nev
 ## What's proved and what's tested
 The proofs begin with rows and requirements that have been read, and end with the verdicts, the
 lines of marks and the exit code. They're about runs that finish: that the program never panics or
-runs out of memory isn't proved.
+runs out of memory isn't proved. A break before the first tick counts as time outside the chart, so
+"however long each break is" leaves that one out.
 
 **Proved:**
 - Each row's values, ticks and breaks are placed where that row has them, and a name leads to its
@@ -144,8 +148,9 @@ runs out of memory isn't proved.
 for at least 1 tick, and that marks are written from left to right.
 
 **Only tested:** reading the text of rows and requirements, which includes the width of each
-character; which row a line of marks goes under; reprinting the rows; the ruler, the table of
-transitions and all wording; and main's passing of the results from one step to the next.
+character and which labels are unknown; which row a line of marks goes under; reprinting the rows;
+the ruler, the table of transitions and all wording, with the numbers in reasons; and main's passing
+of the results from one step to the next.
 - 4,000 random files go through main, with up to four rows, eleven requirements and three breaks,
   and intervals of up to 30 ticks. Each report is compared with a model's, character for character
   apart from the wording of reasons, and so is the exit code (src/samples.tests).
@@ -153,5 +158,7 @@ transitions and all wording; and main's passing of the results from one step to 
   that tries each short length for each break (src/model.tests). So are the verdicts on pulse widths
   of 1 and 2 ticks, in rows of up to five columns with every mix of highs, lows, unknowns and breaks
   between or after them.
+- 10,000 random data values try the usual ways to write unknown digits, and brackets that hold
+  several labels (src/label.tests).
 - Refusals and the wording of reasons are tested by examples, and test/run.sh tries very wide and
   very tall charts on the built program.
