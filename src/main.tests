@@ -325,3 +325,44 @@ test "a label that is repeated after a break is the same value" with scenarios {
     """
   expect_report("D x<A5=~=A5><A5>", exit_code: 0, expected)
 }
+
+test "a row that begins with a slope is refused, even after a break" with scenarios {
+  complaint = "a row can't begin with a slope, so draw the level before it"
+  chart = """
+    CLK /‾\\__/‾
+    D   xx<A==>
+    require D steady 2 before CLK rises
+    """
+  with_tool(() => {
+    expect run_command("", input: chart) == refusal("line 1, column 5: {complaint}")
+    expect run_command("", input: "SCK ~__/‾\\_\nnCS ~\\____/\n")
+      == refusal("line 2, column 6: {complaint}")
+  })
+}
+
+test "a slope with a level before it is checked as an edge" with scenarios {
+  chart = """
+    CLK _/‾\\__/‾
+    D   xxx<A==>
+    require D steady 2 before CLK rises
+    """
+  expected = """
+    tick  signal  change
+       1  CLK     low -> high
+       3  CLK     high -> low
+       3  D       unknown -> <A>
+       6  CLK     low -> high
+
+        0    5
+    CLK _/‾\\__/‾
+    D   xxx<A==>
+         ^        R1
+
+    R1 violated: D steady 2 before CLK rises
+      ^ tick 1: CLK rises, and D is unknown at that edge
+
+    0 passed, 0 undecided, 1 violated
+
+    """
+  expect_report(chart, exit_code: 1, expected)
+}
