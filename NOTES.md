@@ -1,9 +1,6 @@
 # Notes
 
 ## Open questions about the spec
-- **Is a slope on the first tick an edge?** Taken as no: the first tick never is. So `CLK /‾\__/‾`
-  over `D xx<A==>` passes `D steady 2 before CLK rises`, though D is unknown at the first `/`. It
-  could be checked as an edge, or the row could be refused.
 - **Are `<10xx>`, `<A5=X=3C>`, `[A5 X 3C]` and `<Z>` known values?** Taken as yes, so they pass as
   steady, since they can't be told from names such as `24xx` and `read X axis`. Taking them as
   unknown would make such names violate requirements. Likewise the `-` in `---<A5>---` is high,

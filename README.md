@@ -77,7 +77,7 @@ start, break and end in the same columns. A word that begins with `#` starts a c
 |-|-|
 | `_` | low |
 | `‾`, `¯` or `-` | high |
-| `/` and `\` | the first tick of a high and of a low, if you like to draw slopes |
+| `/` and `\` | the first tick of a high and of a low, if you like to draw slopes. A row can't begin with one, even after a break, so draw the level before it. |
 | `<A5===>` or `[A5   ]` | a data value, from bracket to bracket, padded with `=` or spaces. Each new value needs brackets of its own, as in `<A5==><3C=>`. |
 | `x`, `X` or `?` | unknown, as are labels such as `<XX>`, `[A5 XX]`, `<0xAX>`, `<8'hxx>` and `<A?>` |
 | `~` or `≈` | a break: a wait of zero or more ticks, in which every signal keeps its value. Tick numbers skip it. |
@@ -95,8 +95,7 @@ Each is checked at every one of B's edges. `for` and `ticks` may be left out.
 In place of `steady`, write `high` or `low` to ask for that level. An edge is `rises` (low to high),
 `falls` (high to low), `changes` (any transition) or `settles` (a transition to a known value). A
 signal that changes on the same tick as another's edge is steady neither before it nor after it.
-The first tick is never an edge, even if it's drawn as a slope, and no edge answers itself in a
-`within` requirement.
+The first tick is never an edge, and no edge answers itself in a `within` requirement.
 
 To ask for a minimum **pulse width**, name the same signal twice. Both of these pass:
 

@@ -56,8 +56,7 @@ fn check_printable(line: Str) {
 
 fn add_row(edit drawn: Chart?, line: Str) {
   parsed = row.parse(line) catch mistake {
-    is_sentence = line.cut('#').0.words().any(word => word is "before" | "after")
-    fail if is_sentence {
+    fail if is_sentence(line, mistake) {
       Mistake { message: "a requirement has to begin with 'require'" }
     } else {
       mistake
@@ -67,4 +66,14 @@ fn add_row(edit drawn: Chart?, line: Str) {
   var chart = drawn.take() else Chart.laid_out_like(parsed)
   chart.add(parsed, line)
   drawn = chart
+}
+
+// Whether a line that was refused as a row seems to be meant as a requirement.
+fn is_sentence(line: Str, mistake: Mistake) -> Bool {
+  if not line.cut('#').0.words().any(word => word is "before" | "after") { return false }
+  if mistake.message != row.leading_slope { return true }
+
+  // `after /‾` is a row but for its slope, while `Require /CS low 1 after CLK falls` isn't.
+  _ = row.parse(line.replace("/", "_").replace(`\`, "_")) catch _ { return true }
+  false
 }

@@ -10,6 +10,8 @@ pub type Cell = tick(Value) | break_mark
 // `start` is the column of the first cell.
 pub data Row { name: Text, start: Size, cells: List<Cell> }
 
+pub const leading_slope = "a row can't begin with a slope, so draw the level before it"
+
 pub fn parse(line: Str) -> Row {
   var name_end = line.skip(0, " ")
   name_end += line[name_end..].find_or_end(' ')
@@ -59,10 +61,14 @@ fn Row.read_waveform(edit self, text: Str) {
   }
 }
 
-// A slope is the first tick of its level. Some authors type `//` for a break, and reading that as
-// two high ticks would give wrong verdicts, so a slope has to change the level.
+// A slope is the first tick of its level, and has to be a change. With no tick before it, its edge
+// would go unchecked. And some authors type `//` for a break, which mustn't be read as two high
+// ticks.
 fn Row.read_slope(edit self, take level: Value) {
-  if @cells.last_where(cell => cell is :tick(_)) is some(:tick(previous)) and previous == level {
+  some(:tick(previous)) =
+    @cells.last_where(cell => cell is :tick(_)) else fail @mistake(leading_slope)
+
+  if previous == level {
     fail @mistake("this slope leads to the level that the signal has already (a break is '~')")
   }
 

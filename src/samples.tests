@@ -42,11 +42,11 @@ fn random_layout(edit rng: random.Rng) -> Layout {
 }
 
 // Returns what is typed for each tick of one value. A wide letter leaves the next tick empty.
-fn random_symbols(edit rng: random.Rng, value: u8, width: Int, is_new: Bool) -> List<Text> {
+fn random_symbols(edit rng: random.Rng, value: u8, width: Int, is_change: Bool) -> List<Text> {
   if value is '0' | '1' {
     (level, slope) = if value == '0' { ("_", `\`) } else { ("‾ ¯ -", "/") }
     var symbols = List.filled_by(width, _ => pick(edit rng, level))
-    if is_new and rng.below(2) == 0 { symbols[0] = slope }
+    if is_change and rng.below(2) == 0 { symbols[0] = slope }
     return symbols
   }
 
@@ -75,7 +75,8 @@ fn random_row(edit rng: random.Rng, name: Name, layout: Layout) -> Row {
     if width >= 3 { choices += " A" }
     if width >= 4 and layout.break_marks[values.size + 2] == 0 { choices += " B" }
     value = pick(edit rng, choices)[0]
-    symbols.append(random_symbols(edit rng, value, width, is_new: values.last() != value))
+    is_change = values.last() is some(previous) and previous != value
+    symbols.append(random_symbols(edit rng, value, width, is_change))
     values.grow_by(width, value)
   }
 
