@@ -31,6 +31,12 @@ fn bracketed(edit rng: random.Rng, label: Str) -> Text {
 
 // Returns a number with a * for each digit that may be left unknown. It has at least one.
 fn random_number(edit rng: random.Rng) -> Text {
+  if rng.chance(0.3) {
+    // A leading 0* is left out, since an x there would make it a base.
+    before = pick(edit rng, ". . 1 9 _ 00 10 24 0_").replace(".", "")
+    return "{before}*{some_of(edit rng, "0 1 5 9 * _", rng.below(4))}"
+  }
+
   if rng.chance(0.5) {
     groups = List.filled_by(1 + rng.below(2), _ => "*".repeat(2 + rng.below(3)))
     (before, after) = [("", ""), ("$", ""), ("", "h"), ("", "b")][rng.below(4)]
@@ -54,10 +60,12 @@ fn random_label(edit rng: random.Rng) -> Text {
 
 test "a value is steady if all of its digits are given, and not if any is left unknown" {
   var rng = random.new(1)
-  for _ in 0..3000 {
+  for _ in 0..6000 {
     value = bracketed(edit rng, random_label(edit rng))
     known = value.replace("*", "1")
-    unknown = value.replace("*", pick(edit rng, "x X ?"))
+    marks = ["x X", "z Z", "x X z Z", "?"][rng.below(4)]
+    pieces = value.split('*').list()
+    unknown = pieces[0] + pieces[1..].map(piece => pick(edit rng, marks) + piece).join("")
     expect (known, steadiness(known)) == (known, :passed)
     expect (unknown, steadiness(unknown)) == (unknown, :violated)
   }
@@ -66,16 +74,25 @@ test "a value is steady if all of its digits are given, and not if any is left u
 test "nothing but unknown marks and padding is never steady" {
   var rng = random.new(2)
   for _ in 0..1000 {
-    marks = some_of(edit rng, "x X = .", rng.below(8)).replace(".", " ")
-    value = bracketed(edit rng, marks + pick(edit rng, "x X"))
+    marks = some_of(edit rng, "x X z Z = .", rng.below(8)).replace(".", " ")
+    value = bracketed(edit rng, marks + pick(edit rng, "x X z Z"))
     expect (value, steadiness(value)) == (value, :violated)
   }
 }
 
-test "a name with an x in it is steady" {
-  name = each("Tx", "EAX", "bx", "Xh", "XOFF", "Exxon", "ACCEL X", "OUT_X_L", "X+", "4 x 8", "0box")
-  expect steadiness("[{name}]") == :passed
+test "a name with an x or a z in it is steady" {
+  with_x = ["Tx", "AX", "EAX", "bx", "Xh", "XOFF", "Exxon", "ACCEL_X", "OUT_X_L", "0box", "0x10"]
+  with_z = ["HiZ", "1MHz", "AZ", "Zh", "ZERO", "Jazz", "ACCEL_Z", "0buzz", "0zA5"]
+  for name in with_x[..] + with_z[..] { expect (name, steadiness("[{name}]")) == (name, :passed) }
+  expect values_in("[Zé]") == [:labeled(Frozen.of("Zé"))]
 }
+
+test "a name that can't be told from a number with an unknown digit isn't steady" {
+  name = each("ACCEL X", "X0", "24xx", "X+", "4 x 8", "Z80", "0z", "0z1", "0x0x1", "A5 X 3C")
+  expect steadiness("[{name}]") == :violated
+}
+
+test "a base with no digits isn't steady" { expect steadiness("[0x]") == :violated }
 
 test "labels that stand apart in one pair of brackets have to be the same value" {
   labels = ["A5", "a5", "3C", "CMD = 3", "read 2", "X", "0xXX"]

@@ -27,7 +27,7 @@ test "a label made of unknown marks is unknown" {
   expect spelled("A <XX>[?]") == "? ? ? ? ? ? ?"
   expect spelled(each("A <0xXX>", "A <0x1?>")) == "? ? ? ? ? ?"
   expect spelled("A <0x1>") == "0x1 0x1 0x1 0x1 0x1"
-  expect spelled("A <Tx>[10xx]") == "Tx Tx Tx Tx 10xx 10xx 10xx 10xx 10xx 10xx"
+  expect spelled("A <Tx>[10xx]") == "Tx Tx Tx Tx ? ? ? ? ? ?"
 }
 
 test "columns are counted as a terminal shows them" {
