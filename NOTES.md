@@ -1,10 +1,7 @@
 # Notes
 
 ## Open questions about the spec
-- **Are `<10xx>`, `<A5=X=3C>`, `[A5 X 3C]` and `<Z>` known values?** Taken as yes, so they pass as
-  steady, since they can't be told from names such as `24xx` and `read X axis`. Taking them as
-  unknown would make such names violate requirements. Likewise the `-` in `---<A5>---` is high,
-  though some authors mean a floating bus.
+- **Is `---<A5>---` a floating bus?** Taken as no: `-` is high.
 - **Does a signal rise if it goes from low to high by way of data?** Taken as no, so that place in
   `_<1>‾` isn't checked. It could be a possible edge, as in an unknown stretch.
 - **May a change be its own settling?** Taken as no: no edge answers itself. So
@@ -41,10 +38,7 @@
 - Names and keywords are case-sensitive. A colon after a row's name is dropped. A row named
   `require` needs that colon, and no name can begin with `#`.
 - Neighboring data values with the same label are one value, with no transition between them.
-- A label is unknown if it has a `?`, or is nothing but x's and padding after an optional `0x`. So
-  is one with a word of two or more x's (`A5 XX`, `XXXX_XXXX`, `$XX`, `XXh`), or with a number that
-  has a base before it and an x for a digit (`0xAX`, `0b10xx`, `8'hxx`). Case doesn't matter there.
-  Any other label is a known value, such as `Tx`, `ACCEL X` and `10xx`.
+- A label that is just `0x`, in lower case, is unknown.
 - `==` or two spaces end a label, even with a break between them. A label may be repeated in its
   brackets, as in `<A5=~=A5>`, but different ones are refused, as in `<A5==X==3C>`.
 - Columns are counted as a terminal shows them, so a wide character in a label takes two ticks.

@@ -79,8 +79,24 @@ start, break and end in the same columns. A word that begins with `#` starts a c
 | `‾`, `¯` or `-` | high |
 | `/` and `\` | the first tick of a high and of a low, if you like to draw slopes. A row can't begin with one, even after a break, so draw the level before it. |
 | `<A5===>` or `[A5   ]` | a data value, from bracket to bracket, padded with `=` or spaces. Each new value needs brackets of its own, as in `<A5==><3C=>`. |
-| `x`, `X` or `?` | unknown, as are labels such as `<XX>`, `[A5 XX]`, `<0xAX>`, `<8'hxx>` and `<A?>` |
+| `x`, `X` or `?` | unknown, as are labels such as `<XX>`, `<10xx>` and `<Hi-Z>` (see below) |
 | `~` or `≈` | a break: a wait of zero or more ticks, in which every signal keeps its value. Tick numbers skip it. |
+
+### Unknown labels
+An x or a z is an unknown digit, and case doesn't matter. A word is a run of letters, digits,
+underscores and apostrophes. A label is unknown if it has a `?`, or if one of its words
+
+- less any leading `0x`, has an unknown digit, and otherwise only 0 to 9 and underscores: `10xx`,
+  `A5=X=3C`, `Z`, `Hi-Z`
+- is a number with a base before it and an unknown digit: `0xAX`, `0b10xx`, `8'hzz`
+- is two or more unknown digits, with any underscores, and then `h` or `b`: `XXh`, `zzzz_zzzzb`
+
+No rule can tell unknown data from every name, so this one errs both ways:
+
+- **Some names are taken as unknown,** such as `ACCEL X`, `X0` and `24xx`, and are never steady.
+  Write them another way. `ACCEL_X`, `Tx`, `0x10` and `1MHz` are known.
+- **Some unknown data is taken as a name,** such as `AX`, `1Xh` and `HiZ`, and can pass as steady.
+  Write `0xAX`, `0x1X` and `Hi-Z`, or use a `?`.
 
 ## Requirements
 Each is checked at every one of B's edges. `for` and `ticks` may be left out.

@@ -17,12 +17,11 @@ fn read(text: Str) -> Value? {
 
 fn is_padding(symbol: Char) -> Bool { symbol == '=' or symbol.is_space() }
 
-fn is_x(symbol: Char) -> Bool { symbol is 'x' | 'X' }
-
-// A value that is partly unknown is unknown. But an x may be part of a name, as in Tx or ACCEL X.
+// A value that is partly unknown or floating is unknown. No rule can tell those from every name,
+// and a false alarm is safer than a false pass, so ACCEL X is unknown too.
 fn is_unknown(label: Str) -> Bool {
   label.has('?')
-    or label.trim_prefix("0x").chars.all(symbol => is_x(symbol) or is_padding(symbol))
+    or label == "0x"
     or unicode.split_where(label.lower_ascii(), ends_word).any(is_unknown_number)
 }
 
@@ -30,15 +29,23 @@ fn ends_word(symbol: Char) -> Bool {
   not (unicode.is_letter(symbol) or symbol is '0'..='9' | '_' | '\'')
 }
 
-// Whether a word in lower case is like 0xax or 8'hxx, or with no base before it, like xx or xxh.
+// Whether a word in lower case is like 0xax or 8'hzz, or with no base before it, like 10xx or xxh.
 fn is_unknown_number(word: Str) -> Bool {
   if digits_after_base(word) is some(digits) {
-    return digits.has('x') and digits.chars.all(digit => digit is '0'..='9' | 'a'..='f' | 'x' | '_')
+    return has_unknown_digits(digits, at_least: 1, among: "0123456789abcdef_")
   }
 
-  word.count("x") >= 2
-    and word.trim_suffix("h").trim_suffix("b").chars.all(digit => digit is 'x' | '_')
+  has_unknown_digits(word, at_least: 1, among: "0123456789_")
+    or has_unknown_digits(word.trim_suffix("h").trim_suffix("b"), at_least: 2, among: "_")
 }
+
+// Whether there are that many unknown digits, and all the rest are from `among`.
+fn has_unknown_digits(digits: Str, at_least: Size, among: Str) -> Bool {
+  digits.bytes.count(is_unknown_digit) >= at_least
+    and digits.bytes.all(digit => is_unknown_digit(digit) or among.bytes.has(digit))
+}
+
+fn is_unknown_digit(digit: u8) -> Bool { digit is 'x' | 'z' }
 
 // Strips 0x, 0b, or Verilog's width and base, as in 8'h or 8'sd.
 fn digits_after_base(word: Str) -> Str? {
