@@ -462,3 +462,64 @@ test "a base or a name with an x or a z in it is steady" with scenarios {
     """
   expect_report(chart, exit_code: 0, expected)
 }
+
+test "a change to a known value is its own settling" with scenarios {
+  chart = """
+    D <A>xx<B===>
+    A _‾‾‾_______
+    require D settles within 2 after D changes
+    require D settles within 1 after D changes
+    require A changes within 2 after A rises
+    require A settles within 0 after A changes
+    """
+  expected = """
+    tick  signal  change
+       1  A       low -> high
+       3  D       <A> -> unknown
+       4  A       high -> low
+       5  D       unknown -> <B>
+
+      0    5    10
+    D <A>xx<B===>
+         ^         R2
+    A _‾‾‾_______
+       ^           R3
+
+    R1 passed: D settles within 2 after D changes
+    R2 violated: D settles within 1 after D changes
+      ^ tick 3: D changes, and D doesn't settle before tick 5
+    R3 violated: A changes within 2 after A rises
+      ^ tick 1: A rises, and A doesn't change before tick 4
+    R4 passed: A settles within 0 after A changes
+
+    2 passed, 0 undecided, 2 violated
+
+    """
+  expect_report(chart, exit_code: 1, expected)
+}
+
+test "a bus that is unknown during a break may not settle in time" with scenarios {
+  chart = """
+    D <A>x~<B=><C>
+    require D settles within 2 after D changes
+    """
+  expected = """
+    tick  signal  change
+       3  D       <A> -> unknown
+       ~          (a wait of unspecified length)
+       4  D       unknown -> <B>
+       8  D       <B> -> <C>
+
+      0     5    10
+    D <A>x~<B=><C>
+         ? ?        R1
+
+    R1 undecided: D settles within 2 after D changes
+      ? tick 3: D changes, and the interval is 1 tick plus an unspecified wait
+      ? tick 4: D changes, and may do so again in the break, where it's unknown
+
+    0 passed, 1 undecided, 0 violated
+
+    """
+  expect_report(chart, exit_code: 3, expected)
+}
