@@ -54,6 +54,12 @@ test "an edge doesn't answer itself" {
   expect assessed("_‾‾__", "_____", "A changes within 2 after A rises").verdict() == :passed
 }
 
+test "of all pairs of a signal's own edges, only a change and its settling may be the same one" {
+  (answer, edge) = (each(Edge.all), each(Edge.all))
+  found = assessed_alone("_‾‾__", "A {answer.name} within 0 after A {edge.name}")
+  expect found.verdict() == if (answer, edge) is (:settles, :changes) { :passed } else { :violated }
+}
+
 test "one answer may serve several edges" {
   expect assessed("____‾", "_‾_‾‾", "A rises within 3 after B rises").verdict() == :passed
 }

@@ -2,6 +2,7 @@
 // the chart as it's drawn, so a mistake in rules.stet's definitions can't hide one.
 import ./assessment { assess }
 import ./chart { Chart }
+import ./edge { Edge }
 import ./edge_proofs
 import ./meaning { changes_at, stays }
 import ./requirement { Requirement }
@@ -9,6 +10,7 @@ import ./rules { values_of }
 import ./stretch { Lengths }
 import ./timing { Level }
 import ./verdict_proofs { names_signals }
+import ./wave { Value }
 
 // Nothing is passed or violated unless the trigger really changes.
 pub proof fn a_decision_takes_a_change(requirement: Requirement, chart: Chart) {
@@ -89,6 +91,40 @@ pub proof fn only_a_narrow_pulse_is_marked(
   } else {
     edge_proofs.hold_is_exact(requirement, level, chart, edge)
   }
+}
+
+// A change is never marked as a violation for not settling if the signal is known in time, even on
+// that change's own tick.
+pub proof fn settling_in_time_is_no_violation(
+  requirement: Requirement,
+  chart: Chart,
+  change: Size,
+  known: Size,
+) {
+  spec values = values_of(chart, requirement.subject)
+
+  require names_signals(requirement, chart), requirement.subject == requirement.trigger
+  require requirement.demand == :response(:settles), requirement.edge is :changes
+  require change <= known <= change + requirement.ticks
+  require values.get(known) is some(value) and value is not :unknown
+
+  claim not any finding in assess(requirement, chart).findings {
+    finding.tick == change and finding.is_violation()
+  }
+
+  if changes_at(values, change) { settles_by(values, change, known) }
+  stretch.no_waits_change_nothing(values)
+  spec short = Lengths { waits: [] }
+  prove if rules.always_fails_at(requirement, chart, change) {
+    edge_proofs.fails_with(short.waits, requirement, chart, change)
+  }
+}
+
+proof fn settles_by(values: [Value], change: Int, known: Int) {
+  require changes_at(values, change), change <= known < values.size, values[known] is not :unknown
+  claim any tick in change..=known { Edge.settles.is_shown(values, tick) }
+
+  if not changes_at(values, known) { settles_by(values, change, known - 1) }
 }
 
 proof fn without_waits(requirement: Requirement, chart: Chart) {

@@ -29,7 +29,8 @@ pub fn has_edge(row: [u8], edge: Str, tick: Int) -> Truth {
 pub fn holds_at(rule: Rule, row: [u8], tick: Int) -> Truth {
   if rule.kind == "within" {
     var answers = List.filled_by(rule.ticks + 1, delay => has_edge(row, rule.wanted, tick + delay))
-    if rule.is_own_trigger { answers[0] = :no }
+    is_settling = rule.wanted == "settles" and rule.edge == "changes"
+    if rule.is_own_trigger and not is_settling { answers[0] = :no }
     return if answers.has(:yes) { :yes } else if answers.has(:maybe) { :maybe } else { :no }
   }
 
@@ -181,7 +182,7 @@ test "the report agrees with trying each length of each break" {
 }
 
 // Returns every row of up to `columns` columns, apart from those with data or neighboring breaks.
-fn short_rows(columns: Size) -> List<Text> {
+pub fn short_rows(columns: Size) -> List<Text> {
   if columns == 1 { return ["0", "1", "x"] }
 
   longer = short_rows(columns - 1).flat_map(row => ["0", "1", "x", "~"].map(last => row + last))

@@ -1,5 +1,6 @@
 import ./assessment
 import ./document
+import ./model
 
 fn why(first_row: Str, second_row: Str, rule: Str) -> Text {
   parsed = document.parse("A {first_row}\nB {second_row}\nrequire {rule}")
@@ -57,4 +58,14 @@ test "a break in an unknown stretch adds no mark to a pulse that is wide enough"
     == "^ tick 3: A changes, and A is unknown before that edge"
   expect why("_x~‾_", "__~__", "A steady 1 after A changes")
     == "^ tick 1: A changes, and A is unknown after that edge"
+}
+
+test "a signal settles after its own changes as it does after those of an identical row" {
+  ticks = each(0..=3)
+  for letters in model.short_rows(5) {
+    row = letters.replace("0", "_").replace("1", "<A>")
+    own = why(row, row, "A settles within {ticks} after A changes")
+    twin = why(row, row, "A settles within {ticks} after B changes")
+    expect (row, own) == (row, twin.replace("B", "A"))
+  }
 }

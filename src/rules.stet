@@ -9,12 +9,14 @@ import ./stretch { Lengths, start_of, stretched }
 import ./wave { Value }
 
 // The ticks that a requirement looks at, for an edge at this tick. Another signal's edge is a race,
-// so a value has to cover a tick on the far side of it too. And an edge can't answer itself.
+// so a value has to cover a tick on the far side of it too. And an edge can't answer itself,
+// except that a change may be its own settling.
 pub spec fn window(requirement: Requirement, edge: Int) -> (Int, Int) {
   is_own = requirement.subject == requirement.trigger
   match requirement.demand {
     :setup(_) => (edge - requirement.ticks, if is_own { edge - 1 } else { edge })
     :hold(_) => (if is_own { edge } else { edge - 1 }, edge + requirement.ticks - 1)
+    :response(:settles) if requirement.edge is :changes => (edge, edge + requirement.ticks)
     :response(_) => (if is_own { edge + 1 } else { edge }, edge + requirement.ticks)
   }
 }
