@@ -4,9 +4,6 @@
 - **Is `---<A5>---` a floating bus?** Taken as no: `-` is high.
 - **Does a signal rise if it goes from low to high by way of data?** Taken as no, so that place in
   `_<1>‾` isn't checked. It could be a possible edge, as in an unknown stretch.
-- **May a change be its own settling?** Taken as no: no edge answers itself. So
-  `D settles within 2 after D changes` never passes, and `<A>xx<B===>` violates it where B begins.
-  An edge could be allowed to answer itself when the requirement names two kinds of edge.
 - **Is `#CS ‾‾__` a row?** Taken as a comment, so it's left out without a warning, though a
   requirement that names it is refused.
 - **Can a break last no time at all?** Taken as yes: it adds zero or more ticks. So a requirement

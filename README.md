@@ -111,7 +111,11 @@ Each is checked at every one of B's edges. `for` and `ticks` may be left out.
 In place of `steady`, write `high` or `low` to ask for that level. An edge is `rises` (low to high),
 `falls` (high to low), `changes` (any transition) or `settles` (a transition to a known value). A
 signal that changes on the same tick as another's edge is steady neither before it nor after it.
-The first tick is never an edge, and no edge answers itself in a `within` requirement.
+The first tick is never an edge.
+
+In a `within` requirement no edge answers itself, so `A changes within 2 after A rises` limits a
+pulse's width. The one exception is `D settles within 2 after D changes`, with any number of ticks,
+where a change to a known value is its own answer, 0 ticks later.
 
 To ask for a minimum **pulse width**, name the same signal twice. Both of these pass:
 

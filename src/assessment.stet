@@ -110,8 +110,7 @@ fn judge_response(requirement: Requirement, answers: Edges, chart: Chart, tick: 
     is_outcome_at(requirement, chart, tick, result)
   }
 
-  // An answer may come on the edge's own tick, but an edge can't answer itself.
-  earliest = if requirement.is_own_trigger() { tick + 1 } else { tick }
+  earliest = if requirement.may_be_answered_at_once() { tick } else { tick + 1 }
   outcome = timing.response(answers, requirement.ticks, tick, earliest, chart.breaks)
   proof if are_answers_to(requirement, chart, answers) {
     edge_proofs.response_is_exact(requirement, answers, chart, tick, earliest)

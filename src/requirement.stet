@@ -19,6 +19,12 @@ pub data Requirement {
 
 pub fn Requirement.is_own_trigger(self) -> Bool { @subject == @trigger }
 
+// Whether an answer counts on the edge's own tick. No edge answers itself, except that a change to
+// a known value is its own settling.
+pub fn Requirement.may_be_answered_at_once(self) -> Bool {
+  not @is_own_trigger() or (@demand is :response(:settles) and @edge is :changes)
+}
+
 pub fn is_requirement(line: Str) -> Bool { line.words().first() == "require" }
 
 pub fn parse(line: Str, chart: Chart) -> Requirement {
