@@ -523,3 +523,39 @@ test "a bus that is unknown during a break may not settle in time" with scenario
     """
   expect_report(chart, exit_code: 3, expected)
 }
+
+test "a reason gives the chart's numbers, and not the requirement's" with scenarios {
+  chart = """
+    REQ __‾‾~___________‾‾
+    ACK ____~____xx__‾‾‾‾‾
+    require REQ high 6 after REQ rises
+    require ACK rises within 5 after REQ rises
+    """
+  expected = """
+    tick  signal  change
+       2  REQ     low -> high
+       ~          (a wait of unspecified length)
+       4  REQ     high -> low
+       8  ACK     low -> unknown
+      10  ACK     unknown -> low
+      12  ACK     low -> high
+      15  REQ     low -> high
+
+        0     5    10   15
+    REQ __‾‾~___________‾‾
+          ?             ?   R1
+    ACK ____~____xx__‾‾‾‾‾
+          ^             ?   R2
+
+    R1 undecided: REQ high 6 after REQ rises
+      ? tick 2: REQ rises, and the interval is 2 ticks plus an unspecified wait
+      ? tick 15: REQ rises, and the chart shows only 2 ticks after that
+    R2 violated: ACK rises within 5 after REQ rises
+      ^ tick 2: REQ rises, and ACK doesn't rise before tick 8
+      ? tick 15: REQ rises, and the chart shows only 1 tick after that
+
+    0 passed, 1 undecided, 1 violated
+
+    """
+  expect_report(chart, exit_code: 1, expected)
+}
