@@ -2,6 +2,7 @@
 import ./chart { Chart }
 import ./edge { Edges, Presence }
 import ./edge_proofs { are_answers_to }
+import ./measures { is_as_drawn }
 import ./requirement { Requirement }
 import ./rules { always_fails_at, always_holds_at }
 import ./timing { Level, Outcome, Verdict }
@@ -58,6 +59,12 @@ pub fn assess(requirement: Requirement, chart: Chart) -> Assessment {
     requirement.edge.may_come(drawn, finding.tick)
       and (not always_holds_at(requirement, chart, finding.tick)
         or verdict_proofs.stands_for_hidden(requirement, chart, finding.tick))
+  }
+
+  // Every tick, count of ticks and value that goes into a reason is the one that the chart shows.
+  claim every finding in result.findings {
+    finding.is_certain == requirement.edge.is_shown(drawn, finding.tick)
+      and is_as_drawn(finding.outcome, requirement, chart, finding.tick)
   }
 
   claim are_in_order(result.findings)
@@ -124,6 +131,7 @@ fn judge_response(requirement: Requirement, answers: Edges, chart: Chart, tick: 
 spec fn is_outcome_at(requirement: Requirement, chart: Chart, tick: Int, outcome: Outcome) -> Bool {
   verdict = if outcome is :hidden_in_break { Verdict.passed } else { outcome.verdict() }
   edge_proofs.is_verdict_at(requirement, chart, tick, verdict)
+    and is_as_drawn(outcome, requirement, chart, tick)
     and (outcome is :hidden_in_break)
       == (verdict is :passed and verdict_proofs.stands_for_hidden(requirement, chart, tick))
 }
