@@ -70,7 +70,7 @@ test "a wrong command line exits with 2, which no verdict does" with scenarios {
   })
 }
 
-test "a random file gets the model's transitions, marks, verdicts and exit code" with scenarios {
+test "a random file gets the model's whole report and its exit code" with scenarios {
   set_time_limit(120s)
   var rng = random.new(each(1..=4)), exit_codes = Map<Int, Int>()
   with_tool(() => {
@@ -78,7 +78,7 @@ test "a random file gets the model's transitions, marks, verdicts and exit code"
       sample = samples.random_sample(edit rng)
       found = run_command("", sample.input)
       expect (sample.input, found.stderr) == (sample.input, "")
-      expect samples.without_wording(found.stdout) == sample.report
+      expect found.stdout == sample.report
       expect found.exit_code == sample.exit_code
       exit_codes.increment(found.exit_code)
     }

@@ -3,13 +3,17 @@
 import random
 import ./model { Rule, has_edge, holds_at, pick }
 
-// `report` has only the start of each reason, such as "  ^ tick 4".
 pub data Sample { input: Text, report: Text, exit_code: Int }
 
 // `break_marks` counts those before each tick, and its last item those after the last tick.
 data Layout { start: Int, size: Int, break_marks: List<Int> }
 
 fn Layout.column(self, tick: Int) -> Int { @start + tick + @break_marks[..tick + 1].sum() }
+
+// Whether a break comes between the starts of these two ticks.
+fn Layout.has_break(self, first: Int, last: Int) -> Bool {
+  @column(last) - @column(first) > last - first
+}
 
 data Name { text: Text, width: Int }
 
@@ -219,11 +223,64 @@ fn marked_chart(rows: [Row], layout: Layout, checks: [Check], results: [Judged])
   text
 }
 
+const hidden_in_break = "may do so again in the break, where it's unknown"
+
+fn counted(ticks: Int) -> Text {
+  if ticks == 1 { "1 tick" } else { "{ticks} ticks" }
+}
+
+// Words the reason for a mark at a certain edge, by walking along the value to its end.
+fn why_not_kept(rule: Rule, subject: Row, layout: Layout, edge: Int) -> Text {
+  name = subject.name.text
+  is_before = rule.kind == "before"
+  at = if is_before == rule.is_own_trigger { edge - 1 } else { edge }
+  value = subject.values[at]
+  if value == 'x' or (rule.wanted != "steady" and rule.wanted != word(value)) {
+    return "{name} is {word(value)} {if rule.is_own_trigger { rule.kind } else { "at" }} that edge"
+  }
+
+  var start = at, end = at
+  while subject.values.get(start - 1) == value { start -= 1 }
+  while subject.values.get(end) == value { end += 1 }
+
+  (first, last) = if is_before { (start, edge) } else { (edge, end) }
+  length = counted(last - first)
+  if last - first >= rule.ticks { return hidden_in_break }
+  if layout.has_break(first, last) { return "the interval is {length} plus an unspecified wait" }
+  if first == 0 or last == layout.size { return "the chart shows only {length} {rule.kind} that" }
+  if first == last { return "{name} changes on the same tick" }
+  "{name} changes only {length} {rule.kind}"
+}
+
+// Does the same for a `within` rule, by trying every limit that the chart has room for.
+fn why_not_answered(rule: Rule, subject: Row, layout: Layout, edge: Int) -> Text {
+  name = subject.name.text
+  verb = rule.wanted.trim_suffix("s")
+  room = layout.size - 1 - edge
+  by_limit =
+    List.filled_by(room + 1, ticks => holds_at(Rule { ..rule, ticks }, subject.values, edge))
+  if by_limit.find(:yes) is some(delay) and delay <= rule.ticks {
+    if not layout.has_break(edge, edge + delay) { return hidden_in_break }
+    return "the interval is {counted(delay)} plus an unspecified wait"
+  }
+
+  match by_limit.find_where(truth => truth is not :no) {
+    some(delay) if delay <= rule.ticks => "{name} is unknown where it would have to {verb}"
+    some(delay) => "{name} doesn't {verb} before tick {edge + delay}"
+    none if room < rule.ticks => "the chart shows only {counted(room)} after that"
+    none => "{name} doesn't {verb} in the rest of the chart"
+  }
+}
+
 // A run of marks at edges that are only possible gets one line.
-fn places(check: Check, trigger: [u8], marks: [u8]) -> Text {
-  edges = List.filled_by(marks.size, tick => has_edge(trigger, check.rule.edge, tick))
+fn reasons(check: Check, rows: [Row], layout: Layout, marks: [u8]) -> Text {
+  rule = check.rule
+  trigger = rows[check.trigger]
+  name = trigger.name.text
+  verb = rule.edge.trim_suffix("s")
+  edges = List.filled_by(marks.size, tick => has_edge(trigger.values, rule.edge, tick))
   var text = "", tick = 0
-  if not edges.has(:yes) { text += "  ? the chart never shows\n" }
+  if not edges.has(:yes) { text += "  ? the chart never shows {name} {verb}\n" }
   while tick < marks.size {
     first = tick
     tick += 1
@@ -235,19 +292,27 @@ fn places(check: Check, trigger: [u8], marks: [u8]) -> Text {
     }
 
     place = if tick == first + 1 { "tick {first}" } else { "ticks {first}-{tick - 1}" }
-    text += "  {Char(marks[first])} {place}\n"
+    reason = if edges[first] is :maybe {
+      "may {verb} in an unknown stretch, and that wouldn't pass"
+    } else if rule.kind == "within" {
+      "{rule.edge}, and {why_not_answered(rule, rows[check.subject], layout, first)}"
+    } else {
+      "{rule.edge}, and {why_not_kept(rule, rows[check.subject], layout, first)}"
+    }
+
+    text += "  {Char(marks[first])} {place}: {name} {reason}\n"
   }
 
   text
 }
 
-fn verdicts(rows: [Row], checks: [Check], results: [Judged]) -> Text {
+fn verdicts(rows: [Row], layout: Layout, checks: [Check], results: [Judged]) -> Text {
   if checks.is_empty() { return "There are no requirements to check.\n" }
 
   var text = ""
   for index, check in checks {
     text += "R{index + 1} {results[index].verdict}: {check.text}\n"
-    text += places(check, rows[check.trigger].values, results[index].marks)
+    text += reasons(check, rows, layout, results[index].marks)
   }
 
   totals = ["passed", "undecided", "violated"].map(verdict => {
@@ -285,21 +350,10 @@ pub fn random_sample(edit rng: random.Rng) -> Sample {
   parts = [
     transitions(rows, layout),
     marked_chart(rows, layout, checks, results),
-    verdicts(rows, checks, results),
+    verdicts(rows, layout, checks, results),
   ]
 
   found = results.map(result => result.verdict)
   exit_code = if found.has("violated") { 1 } else if found.has("undecided") { 3 } else { 0 }
   Sample { input: typed(edit rng, rows, checks), report: parts.join("\n"), exit_code }
-}
-
-// Cuts each reason in a real report down to what a sample has of it. report.tests has the wording.
-pub fn without_wording(report: Str) -> Text {
-  lines = report.split('\n').map(line => {
-    if line.starts_with("  ? the chart never shows ") { return "  ? the chart never shows" }
-    is_reason = line.starts_with("  ? tick") or line.starts_with("  ^ tick")
-    "{if is_reason { line.cut(':').0 } else { line }}"
-  })
-
-  lines.join("\n")
 }
