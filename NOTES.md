@@ -1,24 +1,7 @@
 # Notes
 
 ## Open questions about the spec
-- **Is `---<A5>---` a floating bus?** Taken as no: `-` is high.
-- **Does a signal rise if it goes from low to high by way of data?** Taken as no, so that place in
-  `_<1>‾` isn't checked. It could be a possible edge, as in an unknown stretch.
-- **Is `#CS ‾‾__` a row?** Taken as a comment, so it's left out without a warning, though a
-  requirement that names it is refused.
-- **Can a break last no time at all?** Taken as yes: it adds zero or more ticks. So a requirement
-  can't pass on time that a break might not give it.
-- **What happens during a break?** Taken as nothing: each signal keeps its value. If the two sides
-  of the mark differ, the change comes when the wait ends.
-- **What about a break before the first tick?** Taken as time outside the chart. It doesn't lengthen
-  the first value or hide edges, so `~x‾‾_‾‾` passes `A high 2 after A rises`, while `x~‾‾_‾‾` leaves
-  it undecided. The same goes for `within`. Such a break could be refused instead.
-- **Is a signal steady if it changes on the very tick of another signal's edge?** Taken as no, both
-  before the edge and after it, since that is a race.
-- **Does an unknown clock rise?** It may, at any tick of the unknown stretch or at either end. A
-  requirement that wouldn't pass at each of those ticks is undecided.
-- **What if the chart doesn't show enough?** A requirement that reaches past either end of the chart,
-  or whose edge never comes, is undecided, unless what is drawn already violates it.
+None.
 
 ## Rules that must always hold
 1. A requirement is passed only if it holds however long each break lasts.
@@ -30,8 +13,21 @@
 7. The chart is reprinted as it was typed, with each violation marked under its own column.
 8. A known pulse of exactly N ticks, with both ends drawn, meets a requirement of N ticks and
    violates one of N + 1, measured from either end, unless a break is in it.
+9. Every tick and count of ticks in a reason is the one that the chart shows.
 
 ## Other rules
+- A break may last no time at all, so a requirement can't pass on time that a break might not give.
+- If the two sides of a break differ, the change comes when the wait ends.
+- A break before the first tick is time outside the chart. It doesn't lengthen the first value or
+  hide edges, so `~x‾‾_‾‾` passes `A high 2 after A rises`, while `x~‾‾_‾‾` leaves it undecided. The
+  same goes for `within`.
+- An unknown signal may rise, fall or change at any tick of the unknown stretch, or at either end. A
+  requirement that wouldn't pass at each of those ticks is undecided.
+- A requirement that reaches past either end of the chart is undecided, unless what is drawn already
+  decides it.
+- Where the chart ends too soon, a `within` reason counts the ticks after the edge's own. The reason
+  for a value that has to be kept after an edge counts the edge's tick too.
+- A late answer's reason gives the first tick at which it may come, even in an unknown stretch.
 - Names and keywords are case-sensitive. A colon after a row's name is dropped. A row named
   `require` needs that colon, and no name can begin with `#`.
 - Neighboring data values with the same label are one value, with no transition between them.

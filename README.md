@@ -82,6 +82,14 @@ start, break and end in the same columns. A word that begins with `#` starts a c
 | `x`, `X` or `?` | unknown, as are labels such as `<XX>`, `<10xx>` and `<Hi-Z>` (see below) |
 | `~` or `≈` | a break: a wait of zero or more ticks, in which every signal keeps its value. Tick numbers skip it. |
 
+Three things are easy to get wrong, and get no warning:
+
+- **`-` is high, and never a floating bus,** so the dashes in `---<A5>---` can pass as steady. Draw a
+  floating bus as `xxx` or `<Z>`.
+- **Going from low to high by way of data isn't a rise,** so `_<1>‾` has no edge for `rises` to
+  check. The same goes for a fall.
+- **`#CS ‾‾__` is a comment,** so that row is left out. `CS#` and `nCS` are names.
+
 ### Unknown labels
 An x or a z is an unknown digit, and case doesn't matter. A word is a run of letters, digits,
 underscores and apostrophes. A label is unknown if it has a `?`, or if one of its words
@@ -152,10 +160,15 @@ runs out of memory isn't proved. A break before the first tick counts as time ou
 - A `^` is chosen for just the certain edges that fail however long each break is. Every other edge
   that may not pass, certain or possible, gets a `?`. An edge that always passes gets one only if
   it's beside a break that may hide more edges.
-- A line of marks has each of those in its tick's column, and is blank elsewhere (src/drawing.stet).
+- Each tick, count of ticks and value that is found for a reason is the one that the chart shows: how
+  long a value lasts, when an answer comes or first may, and how far the chart goes on.
+  src/measures.stet says what each means. Putting them into words is only tested.
+- A line of marks has each mark in its tick's column, and is blank elsewhere (src/drawing.stet).
 - A signal isn't passed as steady, high or low if a tick in the interval is unknown or isn't drawn,
   and that requirement is violated if the signal changes on the tick of another's certain edge.
   Nothing is passed or violated unless the signal whose edges it names changes (src/harm.stet).
+- When a signal has to settle after its own changes, a change never gets a `^` if the signal is
+  drawn as known on that tick or within the limit (src/harm.stet).
 - A known pulse of N ticks, with both ends drawn, meets a width of N or less, measured from either
   end. It violates a greater one, unless a break is in it, which leaves that undecided
   (src/meaning.stet). The edge of a pulse that is wide enough may still get a `?` for a break beside
@@ -168,16 +181,20 @@ for at least 1 tick, and that marks are written from left to right.
 
 **Only tested:** reading the text of rows and requirements, which includes the width of each
 character and which labels are unknown; which row a line of marks goes under; reprinting the rows;
-the ruler, the table of transitions and all wording, with the numbers in reasons; and main's passing
-of the results from one step to the next.
+the ruler, the table of transitions and all wording, which includes printing a reason's numbers and
+joining ticks into a range; and main's passing of the results from one step to the next.
 - 4,000 random files go through main, with up to four rows, eleven requirements and three breaks,
-  and intervals of up to 30 ticks. Each report is compared with a model's, character for character
-  apart from the wording of reasons, and so is the exit code (src/samples.tests).
+  and intervals of up to 30 ticks. Each report is compared with a model's, character for character,
+  and so is the exit code (src/samples.tests).
 - The verdicts and transitions of 30,000 small random charts are compared with those of a slow model
   that tries each short length for each break (src/model.tests). So are the verdicts on pulse widths
   of 1 and 2 ticks, in rows of up to five columns with every mix of highs, lows, unknowns and breaks
   between or after them.
-- 10,000 random data values try the usual ways to write unknown digits, and brackets that hold
-  several labels (src/label.tests).
-- Refusals and the wording of reasons are tested by examples, and test/run.sh tries very wide and
-  very tall charts on the built program.
+- On short rows with every mix of lows, data, unknowns and breaks, a signal that has to settle after
+  its own changes gets the same reasons as it does after an identical row's (src/report.tests).
+- In every row of up to four symbols, each slope is checked as a change, or else the row is refused
+  (src/slope.tests).
+- 13,000 random data values try the usual ways to write unknown and floating digits, and 3,000 more
+  try brackets that hold several labels (src/label.tests).
+- Other refusals are tested by examples, and test/run.sh tries very wide and very tall charts on the
+  built program.

@@ -26,6 +26,11 @@ test "a row named require needs its colon, and one that begins with # is a comme
   expect parse("A       _‾\nrequire _‾") fails :at_line(2, _)
 }
 
+test "a name may end in #" {
+  expect parse("#CS ‾‾__\nCS# ‾‾__\nnCS ‾‾__").chart.signals.map(signal => signal.name)
+    == ["CS#", "nCS"]
+}
+
 test "a control character is refused" { expect parse("A <\u{1b}[2J>") fails :at_line(1, _) }
 
 test "a mistake in a row is reported before any in a requirement" {

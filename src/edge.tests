@@ -18,3 +18,7 @@ test "each kind of edge is found, and an unknown stretch may hide one" {
   expect marks(:changes, drawn) == ".^.^^?^^.....^..^"
   expect marks(:settles, drawn) == ".^.^..^^.....^..^"
 }
+
+test "going from one level to the other by way of data is neither a rise nor a fall" {
+  expect marks(each(Edge.rises, Edge.falls), "_<1>‾<0>_") == "........."
+}
