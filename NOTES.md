@@ -9,11 +9,15 @@ None.
 3. A break never makes a requirement undecided when its length doesn't matter.
 4. An unknown value never counts as steady.
 5. Intervals are exact: two ticks are enough for "2 ticks", and one is not.
-6. Every change of a signal is listed, nothing else is, and no edge goes unchecked.
+6. Every change of a signal is listed, nothing else is, and no edge goes unchecked unless a
+   condition skips it.
 7. The chart is reprinted as it was typed, with each violation marked under its own column.
 8. A known pulse of exactly N ticks, with both ends drawn, meets a requirement of N ticks and
-   violates one of N + 1, measured from either end, unless a break is in it.
+   violates one of N + 1, measured from either end, unless a break is in it. With a condition, that
+   goes for the edges that count.
 9. Every tick and count of ticks in a reason is the one that the chart shows.
+10. A condition excuses a failure only where the chart shows it off, and a violation is reported
+    only where the chart shows it on.
 
 ## Other rules
 - A break may last no time at all, so a requirement can't pass on time that a break might not give.
@@ -44,5 +48,11 @@ None.
   So `_‾‾x~` leaves `A steady 1 before A changes` undecided, though `_‾‾x` passes.
 - Edges in a break have no column, so their `?` goes on the edges drawn beside the break: on both
   for `within`, and for a pulse width only if neither has a mark already.
+- During a break a condition stays as it was on the tick before. So the edges that a break may hide
+  are skipped just if it's off at that tick, whatever it is after the break.
+- A `?` that a drawn edge gets only for the edges in a break beside it never says `perhaps while`.
+- Each term of a condition is judged alone, so `EN high and EN low` is in doubt where EN is unknown.
+- A condition may name the signals that its requirement does, and is judged no differently. So in
+  `CLK rises while CLK high` every rise may count, and none counts.
 - A row is reprinted with its comment, but without spaces at its end. Other lines aren't reprinted.
 - Only the first mistake in the input is reported, and those in rows come first.
