@@ -3,7 +3,7 @@ import ./chart { Chart }
 import ./edge { Edges, Presence }
 import ./edge_proofs { are_answers_to }
 import ./measures { is_as_drawn }
-import ./requirement { Requirement }
+import ./requirement { EdgeRule }
 import ./rules { always_fails_at, always_holds_at }
 import ./timing { Level, Outcome, Verdict }
 import ./verdict_proofs
@@ -17,8 +17,8 @@ pub fn Finding.mark(self) -> Char {
   if @is_violation() { '^' } else { '?' }
 }
 
-// `edges` counts the certain ones, and `findings` are in order of time.
-pub data Assessment { edges: Size, findings: List<Finding> }
+// `counted` is the number of certain edges, and `findings` are in order of time.
+pub data Assessment { counted: Size, findings: List<Finding> }
 
 pub spec fn are_in_order(findings: [Finding]) -> Bool {
   every later in 0..findings.size {
@@ -28,10 +28,10 @@ pub spec fn are_in_order(findings: [Finding]) -> Bool {
 
 pub fn Assessment.verdict(self) -> Verdict {
   if @findings.any(finding => finding.is_violation()) { return :violated }
-  if @edges > 0 and @findings.is_empty() { :passed } else { :undecided }
+  if @counted > 0 and @findings.is_empty() { :passed } else { :undecided }
 }
 
-pub fn assess(requirement: Requirement, chart: Chart) -> Assessment {
+pub fn assess(requirement: EdgeRule, chart: Chart) -> Assessment {
   require requirement.subject < chart.signals.size, requirement.trigger < chart.signals.size
 
   spec drawn = rules.values_of(chart, requirement.trigger)
@@ -85,7 +85,7 @@ pub fn assess(requirement: Requirement, chart: Chart) -> Assessment {
 
 // A signal is unknown on both sides of an edge that it hides in a break, so it can't pass there.
 // The edge at the far end of that unknown value shows as much, unless the chart stops first.
-fn judge_setup(requirement: Requirement, level: Level, chart: Chart, tick: Size) -> Outcome {
+fn judge_setup(requirement: EdgeRule, level: Level, chart: Chart, tick: Size) -> Outcome {
   require 0 < tick < chart.columns.size, requirement.demand == :setup(level)
   claim is_outcome_at(requirement, chart, tick, result)
 
@@ -99,7 +99,7 @@ fn judge_setup(requirement: Requirement, level: Level, chart: Chart, tick: Size)
 }
 
 // This mirrors `judge_setup`, at the start of the chart.
-fn judge_hold(requirement: Requirement, level: Level, chart: Chart, tick: Size) -> Outcome {
+fn judge_hold(requirement: EdgeRule, level: Level, chart: Chart, tick: Size) -> Outcome {
   require 0 < tick < chart.columns.size, requirement.demand == :hold(level)
   claim is_outcome_at(requirement, chart, tick, result)
 
@@ -111,7 +111,7 @@ fn judge_hold(requirement: Requirement, level: Level, chart: Chart, tick: Size) 
   if outcome is :met and starts_hidden { :hidden_in_break } else { outcome }
 }
 
-fn judge_response(requirement: Requirement, answers: Edges, chart: Chart, tick: Size) -> Outcome {
+fn judge_response(requirement: EdgeRule, answers: Edges, chart: Chart, tick: Size) -> Outcome {
   require 0 < tick < chart.columns.size
   claim if are_answers_to(requirement, chart, answers) {
     is_outcome_at(requirement, chart, tick, result)
@@ -128,7 +128,7 @@ fn judge_response(requirement: Requirement, answers: Edges, chart: Chart, tick: 
   if outcome is :met and is_beside_hidden { :hidden_in_break } else { outcome }
 }
 
-spec fn is_outcome_at(requirement: Requirement, chart: Chart, tick: Int, outcome: Outcome) -> Bool {
+spec fn is_outcome_at(requirement: EdgeRule, chart: Chart, tick: Int, outcome: Outcome) -> Bool {
   verdict = if outcome is :hidden_in_break { Verdict.passed } else { outcome.verdict() }
   edge_proofs.is_verdict_at(requirement, chart, tick, verdict)
     and is_as_drawn(outcome, requirement, chart, tick)
@@ -137,7 +137,7 @@ spec fn is_outcome_at(requirement: Requirement, chart: Chart, tick: Int, outcome
 }
 
 // Whether a break comes just before this tick, and the trigger may have edges during it.
-fn break_hides_edges(requirement: Requirement, chart: Chart, tick: Int) -> Bool {
+fn break_hides_edges(requirement: EdgeRule, chart: Chart, tick: Int) -> Bool {
   claim result == verdict_proofs.hides_edges(requirement, chart, tick)
 
   chart.signals[requirement.trigger].wave.values[tick - 1] is :unknown
@@ -185,5 +185,5 @@ fn at_each(edges: [Presence], judge: fn(Size) -> Outcome) -> Assessment {
 
   certain = edges.count(edge => edge is :certain)
   prove (certain > 0) == edges.has(:certain)
-  Assessment { edges: certain, findings }
+  Assessment { counted: certain, findings }
 }

@@ -8,7 +8,7 @@ fn assessed(subject: Str, trigger: Str, rule: Str = "A low 2 before B rises") ->
 
 test "every edge is checked, and the worst one gives the verdict" {
   found = assessed("____‾__", "_‾_‾__‾")
-  expect found.edges == 3
+  expect found.counted == 3
   expect found.findings == [
     Finding { tick: 1, is_certain: true, outcome: :off_chart(1) },
     Finding { tick: 6, is_certain: true, outcome: :too_short(1) },

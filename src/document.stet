@@ -1,10 +1,10 @@
 // Reads a whole input file.
 import ./chart { Chart }
 import ./mistake { Mistake }
-import ./requirement { Requirement }
+import ./requirement { EdgeRule }
 import ./row
 
-pub data Document { chart: Chart, requirements: List<Requirement> }
+pub data Document { chart: Chart, requirements: List<EdgeRule> }
 
 // Lines count from 1.
 pub type Problem = at_line(Int, Mistake) | no_rows
@@ -19,7 +19,7 @@ pub fn parse(text: Str) -> Document {
   })
 
   chart = take drawn else fail Problem.no_rows
-  var requirements = List<Requirement>()
+  var requirements = List<EdgeRule>()
   for_each_line(text, line => {
     if not requirement.is_requirement(line) { return }
     check_printable(line)

@@ -2,29 +2,29 @@
 import ./chart { Chart }
 import ./edge { Edge, Edges }
 import ./meaning { are_at, are_longer_than, changes_at, stays }
-import ./requirement { Requirement }
+import ./requirement { EdgeRule }
 import ./rules { always_fails_at, always_holds_at, fails_at, holds_at, subject_with, values_of }
 import ./stretch { Lengths, all_lasting, start_of, stretched, tick_of }
 import ./timing { Level, Verdict }
 import ./wave { Value }
 
 // Makes every break longer than the requirement's interval.
-pub spec fn long_waits(requirement: Requirement, chart: Chart) -> [Size] {
+pub spec fn long_waits(requirement: EdgeRule, chart: Chart) -> [Size] {
   all_lasting(requirement.ticks + 1, chart.breaks)
 }
 
 // The lengths that help the most. More time helps a value to stay, and makes an answer late.
-pub spec fn best_waits(requirement: Requirement, chart: Chart) -> [Size] {
+pub spec fn best_waits(requirement: EdgeRule, chart: Chart) -> [Size] {
   if requirement.demand is :response(_) { [] } else { long_waits(requirement, chart) }
 }
 
-pub spec fn is_inner_tick(requirement: Requirement, chart: Chart, tick: Int) -> Bool {
+pub spec fn is_inner_tick(requirement: EdgeRule, chart: Chart, tick: Int) -> Bool {
   requirement.subject < chart.signals.size and 0 < tick < chart.columns.size
 }
 
 // Whether this is the verdict at one edge: passed or violated if all lengths agree on that.
 pub spec fn is_verdict_at(
-  requirement: Requirement,
+  requirement: EdgeRule,
   chart: Chart,
   edge: Int,
   verdict: Verdict,
@@ -33,15 +33,15 @@ pub spec fn is_verdict_at(
     and (verdict is :violated) == always_fails_at(requirement, chart, edge)
 }
 
-pub spec fn holds_with(waits: [Size], requirement: Requirement, chart: Chart, edge: Int) -> Bool {
+pub spec fn holds_with(waits: [Size], requirement: EdgeRule, chart: Chart, edge: Int) -> Bool {
   holds_at(requirement, subject_with(waits, requirement, chart), start_of(edge, waits))
 }
 
-pub spec fn fails_with(waits: [Size], requirement: Requirement, chart: Chart, edge: Int) -> Bool {
+pub spec fn fails_with(waits: [Size], requirement: EdgeRule, chart: Chart, edge: Int) -> Bool {
   fails_at(requirement, subject_with(waits, requirement, chart), start_of(edge, waits))
 }
 
-pub proof fn setup_is_exact(requirement: Requirement, level: Level, chart: Chart, edge: Size) {
+pub proof fn setup_is_exact(requirement: EdgeRule, level: Level, chart: Chart, edge: Size) {
   require requirement.demand == :setup(level), is_inner_tick(requirement, chart, edge)
 
   spec wave = chart.signals[requirement.subject].wave
@@ -66,7 +66,7 @@ pub proof fn setup_is_exact(requirement: Requirement, level: Level, chart: Chart
   bounds_give_verdict(requirement, chart, edge, verdict)
 }
 
-pub proof fn hold_is_exact(requirement: Requirement, level: Level, chart: Chart, edge: Size) {
+pub proof fn hold_is_exact(requirement: EdgeRule, level: Level, chart: Chart, edge: Size) {
   require requirement.demand == :hold(level), is_inner_tick(requirement, chart, edge)
 
   spec wave = chart.signals[requirement.subject].wave
@@ -89,21 +89,21 @@ pub proof fn hold_is_exact(requirement: Requirement, level: Level, chart: Chart,
   bounds_give_verdict(requirement, chart, edge, verdict)
 }
 
-pub spec fn are_answers_to(requirement: Requirement, chart: Chart, answers: Edges) -> Bool {
+pub spec fn are_answers_to(requirement: EdgeRule, chart: Chart, answers: Edges) -> Bool {
   requirement.subject < chart.signals.size
     and requirement.demand is :response(answer)
     and answer.is_listed_in(answers, values_of(chart, requirement.subject))
 }
 
 pub proof fn response_is_exact(
-  requirement: Requirement,
+  requirement: EdgeRule,
   answers: Edges,
   chart: Chart,
   edge: Size,
   earliest: Size,
 ) {
   require are_answers_to(requirement, chart, answers), is_inner_tick(requirement, chart, edge)
-  require earliest == rules.window(requirement, edge).0
+  require earliest == rules.interval(requirement, edge).0
 
   spec verdict = timing.response(answers, requirement.ticks, edge, earliest, chart.breaks).verdict()
   claim is_verdict_at(requirement, chart, edge, verdict)
@@ -130,7 +130,7 @@ pub proof fn response_is_exact(
   bounds_give_verdict(requirement, chart, edge, verdict)
 }
 
-pub proof fn best_waits_decide(requirement: Requirement, chart: Chart, edge: Size) {
+pub proof fn best_waits_decide(requirement: EdgeRule, chart: Chart, edge: Size) {
   require is_inner_tick(requirement, chart, edge)
   require fails_with(best_waits(requirement, chart), requirement, chart, edge)
   claim always_fails_at(requirement, chart, edge)
@@ -149,7 +149,7 @@ pub proof fn best_waits_decide(requirement: Requirement, chart: Chart, edge: Siz
 // What meaning.stet's four claims say about one choice of lengths.
 spec fn is_bounded(
   waits: [Size],
-  requirement: Requirement,
+  requirement: EdgeRule,
   chart: Chart,
   edge: Int,
   verdict: Verdict,
@@ -170,7 +170,7 @@ spec fn is_bounded(
   }
 }
 
-proof fn bounds_give_verdict(requirement: Requirement, chart: Chart, edge: Int, verdict: Verdict) {
+proof fn bounds_give_verdict(requirement: EdgeRule, chart: Chart, edge: Int, verdict: Verdict) {
   require every lengths: Lengths {
     if are_at(lengths.waits, chart.breaks) {
       is_bounded(lengths.waits, requirement, chart, edge, verdict)
@@ -189,7 +189,7 @@ proof fn bounds_give_verdict(requirement: Requirement, chart: Chart, edge: Int, 
 }
 
 proof fn setup_agrees(
-  requirement: Requirement,
+  requirement: EdgeRule,
   level: Level,
   values: [Value],
   edge: Int,
@@ -205,7 +205,7 @@ proof fn setup_agrees(
     == meaning.setup_fails(values, level, requirement.ticks, edge, last, waits)
 
   stretch.stretching_keeps_values(values, waits)
-  spec moments = rules.window(requirement, start_of(edge, waits))
+  spec moments = rules.interval(requirement, start_of(edge, waits))
   spec first = tick_of(max(moments.0, 0), waits)
   prove tick_of(moments.1, waits) == last
   stretch.stays_when_stretched(values, level, max(moments.0, 0), moments.1, waits)
@@ -219,7 +219,7 @@ proof fn setup_agrees(
 }
 
 proof fn hold_agrees(
-  requirement: Requirement,
+  requirement: EdgeRule,
   level: Level,
   values: [Value],
   edge: Int,
@@ -235,7 +235,7 @@ proof fn hold_agrees(
     == meaning.hold_fails(values, level, requirement.ticks, edge, first, waits)
 
   stretch.stretching_keeps_values(values, waits)
-  spec moments = rules.window(requirement, start_of(edge, waits))
+  spec moments = rules.interval(requirement, start_of(edge, waits))
   spec last_moment = min(moments.1, subject.size - 1)
   spec last = tick_of(last_moment, waits)
   stretch.stays_when_stretched(values, level, moments.0, last_moment, waits)
@@ -261,7 +261,7 @@ proof fn stays_unless_changed(values: [Value], level: Level, first: Int, last: I
 }
 
 proof fn response_agrees(
-  requirement: Requirement,
+  requirement: EdgeRule,
   answer: Edge,
   answers: Edges,
   values: [Value],
@@ -271,7 +271,7 @@ proof fn response_agrees(
   require requirement.demand == :response(answer), 0 < edge < values.size
   require answer.is_listed_in(answers, values)
 
-  spec earliest = rules.window(requirement, edge).0
+  spec earliest = rules.interval(requirement, edge).0
   spec subject = stretched(values, waits)
   claim holds_at(requirement, subject, start_of(edge, waits))
     == meaning.is_answered(answers.certain, requirement.ticks, edge, earliest, waits)
@@ -296,7 +296,7 @@ proof fn response_agrees(
 
 // An answer that is late when the breaks take no time is late however long they take.
 proof fn late_stays_late(
-  requirement: Requirement,
+  requirement: EdgeRule,
   answer: Edge,
   values: [Value],
   edge: Int,

@@ -5,7 +5,7 @@ import ./chart { Chart }
 import ./edge { Edge }
 import ./edge_proofs
 import ./meaning { changes_at, stays }
-import ./requirement { Requirement }
+import ./requirement { EdgeRule }
 import ./rules { values_of }
 import ./stretch { Lengths }
 import ./timing { Level }
@@ -13,7 +13,7 @@ import ./verdict_proofs { names_signals }
 import ./wave { Value }
 
 // Nothing is passed or violated unless the trigger really changes.
-pub proof fn a_decision_takes_a_change(requirement: Requirement, chart: Chart) {
+pub proof fn a_decision_takes_a_change(requirement: EdgeRule, chart: Chart) {
   require names_signals(requirement, chart)
 
   spec trigger = values_of(chart, requirement.trigger)
@@ -24,7 +24,7 @@ pub proof fn a_decision_takes_a_change(requirement: Requirement, chart: Chart) {
 
 // A signal never passes as steady, high or low if it's unknown or not drawn in the interval of any
 // edge, even one that is only possible.
-pub proof fn unknown_is_never_steady(requirement: Requirement, chart: Chart, edge: Int) {
+pub proof fn unknown_is_never_steady(requirement: EdgeRule, chart: Chart, edge: Int) {
   require names_signals(requirement, chart)
   require requirement.edge.may_come(values_of(chart, requirement.trigger), edge)
 
@@ -46,7 +46,7 @@ pub proof fn unknown_is_never_steady(requirement: Requirement, chart: Chart, edg
 }
 
 // A signal that changes on the very tick of another's edge is never steady for it.
-pub proof fn a_race_is_violated(requirement: Requirement, chart: Chart, edge: Int) {
+pub proof fn a_race_is_violated(requirement: EdgeRule, chart: Chart, edge: Int) {
   require names_signals(requirement, chart), requirement.subject != requirement.trigger
   require requirement.demand is not :response(_)
   require requirement.edge.is_shown(values_of(chart, requirement.trigger), edge)
@@ -65,7 +65,7 @@ pub proof fn a_race_is_violated(requirement: Requirement, chart: Chart, edge: In
 // A pulse with no break in it is marked as a violation exactly when it's too narrow, measured from
 // either end.
 pub proof fn only_a_narrow_pulse_is_marked(
-  requirement: Requirement,
+  requirement: EdgeRule,
   chart: Chart,
   level: Level,
   start: Size,
@@ -96,7 +96,7 @@ pub proof fn only_a_narrow_pulse_is_marked(
 // A change is never marked as a violation for not settling if the signal is known in time, even on
 // that change's own tick.
 pub proof fn settling_in_time_is_no_violation(
-  requirement: Requirement,
+  requirement: EdgeRule,
   chart: Chart,
   change: Size,
   known: Size,
@@ -127,7 +127,7 @@ proof fn settles_by(values: [Value], change: Int, known: Int) {
   if not changes_at(values, known) { settles_by(values, change, known - 1) }
 }
 
-proof fn without_waits(requirement: Requirement, chart: Chart) {
+proof fn without_waits(requirement: EdgeRule, chart: Chart) {
   claim rules.subject_with([], requirement, chart) == values_of(chart, requirement.subject)
   claim rules.trigger_with([], requirement, chart) == values_of(chart, requirement.trigger)
   claim if rules.is_always_met(requirement, chart) { rules.is_met_with([], requirement, chart) }

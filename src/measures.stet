@@ -3,21 +3,16 @@
 // assessment.stet claims to give these, so they mustn't call the code that finds them.
 import ./chart { Chart }
 import ./meaning { changes_at }
-import ./requirement { Requirement }
+import ./requirement { EdgeRule }
 import ./rules
 import ./ticks { Ticks }
 import ./timing { Outcome }
 import ./wave { Value }
 
 // Whether all that this outcome carries is what the chart shows, for an edge at this tick.
-pub spec fn is_as_drawn(
-  outcome: Outcome,
-  requirement: Requirement,
-  chart: Chart,
-  edge: Int,
-) -> Bool {
+pub spec fn is_as_drawn(outcome: Outcome, requirement: EdgeRule, chart: Chart, edge: Int) -> Bool {
   values = rules.values_of(chart, requirement.subject)
-  (first, last) = rules.window(requirement, edge)
+  (first, last) = rules.interval(requirement, edge)
   match requirement.demand {
     :setup(_) => match outcome {
       :wrong_value(value) => values.get(last) == value

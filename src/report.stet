@@ -3,7 +3,7 @@ import ./assessment { Assessment, Finding }
 import ./chart { Chart }
 import ./document { Document }
 import ./drawing
-import ./requirement { Requirement }
+import ./requirement { EdgeRule }
 import ./timing { Outcome, Verdict }
 import ./transitions
 
@@ -31,12 +31,12 @@ fn verdicts(document: Document, assessments: [Assessment]) -> Text {
 }
 
 // Says why a requirement didn't pass, in a line for each place.
-fn reasons(requirement: Requirement, assessment: Assessment, chart: Chart) -> List<Text> {
+fn reasons(requirement: EdgeRule, assessment: Assessment, chart: Chart) -> List<Text> {
   subject = chart.signals[requirement.subject].name
   trigger = chart.signals[requirement.trigger].name
   edge = requirement.edge
   var lines = List<Text>()
-  if assessment.edges == 0 { lines.push("? the chart never shows {trigger} {edge.verb}") }
+  if assessment.counted == 0 { lines.push("? the chart never shows {trigger} {edge.verb}") }
 
   for (finding, last) in join_stretches(assessment.findings) {
     place = if last == finding.tick { "tick {last}" } else { "ticks {finding.tick}-{last}" }
@@ -70,7 +70,7 @@ fn join_stretches(findings: [Finding]) -> List<(Finding, Size)> {
   joined
 }
 
-fn explain(outcome: Outcome, subject: Str, requirement: Requirement) -> Text {
+fn explain(outcome: Outcome, subject: Str, requirement: EdgeRule) -> Text {
   (verb, side) = match requirement.demand {
     :setup(_) => ("change", "before")
     :hold(_) => ("change", "after")

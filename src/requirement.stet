@@ -8,7 +8,7 @@ import ./timing { Level }
 pub type Demand = setup(Level) | hold(Level) | response(Edge)
 
 // `subject` and `trigger` are positions in the chart's signals.
-pub data Requirement {
+pub data EdgeRule {
   text: Text,
   subject: Size,
   demand: Demand,
@@ -17,17 +17,17 @@ pub data Requirement {
   edge: Edge,
 } where ticks > 0 or demand is :response(_)
 
-pub fn Requirement.is_own_trigger(self) -> Bool { @subject == @trigger }
+pub fn EdgeRule.is_own_trigger(self) -> Bool { @subject == @trigger }
 
 // Whether an answer counts on the edge's own tick. No edge answers itself, except that a change to
 // a known value is its own settling.
-pub fn Requirement.may_be_answered_at_once(self) -> Bool {
+pub fn EdgeRule.may_be_answered_at_once(self) -> Bool {
   not @is_own_trigger() or (@demand is :response(:settles) and @edge is :changes)
 }
 
 pub fn is_requirement(line: Str) -> Bool { line.words().first() == "require" }
 
-pub fn parse(line: Str, chart: Chart) -> Requirement {
+pub fn parse(line: Str, chart: Chart) -> EdgeRule {
   require is_requirement(line)
 
   all = line.words().list()
@@ -39,7 +39,7 @@ pub fn parse(line: Str, chart: Chart) -> Requirement {
   edge = words.read("rises, falls, changes or settles", word => Edge.from_name(word))
   if not words.rest.is_empty() { fail words.expected("the end of the line") }
 
-  Requirement { text, subject, demand, ticks, trigger, edge }
+  EdgeRule { text, subject, demand, ticks, trigger, edge }
 }
 
 type Words { rest: [Str] }

@@ -1,6 +1,6 @@
 import ./document
 
-fn parsed(text: Str) -> Requirement { parse("require {text}", document.parse("A _\nB _").chart) }
+fn parsed(text: Str) -> EdgeRule { parse("require {text}", document.parse("A _\nB _").chart) }
 
 fn complaint(text: Str) -> Text {
   _ = parsed(text) catch Mistake(mistake) { return mistake.message }
@@ -10,9 +10,9 @@ fn complaint(text: Str) -> Text {
 test "setup and hold are read, with or without the filler words" {
   text = "B steady for 2 ticks before A rises"
   expect parsed("{text}  # setup")
-    == Requirement { text, subject: 1, demand: :setup(:steady), ticks: 2, trigger: 0, edge: :rises }
+    == EdgeRule { text, subject: 1, demand: :setup(:steady), ticks: 2, trigger: 0, edge: :rises }
   expect parsed(each("A low 1 after B falls", "A\tlow for 1 tick  after B falls"))
-    is Requirement { subject: 0, demand: :hold(:low), ticks: 1, trigger: 1, edge: :falls, .. }
+    is EdgeRule { subject: 0, demand: :hold(:low), ticks: 1, trigger: 1, edge: :falls, .. }
 }
 
 test "an interval is a whole number of ticks" {
@@ -35,14 +35,13 @@ test "a requirement that can't be read says what was expected" {
 
 test "a response has an edge and a time limit" {
   expect parsed("B settles within 0 ticks after A falls")
-    is Requirement { subject: 1, demand: :response(:settles), ticks: 0, edge: :falls, .. }
+    is EdgeRule { subject: 1, demand: :response(:settles), ticks: 0, edge: :falls, .. }
   expect complaint("B rises 2 after A falls") == "expected within, but found '2'"
 }
 
 test "settling before an edge is a setup time" {
-  expect parsed("A settles before B changes")
-    is Requirement { demand: :setup(:steady), ticks: 1, .. }
+  expect parsed("A settles before B changes") is EdgeRule { demand: :setup(:steady), ticks: 1, .. }
   expect parsed("A settles 3 ticks before B rises")
-    is Requirement { demand: :setup(:steady), ticks: 3, .. }
+    is EdgeRule { demand: :setup(:steady), ticks: 3, .. }
   expect complaint("A settles 3 after B rises") == "expected before, but found 'after'"
 }

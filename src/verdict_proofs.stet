@@ -2,20 +2,20 @@
 import ./chart { Chart }
 import ./edge_proofs { best_waits, holds_with, long_waits }
 import ./meaning { are_at }
-import ./requirement { Requirement }
+import ./requirement { EdgeRule }
 import ./rules {
   always_fails_at, always_holds_at, holds_at, is_met_with, is_violated_with, subject_with,
   trigger_with, values_of,
 }
 import ./stretch { Lengths, start_of, stretched, tick_of }
 
-pub spec fn names_signals(requirement: Requirement, chart: Chart) -> Bool {
+pub spec fn names_signals(requirement: EdgeRule, chart: Chart) -> Bool {
   requirement.subject < chart.signals.size and requirement.trigger < chart.signals.size
 }
 
 // If each choice of lengths fails at some edge, one edge fails for them all: the one that fails
 // with the most helpful lengths.
-pub proof fn one_edge_decides_a_violation(requirement: Requirement, chart: Chart) {
+pub proof fn one_edge_decides_a_violation(requirement: EdgeRule, chart: Chart) {
   require names_signals(requirement, chart)
 
   spec drawn = values_of(chart, requirement.trigger)
@@ -45,14 +45,14 @@ pub proof fn one_edge_decides_a_violation(requirement: Requirement, chart: Chart
 }
 
 // Whether the trigger may have edges during a break just before this tick.
-pub spec fn hides_edges(requirement: Requirement, chart: Chart, tick: Int) -> Bool {
+pub spec fn hides_edges(requirement: EdgeRule, chart: Chart, tick: Int) -> Bool {
   values_of(chart, requirement.trigger).get(tick - 1) is some(:unknown)
     and requirement.edge is not :settles
     and any position in chart.breaks.list { position == tick }
 }
 
 // Whether the edge at this tick has to answer for edges that are hidden in a break beside it.
-pub spec fn stands_for_hidden(requirement: Requirement, chart: Chart, tick: Int) -> Bool {
+pub spec fn stands_for_hidden(requirement: EdgeRule, chart: Chart, tick: Int) -> Bool {
   before = hides_edges(requirement, chart, tick)
   after = hides_edges(requirement, chart, tick + 1)
   match requirement.demand {
@@ -62,7 +62,7 @@ pub spec fn stands_for_hidden(requirement: Requirement, chart: Chart, tick: Int)
   }
 }
 
-spec fn passes_as_drawn(requirement: Requirement, chart: Chart) -> Bool {
+spec fn passes_as_drawn(requirement: EdgeRule, chart: Chart) -> Bool {
   drawn = values_of(chart, requirement.trigger)
   (any tick in 0..drawn.size { requirement.edge.is_shown(drawn, tick) })
     and every tick in 0..drawn.size {
@@ -75,7 +75,7 @@ spec fn passes_as_drawn(requirement: Requirement, chart: Chart) -> Bool {
 
 // The cases of `stands_for_hidden` are all that it takes to cover the edges that a break may hide,
 // and each of them is needed.
-pub proof fn drawn_edges_decide_a_pass(requirement: Requirement, chart: Chart) {
+pub proof fn drawn_edges_decide_a_pass(requirement: EdgeRule, chart: Chart) {
   require names_signals(requirement, chart)
 
   spec drawn = values_of(chart, requirement.trigger)
@@ -112,7 +112,7 @@ pub proof fn drawn_edges_decide_a_pass(requirement: Requirement, chart: Chart) {
   }
 }
 
-proof fn passes_with(waits: [Size], requirement: Requirement, chart: Chart) {
+proof fn passes_with(waits: [Size], requirement: EdgeRule, chart: Chart) {
   require names_signals(requirement, chart), passes_as_drawn(requirement, chart)
   require are_at(waits, chart.breaks)
   claim is_met_with(waits, requirement, chart)
@@ -132,7 +132,7 @@ proof fn passes_with(waits: [Size], requirement: Requirement, chart: Chart) {
 }
 
 // An edge in a break does no worse than the drawn one beside it.
-proof fn hidden_edge_holds(requirement: Requirement, chart: Chart, moment: Int, waits: [Size]) {
+proof fn hidden_edge_holds(requirement: EdgeRule, chart: Chart, moment: Int, waits: [Size]) {
   spec tick = tick_of(moment, waits)
 
   require names_signals(requirement, chart), passes_as_drawn(requirement, chart)
@@ -158,14 +158,14 @@ proof fn hidden_edge_holds(requirement: Requirement, chart: Chart, moment: Int, 
 
   prove values.size > 1
   prove not requirement.is_own_trigger() and requirement.demand is not :response(_)
-  spec moments = rules.window(requirement, moment)
+  spec moments = rules.interval(requirement, moment)
   if requirement.demand is :setup(level) | :hold(level) {
     stretch.stays_when_stretched(values, level, moments.0, moments.1, waits)
   }
 }
 
 // In a long break, a hidden edge gets no answer, and the signal that hides it isn't steady.
-proof fn hidden_edge_fails(requirement: Requirement, chart: Chart, tick: Int) {
+proof fn hidden_edge_fails(requirement: EdgeRule, chart: Chart, tick: Int) {
   require names_signals(requirement, chart), hides_edges(requirement, chart, tick)
 
   spec waits = long_waits(requirement, chart)
