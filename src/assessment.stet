@@ -1,5 +1,6 @@
 // Checks a requirement at every edge that it's about.
 import ./chart { Chart }
+import ./condition { Condition }
 import ./edge { Edges, Presence }
 import ./edge_proofs { are_answers_to }
 import ./measures { is_as_drawn }
@@ -9,15 +10,19 @@ import ./timing { Level, Outcome, Verdict }
 import ./verdict_proofs
 
 // A place where a requirement didn't pass. If it isn't certain, there may be no edge there at all.
-pub data Finding { tick: Size, is_certain: Bool, outcome: Outcome }
+// If it's in doubt, the requirement's condition may be off there.
+pub data Finding { tick: Size, is_certain: Bool, is_in_doubt: Bool = false, outcome: Outcome }
 
-pub fn Finding.is_violation(self) -> Bool { @is_certain and @outcome.verdict() is :violated }
+pub fn Finding.is_violation(self) -> Bool {
+  @is_certain and not @is_in_doubt and @outcome.verdict() is :violated
+}
 
 pub fn Finding.mark(self) -> Char {
   if @is_violation() { '^' } else { '?' }
 }
 
-// `counted` is the number of certain edges, and `findings` are in order of time.
+// `counted` is the number of certain edges at which the condition is on, and `findings` are in
+// order of time.
 pub data Assessment { counted: Size, findings: List<Finding> }
 
 pub spec fn are_in_order(findings: [Finding]) -> Bool {
@@ -69,16 +74,19 @@ pub fn assess(requirement: EdgeRule, chart: Chart) -> Assessment {
 
   claim are_in_order(result.findings)
 
+  condition = requirement.condition
   trigger = chart.signals[requirement.trigger].wave
   edges = List.filled_by(trigger.values.size, tick => requirement.edge.at(trigger, tick))
   proof verdict_proofs.drawn_edges_decide_a_pass(requirement, chart)
   proof verdict_proofs.one_edge_decides_a_violation(requirement, chart)
   match requirement.demand {
-    :setup(level) => at_each(edges, tick => judge_setup(requirement, level, chart, tick))
-    :hold(level) => at_each(edges, tick => judge_hold(requirement, level, chart, tick))
+    :setup(level) =>
+      at_each(edges, condition, chart, tick => judge_setup(requirement, level, chart, tick))
+    :hold(level) =>
+      at_each(edges, condition, chart, tick => judge_hold(requirement, level, chart, tick))
     :response(answer) => {
       answers = answer.find_all(chart.signals[requirement.subject].wave)
-      at_each(edges, tick => judge_response(requirement, answers, chart, tick))
+      at_each(edges, condition, chart, tick => judge_response(requirement, answers, chart, tick))
     }
   }
 }
@@ -136,16 +144,23 @@ spec fn is_outcome_at(requirement: EdgeRule, chart: Chart, tick: Int, outcome: O
       == (verdict is :passed and verdict_proofs.stands_for_hidden(requirement, chart, tick))
 }
 
-// Whether a break comes just before this tick, and the trigger may have edges during it.
+// Whether a break comes just before this tick, and the trigger may have edges during it that aren't
+// skipped.
 fn break_hides_edges(requirement: EdgeRule, chart: Chart, tick: Int) -> Bool {
   claim result == verdict_proofs.hides_edges(requirement, chart, tick)
 
   chart.signals[requirement.trigger].wave.values[tick - 1] is :unknown
     and requirement.edge is not :settles
     and chart.breaks.first_from(tick) == tick
+    and requirement.condition.at(chart, tick - 1) is not :off
 }
 
-fn at_each(edges: [Presence], judge: fn(Size) -> Outcome) -> Assessment {
+fn at_each(
+  edges: [Presence],
+  condition: Condition,
+  chart: Chart,
+  judge: fn(Size) -> Outcome,
+) -> Assessment {
   // The findings are the edges that don't pass, each once and in order, with what is wrong there.
   claim are_in_order(result.findings)
   claim every finding in result.findings {
@@ -171,19 +186,25 @@ fn at_each(edges: [Presence], judge: fn(Size) -> Outcome) -> Assessment {
   claim (result.verdict() is :violated)
     == any tick, edge in edges { edge is :certain and judge(tick).verdict() is :violated }
 
-  var findings = List<Finding>()
+  var findings = List<Finding>(), counted = 0
   for tick, edge in edges {
     invariant are_in_order(findings)
     invariant every finding in findings { finding.tick < tick }
 
     if edge is :absent { continue }
+    state = condition.at_start_of(chart, tick)
+    if state is :off { continue }
+    if edge is :certain and state is :on { counted += 1 }
     outcome = judge(tick)
     if outcome is not :met {
-      findings.push(Finding { tick, is_certain: edge is :certain, outcome })
+      findings.push(Finding {
+        tick,
+        is_certain: edge is :certain,
+        is_in_doubt: state is :in_doubt,
+        outcome,
+      })
     }
   }
 
-  certain = edges.count(edge => edge is :certain)
-  prove (certain > 0) == edges.has(:certain)
-  Assessment { counted: certain, findings }
+  Assessment { counted, findings }
 }

@@ -559,3 +559,118 @@ test "a reason gives the chart's numbers, and not the requirement's" with scenar
     """
   expect_report(chart, exit_code: 1, expected)
 }
+
+test "edges are skipped while the condition is off" with scenarios {
+  chart = """
+    SCK  __‾‾__‾‾__‾‾__‾‾__‾‾__
+    nCS  ‾‾‾‾________‾‾‾‾‾‾‾‾‾‾
+    MOSI xxxx<A=><B=>xxxxxxxxxx
+    require MOSI steady 2 before SCK rises while nCS low
+    require MOSI steady for 3 ticks after SCK rises while nCS low
+    require MOSI steady 2 before SCK rises
+    require SCK high 2 after SCK rises while nCS low
+    """
+  expected = """
+    tick  signal  change
+       2  SCK     low -> high
+       4  SCK     high -> low
+       4  nCS     high -> low
+       4  MOSI    unknown -> <A>
+       6  SCK     low -> high
+       8  SCK     high -> low
+       8  MOSI    <A> -> <B>
+      10  SCK     low -> high
+      12  SCK     high -> low
+      12  nCS     low -> high
+      12  MOSI    <B> -> unknown
+      14  SCK     low -> high
+      16  SCK     high -> low
+      18  SCK     low -> high
+      20  SCK     high -> low
+
+         0    5    10   15   20
+    SCK  __‾‾__‾‾__‾‾__‾‾__‾‾__
+    nCS  ‾‾‾‾________‾‾‾‾‾‾‾‾‾‾
+    MOSI xxxx<A=><B=>xxxxxxxxxx
+               ^   ^             R2
+           ^           ^   ^     R3
+
+    R1 passed: MOSI steady 2 before SCK rises while nCS low
+    R2 violated: MOSI steady for 3 ticks after SCK rises while nCS low
+      ^ tick 6: SCK rises, and MOSI changes only 2 ticks after
+      ^ tick 10: SCK rises, and MOSI changes only 2 ticks after
+    R3 violated: MOSI steady 2 before SCK rises
+      ^ tick 2: SCK rises, and MOSI is unknown at that edge
+      ^ tick 14: SCK rises, and MOSI is unknown at that edge
+      ^ tick 18: SCK rises, and MOSI is unknown at that edge
+    R4 passed: SCK high 2 after SCK rises while nCS low
+
+    2 passed, 0 undecided, 2 violated
+
+    """
+  expect_report(chart, exit_code: 1, expected)
+}
+
+test "an edge that only may count is never a violation" with scenarios {
+  chart = """
+    CLK _‾‾__‾‾__‾‾__‾‾__
+    EN  _‾‾‾‾‾‾xxxx______
+    DIR <R/W============>
+    D   xxx<A=>xxxxxxxxxx
+    E   ‾‾‾‾‾‾‾‾‾‾‾‾‾____
+    require D steady 2 before CLK rises while EN high
+    require E steady 1 before CLK rises while EN high
+    require E steady 1 before CLK rises while DIR high
+    """
+  expected = """
+    tick  signal  change
+       1  CLK     low -> high
+       1  EN      low -> high
+       3  CLK     high -> low
+       3  D       unknown -> <A>
+       5  CLK     low -> high
+       7  CLK     high -> low
+       7  EN      high -> unknown
+       7  D       <A> -> unknown
+       9  CLK     low -> high
+      11  CLK     high -> low
+      11  EN      unknown -> low
+      13  CLK     low -> high
+      13  E       high -> low
+      15  CLK     high -> low
+
+        0    5    10   15
+    CLK _‾‾__‾‾__‾‾__‾‾__
+    EN  _‾‾‾‾‾‾xxxx______
+    DIR <R/W============>
+    D   xxx<A=>xxxxxxxxxx
+         ?       ?         R1
+    E   ‾‾‾‾‾‾‾‾‾‾‾‾‾____
+                     ?     R3
+
+    R1 undecided: D steady 2 before CLK rises while EN high
+      ? tick 1: CLK rises, perhaps while EN high, and D is unknown at that edge
+      ? tick 9: CLK rises, perhaps while EN high, and D is unknown at that edge
+    R2 passed: E steady 1 before CLK rises while EN high
+    R3 undecided: E steady 1 before CLK rises while DIR high
+      ? the chart never shows CLK rise while DIR high
+      ? tick 13: CLK rises, perhaps while DIR high, and E changes on the same tick
+
+    1 passed, 2 undecided, 0 violated
+
+    """
+  expect_report(chart, exit_code: 3, expected)
+}
+
+test "a condition that names no row is refused" with scenarios {
+  chart = """
+    CLK _‾‾_
+    D   <A=>
+    EN  ‾‾‾‾
+    require D steady 1 before CLK rises while EN high and nCS low
+    """
+  with_tool(() => {
+    expect run_command("", chart)
+      == refusal("line 4: expected the name of a signal in the chart, but found 'nCS'")
+  })
+}

@@ -35,13 +35,20 @@ fn reasons(requirement: EdgeRule, assessment: Assessment, chart: Chart) -> List<
   subject = chart.signals[requirement.subject].name
   trigger = chart.signals[requirement.trigger].name
   edge = requirement.edge
+  condition = requirement.condition.describe(chart)
+  during = if condition.is_empty() { "" } else { " while {condition}" }
   var lines = List<Text>()
-  if assessment.counted == 0 { lines.push("? the chart never shows {trigger} {edge.verb}") }
+  if assessment.counted == 0 {
+    lines.push("? the chart never shows {trigger} {edge.verb}{during}")
+  }
 
   for (finding, last) in join_stretches(assessment.findings) {
     place = if last == finding.tick { "tick {last}" } else { "ticks {finding.tick}-{last}" }
     reason = if finding.is_certain {
-      "{trigger} {edge.name}, and {explain(finding.outcome, subject, requirement)}"
+      // An edge that stands for those in a break passes, so it doesn't matter whether it counts.
+      may_count = finding.is_in_doubt and finding.outcome is not :hidden_in_break
+      doubt = if may_count { ", perhaps{during}" } else { "" }
+      "{trigger} {edge.name}{doubt}, and {explain(finding.outcome, subject, requirement)}"
     } else {
       "{trigger} may {edge.verb} in an unknown stretch, and that wouldn't pass"
     }

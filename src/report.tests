@@ -3,7 +3,15 @@ import ./document
 import ./model
 
 fn why(first_row: Str, second_row: Str, rule: Str) -> Text {
-  parsed = document.parse("A {first_row}\nB {second_row}\nrequire {rule}")
+  reasons_for("A {first_row}\nB {second_row}\nrequire {rule}")
+}
+
+fn why_while(first_row: Str, second_row: Str, enable: Str, rule: Str) -> Text {
+  reasons_for("A {first_row}\nB {second_row}\nE {enable}\nrequire {rule} while E high")
+}
+
+fn reasons_for(input: Str) -> Text {
+  parsed = document.parse(input)
   wanted = parsed.requirements[0]
   reasons(wanted, assessment.assess(wanted, parsed.chart), parsed.chart).join("\n")
 }
@@ -68,4 +76,48 @@ test "a signal settles after its own changes as it does after those of an identi
     twin = why(row, row, "A settles within {ticks} after B changes")
     expect (row, own) == (row, twin.replace("B", "A"))
   }
+}
+
+test "the edges in an unknown stretch are skipped where the condition is off on both sides" {
+  expect why_while("___‾‾‾‾‾‾‾", "_‾_xxxxxx_", "‾‾‾____x__", "A low 1 before B rises") == """
+    ? tick 3: B may rise in an unknown stretch, and that wouldn't pass
+    ? ticks 7-8: B may rise in an unknown stretch, and that wouldn't pass
+    """
+}
+
+test "the edges in a break are skipped just if the condition is off at the tick before it" {
+  (answer, trigger, rule) = ("_‾_~‾", "_‾x~_", "A changes within 0 after B changes")
+  expect why_while(answer, trigger, each("‾‾_~_", "‾‾_~‾"), rule) == ""
+  expect why_while(answer, trigger, each("‾‾‾~‾", "‾‾‾~_", "‾‾x~_"), rule) == """
+    ? tick 2: B changes, and may do so again in the break, where it's unknown
+    ? tick 3: B changes, and may do so again in the break, where it's unknown
+    """
+}
+
+test "neighboring edges that may count get a line each" {
+  expect why_while("‾‾‾", "_‾_", "_‾_", "A low 1 before B changes") == """
+    ? the chart never shows B change while E high
+    ? tick 1: B changes, perhaps while E high, and A is high at that edge
+    ? tick 2: B changes, perhaps while E high, and A is high at that edge
+    """
+}
+
+test "an interval or an answer may lie outside the condition" {
+  expect why_while("_____‾", "___‾‾‾", "__‾‾__", "A rises within 2 after B rises") == ""
+  expect why_while("‾_____", "___‾‾‾", "__‾‾__", "A low 3 before B rises")
+    == "^ tick 3: B rises, and A changes only 2 ticks before"
+}
+
+test "no edge counts under a condition that it turns on" {
+  expect why("__", "_‾", "A low 1 before B rises while B high")
+    == "? the chart never shows B rise while B high"
+}
+
+test "rows may be named while and and" {
+  rows = "while __‾\nand   xxx\n"
+  expect reasons_for("{rows}require and low 1 before while rises while  and low and\tand high")
+    == """
+      ? the chart never shows while rise while and low and and high
+      ? tick 2: while rises, perhaps while and low and and high, and and is unknown at that edge
+      """
 }

@@ -1,5 +1,6 @@
 // Reads a requirement, such as `require DATA steady for 2 ticks before CLK rises`.
 import ./chart { Chart }
+import ./condition { Condition, Term }
 import ./edge { Edge }
 import ./mistake { Mistake }
 import ./timing { Level }
@@ -15,6 +16,7 @@ pub data EdgeRule {
   ticks: Size,
   trigger: Size,
   edge: Edge,
+  condition: Condition = Condition {},
 } where ticks > 0 or demand is :response(_)
 
 pub fn EdgeRule.is_own_trigger(self) -> Bool { @subject == @trigger }
@@ -37,9 +39,10 @@ pub fn parse(line: Str, chart: Chart) -> EdgeRule {
   (demand, ticks) = words.read_demand()
   trigger = words.read_signal(chart)
   edge = words.read("rises, falls, changes or settles", word => Edge.from_name(word))
+  condition = if words.accept("while") { words.read_condition(chart) } else { Condition {} }
   if not words.rest.is_empty() { fail words.expected("the end of the line") }
 
-  EdgeRule { text, subject, demand, ticks, trigger, edge }
+  EdgeRule { text, subject, demand, ticks, trigger, edge, condition }
 }
 
 type Words { rest: [Str] }
@@ -69,6 +72,19 @@ fn Words.read<T>(edit self, what: Str, meaning: fn(Str) -> T?) -> T {
 
 fn Words.read_signal(edit self, chart: Chart) -> Size {
   @read("the name of a signal in the chart", word => chart.find(word))
+}
+
+// A condition takes up the rest of the line.
+fn Words.read_condition(edit self, chart: Chart) -> Condition {
+  var terms = List<Term>()
+  loop {
+    signal = @read_signal(chart)
+    is_high = @accept("high")
+    if not is_high and not @accept("low") { fail @expected("high or low") }
+    terms.push(Term { signal, is_high })
+    if @rest.is_empty() { return Condition { terms } }
+    if not @accept("and") { fail @expected("'and' or the end of the line") }
+  }
 }
 
 fn Words.read_ticks(edit self) -> Size {

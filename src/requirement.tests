@@ -45,3 +45,24 @@ test "settling before an edge is a setup time" {
     is EdgeRule { demand: :setup(:steady), ticks: 3, .. }
   expect complaint("A settles 3 after B rises") == "expected before, but found 'after'"
 }
+
+test "any requirement about an edge may end with a condition" {
+  rule = each("A low 1 after B falls", "A settles before B rises", "A rises within 0 after B rises")
+  expect parsed("{rule} while B low  and\tA high # and why").condition.terms
+    == [Term { signal: 1, is_high: false }, Term { signal: 0, is_high: true }]
+}
+
+test "a condition that can't be read says what was expected" {
+  (condition, expected) = each(
+    ("", "the name of a signal in the chart, but the line ends"),
+    ("C low", "the name of a signal in the chart, but found 'C'"),
+    ("B", "high or low, but the line ends"),
+    ("B steady", "high or low, but found 'steady'"),
+    ("B low and", "the name of a signal in the chart, but the line ends"),
+    ("B low and A", "high or low, but the line ends"),
+    ("B high low", "'and' or the end of the line, but found 'low'"),
+    ("B low or A low", "'and' or the end of the line, but found 'or'"),
+    ("B low while A low", "'and' or the end of the line, but found 'while'"),
+  )
+  expect complaint("A low 1 after B falls while {condition}") == "expected {expected}"
+}
