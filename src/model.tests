@@ -49,14 +49,24 @@ pub fn holds_at(rule: Rule, row: [u8], tick: Int) -> Truth {
   if shown.size == width { :yes } else { :maybe }
 }
 
-pub fn verdict_without_breaks(rule: Rule, subject: [u8], trigger: [u8]) -> Text {
+// Whether an edge at this tick counts. `is_on` has the condition's truth at each tick.
+pub fn counts(is_on: [Truth], tick: Int) -> Truth {
+  match (is_on[tick - 1], is_on[tick]) {
+    (:no, :no) => :no
+    (:yes, :yes) => :yes
+    else => :maybe
+  }
+}
+
+pub fn verdict_without_breaks(rule: Rule, subject: [u8], trigger: [u8], is_on: [Truth]) -> Text {
   var has_any_edge = false, has_doubt = false
   for tick in 0..trigger.size {
     edge = has_edge(trigger, rule.edge, tick)
-    if edge is :no { continue }
+    if edge is :no or counts(is_on, tick) is :no { continue }
     holds = holds_at(rule, subject, tick)
-    if edge is :yes and holds is :no { return "violated" }
-    if edge is :yes { has_any_edge = true }
+    is_sure = edge is :yes and counts(is_on, tick) is :yes
+    if is_sure and holds is :no { return "violated" }
+    if is_sure { has_any_edge = true }
     if holds is not :yes { has_doubt = true }
   }
 
@@ -84,7 +94,9 @@ fn stretch(row: [u8], choice: Int) -> List<u8> {
 fn verdict(rule: Rule, subject: [u8], trigger: [u8]) -> Text {
   choices = break_lengths.pow(subject.count(value => value == '~'))
   verdicts = List.filled_by(choices, choice => {
-    verdict_without_breaks(rule, stretch(subject, choice), stretch(trigger, choice))
+    values = stretch(subject, choice)
+    always_on = List.filled(values.size, Truth.yes)
+    verdict_without_breaks(rule, values, stretch(trigger, choice), always_on)
   })
 
   if verdicts.all(each => each == verdicts[0]) { verdicts[0] } else { "undecided" }

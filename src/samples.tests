@@ -1,7 +1,7 @@
 // Makes up whole input files, in every notation, along with the report that each should get. Rows
 // have a letter for each tick, as in model.tests, which says what holds once there are no breaks.
 import random
-import ./model { Rule, has_edge, holds_at, pick }
+import ./model { Rule, Truth, counts, has_edge, holds_at, pick }
 
 pub data Sample { input: Text, report: Text, exit_code: Int }
 
@@ -27,7 +27,10 @@ const names: List<Name> = [
 ]
 
 data Row { name: Name, values: List<u8>, line: Text }
-data Check { rule: Rule, subject: Int, trigger: Int, text: Text }
+data Check { rule: Rule, subject: Int, trigger: Int, condition: Condition, text: Text }
+
+// `text` is empty, or begins with " while".
+data Condition { text: Text, is_on: List<Truth> }
 
 fn sometimes(edit rng: random.Rng, text: Str) -> Text {
   if rng.below(2) == 0 { text } else { "" }
@@ -96,7 +99,21 @@ fn random_row(edit rng: random.Rng, name: Name, layout: Layout) -> Row {
   Row { name, values, line: line + sometimes(edit rng, "  # _‾ ^ ?") }
 }
 
-fn random_check(edit rng: random.Rng, rows: [Row]) -> Check {
+fn random_condition(edit rng: random.Rng, rows: [Row], size: Int) -> Condition {
+  terms = List.filled_by(size, _ => (rows[rng.below(rows.size)], pick(edit rng, "0 1")[0]))
+  is_on = List.filled_by(rows[0].values.size, tick => {
+    pairs = terms.map(((row, level)) => (row.values[tick], level))
+    if pairs.any(pair => pair is ('0', '1') | ('1', '0')) { return Truth.no }
+    if pairs.all(pair => pair.0 == pair.1) { Truth.yes } else { Truth.maybe }
+  })
+
+  text = terms.map(((row, level)) => "{row.name.text} {word(level)}").join(" and ")
+  Condition { text: if size == 0 { "" } else { " while {text}" }, is_on }
+}
+
+fn random_check(edit rng: random.Rng, rows: [Row], has_conditions: Bool) -> Check {
+  terms = if has_conditions { [0, 1, 1, 1, 2, 3][rng.below(6)] } else { 0 }
+  condition = random_condition(edit rng, rows, terms)
   edges = "rises falls changes settles"
   subject = rng.below(rows.size)
   trigger = rng.below(rows.size)
@@ -121,8 +138,8 @@ fn random_check(edit rng: random.Rng, rows: [Row]) -> Check {
     "{wanted} {sometimes(edit rng, "for ")}{interval} {kind}"
   }
 
-  text = "{rows[subject].name.text} {demand} {rows[trigger].name.text} {rule.edge}"
-  Check { rule, subject, trigger, text }
+  text = "{rows[subject].name.text} {demand} {rows[trigger].name.text} {rule.edge}{condition.text}"
+  Check { rule, subject, trigger, condition, text }
 }
 
 // Returns every way to give each break one of these lengths, as the tick that each moment shows.
@@ -146,16 +163,19 @@ fn judge(check: Check, rows: [Row], layout: Layout) -> Judged {
   for timeline in timelines(layout, [0, 1, rule.ticks + 2]) {
     subject = timeline.map(tick => rows[check.subject].values[tick])
     trigger = timeline.map(tick => rows[check.trigger].values[tick])
-    verdicts.add(model.verdict_without_breaks(rule, subject, trigger))
+    is_on = timeline.map(tick => check.condition.is_on[tick])
+    verdicts.add(model.verdict_without_breaks(rule, subject, trigger, is_on))
     for moment, tick in timeline {
       edge = has_edge(trigger, rule.edge, moment)
-      if edge is :no { continue }
+      if edge is :no or counts(is_on, moment) is :no { continue }
       holds = holds_at(rule, subject, moment)
       if timeline[moment - 1] == tick {
         if holds is not :yes { unsafe_breaks.add(tick + 1) }
       } else {
         if holds is not :yes { may_not_pass.add(tick) }
-        if holds is not :no or edge is not :yes { may_not_fail.add(tick) }
+        if holds is not :no or edge is not :yes or counts(is_on, moment) is not :yes {
+          may_not_fail.add(tick)
+        }
       }
     }
   }
@@ -279,8 +299,14 @@ fn reasons(check: Check, rows: [Row], layout: Layout, marks: [u8]) -> Text {
   name = trigger.name.text
   verb = rule.edge.trim_suffix("s")
   edges = List.filled_by(marks.size, tick => has_edge(trigger.values, rule.edge, tick))
+  condition = check.condition
+  is_sure =
+    List.filled_by(marks.size, at => edges[at] is :yes and counts(condition.is_on, at) is :yes)
   var text = "", tick = 0
-  if not edges.has(:yes) { text += "  ? the chart never shows {name} {verb}\n" }
+  if not is_sure.has(true) {
+    text += "  ? the chart never shows {name} {verb}{condition.text}\n"
+  }
+
   while tick < marks.size {
     first = tick
     tick += 1
@@ -294,10 +320,20 @@ fn reasons(check: Check, rows: [Row], layout: Layout, marks: [u8]) -> Text {
     place = if tick == first + 1 { "tick {first}" } else { "ticks {first}-{tick - 1}" }
     reason = if edges[first] is :maybe {
       "may {verb} in an unknown stretch, and that wouldn't pass"
-    } else if rule.kind == "within" {
-      "{rule.edge}, and {why_not_answered(rule, rows[check.subject], layout, first)}"
     } else {
-      "{rule.edge}, and {why_not_kept(rule, rows[check.subject], layout, first)}"
+      why = if rule.kind == "within" {
+        why_not_answered(rule, rows[check.subject], layout, first)
+      } else {
+        why_not_kept(rule, rows[check.subject], layout, first)
+      }
+
+      perhaps = if is_sure[first] or why == hidden_in_break {
+        ""
+      } else {
+        ", perhaps{condition.text}"
+      }
+
+      "{rule.edge}{perhaps}, and {why}"
     }
 
     text += "  {Char(marks[first])} {place}: {name} {reason}\n"
@@ -339,12 +375,15 @@ fn typed(edit rng: random.Rng, rows: [Row], checks: [Check]) -> Text {
   lines.join(line_end) + sometimes(edit rng, line_end)
 }
 
-pub fn random_sample(edit rng: random.Rng) -> Sample {
+pub fn random_sample(edit rng: random.Rng, has_conditions: Bool) -> Sample {
   layout = random_layout(edit rng)
   var shuffled = copy names
   rng.shuffle(edit shuffled)
   rows = shuffled[..1 + rng.below(4)].map(name => random_row(edit rng, name, layout))
-  checks = List.filled_by(rng.below([2, 5, 12][rng.below(3)]), _ => random_check(edit rng, rows))
+  checks = List.filled_by(
+    rng.below([2, 5, 12][rng.below(3)]),
+    _ => random_check(edit rng, rows, has_conditions),
+  )
   results = checks.map(check => judge(check, rows, layout))
 
   parts = [
