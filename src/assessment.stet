@@ -1,13 +1,14 @@
-// Checks a requirement at every edge that it's about.
+// Checks a requirement at every edge that it's about. window.stet checks those that name no edge.
 import ./chart { Chart }
 import ./condition { Condition }
 import ./edge { Edges, Presence }
 import ./edge_proofs { are_answers_to }
 import ./measures { is_as_drawn }
-import ./requirement { EdgeRule }
+import ./requirement { EdgeRule, Requirement }
 import ./rules { always_fails_at, always_holds_at }
 import ./timing { Level, Outcome, Verdict }
 import ./verdict_proofs
+import ./window
 
 // A place where a requirement didn't pass. If it isn't certain, there may be no edge there at all.
 // If it's in doubt, the requirement's condition may be off there.
@@ -21,8 +22,8 @@ pub fn Finding.mark(self) -> Char {
   if @is_violation() { '^' } else { '?' }
 }
 
-// `counted` is the number of certain edges at which the condition is on, and `findings` are in
-// order of time.
+// `counted` is the number of certain edges, or of a window's ticks, at which the condition is on,
+// and `findings` are in order of time.
 pub data Assessment { counted: Size, findings: List<Finding> }
 
 pub spec fn are_in_order(findings: [Finding]) -> Bool {
@@ -36,7 +37,14 @@ pub fn Assessment.verdict(self) -> Verdict {
   if @counted > 0 and @findings.is_empty() { :passed } else { :undecided }
 }
 
-pub fn assess(requirement: EdgeRule, chart: Chart) -> Assessment {
+pub fn assess(requirement: Requirement, chart: Chart) -> Assessment {
+  match requirement {
+    :at_edges(rule) => assess_edges(rule, chart)
+    :window(rule) => window.assess(rule, chart)
+  }
+}
+
+pub fn assess_edges(requirement: EdgeRule, chart: Chart) -> Assessment {
   require requirement.subject < chart.signals.size, requirement.trigger < chart.signals.size
 
   spec drawn = rules.values_of(chart, requirement.trigger)

@@ -1,10 +1,10 @@
 // Reads a whole input file.
 import ./chart { Chart }
 import ./mistake { Mistake }
-import ./requirement { EdgeRule }
+import ./requirement { Requirement }
 import ./row
 
-pub data Document { chart: Chart, requirements: List<EdgeRule> }
+pub data Document { chart: Chart, requirements: List<Requirement> }
 
 // Lines count from 1.
 pub type Problem = at_line(Int, Mistake) | no_rows
@@ -19,7 +19,7 @@ pub fn parse(text: Str) -> Document {
   })
 
   chart = take drawn else fail Problem.no_rows
-  var requirements = List<EdgeRule>()
+  var requirements = List<Requirement>()
   for_each_line(text, line => {
     if not requirement.is_requirement(line) { return }
     check_printable(line)
@@ -70,6 +70,7 @@ fn add_row(edit drawn: Chart?, line: Str) {
 
 // Whether a line that was refused as a row seems to be meant as a requirement.
 fn is_sentence(line: Str, mistake: Mistake) -> Bool {
+  if line.words().list() is [_, "steady" | "high" | "low", "while", ..] { return true }
   if not line.cut('#').0.words().any(word => word is "before" | "after") { return false }
   if mistake.message != row.leading_slope { return true }
 

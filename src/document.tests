@@ -74,13 +74,21 @@ test "there has to be a row" { expect parse(each("", "# nothing\n")) fails :no_r
 
 test "requirements may come before or after the rows" {
   text = "require A low 1 before B rises\nA __\nB _‾\nrequire A low 2 after B rises"
-  expect parse(text).requirements.map(each => each.ticks) == [1, 2]
+  expect parse(text).requirements is [:at_edges(first), :at_edges(second)]
+    and [first.ticks, second.ticks] == [1, 2]
   expect parse("{text}\nrequire C") fails :at_line(5, _)
 }
 
 test "a requirement without its first word isn't reported as a bad row" {
-  expect parse("A _\nA low 1 before A rises") fails :at_line(2, Mistake {
-    message: "a requirement has to begin with 'require'",
+  expect parse("A _\n{each("A low 1 before A rises", "A steady while A low")}") fails :at_line(
+    2,
+    Mistake { message: "a requirement has to begin with 'require'", .. },
+  )
+}
+
+test "a bad row with the word while in it is still reported as a row" {
+  expect parse(each("while _z", "A <kept low while busy>z")) fails :at_line(1, Mistake {
+    message: "'z' isn't part of a waveform",
     ..,
   })
 }

@@ -11,7 +11,7 @@ pub fn draw(document: Document, assessments: [Assessment]) -> Text {
   for index, requirement in document.requirements {
     findings = assessments[index].findings
     if findings.is_empty() { continue }
-    rows[requirement.subject] += "{marks(findings, chart)}  R{index + 1}\n"
+    rows[requirement.subject()] += "{marks(findings, chart)}  R{index + 1}\n"
   }
 
   "{ruler(chart)}\n{rows.join("")}"

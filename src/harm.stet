@@ -1,6 +1,6 @@
-// Verdicts that would mislead an author, and proofs that `assess` never gives them. These speak of
-// the chart as it's drawn, so a mistake in rules.stet's definitions can't hide one.
-import ./assessment { assess }
+// Verdicts that would mislead an author, and proofs that `assess_edges` never gives them. These
+// speak of the chart as it's drawn, so a mistake in rules.stet's definitions can't hide one.
+import ./assessment { assess_edges }
 import ./chart { Chart }
 import ./edge { Edge }
 import ./edge_proofs
@@ -17,7 +17,7 @@ pub proof fn a_decision_takes_a_change(requirement: EdgeRule, chart: Chart) {
   require names_signals(requirement, chart)
 
   spec trigger = values_of(chart, requirement.trigger)
-  claim if assess(requirement, chart).verdict() is not :undecided {
+  claim if assess_edges(requirement, chart).verdict() is not :undecided {
     any tick in 0..trigger.size { changes_at(trigger, tick) }
   }
 }
@@ -29,7 +29,7 @@ pub proof fn unknown_is_never_steady(requirement: EdgeRule, chart: Chart, edge: 
   require requirement.edge.may_come(values_of(chart, requirement.trigger), edge)
 
   spec subject = values_of(chart, requirement.subject)
-  spec is_passed = assess(requirement, chart).verdict() is :passed
+  spec is_passed = assess_edges(requirement, chart).verdict() is :passed
   claim if is_passed and requirement.demand is :setup(_) {
     every tick in edge - requirement.ticks..edge {
       subject.get(tick) is some(value) and value is not :unknown
@@ -51,7 +51,7 @@ pub proof fn a_race_is_violated(requirement: EdgeRule, chart: Chart, edge: Int) 
   require requirement.demand is not :response(_)
   require requirement.edge.is_shown(values_of(chart, requirement.trigger), edge)
   require changes_at(values_of(chart, requirement.subject), edge)
-  claim assess(requirement, chart).verdict() is :violated
+  claim assess_edges(requirement, chart).verdict() is :violated
 
   if requirement.demand is :setup(level) {
     edge_proofs.setup_is_exact(requirement, level, chart, edge)
@@ -80,7 +80,7 @@ pub proof fn only_a_narrow_pulse_is_marked(
   require requirement.edge.is_shown(values, edge)
   require not any tick in chart.breaks.list { start < tick <= end }
 
-  claim (any finding in assess(requirement, chart).findings {
+  claim (any finding in assess_edges(requirement, chart).findings {
     finding.tick == edge and finding.is_violation()
   }) == (end - start < requirement.ticks)
 
@@ -108,7 +108,7 @@ pub proof fn settling_in_time_is_no_violation(
   require change <= known <= change + requirement.ticks
   require values.get(known) is some(value) and value is not :unknown
 
-  claim not any finding in assess(requirement, chart).findings {
+  claim not any finding in assess_edges(requirement, chart).findings {
     finding.tick == change and finding.is_violation()
   }
 

@@ -663,7 +663,7 @@ test "an edge that only may count is never a violation" with scenarios {
   expect_report(chart, exit_code: 3, expected)
 }
 
-test "a condition that names no row is refused" with scenarios {
+test "a condition that is malformed or names no row is refused" with scenarios {
   chart = """
     CLK _‾‾_
     D   <A=>
@@ -673,5 +673,209 @@ test "a condition that names no row is refused" with scenarios {
   with_tool(() => {
     expect run_command("", chart)
       == refusal("line 4: expected the name of a signal in the chart, but found 'nCS'")
+    expect run_command("", "CLK _‾‾_\nD   <A=>\nrequire D steady while CLK rises\n")
+      == refusal("line 3: expected high or low, but found 'rises'")
   })
+}
+
+test "every term of a condition has to be on, and one that never is leaves it undecided"
+    with scenarios {
+  chart = """
+    REQ _‾‾____‾‾___‾‾____
+    ACK ___‾‾___________‾‾
+    nCS __‾‾‾_____________
+    RnW ‾‾‾‾‾_____‾‾‾‾‾‾‾‾
+    require ACK rises within 4 after REQ rises while nCS low and RnW high
+    require ACK rises within 3 after REQ rises while nCS low and RnW high
+    require ACK rises within 4 after REQ rises while nCS high and RnW low
+    require ACK low while nCS high and RnW low
+    """
+  expected = """
+    tick  signal  change
+       1  REQ     low -> high
+       2  nCS     low -> high
+       3  REQ     high -> low
+       3  ACK     low -> high
+       5  ACK     high -> low
+       5  nCS     high -> low
+       5  RnW     high -> low
+       7  REQ     low -> high
+       9  REQ     high -> low
+      10  RnW     low -> high
+      12  REQ     low -> high
+      14  REQ     high -> low
+      16  ACK     low -> high
+
+        0    5    10   15
+    REQ _‾‾____‾‾___‾‾____
+    ACK ___‾‾___________‾‾
+                    ^       R2
+    nCS __‾‾‾_____________
+    RnW ‾‾‾‾‾_____‾‾‾‾‾‾‾‾
+
+    R1 passed: ACK rises within 4 after REQ rises while nCS low and RnW high
+    R2 violated: ACK rises within 3 after REQ rises while nCS low and RnW high
+      ^ tick 12: REQ rises, and ACK doesn't rise before tick 16
+    R3 undecided: ACK rises within 4 after REQ rises while nCS high and RnW low
+      ? the chart never shows REQ rise while nCS high and RnW low
+    R4 undecided: ACK low while nCS high and RnW low
+      ? the chart never shows nCS high and RnW low
+
+    1 passed, 2 undecided, 1 violated
+
+    """
+  expect_report(chart, exit_code: 1, expected)
+}
+
+test "a change inside a window is a violation" with scenarios {
+  chart = """
+    SCL  ‾‾‾‾____‾‾‾____‾‾‾____‾‾‾‾‾
+    SDA  ‾‾____‾‾‾‾‾‾‾‾___‾‾‾_____‾‾
+    BITS ____‾‾‾‾‾‾‾‾‾‾‾‾‾‾‾‾‾______
+    require SDA steady while SCL high
+    require SDA steady while SCL high and BITS high
+    """
+  expected = """
+    tick  signal  change
+       2  SDA     high -> low
+       4  SCL     high -> low
+       4  BITS    low -> high
+       6  SDA     low -> high
+       8  SCL     low -> high
+      11  SCL     high -> low
+      14  SDA     high -> low
+      15  SCL     low -> high
+      17  SDA     low -> high
+      18  SCL     high -> low
+      20  SDA     high -> low
+      21  BITS    high -> low
+      22  SCL     low -> high
+      25  SDA     low -> high
+
+         0    5    10   15   20   25
+    SCL  ‾‾‾‾____‾‾‾____‾‾‾____‾‾‾‾‾
+    SDA  ‾‾____‾‾‾‾‾‾‾‾___‾‾‾_____‾‾
+           ^              ^       ^   R1
+                          ^           R2
+    BITS ____‾‾‾‾‾‾‾‾‾‾‾‾‾‾‾‾‾______
+
+    R1 violated: SDA steady while SCL high
+      ^ tick 2: SDA changes while SCL high
+      ^ tick 17: SDA changes while SCL high
+      ^ tick 25: SDA changes while SCL high
+    R2 violated: SDA steady while SCL high and BITS high
+      ^ tick 17: SDA changes while SCL high and BITS high
+
+    0 passed, 0 undecided, 2 violated
+
+    """
+  expect_report(chart, exit_code: 1, expected)
+}
+
+test "a window's reasons give the value, and say where the condition is in doubt" with scenarios {
+  chart = """
+    nWE  ‾‾____‾‾____xx‾‾___
+    ADDR xx<A=>xxxx<B><C><D>
+    nOE  __‾‾‾‾__‾‾____‾‾‾‾‾
+    nCS  ‾‾____‾‾______‾‾___
+    require ADDR steady while nWE low
+    require nOE high while nWE low
+    require nCS low while nWE low
+    """
+  expected = """
+    tick  signal  change
+       2  nWE     high -> low
+       2  ADDR    unknown -> <A>
+       2  nOE     low -> high
+       2  nCS     high -> low
+       6  nWE     low -> high
+       6  ADDR    <A> -> unknown
+       6  nOE     high -> low
+       6  nCS     low -> high
+       8  nWE     high -> low
+       8  nOE     low -> high
+       8  nCS     high -> low
+      10  ADDR    unknown -> <B>
+      10  nOE     high -> low
+      12  nWE     low -> unknown
+      13  ADDR    <B> -> <C>
+      14  nWE     unknown -> high
+      14  nOE     low -> high
+      14  nCS     low -> high
+      16  nWE     high -> low
+      16  ADDR    <C> -> <D>
+      16  nCS     high -> low
+
+         0    5    10   15
+    nWE  ‾‾____‾‾____xx‾‾___
+    ADDR xx<A=>xxxx<B><C><D>
+                 ^^^  ?       R1
+    nOE  __‾‾‾‾__‾‾____‾‾‾‾‾
+                   ^^??       R2
+    nCS  ‾‾____‾‾______‾‾___
+
+    R1 violated: ADDR steady while nWE low
+      ^ ticks 8-9: ADDR is unknown while nWE low
+      ^ tick 10: ADDR changes while nWE low
+      ? tick 13: ADDR changes, perhaps while nWE low
+    R2 violated: nOE high while nWE low
+      ^ ticks 10-11: nOE is low while nWE low
+      ? ticks 12-13: nOE is low, perhaps while nWE low
+    R3 passed: nCS low while nWE low
+
+    1 passed, 0 undecided, 2 violated
+
+    """
+  expect_report(chart, exit_code: 1, expected)
+}
+
+test "a condition keeps its state during a break" with scenarios {
+  chart = """
+    REQ _‾‾_x~__
+    ACK __‾‾_~__
+    EN  ‾‾‾__~__
+    GO  _____~‾‾
+    D   xxx<A~=>
+    require ACK rises within 1 after REQ rises while EN high
+    require D steady while EN low
+    require D steady 3 before GO rises while EN low
+    require GO steady while EN low
+    require D low while EN low
+    """
+  expected = """
+    tick  signal  change
+       1  REQ     low -> high
+       2  ACK     low -> high
+       3  REQ     high -> low
+       3  EN      high -> low
+       3  D       unknown -> <A>
+       4  REQ     low -> unknown
+       4  ACK     high -> low
+       ~          (a wait of unspecified length)
+       5  REQ     unknown -> low
+       5  GO      low -> high
+
+        0     5
+    REQ _‾‾_x~__
+    ACK __‾‾_~__
+    EN  ‾‾‾__~__
+    GO  _____~‾‾
+              ^   R4
+    D   xxx<A~=>
+              ?   R3
+           ^^ ^^  R5
+
+    R1 passed: ACK rises within 1 after REQ rises while EN high
+    R2 passed: D steady while EN low
+    R3 undecided: D steady 3 before GO rises while EN low
+      ? tick 5: GO rises, and the interval is 2 ticks plus an unspecified wait
+    R4 violated: GO steady while EN low
+      ^ tick 5: GO changes while EN low
+    R5 violated: D low while EN low
+      ^ ticks 3-6: D is <A> while EN low
+
+    2 passed, 1 undecided, 2 violated
+
+    """
+  expect_report(chart, exit_code: 1, expected)
 }

@@ -20,7 +20,7 @@ pub spec fn is_as_drawn(outcome: Outcome, requirement: EdgeRule, chart: Chart, e
       :off_chart(ticks) => begins_at(values, last, 0) and ticks == edge
       :depends_on_break(ticks) =>
         begins_at(values, last, edge - ticks) and has_break(chart.breaks, edge - ticks, edge)
-      :too_late(_) | :answer_is_unknown => false
+      :too_late(_) | :answer_is_unknown | :changes_in_window => false
       :met | :hidden_in_break => true
     }
     :hold(_) => match outcome {
@@ -29,7 +29,7 @@ pub spec fn is_as_drawn(outcome: Outcome, requirement: EdgeRule, chart: Chart, e
       :off_chart(ticks) => ends_at(values, first, values.size) and edge + ticks == values.size
       :depends_on_break(ticks) =>
         ends_at(values, first, edge + ticks) and has_break(chart.breaks, edge, edge + ticks)
-      :too_late(_) | :answer_is_unknown => false
+      :too_late(_) | :answer_is_unknown | :changes_in_window => false
       :met | :hidden_in_break => true
     }
     :response(answer) => match outcome {
@@ -43,7 +43,7 @@ pub spec fn is_as_drawn(outcome: Outcome, requirement: EdgeRule, chart: Chart, e
         and every tick in first..=edge + ticks {
           answer.is_shown(values, tick) == (tick == edge + ticks)
         }
-      :wrong_value(_) | :too_short(_) => false
+      :wrong_value(_) | :too_short(_) | :changes_in_window => false
       :met | :hidden_in_break | :answer_is_unknown => true
     }
   }

@@ -3,7 +3,7 @@ import ./assessment { Assessment, Finding }
 import ./chart { Chart }
 import ./document { Document }
 import ./drawing
-import ./requirement { EdgeRule }
+import ./requirement { EdgeRule, Requirement, WindowRule }
 import ./timing { Outcome, Verdict }
 import ./transitions
 
@@ -19,7 +19,7 @@ fn verdicts(document: Document, assessments: [Assessment]) -> Text {
   var text = ""
   for index, requirement in document.requirements {
     assessment = assessments[index]
-    text += "R{index + 1} {assessment.verdict().name}: {requirement.text}\n"
+    text += "R{index + 1} {assessment.verdict().name}: {requirement.text()}\n"
     for reason in reasons(requirement, assessment, document.chart) { text += "  {reason}\n" }
   }
 
@@ -31,7 +31,14 @@ fn verdicts(document: Document, assessments: [Assessment]) -> Text {
 }
 
 // Says why a requirement didn't pass, in a line for each place.
-fn reasons(requirement: EdgeRule, assessment: Assessment, chart: Chart) -> List<Text> {
+fn reasons(requirement: Requirement, assessment: Assessment, chart: Chart) -> List<Text> {
+  match requirement {
+    :at_edges(rule) => edge_reasons(rule, assessment, chart)
+    :window(rule) => window_reasons(rule, assessment, chart)
+  }
+}
+
+fn edge_reasons(requirement: EdgeRule, assessment: Assessment, chart: Chart) -> List<Text> {
   subject = chart.signals[requirement.subject].name
   trigger = chart.signals[requirement.trigger].name
   edge = requirement.edge
@@ -42,8 +49,8 @@ fn reasons(requirement: EdgeRule, assessment: Assessment, chart: Chart) -> List<
     lines.push("? the chart never shows {trigger} {edge.verb}{during}")
   }
 
-  for (finding, last) in join_stretches(assessment.findings) {
-    place = if last == finding.tick { "tick {last}" } else { "ticks {finding.tick}-{last}" }
+  runs = join_runs(assessment.findings, (a, b) => not a.is_certain and not b.is_certain)
+  for (finding, last) in runs {
     reason = if finding.is_certain {
       // An edge that stands for those in a break passes, so it doesn't matter whether it counts.
       may_count = finding.is_in_doubt and finding.outcome is not :hidden_in_break
@@ -53,20 +60,43 @@ fn reasons(requirement: EdgeRule, assessment: Assessment, chart: Chart) -> List<
       "{trigger} may {edge.verb} in an unknown stretch, and that wouldn't pass"
     }
 
-    lines.push("{finding.mark()} {place}: {reason}")
+    lines.push("{heading(finding, last)}: {reason}")
   }
 
   lines
 }
 
-// Keeps one finding for each run of possible edges, and pairs each finding with its last tick.
-fn join_stretches(findings: [Finding]) -> List<(Finding, Size)> {
+fn window_reasons(requirement: WindowRule, assessment: Assessment, chart: Chart) -> List<Text> {
+  subject = chart.signals[requirement.subject].name
+  condition = requirement.condition.describe(chart)
+  var lines = List<Text>()
+  if assessment.counted == 0 { lines.push("? the chart never shows {condition}") }
+
+  runs = join_runs(assessment.findings, (a, b) => a.mark() == b.mark() and a.outcome == b.outcome)
+  for (finding, last) in runs {
+    fault = if finding.outcome is :wrong_value(value) { "is {value.describe()}" } else { "changes" }
+    doubt = if finding.is_in_doubt { ", perhaps" } else { "" }
+    lines.push("{heading(finding, last)}: {subject} {fault}{doubt} while {condition}")
+  }
+
+  lines
+}
+
+fn heading(first: Finding, last: Size) -> Text {
+  place = if last == first.tick { "tick {last}" } else { "ticks {first.tick}-{last}" }
+  "{first.mark()} {place}"
+}
+
+// Keeps the first finding of each run of neighbors that are alike, paired with the run's last tick.
+fn join_runs(
+  findings: [Finding],
+  are_alike: fn(Finding, Finding) -> Bool,
+) -> List<(Finding, Size)> {
   var joined = List<(Finding, Size)>()
-  for finding in findings {
-    continues = joined.last() is some((first, last))
-      and not first.is_certain
-      and not finding.is_certain
-      and finding.tick == last + 1
+  for index, finding in findings {
+    continues = findings.get(index - 1) is some(previous)
+      and finding.tick == previous.tick + 1
+      and are_alike(previous, finding)
     if continues {
       joined[joined.size - 1].1 = finding.tick
     } else {
@@ -96,5 +126,6 @@ fn explain(outcome: Outcome, subject: Str, requirement: EdgeRule) -> Text {
     :too_late(none) => "{subject} doesn't {verb} in the rest of the chart"
     :answer_is_unknown => "{subject} is unknown where it would have to {verb}"
     :hidden_in_break => "may do so again in the break, where it's unknown"
+    :changes_in_window => "{subject} changes"
   }
 }

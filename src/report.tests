@@ -121,3 +121,38 @@ test "rows may be named while and and" {
       ? tick 2: while rises, perhaps while and low and and high, and and is unknown at that edge
       """
 }
+
+test "a window may name rows called while and and" {
+  expect reasons_for("while _‾\nand   __\nrequire while low while and low and while high")
+    == "^ tick 1: while is high while and low and while high"
+}
+
+test "a signal may change as a window opens or closes, and the window may be open at either end" {
+  expect why("‾‾xx<A>‾__", "__‾‾___‾__", "A steady while B low") == ""
+}
+
+test "a change in a window is a violation only if the condition is on at both ticks" {
+  expect why("_‾", "__", "A steady while B low") == "^ tick 1: A changes while B low"
+  expect why("_‾", each("x_", "_x"), "A steady while B low")
+    == "? tick 1: A changes, perhaps while B low"
+}
+
+test "a signal that goes unknown in a window is a violation, whatever the condition was before" {
+  expect why("_x", each("__", "x_", "‾_"), "A steady while B low")
+    == "^ tick 1: A is unknown while B low"
+}
+
+test "a window's ticks share a line only if they're neighbors with the same mark and words" {
+  expect why("<A><B>‾‾‾‾", "_____x__‾_", "A low while B low") == """
+    ^ ticks 0-2: A is <A> while B low
+    ^ ticks 3-4: A is <B> while B low
+    ? tick 5: A is <B>, perhaps while B low
+    ^ ticks 6-7: A is high while B low
+    ^ tick 9: A is high while B low
+    """
+  expect why("_‾~_‾", "__~__", "A steady while B low") == "^ ticks 1-3: A changes while B low"
+}
+
+test "a window whose condition is only ever in doubt isn't passed" {
+  expect why("___", each("xxx", "<0>"), "A low while B low") == "? the chart never shows B low"
+}

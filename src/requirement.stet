@@ -5,6 +5,25 @@ import ./edge { Edge }
 import ./mistake { Mistake }
 import ./timing { Level }
 
+pub type Requirement = at_edges(EdgeRule) | window(WindowRule)
+
+pub fn Requirement.text(self) -> Str {
+  match self {
+    :at_edges(rule) => rule.text
+    :window(rule) => rule.text
+  }
+}
+
+pub fn Requirement.subject(self) -> Size {
+  match self {
+    :at_edges(rule) => rule.subject
+    :window(rule) => rule.subject
+  }
+}
+
+// The subject has to keep its level for as long as the condition is on.
+pub data WindowRule { text: Text, subject: Size, level: Level, condition: Condition }
+
 // What the subject has to do about each of the trigger's edges.
 pub type Demand = setup(Level) | hold(Level) | response(Edge)
 
@@ -29,20 +48,24 @@ pub fn EdgeRule.may_be_answered_at_once(self) -> Bool {
 
 pub fn is_requirement(line: Str) -> Bool { line.words().first() == "require" }
 
-pub fn parse(line: Str, chart: Chart) -> EdgeRule {
+pub fn parse(line: Str, chart: Chart) -> Requirement {
   require is_requirement(line)
 
   all = line.words().list()
   var words = Words { rest: all[1..all.find_where(word => word.starts_with("#")) else all.size] }
   text = words.rest.join(" ")
   subject = words.read_signal(chart)
+  if words.accept_window() is some(level) {
+    return :window(WindowRule { text, subject, level, condition: words.read_condition(chart) })
+  }
+
   (demand, ticks) = words.read_demand()
   trigger = words.read_signal(chart)
   edge = words.read("rises, falls, changes or settles", word => Edge.from_name(word))
   condition = if words.accept("while") { words.read_condition(chart) } else { Condition {} }
   if not words.rest.is_empty() { fail words.expected("the end of the line") }
 
-  EdgeRule { text, subject, demand, ticks, trigger, edge, condition }
+  :at_edges(EdgeRule { text, subject, demand, ticks, trigger, edge, condition })
 }
 
 type Words { rest: [Str] }
@@ -72,6 +95,14 @@ fn Words.read<T>(edit self, what: Str, meaning: fn(Str) -> T?) -> T {
 
 fn Words.read_signal(edit self, chart: Chart) -> Size {
   @read("the name of a signal in the chart", word => chart.find(word))
+}
+
+// Skips the next two words if they're a level and `while`.
+fn Words.accept_window(edit self) -> Level? {
+  [word, "while", ..] = @rest else return none
+  level = try Level.from_name(word)
+  @rest = @rest[2..]
+  level
 }
 
 // A condition takes up the rest of the line.

@@ -1,9 +1,16 @@
 import ./document
 
-fn parsed(text: Str) -> EdgeRule { parse("require {text}", document.parse("A _\nB _").chart) }
+fn parsed_any(text: Str) -> Requirement {
+  parse("require {text}", document.parse("A _\nB _").chart)
+}
+
+fn parsed(text: Str) -> EdgeRule {
+  :at_edges(rule) = parsed_any(text) else panic("this is a window")
+  rule
+}
 
 fn complaint(text: Str) -> Text {
-  _ = parsed(text) catch Mistake(mistake) { return mistake.message }
+  _ = parsed_any(text) catch Mistake(mistake) { return mistake.message }
   "accepted"
 }
 
@@ -64,5 +71,16 @@ test "a condition that can't be read says what was expected" {
     ("B low or A low", "'and' or the end of the line, but found 'or'"),
     ("B low while A low", "'and' or the end of the line, but found 'while'"),
   )
-  expect complaint("A low 1 after B falls while {condition}") == "expected {expected}"
+  rule = each("A low 1 after B falls", "A steady")
+  expect complaint("{rule} while {condition}") == "expected {expected}"
+}
+
+test "a window has a level and a condition, and no interval or edge" {
+  level = each(Level.all)
+  text = "B {level.name} while A high"
+  condition = Condition { terms: [Term { signal: 0, is_high: true }] }
+  expect parsed_any(text) == :window(WindowRule { text, subject: 1, level, condition })
+  expect complaint("B {level.name}") == "expected a whole number of ticks, but the line ends"
+  expect complaint("B {level.name} 2 while A high") == "expected before or after, but found 'while'"
+  expect complaint("B rises while A high") == "expected within, but found 'while'"
 }

@@ -9,7 +9,8 @@ import ./wave { Value, Wave }
 
 pub type Verdict = passed | undecided | violated
 
-// What the chart shows at one edge. A number of ticks leaves out the breaks.
+// What the chart shows at one edge, or at one tick of a window. A number of ticks leaves out the
+// breaks.
 pub type Outcome =
   | met
   | wrong_value(Value)
@@ -19,11 +20,12 @@ pub type Outcome =
   | too_late(answer: Size?)  // This is the first tick at which the answer may come.
   | answer_is_unknown
   | hidden_in_break  // More edges may come during a break, and they wouldn't pass.
+  | changes_in_window
 
 pub fn Outcome.verdict(self) -> Verdict {
   match self {
     :met => :passed
-    :wrong_value(_) | :too_short(_) | :too_late(_) => :violated
+    :wrong_value(_) | :too_short(_) | :too_late(_) | :changes_in_window => :violated
     :depends_on_break(_) | :off_chart(_) | :answer_is_unknown | :hidden_in_break => :undecided
   }
 }
@@ -31,7 +33,7 @@ pub fn Outcome.verdict(self) -> Verdict {
 // The value that a signal has to keep.
 pub type Level = steady | high | low
 
-table allows(level: Level, value: Value) -> Bool {
+pub table allows(level: Level, value: Value) -> Bool {
   _       | :unknown => false
   :steady | _        => true
   :high   | :high    => true
