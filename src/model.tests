@@ -8,7 +8,8 @@ import ./report
 
 pub type Truth = yes | maybe | no
 
-// The subject is A. `wanted` is a level, or an edge if the kind is "within".
+// The subject is A. `wanted` is a level, or an edge if the kind is "within". A "window" ignores the
+// fields after that.
 pub data Rule { kind: Text, wanted: Text, ticks: Int, is_own_trigger: Bool, edge: Text }
 
 pub fn has_edge(row: [u8], edge: Str, tick: Int) -> Truth {

@@ -117,7 +117,8 @@ fn random_check(edit rng: random.Rng, rows: [Row], has_conditions: Bool) -> Chec
   edges = "rises falls changes settles"
   subject = rng.below(rows.size)
   trigger = rng.below(rows.size)
-  kind = pick(edit rng, "before after within")
+  kind =
+    pick(edit rng, if terms > 0 { "before after within window" } else { "before after within" })
   wanted = pick(edit rng, if kind == "within" { edges } else { "steady steady high low" })
   ticks = rng.below([2, 4, 8, 30][rng.below(4)]) + if kind == "within" { 0 } else { 1 }
   rule = Rule {
@@ -126,6 +127,11 @@ fn random_check(edit rng: random.Rng, rows: [Row], has_conditions: Bool) -> Chec
     ticks,
     is_own_trigger: subject == trigger,
     edge: pick(edit rng, edges),
+  }
+
+  if kind == "window" {
+    text = "{rows[subject].name.text} {wanted}{condition.text}"
+    return Check { rule, subject, trigger, condition, text }
   }
 
   unit = pick(edit rng, "tick ticks")
@@ -156,8 +162,39 @@ fn timelines(layout: Layout, lengths: [Int]) -> List<List<Int>> {
 // `marks` has a '^', a '?' or a space for each tick.
 data Judged { verdict: Text, marks: List<u8> }
 
+// Returns the mark and the words for each tick of a window. Both are blank where nothing is wrong.
+fn window_faults(wanted: Str, values: [u8], is_on: [Truth]) -> List<(u8, Text)> {
+  List.filled_by(values.size, tick => {
+    value = values[tick]
+    is_wrong = value == 'x' or (wanted != "steady" and wanted != word(value))
+    is_change = wanted == "steady" and tick > 0 and values[tick - 1] != value
+    involved = is_on[if is_change and not is_wrong { tick - 1 } else { tick }..tick + 1]
+    if involved.has(:no) or not (is_wrong or is_change) { return (' ', "") }
+
+    words = if is_wrong { "is {word(value)}" } else { "changes" }
+    if involved.has(:maybe) { ('?', "{words}, perhaps") } else { ('^', words) }
+  })
+}
+
+fn judge_window(check: Check, rows: [Row], layout: Layout) -> Judged {
+  values = rows[check.subject].values
+  verdicts = timelines(layout, [0, 1, 2]).map(timeline => {
+    is_on = timeline.map(tick => check.condition.is_on[tick])
+    faults = window_faults(check.rule.wanted, timeline.map(tick => values[tick]), is_on)
+    if faults.any(fault => fault.0 == '^') { return "violated" }
+    if is_on.has(:yes) and faults.all(fault => fault.0 == ' ') { "passed" } else { "undecided" }
+  })
+
+  Judged {
+    verdict: if verdicts.all(each => each == verdicts[0]) { verdicts[0] } else { "undecided" },
+    marks: window_faults(check.rule.wanted, values, check.condition.is_on).map(fault => fault.0),
+  }
+}
+
 fn judge(check: Check, rows: [Row], layout: Layout) -> Judged {
   rule = check.rule
+  if rule.kind == "window" { return judge_window(check, rows, layout) }
+
   var verdicts = Set<Text>(), unsafe_breaks = Set<Int>()
   var may_not_pass = Set<Int>(), may_not_fail = Set<Int>()
   for timeline in timelines(layout, [0, 1, rule.ticks + 2]) {
@@ -292,9 +329,32 @@ fn why_not_answered(rule: Rule, subject: Row, layout: Layout, edge: Int) -> Text
   }
 }
 
+fn window_reasons(check: Check, subject: Row) -> Text {
+  condition = check.condition
+  var text = "", first = 0
+  if not condition.is_on.has(:yes) {
+    text += "  ? the chart never shows {condition.text.trim_prefix(" while ")}\n"
+  }
+
+  faults = window_faults(check.rule.wanted, subject.values, condition.is_on)
+  for tick, fault in faults {
+    if faults.get(tick + 1) == fault { continue }
+    place = if first == tick { "tick {tick}" } else { "ticks {first}-{tick}" }
+    if fault.0 != ' ' {
+      text += "  {Char(fault.0)} {place}: {subject.name.text} {fault.1}{condition.text}\n"
+    }
+
+    first = tick + 1
+  }
+
+  text
+}
+
 // A run of marks at edges that are only possible gets one line.
 fn reasons(check: Check, rows: [Row], layout: Layout, marks: [u8]) -> Text {
   rule = check.rule
+  if rule.kind == "window" { return window_reasons(check, rows[check.subject]) }
+
   trigger = rows[check.trigger]
   name = trigger.name.text
   verb = rule.edge.trim_suffix("s")
