@@ -62,3 +62,17 @@ awk 'BEGIN {
   for (i = 0; i < 100000; i++) printf "S%-6d __~_-\nrequire S%d rises within 0 after GO rises\n", i, i
 }' > tall
 expect 0 '100000 passed, 0 undecided, 0 violated' tall
+
+# D is one value in two pairs of brackets, so a window's reason joins ticks with equal long labels.
+awk 'BEGIN {
+  printf "C "; for (i = 0; i < 500000; i++) printf "_-"
+  printf "\nE "; for (i = 0; i < 125000; i++) printf "____--xx"
+  printf "\nL "; for (i = 0; i < 1000000; i++) printf "_"
+  printf "\nD <"; for (i = 2; i < 500000; i++) printf "L"
+  printf "><"; for (i = 2; i < 500000; i++) printf "L"
+  print ">\nrequire D steady 500000 before C rises while E low and L low"
+  print "require D steady while E low"
+  print "require C steady while E low"
+  print "require D low while L low"
+}' > conditions
+expect 1 '1 passed, 1 undecided, 2 violated' conditions
