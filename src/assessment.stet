@@ -1,11 +1,10 @@
 // Checks a requirement at every edge that it's about. window.stet checks those that name no edge.
 import ./chart { Chart }
-import ./condition { Condition }
-import ./edge { Edges, Presence }
+import ./edge { Edges }
 import ./edge_proofs { are_answers_to }
 import ./measures { is_as_drawn }
 import ./requirement { EdgeRule, Requirement }
-import ./rules { always_fails_at, always_holds_at }
+import ./rules { always_fails_at, always_holds_at, counts, is_checked, is_on }
 import ./timing { Level, Outcome, Verdict }
 import ./verdict_proofs
 import ./window
@@ -45,63 +44,67 @@ pub fn assess(requirement: Requirement, chart: Chart) -> Assessment {
 }
 
 pub fn assess_edges(requirement: EdgeRule, chart: Chart) -> Assessment {
-  require requirement.subject < chart.signals.size, requirement.trigger < chart.signals.size
-
-  spec drawn = rules.values_of(chart, requirement.trigger)
+  require requirement.names_rows_of(chart)
 
   // A requirement is passed exactly when it holds however long each break is, and violated exactly
   // when it fails however long each is.
   claim (result.verdict() is :passed) == rules.is_always_met(requirement, chart)
   claim (result.verdict() is :violated) == rules.is_always_violated(requirement, chart)
 
-  // A violation is found at just the certain edges that fail however long each break is.
+  // A violation is found at just the edges that count, and that fail however long each break is.
   claim every tick in 0..chart.columns.size {
     (any finding in result.findings { finding.tick == tick and finding.is_violation() })
-      == (requirement.edge.is_shown(drawn, tick) and always_fails_at(requirement, chart, tick))
+      == (counts(requirement, chart, tick) and always_fails_at(requirement, chart, tick))
   }
 
-  // No edge goes unchecked, and nothing is found at one that always passes, unless that's for the
-  // edges in a break beside it.
+  // No edge goes unchecked unless it's skipped, and nothing is found at one that always passes,
+  // unless that's for the edges in a break beside it.
   claim every tick in 0..chart.columns.size {
-    if requirement.edge.may_come(drawn, tick) and not always_holds_at(requirement, chart, tick) {
+    if is_checked(requirement, chart, tick) and not always_holds_at(requirement, chart, tick) {
       any finding in result.findings { finding.tick == tick }
     }
   }
 
   claim every finding in result.findings {
-    requirement.edge.may_come(drawn, finding.tick)
+    is_checked(requirement, chart, finding.tick)
       and (not always_holds_at(requirement, chart, finding.tick)
         or verdict_proofs.stands_for_hidden(requirement, chart, finding.tick))
   }
 
   // Every tick, count of ticks and value that goes into a reason is the one that the chart shows.
   claim every finding in result.findings {
-    finding.is_certain == requirement.edge.is_shown(drawn, finding.tick)
+    has_drawn_doubts(finding, requirement, chart)
       and is_as_drawn(finding.outcome, requirement, chart, finding.tick)
   }
 
   claim are_in_order(result.findings)
+  claim (result.counted > 0)
+    == any tick in 0..chart.columns.size { counts(requirement, chart, tick) }
 
-  condition = requirement.condition
-  trigger = chart.signals[requirement.trigger].wave
-  edges = List.filled_by(trigger.values.size, tick => requirement.edge.at(trigger, tick))
   proof verdict_proofs.drawn_edges_decide_a_pass(requirement, chart)
   proof verdict_proofs.one_edge_decides_a_violation(requirement, chart)
   match requirement.demand {
     :setup(level) =>
-      at_each(edges, condition, chart, tick => judge_setup(requirement, level, chart, tick))
-    :hold(level) =>
-      at_each(edges, condition, chart, tick => judge_hold(requirement, level, chart, tick))
+      at_each(requirement, chart, tick => judge_setup(requirement, level, chart, tick))
+    :hold(level) => at_each(requirement, chart, tick => judge_hold(requirement, level, chart, tick))
     :response(answer) => {
       answers = answer.find_all(chart.signals[requirement.subject].wave)
-      at_each(edges, condition, chart, tick => judge_response(requirement, answers, chart, tick))
+      at_each(requirement, chart, tick => judge_response(requirement, answers, chart, tick))
     }
   }
+}
+
+// Whether a finding is unsure of its edge, and of its condition, just where the chart is.
+spec fn has_drawn_doubts(finding: Finding, requirement: EdgeRule, chart: Chart) -> Bool {
+  (condition, tick) = (requirement.condition, finding.tick)
+  finding.is_certain == requirement.edge.is_shown(rules.values_of(chart, requirement.trigger), tick)
+    and finding.is_in_doubt != (is_on(condition, chart, tick - 1) and is_on(condition, chart, tick))
 }
 
 // A signal is unknown on both sides of an edge that it hides in a break, so it can't pass there.
 // The edge at the far end of that unknown value shows as much, unless the chart stops first.
 fn judge_setup(requirement: EdgeRule, level: Level, chart: Chart, tick: Size) -> Outcome {
+  require requirement.names_rows_of(chart)
   require 0 < tick < chart.columns.size, requirement.demand == :setup(level)
   claim is_outcome_at(requirement, chart, tick, result)
 
@@ -116,6 +119,7 @@ fn judge_setup(requirement: EdgeRule, level: Level, chart: Chart, tick: Size) ->
 
 // This mirrors `judge_setup`, at the start of the chart.
 fn judge_hold(requirement: EdgeRule, level: Level, chart: Chart, tick: Size) -> Outcome {
+  require requirement.names_rows_of(chart)
   require 0 < tick < chart.columns.size, requirement.demand == :hold(level)
   claim is_outcome_at(requirement, chart, tick, result)
 
@@ -128,7 +132,8 @@ fn judge_hold(requirement: EdgeRule, level: Level, chart: Chart, tick: Size) -> 
 }
 
 fn judge_response(requirement: EdgeRule, answers: Edges, chart: Chart, tick: Size) -> Outcome {
-  require 0 < tick < chart.columns.size
+  require requirement.names_rows_of(chart)
+  require 0 < tick < chart.columns.size, answers.size == chart.columns.size
   claim if are_answers_to(requirement, chart, answers) {
     is_outcome_at(requirement, chart, tick, result)
   }
@@ -163,54 +168,61 @@ fn break_hides_edges(requirement: EdgeRule, chart: Chart, tick: Int) -> Bool {
     and requirement.condition.at(chart, tick - 1) is not :off
 }
 
-fn at_each(
-  edges: [Presence],
-  condition: Condition,
-  chart: Chart,
-  judge: fn(Size) -> Outcome,
-) -> Assessment {
+fn at_each(requirement: EdgeRule, chart: Chart, judge: fn(Size) -> Outcome) -> Assessment {
+  require requirement.trigger < chart.signals.size
+
+  spec size = chart.columns.size
+
   // The findings are the edges that don't pass, each once and in order, with what is wrong there.
   claim are_in_order(result.findings)
   claim every finding in result.findings {
-    finding.tick < edges.size
-      and edges[finding.tick] is not :absent
-      and finding.is_certain == (edges[finding.tick] is :certain)
+    is_checked(requirement, chart, finding.tick)
+      and has_drawn_doubts(finding, requirement, chart)
       and finding.outcome == judge(finding.tick)
       and finding.outcome is not :met
   }
 
-  claim every tick, edge in edges {
-    edge is :absent
+  claim every tick in 0..size {
+    not is_checked(requirement, chart, tick)
       or judge(tick) is :met
       or any finding in result.findings { finding.tick == tick }
   }
 
-  // A pass takes one real edge, and a pass wherever there may be one.
+  claim (result.counted > 0) == any tick in 0..size { counts(requirement, chart, tick) }
+
+  // A pass takes one edge that counts, and a pass at each that isn't skipped.
   claim (result.verdict() is :passed)
-    == (edges.has(:certain)
-      and every tick, edge in edges { edge is :absent or judge(tick) is :met })
+    == (result.counted > 0 and every tick in 0..size {
+      not is_checked(requirement, chart, tick) or judge(tick) is :met
+    })
 
-  // A violation takes a real edge.
-  claim (result.verdict() is :violated)
-    == any tick, edge in edges { edge is :certain and judge(tick).verdict() is :violated }
+  // A violation takes an edge that counts.
+  claim every tick in 0..size {
+    (any finding in result.findings { finding.tick == tick and finding.is_violation() })
+      == (counts(requirement, chart, tick) and judge(tick).verdict() is :violated)
+  }
 
+  claim (result.verdict() is :violated) == any tick in 0..size {
+    counts(requirement, chart, tick) and judge(tick).verdict() is :violated
+  }
+
+  trigger = chart.signals[requirement.trigger].wave
   var findings = List<Finding>(), counted = 0
-  for tick, edge in edges {
+  for tick in 0..chart.columns.size {
     invariant are_in_order(findings)
     invariant every finding in findings { finding.tick < tick }
+    invariant (counted > 0) == any done in 0..tick { counts(requirement, chart, done) }
 
+    edge = requirement.edge.at(trigger, tick)
     if edge is :absent { continue }
-    state = condition.at_start_of(chart, tick)
+    state = requirement.condition.at_start_of(chart, tick)
     if state is :off { continue }
-    if edge is :certain and state is :on { counted += 1 }
+
+    is_certain = edge is :certain
+    if is_certain and state is :on { counted += 1 }
     outcome = judge(tick)
     if outcome is not :met {
-      findings.push(Finding {
-        tick,
-        is_certain: edge is :certain,
-        is_in_doubt: state is :in_doubt,
-        outcome,
-      })
+      findings.push(Finding { tick, is_certain, is_in_doubt: state is :in_doubt, outcome })
     }
   }
 

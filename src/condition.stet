@@ -1,5 +1,6 @@
 // The condition after a requirement's `while`, and where the chart shows it on or off.
 import ./chart { Chart }
+import ./rules { is_off, is_on }
 
 // `signal` is a position in the chart's signals.
 pub data Term { signal: Size, is_high: Bool }
@@ -9,7 +10,14 @@ pub data Condition { terms: List<Term> = [] }
 
 pub type State = off | in_doubt | on
 
+pub fn Condition.names_rows_of(self, chart: Chart) -> Bool {
+  @terms.all(term => term.signal < chart.signals.size)
+}
+
 pub fn Condition.at(self, chart: Chart, tick: Int) -> State {
+  claim (result is :off) == is_off(self, chart, tick)
+  claim (result is :on) == is_on(self, chart, tick)
+
   var state = State.on
   for term in @terms {
     match chart.signals[term.signal].wave.values[tick] {
@@ -24,6 +32,9 @@ pub fn Condition.at(self, chart: Chart, tick: Int) -> State {
 
 // The state as `tick` begins, which is in doubt unless it's the same on both sides of that instant.
 pub fn Condition.at_start_of(self, chart: Chart, tick: Int) -> State {
+  claim (result is :off) == (is_off(self, chart, tick - 1) and is_off(self, chart, tick))
+  claim (result is :on) == (is_on(self, chart, tick - 1) and is_on(self, chart, tick))
+
   before = @at(chart, tick - 1)
   if before == @at(chart, tick) { before } else { :in_doubt }
 }

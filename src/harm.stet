@@ -6,15 +6,14 @@ import ./edge { Edge }
 import ./edge_proofs
 import ./meaning { changes_at, stays }
 import ./requirement { EdgeRule }
-import ./rules { values_of }
+import ./rules { counts, is_checked, values_of }
 import ./stretch { Lengths }
 import ./timing { Level }
-import ./verdict_proofs { names_signals }
 import ./wave { Value }
 
 // Nothing is passed or violated unless the trigger really changes.
 pub proof fn a_decision_takes_a_change(requirement: EdgeRule, chart: Chart) {
-  require names_signals(requirement, chart)
+  require requirement.names_rows_of(chart)
 
   spec trigger = values_of(chart, requirement.trigger)
   claim if assess_edges(requirement, chart).verdict() is not :undecided {
@@ -23,10 +22,10 @@ pub proof fn a_decision_takes_a_change(requirement: EdgeRule, chart: Chart) {
 }
 
 // A signal never passes as steady, high or low if it's unknown or not drawn in the interval of any
-// edge, even one that is only possible.
+// edge that isn't skipped, even one that is only possible.
 pub proof fn unknown_is_never_steady(requirement: EdgeRule, chart: Chart, edge: Int) {
-  require names_signals(requirement, chart)
-  require requirement.edge.may_come(values_of(chart, requirement.trigger), edge)
+  require requirement.names_rows_of(chart)
+  require is_checked(requirement, chart, edge)
 
   spec subject = values_of(chart, requirement.subject)
   spec is_passed = assess_edges(requirement, chart).verdict() is :passed
@@ -45,11 +44,11 @@ pub proof fn unknown_is_never_steady(requirement: EdgeRule, chart: Chart, edge: 
   without_waits(requirement, chart)
 }
 
-// A signal that changes on the very tick of another's edge is never steady for it.
+// A signal that changes on the very tick of another's edge is never steady for it, if it counts.
 pub proof fn a_race_is_violated(requirement: EdgeRule, chart: Chart, edge: Int) {
-  require names_signals(requirement, chart), requirement.subject != requirement.trigger
+  require requirement.names_rows_of(chart), requirement.subject != requirement.trigger
   require requirement.demand is not :response(_)
-  require requirement.edge.is_shown(values_of(chart, requirement.trigger), edge)
+  require counts(requirement, chart, edge)
   require changes_at(values_of(chart, requirement.subject), edge)
   claim assess_edges(requirement, chart).verdict() is :violated
 
@@ -74,10 +73,10 @@ pub proof fn only_a_narrow_pulse_is_marked(
   spec values = values_of(chart, requirement.subject)
   spec edge = if requirement.demand is :setup(_) { end } else { start }
 
-  require names_signals(requirement, chart), requirement.subject == requirement.trigger
+  require requirement.names_rows_of(chart), requirement.subject == requirement.trigger
   require requirement.demand == :setup(level) or requirement.demand == :hold(level)
   require changes_at(values, start), changes_at(values, end), stays(values, level, start, end - 1)
-  require requirement.edge.is_shown(values, edge)
+  require counts(requirement, chart, edge)
   require not any tick in chart.breaks.list { start < tick <= end }
 
   claim (any finding in assess_edges(requirement, chart).findings {
@@ -103,7 +102,7 @@ pub proof fn settling_in_time_is_no_violation(
 ) {
   spec values = values_of(chart, requirement.subject)
 
-  require names_signals(requirement, chart), requirement.subject == requirement.trigger
+  require requirement.names_rows_of(chart), requirement.subject == requirement.trigger
   require requirement.demand == :response(:settles), requirement.edge is :changes
   require change <= known <= change + requirement.ticks
   require values.get(known) is some(value) and value is not :unknown

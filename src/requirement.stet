@@ -38,6 +38,12 @@ pub data EdgeRule {
   condition: Condition = Condition {},
 } where ticks > 0 or demand is :response(_)
 
+pub fn EdgeRule.names_rows_of(self, chart: Chart) -> Bool {
+  @subject < chart.signals.size
+    and @trigger < chart.signals.size
+    and @condition.names_rows_of(chart)
+}
+
 pub fn EdgeRule.is_own_trigger(self) -> Bool { @subject == @trigger }
 
 // Whether an answer counts on the edge's own tick. No edge answers itself, except that a change to

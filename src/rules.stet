@@ -3,6 +3,7 @@
 //
 // assessment.stet claims to give these answers, so they mustn't call the code that finds them.
 import ./chart { Chart }
+import ./condition { Condition }
 import ./meaning { are_at, stays }
 import ./requirement { EdgeRule }
 import ./stretch { Lengths, start_of, stretched }
@@ -53,6 +54,64 @@ pub spec fn trigger_with(waits: [Size], requirement: EdgeRule, chart: Chart) -> 
   stretched(values_of(chart, requirement.trigger), waits)
 }
 
+pub spec fn shows_level(values: [Value], tick: Int, is_high: Bool) -> Bool {
+  0 <= tick < values.size and if is_high { values[tick] is :high } else { values[tick] is :low }
+}
+
+// A condition is off if any term's signal is drawn at the opposite level.
+pub spec fn is_off(condition: Condition, chart: Chart, tick: Int) -> Bool {
+  any term in condition.terms {
+    shows_level(values_of(chart, term.signal), tick, not term.is_high)
+  }
+}
+
+// It's on if each is drawn at its level.
+pub spec fn is_on(condition: Condition, chart: Chart, tick: Int) -> Bool {
+  every term in condition.terms {
+    shows_level(values_of(chart, term.signal), tick, term.is_high)
+  }
+}
+
+// An edge may come at this tick, and isn't skipped.
+pub spec fn is_checked(requirement: EdgeRule, chart: Chart, tick: Int) -> Bool {
+  condition = requirement.condition
+  requirement.edge.may_come(values_of(chart, requirement.trigger), tick)
+    and not (is_off(condition, chart, tick - 1) and is_off(condition, chart, tick))
+}
+
+// An edge is drawn at this tick, and the condition is on at both sides of it.
+pub spec fn counts(requirement: EdgeRule, chart: Chart, tick: Int) -> Bool {
+  requirement.edge.is_shown(values_of(chart, requirement.trigger), tick)
+    and is_on(requirement.condition, chart, tick - 1)
+    and is_on(requirement.condition, chart, tick)
+}
+
+// The next four say the same as those, once the breaks have these lengths.
+pub spec fn is_off_with(waits: [Size], condition: Condition, chart: Chart, tick: Int) -> Bool {
+  any term in condition.terms {
+    shows_level(stretched(values_of(chart, term.signal), waits), tick, not term.is_high)
+  }
+}
+
+pub spec fn is_on_with(waits: [Size], condition: Condition, chart: Chart, tick: Int) -> Bool {
+  every term in condition.terms {
+    shows_level(stretched(values_of(chart, term.signal), waits), tick, term.is_high)
+  }
+}
+
+pub spec fn is_checked_with(waits: [Size], requirement: EdgeRule, chart: Chart, tick: Int) -> Bool {
+  condition = requirement.condition
+  requirement.edge.may_come(trigger_with(waits, requirement, chart), tick)
+    and not (is_off_with(waits, condition, chart, tick - 1)
+      and is_off_with(waits, condition, chart, tick))
+}
+
+pub spec fn counts_with(waits: [Size], requirement: EdgeRule, chart: Chart, tick: Int) -> Bool {
+  requirement.edge.is_shown(trigger_with(waits, requirement, chart), tick)
+    and is_on_with(waits, requirement.condition, chart, tick - 1)
+    and is_on_with(waits, requirement.condition, chart, tick)
+}
+
 pub spec fn always_holds_at(requirement: EdgeRule, chart: Chart, tick: Int) -> Bool {
   every lengths: Lengths {
     waits = lengths.waits
@@ -71,22 +130,22 @@ pub spec fn always_fails_at(requirement: EdgeRule, chart: Chart, tick: Int) -> B
   }
 }
 
-// With these lengths, there's a certain edge, and the requirement holds wherever there may be one.
+// With these lengths, an edge counts, and the requirement holds at each that isn't skipped.
 pub spec fn is_met_with(waits: [Size], requirement: EdgeRule, chart: Chart) -> Bool {
   subject = subject_with(waits, requirement, chart)
   trigger = trigger_with(waits, requirement, chart)
-  (any tick in 0..trigger.size { requirement.edge.is_shown(trigger, tick) })
+  (any tick in 0..trigger.size { counts_with(waits, requirement, chart, tick) })
     and every tick in 0..trigger.size {
-      if requirement.edge.may_come(trigger, tick) { holds_at(requirement, subject, tick) }
+      if is_checked_with(waits, requirement, chart, tick) { holds_at(requirement, subject, tick) }
     }
 }
 
-// With these lengths, the requirement fails at a certain edge.
+// With these lengths, the requirement fails at an edge that counts.
 pub spec fn is_violated_with(waits: [Size], requirement: EdgeRule, chart: Chart) -> Bool {
   subject = subject_with(waits, requirement, chart)
   trigger = trigger_with(waits, requirement, chart)
   any tick in 0..trigger.size {
-    requirement.edge.is_shown(trigger, tick) and fails_at(requirement, subject, tick)
+    counts_with(waits, requirement, chart, tick) and fails_at(requirement, subject, tick)
   }
 }
 

@@ -110,20 +110,3 @@ pub proof fn edges_when_stretched(edge: Edge, values: [Value], moment: Int, wait
 
   stretching_keeps_values(values, waits)
 }
-
-pub proof fn edges_keep_their_ticks(edge: Edge, values: [Value], waits: [Size]) {
-  spec real = stretched(values, waits)
-  claim real.size == start_of(values.size, waits)
-  claim every tick in 0..values.size {
-    edge.is_shown(real, start_of(tick, waits)) == edge.is_shown(values, tick)
-      and edge.may_come(real, start_of(tick, waits)) == edge.may_come(values, tick)
-  }
-
-  claim every moment in 0..real.size {
-    if edge.is_shown(real, moment) {
-      any tick in 1..values.size {
-        moment == start_of(tick, waits) and edge.is_shown(values, tick)
-      }
-    }
-  }
-}
