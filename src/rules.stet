@@ -1,11 +1,12 @@
 // What a whole requirement means. `holds_at` and `fails_at` are about a signal with no breaks, and
 // only look at its values tick by tick. The rest tries those on every length of every break.
 //
-// assessment.stet claims to give these answers, so they mustn't call the code that finds them.
+// assessment.stet and window.stet claim to give these answers, so they mustn't call the code that
+// finds them.
 import ./chart { Chart }
 import ./condition { Condition }
 import ./meaning { are_at, stays }
-import ./requirement { EdgeRule }
+import ./requirement { EdgeRule, WindowRule }
 import ./stretch { Lengths, start_of, stretched }
 import ./wave { Value }
 
@@ -158,5 +159,43 @@ pub spec fn is_always_met(requirement: EdgeRule, chart: Chart) -> Bool {
 pub spec fn is_always_violated(requirement: EdgeRule, chart: Chart) -> Bool {
   every lengths: Lengths {
     if are_at(lengths.waits, chart.breaks) { is_violated_with(lengths.waits, requirement, chart) }
+  }
+}
+
+// With these lengths, the window opens, and the subject keeps one value at its level until the
+// condition is off.
+pub spec fn is_window_met_with(waits: [Size], requirement: WindowRule, chart: Chart) -> Bool {
+  condition = requirement.condition
+  subject = stretched(values_of(chart, requirement.subject), waits)
+  (any tick in 0..subject.size { is_on_with(waits, condition, chart, tick) })
+    and every tick in 0..subject.size {
+      opens = tick == 0 or is_off_with(waits, condition, chart, tick - 1)
+      is_off_with(waits, condition, chart, tick)
+        or stays(subject, requirement.level, if opens { tick } else { tick - 1 }, tick)
+    }
+}
+
+// With these lengths, the subject doesn't keep one value at its level while the condition is on.
+pub spec fn is_window_violated_with(waits: [Size], requirement: WindowRule, chart: Chart) -> Bool {
+  condition = requirement.condition
+  subject = stretched(values_of(chart, requirement.subject), waits)
+  any tick in 0..subject.size {
+    opens = tick == 0 or not is_on_with(waits, condition, chart, tick - 1)
+    is_on_with(waits, condition, chart, tick)
+      and not stays(subject, requirement.level, if opens { tick } else { tick - 1 }, tick)
+  }
+}
+
+pub spec fn is_window_always_met(requirement: WindowRule, chart: Chart) -> Bool {
+  every lengths: Lengths {
+    if are_at(lengths.waits, chart.breaks) { is_window_met_with(lengths.waits, requirement, chart) }
+  }
+}
+
+pub spec fn is_window_always_violated(requirement: WindowRule, chart: Chart) -> Bool {
+  every lengths: Lengths {
+    if are_at(lengths.waits, chart.breaks) {
+      is_window_violated_with(lengths.waits, requirement, chart)
+    }
   }
 }

@@ -1,0 +1,66 @@
+// Shows that a window's drawn ticks give its verdict, however long each break is.
+import ./chart { Chart }
+import ./condition_proofs { stretching_keeps_state }
+import ./meaning { stays }
+import ./requirement { WindowRule }
+import ./rules { is_off, is_off_with, is_on, is_on_with, values_of }
+import ./stretch { Lengths, start_of, stretched, tick_of }
+import ./window { surely_fails_at, may_fail_at }
+
+spec fn passes_as_drawn(requirement: WindowRule, chart: Chart) -> Bool {
+  (any tick in 0..chart.columns.size { is_on(requirement.condition, chart, tick) })
+    and every tick in 0..chart.columns.size { not may_fail_at(requirement, chart, tick) }
+}
+
+spec fn fails_as_drawn(requirement: WindowRule, chart: Chart) -> Bool {
+  any tick in 0..chart.columns.size { surely_fails_at(requirement, chart, tick) }
+}
+
+pub proof fn drawn_ticks_decide(requirement: WindowRule, chart: Chart) {
+  require requirement.subject < chart.signals.size
+  claim rules.is_window_always_met(requirement, chart) == passes_as_drawn(requirement, chart)
+  claim rules.is_window_always_violated(requirement, chart) == fails_as_drawn(requirement, chart)
+
+  prove every lengths: Lengths {
+    rules.is_window_met_with(lengths.waits, requirement, chart)
+        == passes_as_drawn(requirement, chart)
+      and rules.is_window_violated_with(lengths.waits, requirement, chart)
+        == fails_as_drawn(requirement, chart)
+  } by {
+    lengths_make_no_difference(lengths.waits, requirement, chart)
+  }
+
+  spec short = Lengths { waits: [] }
+  prove meaning.are_at(short.waits, chart.breaks)
+}
+
+proof fn lengths_make_no_difference(waits: [Size], requirement: WindowRule, chart: Chart) {
+  require requirement.subject < chart.signals.size
+  claim rules.is_window_met_with(waits, requirement, chart) == passes_as_drawn(requirement, chart)
+  claim rules.is_window_violated_with(waits, requirement, chart)
+    == fails_as_drawn(requirement, chart)
+
+  spec values = values_of(chart, requirement.subject)
+  spec subject = stretched(values, waits)
+  spec condition = requirement.condition
+  spec level = requirement.level
+  stretch.stretching_keeps_values(values, waits)
+  prove every moment in 0..subject.size {
+    tick = tick_of(moment, waits)
+    before = tick_of(moment - 1, waits)
+    0 <= tick < values.size
+      and before == if moment == start_of(tick, waits) { tick - 1 } else { tick }
+      and is_off_with(waits, condition, chart, moment) == is_off(condition, chart, tick)
+      and is_on_with(waits, condition, chart, moment) == is_on(condition, chart, tick)
+      and stays(subject, level, moment, moment) == stays(values, level, tick, tick)
+      and stays(subject, level, moment - 1, moment) == stays(values, level, before, tick)
+  } by {
+    stretching_keeps_state(condition, chart, moment, waits)
+    stretch.stays_when_stretched(values, level, moment, moment, waits)
+    stretch.stays_when_stretched(values, level, moment - 1, moment, waits)
+  }
+
+  prove every tick in 0..values.size {
+    0 <= start_of(tick, waits) < subject.size and tick_of(start_of(tick, waits), waits) == tick
+  }
+}
