@@ -1,15 +1,39 @@
-// Verdicts that would mislead an author, and proofs that `assess_edges` never gives them. These
-// speak of the chart as it's drawn, so a mistake in rules.stet's definitions can't hide one.
+// Verdicts that would mislead an author, and proofs that `assess_edges` and `window.assess` never
+// give them. These speak of the chart as it's drawn, so a mistake in rules.stet's definitions can't
+// hide one.
 import ./assessment { assess_edges }
 import ./chart { Chart }
+import ./condition { Condition, Term }
 import ./edge { Edge }
 import ./edge_proofs
 import ./meaning { changes_at, stays }
-import ./requirement { EdgeRule }
-import ./rules { counts, is_checked, values_of }
+import ./requirement { EdgeRule, WindowRule }
+import ./rules { values_of }
 import ./stretch { Lengths }
 import ./timing { Level }
 import ./wave { Value }
+import ./window
+
+// Whether a term's signal is drawn as high, or else as low, at this tick.
+spec fn is_drawn(term: Term, chart: Chart, tick: Int, as_high: Bool) -> Bool {
+  values_of(chart, term.signal).get(tick) == if as_high { Value.high } else { Value.low }
+}
+
+spec fn is_shown_on(condition: Condition, chart: Chart, tick: Int) -> Bool {
+  every term in condition.terms { is_drawn(term, chart, tick, term.is_high) }
+}
+
+spec fn is_shown_off(condition: Condition, chart: Chart, tick: Int) -> Bool {
+  any term in condition.terms { is_drawn(term, chart, tick, not term.is_high) }
+}
+
+spec fn is_on_around(condition: Condition, chart: Chart, edge: Int) -> Bool {
+  is_shown_on(condition, chart, edge - 1) and is_shown_on(condition, chart, edge)
+}
+
+spec fn is_off_around(condition: Condition, chart: Chart, edge: Int) -> Bool {
+  is_shown_off(condition, chart, edge - 1) and is_shown_off(condition, chart, edge)
+}
 
 // Nothing is passed or violated unless the trigger really changes.
 pub proof fn a_decision_takes_a_change(requirement: EdgeRule, chart: Chart) {
@@ -25,7 +49,8 @@ pub proof fn a_decision_takes_a_change(requirement: EdgeRule, chart: Chart) {
 // edge that isn't skipped, even one that is only possible.
 pub proof fn unknown_is_never_steady(requirement: EdgeRule, chart: Chart, edge: Int) {
   require requirement.names_rows_of(chart)
-  require is_checked(requirement, chart, edge)
+  require requirement.edge.may_come(values_of(chart, requirement.trigger), edge)
+  require not is_off_around(requirement.condition, chart, edge)
 
   spec subject = values_of(chart, requirement.subject)
   spec is_passed = assess_edges(requirement, chart).verdict() is :passed
@@ -48,7 +73,8 @@ pub proof fn unknown_is_never_steady(requirement: EdgeRule, chart: Chart, edge: 
 pub proof fn a_race_is_violated(requirement: EdgeRule, chart: Chart, edge: Int) {
   require requirement.names_rows_of(chart), requirement.subject != requirement.trigger
   require requirement.demand is not :response(_)
-  require counts(requirement, chart, edge)
+  require requirement.edge.is_shown(values_of(chart, requirement.trigger), edge)
+  require is_on_around(requirement.condition, chart, edge)
   require changes_at(values_of(chart, requirement.subject), edge)
   claim assess_edges(requirement, chart).verdict() is :violated
 
@@ -76,7 +102,7 @@ pub proof fn only_a_narrow_pulse_is_marked(
   require requirement.names_rows_of(chart), requirement.subject == requirement.trigger
   require requirement.demand == :setup(level) or requirement.demand == :hold(level)
   require changes_at(values, start), changes_at(values, end), stays(values, level, start, end - 1)
-  require counts(requirement, chart, edge)
+  require requirement.edge.is_shown(values, edge), is_on_around(requirement.condition, chart, edge)
   require not any tick in chart.breaks.list { start < tick <= end }
 
   claim (any finding in assess_edges(requirement, chart).findings {
@@ -116,6 +142,73 @@ pub proof fn settling_in_time_is_no_violation(
   spec short = Lengths { waits: [] }
   prove if rules.always_fails_at(requirement, chart, change) {
     edge_proofs.fails_with(short.waits, requirement, chart, change)
+  }
+}
+
+// A condition adds no violation, and keeps one just where the chart shows it on. It hides one only
+// where the chart shows it off.
+pub proof fn a_condition_only_picks_edges(requirement: EdgeRule, chart: Chart, edge: Size) {
+  require requirement.names_rows_of(chart), edge < chart.columns.size
+
+  spec condition = requirement.condition
+  spec plain = EdgeRule { ..requirement, condition: Condition {} }
+  spec findings = assess_edges(requirement, chart).findings
+  spec fails_without = any finding in assess_edges(plain, chart).findings {
+    finding.tick == edge and finding.is_violation()
+  }
+
+  claim (any finding in findings { finding.tick == edge and finding.is_violation() })
+    == (fails_without and is_on_around(condition, chart, edge))
+  claim if fails_without and not is_off_around(condition, chart, edge) {
+    any finding in findings { finding.tick == edge }
+  }
+
+  prove rules.always_fails_at(plain, chart, edge) == rules.always_fails_at(requirement, chart, edge)
+  spec short = Lengths { waits: [] }
+  prove if rules.always_fails_at(requirement, chart, edge) {
+    edge_proofs.fails_with(short.waits, requirement, chart, edge)
+      and not edge_proofs.holds_with(short.waits, requirement, chart, edge)
+      and not rules.always_holds_at(requirement, chart, edge)
+  }
+}
+
+// A window passes only if its signal is known, and keeps one value at its level, through any run of
+// ticks at which the chart doesn't show the condition off.
+pub proof fn a_window_excuses_only_where_off(
+  requirement: WindowRule,
+  chart: Chart,
+  first: Size,
+  last: Size,
+) {
+  require requirement.subject < chart.signals.size, first <= last < chart.columns.size
+  require every tick in first..=last { not is_shown_off(requirement.condition, chart, tick) }
+
+  spec values = values_of(chart, requirement.subject)
+  claim if window.assess(requirement, chart) returns found {
+    if found.verdict() is :passed {
+      stays(values, requirement.level, first, last)
+        and every tick in first..=last { values[tick] is not :unknown }
+    }
+  }
+
+  if first < last {
+    a_window_excuses_only_where_off(requirement, chart, first, last - 1)
+  }
+}
+
+// A window gets a `^` only where the chart shows the condition on. If its signal is at the level
+// there, it has just changed, and the window was open already.
+pub proof fn a_window_blames_only_where_on(requirement: WindowRule, chart: Chart, tick: Size) {
+  require requirement.subject < chart.signals.size
+
+  spec values = values_of(chart, requirement.subject)
+  spec has_changed_inside =
+    changes_at(values, tick) and is_on_around(requirement.condition, chart, tick)
+  claim if window.assess(requirement, chart) returns found {
+    if (any finding in found.findings { finding.tick == tick and finding.is_violation() }) {
+      is_shown_on(requirement.condition, chart, tick)
+        and (has_changed_inside or not stays(values, requirement.level, tick, tick))
+    }
   }
 }
 
