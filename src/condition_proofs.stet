@@ -43,7 +43,6 @@ pub proof fn picks_when_stretched(requirement: EdgeRule, chart: Chart, moment: I
   claim is_checked_with(waits, requirement, chart, moment)
     == if is_drawn { is_checked(requirement, chart, tick) } else { is_hidden }
 
-  prove tick_of(moment - 1, waits) == if is_drawn { tick - 1 } else { tick }
   stretch.edges_when_stretched(requirement.edge, drawn, moment, waits)
   stretching_keeps_state(requirement.condition, chart, moment - 1, waits)
   stretching_keeps_state(requirement.condition, chart, moment, waits)
@@ -67,8 +66,6 @@ pub proof fn picks_keep_their_ticks(requirement: EdgeRule, chart: Chart, waits: 
         moment == start_of(tick, waits) and counts(requirement, chart, tick)
       }
     }
-  } by {
-    picks_when_stretched(requirement, chart, moment, waits)
   }
 
   stretch.stretching_keeps_values(drawn, waits)

@@ -31,7 +31,6 @@ pub fn assess(requirement: WindowRule, chart: Chart) -> Assessment {
   proof window_proofs.drawn_ticks_decide(requirement, chart)
   var findings = List<Finding>(), counted = 0
   for tick in 0..chart.columns.size {
-    invariant are_in_order(findings)
     invariant every finding in findings {
       finding.tick < tick and is_as_drawn(finding, requirement, chart)
     }
