@@ -37,6 +37,16 @@ pub fn Assessment.verdict(self) -> Verdict {
 }
 
 pub fn assess(requirement: Requirement, chart: Chart) -> Assessment {
+  claim (result.verdict() is :passed) == match requirement {
+    :at_edges(rule) => rules.is_always_met(rule, chart)
+    :window(rule) => rules.is_window_always_met(rule, chart)
+  }
+
+  claim (result.verdict() is :violated) == match requirement {
+    :at_edges(rule) => rules.is_always_violated(rule, chart)
+    :window(rule) => rules.is_window_always_violated(rule, chart)
+  }
+
   match requirement {
     :at_edges(rule) => assess_edges(rule, chart)
     :window(rule) => window.assess(rule, chart)
