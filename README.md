@@ -59,7 +59,7 @@ R4 passed: CLK low for 3 ticks before REQ falls
 ```
 
 `^` marks a violation and `?` an undecided edge. Each is under the signal that the requirement is
-about, in the column of the edge.
+about, in the column of the edge. A [window](#windows) has them in the columns of its ticks.
 
 | Exit code | Meaning |
 |-|-|
@@ -107,7 +107,8 @@ No rule can tell unknown data from every name, so this one errs both ways:
   Write `0xAX`, `0x1X` and `Hi-Z`, or use a `?`.
 
 ## Requirements
-Each is checked at every one of B's edges. `for` and `ticks` may be left out.
+Each is checked at every one of B's edges, unless it has a [condition](#conditions). `for` and
+`ticks` may be left out.
 
 | Write | To ask that |
 |-|-|
@@ -141,6 +142,53 @@ of edge, so `require DATA steady for 3 ticks after DATA settles` checks the widt
 A requirement is **undecided** if its result depends on the length of a break, on an edge that an
 unknown stretch may hide, or on time outside the chart. So is one whose edge never comes.
 
+## Conditions
+`while` and a condition limit a requirement to a part of the chart, in one of two ways:
+
+```
+require MOSI steady 2 before SCK rises while nCS low
+require ADDR steady while nWE low and nCS low
+```
+
+A condition is one or more terms joined by `and`, each a row's name and then `high` or `low`. At a
+tick it's **off** if any of its signals is drawn at the opposite level, **on** if each is drawn at
+its level, and otherwise **in doubt**. So a signal that is unknown or shows data, even `<1>`, may be
+at either level.
+
+### Limiting the edges
+Any of the requirements above may end with a condition. It only picks the edges, so the interval or
+the answer may lie outside it.
+
+| On the edge's tick and the one before, it's | The edge |
+|-|-|
+| off at both | is skipped |
+| on at both | counts, and is checked as usual |
+| anything else | may count. If it wouldn't pass, it gets a `?` and never a `^`. |
+
+To pass, at least one drawn edge has to count, and every edge that isn't skipped has to pass. That
+includes those that an unknown stretch or a break may hide.
+
+### Windows
+`require A steady while CONDITION` asks that A be known and not change for as long as the condition
+isn't off. With `high` or `low` for `steady`, it asks for that level. A may change just as a window
+opens or closes, and may differ between windows.
+
+```
+     0    5    10   15
+nWE  ‾‾____‾‾____xx‾‾___
+ADDR xx<A=>xxxx<B><C><D>
+             ^^^  ?       R1
+
+R1 violated: ADDR steady while nWE low
+  ^ ticks 8-9: ADDR is unknown while nWE low
+  ^ tick 10: ADDR changes while nWE low
+  ? tick 13: ADDR changes, perhaps while nWE low
+```
+
+A tick that fails gets a `^` if the condition is on there, and for a change also on the tick before.
+Otherwise it gets a `?`. Only drawn ticks are checked, so a window that is open at either end of the
+chart can pass. If the condition is never on, the requirement is undecided.
+
 ## What's proved and what's tested
 The proofs begin with rows and requirements that have been read, and end with the verdicts, the
 lines of marks and the exit code. They're about runs that finish: that the program never panics or
@@ -155,37 +203,50 @@ runs out of memory isn't proved. A break before the first tick counts as time ou
   (src/wave.stet, src/edge.stet).
 - A requirement is passed exactly when it holds however long each break is, and violated exactly
   when it fails however long each is. That includes the edges that an unknown signal may have during
-  a break. src/rules.stet says what holding and failing mean, in whole ticks, and
-  src/assessment.stet has the claims.
-- A `^` is chosen for just the certain edges that fail however long each break is. Every other edge
-  that may not pass, certain or possible, gets a `?`. An edge that always passes gets one only if
-  it's beside a break that may hide more edges.
+  a break, and requirements with either form of `while`. src/rules.stet says what holding and
+  failing mean, in whole ticks, and src/assessment.stet has the claims.
+- A `^` is chosen for just the drawn edges that count and fail however long each break is. Every
+  other edge that may not pass, certain or possible, gets a `?`, unless it's skipped. A skipped edge
+  gets no mark, and one that always passes gets a `?` only if it's beside a break that may hide more
+  edges.
+- An edge gets a `^` under a condition exactly when it gets one without, and the chart shows the
+  condition on at its tick and the one before. If it loses its `^`, it gets a `?`, unless the chart
+  shows the condition off at both (src/harm.stet).
+- A window's marks are at just the ticks where its signal is unknown, is at the wrong level or
+  changes, and the condition doesn't excuse that. Each is a `^` or a `?` as described above, and the
+  value that is found for its reason is the one drawn there (src/window.stet).
+- A window passes only if its signal is known, and keeps one value at its level, through every run
+  of ticks where the chart doesn't show the condition off. It gets a `^` only where the chart shows
+  it on (src/harm.stet).
 - Each tick, count of ticks and value that is found for a reason is the one that the chart shows: how
   long a value lasts, when an answer comes or first may, and how far the chart goes on.
   src/measures.stet says what each means. Putting them into words is only tested.
 - A line of marks has each mark in its tick's column, and is blank elsewhere (src/drawing.stet).
-- A signal isn't passed as steady, high or low if a tick in the interval is unknown or isn't drawn,
-  and that requirement is violated if the signal changes on the tick of another's certain edge.
-  Nothing is passed or violated unless the signal whose edges it names changes (src/harm.stet).
+- A signal isn't passed as steady, high or low if a tick is unknown or isn't drawn in the interval
+  of an edge that isn't skipped. That requirement is violated if the signal changes on the tick of
+  another's edge that counts. No requirement about a signal's edges is passed or violated unless
+  that signal changes (src/harm.stet).
 - When a signal has to settle after its own changes, a change never gets a `^` if the signal is
   drawn as known on that tick or within the limit (src/harm.stet).
 - A known pulse of N ticks, with both ends drawn, meets a width of N or less, measured from either
   end. It violates a greater one, unless a break is in it, which leaves that undecided
-  (src/meaning.stet). The edge of a pulse that is wide enough may still get a `?` for a break beside
-  it, as above.
+  (src/meaning.stet). With a condition, that goes for the edges that count. The edge of a pulse that
+  is wide enough may still get a `?` for a break beside it, as above.
 - Given the verdicts, the exit code is 0 exactly when all passed, 1 exactly when one is violated,
   and otherwise 3.
 
 **Checked as it runs:** that a requirement names rows of the chart and asks for a value to be kept
 for at least 1 tick, and that marks are written from left to right.
 
-**Only tested:** reading the text of rows and requirements, which includes the width of each
-character and which labels are unknown; which row a line of marks goes under; reprinting the rows;
-the ruler, the table of transitions and all wording, which includes printing a reason's numbers and
-joining ticks into a range; and main's passing of the results from one step to the next.
-- 4,000 random files go through main, with up to four rows, eleven requirements and three breaks,
-  and intervals of up to 30 ticks. Each report is compared with a model's, character for character,
-  and so is the exit code (src/samples.tests).
+**Only tested:** reading the text of rows, requirements and conditions, which includes the width of
+each character and which labels are unknown; which row a line of marks goes under; reprinting the
+rows; the ruler, the table of transitions and all wording, which includes printing a reason's numbers
+and condition and joining ticks into a range; and main's passing of the results from one step to the
+next.
+- 8,000 random files go through main, with up to four rows, eleven requirements and three breaks,
+  and intervals of up to 30 ticks. Half of them may have windows and conditions, of up to three
+  terms. Each report is compared with a model's, character for character, and so is the exit code
+  (src/samples.tests).
 - The verdicts and transitions of 30,000 small random charts are compared with those of a slow model
   that tries each short length for each break (src/model.tests). So are the verdicts on pulse widths
   of 1 and 2 ticks, in rows of up to five columns with every mix of highs, lows, unknowns and breaks
