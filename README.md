@@ -213,8 +213,8 @@ runs out of memory isn't proved. A break before the first tick counts as time ou
   condition on at its tick and the one before. If it loses its `^`, it gets a `?`, unless the chart
   shows the condition off at both (src/harm.stet).
 - A window's marks are at just the ticks where its signal is unknown, is at the wrong level or
-  changes, and the condition doesn't excuse that. Each is a `^` or a `?` as described above, and the
-  value that is found for its reason is the one drawn there (src/window.stet).
+  changes when it has to be steady, and the condition doesn't excuse that. Each is a `^` or a `?` as
+  described above, and the value found for its reason is the one drawn there (src/window.stet).
 - A window passes only if its signal is known, and keeps one value at its level, through every run
   of ticks where the chart doesn't show the condition off. It gets a `^` only where the chart shows
   it on (src/harm.stet).
@@ -240,9 +240,9 @@ for at least 1 tick, and that marks are written from left to right.
 
 **Only tested:** reading the text of rows, requirements and conditions, which includes the width of
 each character and which labels are unknown; which row a line of marks goes under; reprinting the
-rows; the ruler, the table of transitions and all wording, which includes printing a reason's numbers
-and condition and joining ticks into a range; and main's passing of the results from one step to the
-next.
+rows; the ruler, the table of transitions and all wording, which includes printing a reason's
+numbers and condition, and joining ticks into a range; and main's passing of the results from one
+step to the next.
 - 8,000 random files go through main, with up to four rows, eleven requirements and three breaks,
   and intervals of up to 30 ticks. Half of them may have windows and conditions, of up to three
   terms. Each report is compared with a model's, character for character, and so is the exit code
