@@ -1,7 +1,9 @@
 # Notes
 
 ## Open questions about the spec
-None.
+- Which way is a time rounded? The ticket doesn't say, and its cases fit the nearest tick too. But
+  that would pass 20 ns of setup where the data sheet asks for 24 ns, against rule 1. So a time
+  that a value has to be kept is rounded up, and a `within` limit is rounded down (rule 11).
 
 ## Rules that must always hold
 1. A requirement is passed only if it holds however long each break lasts.
@@ -18,6 +20,10 @@ None.
 9. Every tick and count of ticks in a reason is the one that the chart shows.
 10. A condition excuses a failure only where the chart shows it off, and a violation is reported
     only where the chart shows it on.
+11. Rounding never changes what a time asks for: a whole number of ticks meets the rounded count
+    exactly when it meets the time.
+12. How a time is spelled never changes a verdict: `0.3 us`, `300ns` and `300000 ps` are one time.
+13. A requirement that gives no time is reported the same with a tick line as without one.
 
 ## Other rules
 - A break may last no time at all, so a requirement can't pass on time that a break might not give.
@@ -55,4 +61,10 @@ None.
 - A condition may name the signals that its requirement does, and is judged no differently. So in
   `CLK rises while CLK high` every rise may count, and none counts.
 - A row is reprinted with its comment, but without spaces at its end. Other lines aren't reprinted.
-- Only the first mistake in the input is reported, and those in rows come first.
+- A line whose first word is `tick` is the tick line if a digit or a point comes next. Otherwise
+  it's a row.
+- A time may have any number of zeros before its digits or at the end of its fraction. Its unit is
+  case-sensitive, and isn't followed by `ticks`.
+- Spaces and tabs between a time's number and its unit are printed as one space, like those between
+  other words of a requirement.
+- Only the first mistake in the input is reported, and those in rows and tick lines come first.
