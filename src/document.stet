@@ -3,6 +3,7 @@ import ./chart { Chart }
 import ./mistake { Mistake }
 import ./requirement { Requirement }
 import ./row
+import ./times { TickLength }
 
 pub data Document { chart: Chart, requirements: List<Requirement> }
 
@@ -10,12 +11,14 @@ pub data Document { chart: Chart, requirements: List<Requirement> }
 pub type Problem = at_line(Int, Mistake) | no_rows
 
 pub fn parse(text: Str) -> Document {
-  // The rows are read first, so that a requirement may stand above the signals that it names.
-  var drawn: Chart? = none
+  // Requirements are read last, so that one may stand above its signals and the tick line.
+  var drawn: Chart? = none, tick_length: TickLength? = none
   for_each_line(text, line => {
     if requirement.is_requirement(line) { return }
     check_printable(line)
-    add_row(edit drawn, line)
+    if not times.is_tick_line(line) { return add_row(edit drawn, line) }
+    if tick_length is not none { fail Mistake { message: "there's already a tick line" } }
+    tick_length = times.parse_tick_line(line)
   })
 
   chart = take drawn else fail Problem.no_rows

@@ -55,7 +55,9 @@ test "a comment that ends with a lone CR doesn't hide the requirement after it" 
 
 test "no line is lost behind any other line ending that Unicode has" {
   rule = "require A low 1 before A rises"
-  first = each("", "# why", "  # why", "B __", "B __ # why", rule, "{rule} # why")
+  tick = "tick 1 ns"
+  first =
+    each("", "# why", "  # why", "B __", "B __ # why", rule, "{rule} # why", tick, "{tick} # why")
   ending = each("\r", "\u{b}", "\u{c}", "\u{85}", "\u{2028}", "\u{2029}")
   expect parse("A _‾\n{first}{ending}{each("C __", rule)}\n") fails :at_line(2, _)
 }
@@ -91,4 +93,41 @@ test "a bad row with the word while in it is still reported as a row" {
     message: "'z' isn't part of a waveform",
     ..,
   })
+}
+
+test "a tick line may stand anywhere, and isn't a row" {
+  var lines: List<Text> = ["A _‾", "require A low 1 before B rises", "B _‾"]
+  lines.insert(each(0..=3), each("tick 10 ns", "  tick\t0.01us  # 100 MHz"))
+  expect parse(lines.join("\n")).chart.signals.map(signal => signal.name) == ["A", "B"]
+  expect parse("tick 10 ns") fails :no_rows
+}
+
+test "a row may still be named tick" {
+  row = "{each("tick", "tick:")} {each("_‾", "--", "x_", "~__", "<10 ns>", "[1]  # 10 ns")}"
+  expect parse("{each("", "tick 1 s\n")}{row}").chart.signals.map(signal => signal.line) == [row]
+}
+
+test "a second tick line is refused, even if it agrees" {
+  expect parse("tick 10 ns\nA _\ntick {each("10 ns", "5 ns")}") fails :at_line(3, Mistake {
+    message: "there's already a tick line",
+    ..,
+  })
+}
+
+test "a tick has a length" {
+  expect parse("A _\ntick {each("0 s", "0.0ns")}") fails :at_line(2, Mistake {
+    message: "a tick has to be longer than zero",
+    ..,
+  })
+}
+
+test "a tick line has one time and nothing else" {
+  time =
+    each("", "10", "ns", ".5 ns", "-5 ns", "10 Hz", "10 ns long", "10 # ns", "0.5 ps", "1001 s")
+  expect parse("A _\ntick {time}") fails :at_line(2, _)
+}
+
+test "a mistake in a tick line is reported in order with those in rows" {
+  expect parse("require C\ntick 0 ns\nA _z") fails :at_line(2, _)
+  expect parse("require C\nA _z\ntick 0 ns") fails :at_line(2, _)
 }

@@ -1,4 +1,4 @@
-// Reads a time, such as `30 ns` or `0.05us`, exactly.
+// Reads a time, such as `30 ns` or `0.05us`, exactly, and the line that gives a tick's length.
 import ./mistake { Mistake }
 
 const max_time = 1_000_000_000_000_000  // This is 1000 s.
@@ -34,6 +34,21 @@ pub fn parse(text: Str) -> Time {
   digits = whole + significant.pad_end(places, '0')
   if digits.parse_digits(10) is some(number) and Time.of(number) is some(time) { return time }
   fail Mistake { message: "{text} is over the limit of 1000 s" }
+}
+
+// No waveform begins as a number does, so a row may still be named `tick`.
+pub fn is_tick_line(line: Str) -> Bool {
+  line.words().first() == "tick"
+    and line.words().get(1) is some(word)
+    and number_symbols.has(word[0])
+}
+
+pub fn parse_tick_line(line: Str) -> TickLength {
+  require is_tick_line(line)
+
+  words = line.words().list()
+  time = parse(words[1..words.find_where(word => word.starts_with("#")) else words.size].join(" "))
+  TickLength.of(time) else fail Mistake { message: "a tick has to be longer than zero" }
 }
 
 fn is_digits(text: Str) -> Bool {

@@ -74,3 +74,7 @@ test "a malformed number or an unknown unit is refused" {
   expect complaint(text)
     == "expected a time in ps, ns, us, ms or s, such as 2.5 ns, but found '{text}'"
 }
+
+test "a tick line gives a tick's length" {
+  expect parse_tick_line(each("tick 10 ns", " tick\t10   ns # 100 MHz", "tick 0.01us #")) == 10_000
+}
