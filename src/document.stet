@@ -26,7 +26,7 @@ pub fn parse(text: Str) -> Document {
   for_each_line(text, line => {
     if not requirement.is_requirement(line) { return }
     check_printable(line)
-    requirements.push(requirement.parse(line, chart))
+    requirements.push(requirement.parse(line, chart, tick_length))
   })
 
   Document { chart, requirements }

@@ -3,6 +3,7 @@ import ./chart { Chart }
 import ./condition { Condition, Term }
 import ./edge { Edge }
 import ./mistake { Mistake }
+import ./times { TickLength, Time }
 import ./timing { Level }
 
 pub type Requirement = at_edges(EdgeRule) | window(WindowRule)
@@ -27,7 +28,17 @@ pub data WindowRule { text: Text, subject: Size, level: Level, condition: Condit
 // What the subject has to do about each of the trigger's edges.
 pub type Demand = setup(Level) | hold(Level) | response(Edge)
 
-// `subject` and `trigger` are positions in the chart's signals.
+// Rounds a time to whole ticks. A value has to be kept for at least its time, and an answer may
+// take at most its time, so rounding either the other way would pass a chart that misses it.
+fn Demand.ticks_for(self, time: Time, tick_length: TickLength) -> Size {
+  match self {
+    :setup(_) | :hold(_) => time.ceil_div(tick_length)
+    :response(_) => time / tick_length
+  }
+}
+
+// `subject` and `trigger` are positions in the chart's signals. If the requirement gives a time,
+// `text` ends with the count of ticks that it's rounded to.
 pub data EdgeRule {
   text: Text,
   subject: Size,
@@ -54,25 +65,39 @@ pub fn EdgeRule.may_be_answered_at_once(self) -> Bool {
 
 pub fn is_requirement(line: Str) -> Bool { line.words().first() == "require" }
 
-pub fn parse(line: Str, chart: Chart) -> Requirement {
+pub fn parse(line: Str, chart: Chart, tick_length: TickLength?) -> Requirement {
   require is_requirement(line)
 
   all = line.words().list()
   var words = Words { rest: all[1..all.find_where(word => word.starts_with("#")) else all.size] }
-  text = words.rest.join(" ")
+  var text = words.rest.join(" ")
   subject = words.read_signal(chart)
   if words.accept_window() is some(level) {
     return :window(WindowRule { text, subject, level, condition: words.read_condition(chart) })
   }
 
-  (demand, ticks) = words.read_demand()
+  (demand, interval) = words.read_demand()
   trigger = words.read_signal(chart)
   edge = words.read("rises, falls, changes or settles", word => Edge.from_name(word))
   condition = if words.accept("while") { words.read_condition(chart) } else { Condition {} }
   if not words.rest.is_empty() { fail words.expected("the end of the line") }
 
+  ticks = match interval {
+    :ticks(count) => count
+    :time(time) => demand.ticks_for(time, tick_length else fail Mistake { message: no_tick_line })
+  }
+
+  if interval is :time(_) {
+    text += if ticks == 1 { " (1 tick)" } else { " ({ticks} ticks)" }
+  }
+
   :at_edges(EdgeRule { text, subject, demand, ticks, trigger, edge, condition })
 }
+
+const no_tick_line = "a time needs a line that gives a tick's length, such as 'tick 10 ns'"
+
+// An interval as it was typed.
+type Interval = ticks(Size) | time(Time)
 
 type Words { rest: [Str] }
 
@@ -124,22 +149,44 @@ fn Words.read_condition(edit self, chart: Chart) -> Condition {
   }
 }
 
-fn Words.read_ticks(edit self) -> Size {
-  ticks = @read("a whole number of ticks", word => Size.of(try word.parse_digits(10)))
-  _ = @accept("ticks") or @accept("tick")
-  ticks
+// Skips the next word or two if they're meant as a time, and fails if that time can't be used.
+fn Words.accept_time(edit self) -> Time? {
+  first = try @rest.first()
+  if not first.bytes.any(byte => byte.is_digit()) { return none }
+
+  is_unit_apart = match @rest[1..] {
+    ["tick" | "ticks" | "before" | "after", ..] | [] => false
+    [_, "before" | "after", ..] => true  // This stands where a unit would, so it's an unknown one.
+    [next, ..] => times.is_unit(next)
+  }
+
+  is_unit_joined = first[first.size - 1].is_letter() and not first.contains("tick")
+  if not is_unit_apart and not is_unit_joined { return none }
+
+  size = if is_unit_apart { 2 } else { 1 }
+  time = times.parse(@rest[..size].join(" "))
+  @rest = @rest[size..]
+  time
 }
 
-fn Words.read_steady_ticks(edit self, level: Level) -> Size {
-  ticks = @read_ticks()
-  if ticks == 0 {
+fn Words.read_interval(edit self) -> Interval {
+  if @accept_time() is some(time) { return :time(time) }
+
+  ticks = @read("a whole number of ticks", word => Size.of(try word.parse_digits(10)))
+  _ = @accept("ticks") or @accept("tick")
+  :ticks(ticks)
+}
+
+fn Words.read_steady_interval(edit self, level: Level) -> Interval {
+  interval = @read_interval()
+  if interval is :ticks(0) | :time(0) {
     fail Mistake { message: "a signal has to be {level.name} for at least 1 tick" }
   }
 
-  ticks
+  interval
 }
 
-fn Words.read_demand(edit self) -> (Demand, Size) {
+fn Words.read_demand(edit self) -> (Demand, Interval) {
   if @rest.get(1) != "within" and @accept("settles") { return @read_settling() }
 
   for answer in Edge.all {
@@ -149,23 +196,28 @@ fn Words.read_demand(edit self) -> (Demand, Size) {
   choices = "steady, high, low, rises, falls, changes or settles"
   level = @read(choices, word => Level.from_name(word))
   _ = @accept("for")
-  ticks = @read_steady_ticks(level)
-  if @accept("before") { return (:setup(level), ticks) }
-  if @accept("after") { return (:hold(level), ticks) }
+  interval = @read_steady_interval(level)
+  if @accept("before") { return (:setup(level), interval) }
+  if @accept("after") { return (:hold(level), interval) }
   fail @expected("before or after")
 }
 
 // "settles 2 ticks before" is another way to ask for a setup time, which is 1 tick if it's left
 // out.
-fn Words.read_settling(edit self) -> (Demand, Size) {
-  ticks = if @rest.first() == "before" { 1 } else { @read_steady_ticks(:steady) }
+fn Words.read_settling(edit self) -> (Demand, Interval) {
+  interval = if @rest.first() == "before" {
+    Interval.ticks(1)
+  } else {
+    @read_steady_interval(:steady)
+  }
+
   @read_keyword("before")
-  (:setup(:steady), ticks)
+  (:setup(:steady), interval)
 }
 
-fn Words.read_response(edit self, answer: Edge) -> (Demand, Size) {
+fn Words.read_response(edit self, answer: Edge) -> (Demand, Interval) {
   @read_keyword("within")
-  ticks = @read_ticks()
+  interval = @read_interval()
   @read_keyword("after")
-  (:response(answer), ticks)
+  (:response(answer), interval)
 }

@@ -1,7 +1,7 @@
 import ./document
 
 fn parsed_any(text: Str) -> Requirement {
-  parse("require {text}", document.parse("A _\nB _").chart)
+  parse("require {text}", document.parse("A _\nB _\ns _").chart, tick_length: 10_000)
 }
 
 fn parsed(text: Str) -> EdgeRule {
@@ -23,7 +23,7 @@ test "setup and hold are read, with or without the filler words" {
 }
 
 test "an interval is a whole number of ticks" {
-  number = each("1.5", "-1", "2ns", "99999999999999999999")
+  number = each("1.5", "-1", "2ticks", "99999999999999999999")
   expect complaint("A steady {number} before B rises")
     == "expected a whole number of ticks, but found '{number}'"
   expect complaint("A low 0 before B rises") == "a signal has to be low for at least 1 tick"
@@ -83,4 +83,48 @@ test "a window has a level and a condition, and no interval or edge" {
   expect complaint("B {level.name}") == "expected a whole number of ticks, but the line ends"
   expect complaint("B {level.name} 2 while A high") == "expected before or after, but found 'while'"
   expect complaint("B rises while A high") == "expected within, but found 'while'"
+}
+
+test "a time is rounded up if a value has to be kept, and down if it limits an answer" {
+  (time, up, down) = each(
+    ("1 ps", 1, 0),
+    ("9.999ns", 1, 0),
+    ("10 ns", 1, 1),
+    ("10.001 ns", 2, 1),
+    ("24 ns", 3, 2),
+    ("25 ns", 3, 2),
+    ("0.029us", 3, 2),
+    ("1000 s", 100_000_000_000, 100_000_000_000),
+  )
+  kept = each("steady for {time} before", "high {time} after", "settles {time} before")
+  expect parsed("A {kept} B rises").ticks == up
+  expect parsed("A {each(Edge.all).name} within {time} after B rises").ticks == down
+}
+
+test "a time is kept as it was typed, and its count comes after any condition" {
+  expect parsed("A low 030.0ns after B rises while s low # why").text
+    == "A low 030.0ns after B rises while s low (3 ticks)"
+  expect parsed("A low 1 \t ns after B rises").text == "A low 1 ns after B rises (1 tick)"
+  expect parsed("A low 12 us after B rises").text == "A low 12 us after B rises (1200 ticks)"
+}
+
+test "a time of zero is refused just where a count of 0 is" {
+  zero = each("0 ns", "0.00s")
+  expect complaint("A {each("steady {zero} after", "settles {zero} before")} B rises")
+    == "a signal has to be steady for at least 1 tick"
+  expect parsed("A rises within {zero} after B rises").ticks == 0
+}
+
+test "a time that can't be read is quoted whole" {
+  time = each("30 nsec", "30NS", "1.5 sec", "2 cycles", ".5 ns", "5.ns", "-5 ns", "3ns ns", "1e3 s")
+  expect complaint("A {each("low {time} before", "rises within {time} after")} B rises")
+    == "expected a time in ps, ns, us, ms or s, such as 2.5 ns, but found '{time}'"
+  expect complaint("A low 30 ns ticks after B rises")
+    == "expected before or after, but found 'ticks'"
+}
+
+test "a signal that is named like a unit isn't taken for one" {
+  expect parsed("s low 2 before s rises").text == "s low 2 before s rises"
+  expect parsed("s low 2 s before s rises").ticks == 200_000_000
+  expect complaint("A low before s rises") == "expected a whole number of ticks, but found 'before'"
 }

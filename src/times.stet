@@ -17,6 +17,8 @@ table places_in(unit: Str) -> Size? {
   else                            => none
 }
 
+pub fn is_unit(word: Str) -> Bool { places_in(word) is not none }
+
 const number_symbols = ascii_set("0123456789.")
 
 pub fn parse(text: Str) -> Time {
