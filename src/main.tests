@@ -72,11 +72,11 @@ test "a wrong command line exits with 2, which no verdict does" with scenarios {
 
 test "a random file gets the model's whole report and its exit code" with scenarios {
   set_time_limit(120s)
-  has_conditions = each(false, true)
+  (has_conditions, has_times) = each((false, false), (true, false), (true, true))
   var rng = random.new(each(1..=4)), exit_codes = Map<Int, Int>()
   with_tool(() => {
     for _ in 0..1000 {
-      sample = samples.random_sample(edit rng, has_conditions)
+      sample = samples.random_sample(edit rng, has_conditions, has_times)
       found = run_command("", sample.input)
       expect (sample.input, found.stderr) == (sample.input, "")
       expect found.stdout == sample.report

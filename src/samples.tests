@@ -27,7 +27,15 @@ const names: List<Name> = [
 ]
 
 data Row { name: Name, values: List<u8>, line: Text }
-data Check { rule: Rule, subject: Int, trigger: Int, condition: Condition, text: Text }
+
+data Check {
+  rule: Rule,
+  subject: Int,
+  trigger: Int,
+  condition: Condition,
+  text: Text,
+  has_time: Bool = false,
+}
 
 // `text` is empty, or begins with " while".
 data Condition { text: Text, is_on: List<Truth> }
@@ -111,7 +119,46 @@ fn random_condition(edit rng: random.Rng, rows: [Row], size: Int) -> Condition {
   Condition { text: if size == 0 { "" } else { " while {text}" }, is_on }
 }
 
-fn random_check(edit rng: random.Rng, rows: [Row], has_conditions: Bool) -> Check {
+const units: List<(Text, Int)> = [
+  ("ps", 1),
+  ("ns", 1000),
+  ("us", 1_000_000),
+  ("\u{b5}s", 1_000_000),
+  ("\u{3bc}s", 1_000_000),
+  ("ms", 1_000_000_000),
+  ("s", 1_000_000_000_000),
+]
+
+// Returns one of the ways to write this many picoseconds, by long division.
+pub fn random_spelling(edit rng: random.Rng, picoseconds: Int) -> Text {
+  (unit, size) = units[rng.below(units.size)]
+  var fraction = "", rest = picoseconds % size
+  while rest > 0 {
+    fraction += "{rest * 10 / size}"
+    rest = rest * 10 % size
+  }
+
+  paddings = [0, 0, 1, 25]
+  whole = "0".repeat(paddings[rng.below(4)]) + "{picoseconds / size}"
+  fraction += "0".repeat(paddings[rng.below(4)])
+  point = if fraction.is_empty() { "" } else { "." }
+  "{whole}{point}{fraction}{" ".repeat(rng.below(2))}{unit}"
+}
+
+// Returns a time that this rule's count of ticks is the answer to: the fewest ticks that last as
+// long, or for `within`, the most that last no longer.
+fn random_time(edit rng: random.Rng, rule: Rule, tick_length: Int) -> Text {
+  slack = [0, min(1, tick_length - 1), rng.below(tick_length), tick_length - 1][rng.below(4)]
+  exact = rule.ticks * tick_length
+  random_spelling(edit rng, if rule.kind == "within" { exact + slack } else { exact - slack })
+}
+
+fn random_check(
+  edit rng: random.Rng,
+  rows: [Row],
+  has_conditions: Bool,
+  tick_length: Int?,
+) -> Check {
   terms = if has_conditions { [0, 1, 1, 1, 2, 3][rng.below(6)] } else { 0 }
   condition = random_condition(edit rng, rows, terms)
   edges = "rises falls changes settles"
@@ -135,17 +182,22 @@ fn random_check(edit rng: random.Rng, rows: [Row], has_conditions: Bool) -> Chec
   }
 
   unit = pick(edit rng, "tick ticks")
-  interval = "{ticks}{sometimes(edit rng, " {unit}")}"
+  var interval = "{ticks}{sometimes(edit rng, " {unit}")}", has_time = false
+  if tick_length is some(length) and rng.below(4) > 0 {
+    interval = random_time(edit rng, rule, length)
+    has_time = true
+  }
+
   demand = if kind == "within" {
     "{wanted} within {interval} after"
   } else if kind == "before" and wanted == "steady" and rng.below(2) == 0 {
-    if ticks == 1 { "settles before" } else { "settles {interval} before" }
+    if ticks == 1 and not has_time { "settles before" } else { "settles {interval} before" }
   } else {
     "{wanted} {sometimes(edit rng, "for ")}{interval} {kind}"
   }
 
   text = "{rows[subject].name.text} {demand} {rows[trigger].name.text} {rule.edge}{condition.text}"
-  Check { rule, subject, trigger, condition, text }
+  Check { rule, subject, trigger, condition, text, has_time }
 }
 
 // Returns every way to give each break one of these lengths, as the tick that each moment shows.
@@ -407,7 +459,8 @@ fn verdicts(rows: [Row], layout: Layout, checks: [Check], results: [Judged]) -> 
 
   var text = ""
   for index, check in checks {
-    text += "R{index + 1} {results[index].verdict}: {check.text}\n"
+    count = if check.has_time { " ({counted(check.rule.ticks)})" } else { "" }
+    text += "R{index + 1} {results[index].verdict}: {check.text}{count}\n"
     text += reasons(check, rows, layout, results[index].marks)
   }
 
@@ -418,13 +471,18 @@ fn verdicts(rows: [Row], layout: Layout, checks: [Check], results: [Judged]) -> 
   "{text}\n{totals.join(", ")}\n"
 }
 
-// Requirements, comments and blank lines may stand anywhere among the rows.
-fn typed(edit rng: random.Rng, rows: [Row], checks: [Check]) -> Text {
+// Requirements, the tick line, comments and blank lines may stand anywhere among the rows.
+fn typed(edit rng: random.Rng, rows: [Row], checks: [Check], tick_length: Int?) -> Text {
   var lines = rows.map(row => row.line + sometimes(edit rng, "  ")), earliest = 0
   for check in checks {
     earliest += rng.below(lines.size + 1 - earliest)
     lines.insert(earliest, "require {check.text}{sometimes(edit rng, " # why")}")
     earliest += 1
+  }
+
+  if tick_length is some(length) {
+    line = "tick {random_spelling(edit rng, length)}{sometimes(edit rng, " # 1 ns")}"
+    lines.insert(rng.below(lines.size + 1), line)
   }
 
   for _ in 0..rng.below(3) {
@@ -435,14 +493,15 @@ fn typed(edit rng: random.Rng, rows: [Row], checks: [Check]) -> Text {
   lines.join(line_end) + sometimes(edit rng, line_end)
 }
 
-pub fn random_sample(edit rng: random.Rng, has_conditions: Bool) -> Sample {
+pub fn random_sample(edit rng: random.Rng, has_conditions: Bool, has_times: Bool) -> Sample {
+  tick_length: Int? = if has_times { (1 + rng.below(30)) * 10.pow(rng.below(13)) } else { none }
   layout = random_layout(edit rng)
   var shuffled = copy names
   rng.shuffle(edit shuffled)
   rows = shuffled[..1 + rng.below(4)].map(name => random_row(edit rng, name, layout))
   checks = List.filled_by(
     rng.below([2, 5, 12][rng.below(3)]),
-    _ => random_check(edit rng, rows, has_conditions),
+    _ => random_check(edit rng, rows, has_conditions, tick_length),
   )
   results = checks.map(check => judge(check, rows, layout))
 
@@ -454,5 +513,5 @@ pub fn random_sample(edit rng: random.Rng, has_conditions: Bool) -> Sample {
 
   found = results.map(result => result.verdict)
   exit_code = if found.has("violated") { 1 } else if found.has("undecided") { 3 } else { 0 }
-  Sample { input: typed(edit rng, rows, checks), report: parts.join("\n"), exit_code }
+  Sample { input: typed(edit rng, rows, checks, tick_length), report: parts.join("\n"), exit_code }
 }

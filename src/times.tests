@@ -1,30 +1,5 @@
 import random
-
-const units: List<(Text, Int)> = [
-  ("ps", 1),
-  ("ns", 1000),
-  ("us", 1_000_000),
-  ("\u{b5}s", 1_000_000),
-  ("\u{3bc}s", 1_000_000),
-  ("ms", 1_000_000_000),
-  ("s", 1_000_000_000_000),
-]
-
-// Returns one of the ways to write this many picoseconds, by long division.
-pub fn random_spelling(edit rng: random.Rng, picoseconds: Int) -> Text {
-  (unit, size) = units[rng.below(units.size)]
-  var fraction = "", rest = picoseconds % size
-  while rest > 0 {
-    fraction += "{rest * 10 / size}"
-    rest = rest * 10 % size
-  }
-
-  paddings = [0, 0, 1, 25]
-  whole = "0".repeat(paddings[rng.below(4)]) + "{picoseconds / size}"
-  fraction += "0".repeat(paddings[rng.below(4)])
-  point = if fraction.is_empty() { "" } else { "." }
-  "{whole}{point}{fraction}{" ".repeat(rng.below(2))}{unit}"
-}
+import ./samples { random_spelling }
 
 fn complaint(text: Str) -> Text {
   _ = parse(text) catch mistake { return mistake.message }
