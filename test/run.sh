@@ -76,3 +76,15 @@ awk 'BEGIN {
   print "require D low while L low"
 }' > conditions
 expect 1 '1 passed, 1 undecided, 2 violated' conditions
+
+# The largest counts that a time can give, and a time with a million digits.
+awk 'BEGIN {
+  printf "C "; for (i = 0; i < 500000; i++) printf "_-"
+  print "\nrequire C low 1000 s before C rises"
+  print "require C high 1000 s after C rises"
+  print "require C falls within 1000 s after C rises"
+  printf "tick "; for (i = 0; i < 500000; i++) printf "0"
+  printf "1."; for (i = 0; i < 500000; i++) printf "0"
+  print " ps"
+}' > times
+expect 1 'R2 violated: C high 1000 s after C rises (1000000000000000 ticks)' times
