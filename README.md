@@ -108,7 +108,7 @@ No rule can tell unknown data from every name, so this one errs both ways:
 
 ## Requirements
 Each is checked at every one of B's edges, unless it has a [condition](#conditions). `for` and
-`ticks` may be left out.
+`ticks` may be left out, and a [time](#times) may stand for any count of ticks.
 
 | Write | To ask that |
 |-|-|
@@ -141,6 +141,31 @@ of edge, so `require DATA steady for 3 ticks after DATA settles` checks the widt
 
 A requirement is **undecided** if its result depends on the length of a break, on an edge that an
 unknown stretch may hide, or on time outside the chart. So is one whose edge never comes.
+
+## Times
+Give a tick's length once, anywhere in the file, and copy a data sheet's figures in:
+
+```
+tick 10 ns
+require DATA steady for 24 ns before CLK rises
+require ACK rises within 0.058us after REQ rises
+```
+
+A time is a number and a unit, with or without space between them. The number is digits, perhaps
+with a point and more digits. The units are `ps`, `ns`, `us` (or `µs`), `ms` and `s`. A time has to
+be a whole number of picoseconds, and at most 1000 s. A tick can't be zero, and a requirement's time
+can only after `within`. A bare number still means ticks, and a row may still be named `tick`.
+
+A time is checked as a whole number of ticks, which ends the verdict's line. **One that a value has
+to be kept is rounded up, and a `within` limit is rounded down,** so rounding never passes a chart
+that misses the figure. A limit of less than a tick leaves only an answer on the edge's own tick.
+
+```
+R1 passed: DATA steady for 24 ns before CLK rises (3 ticks)
+R2 passed: ACK rises within 0.058us after REQ rises (5 ticks)
+```
+
+The table, the ruler and the reasons stay in ticks.
 
 ## Conditions
 `while` and a condition limit a requirement to a part of the chart, in one of two ways:
@@ -232,21 +257,27 @@ runs out of memory isn't proved. A break before the first tick counts as time ou
   end. It violates a greater one, unless a break is in it, which leaves that undecided
   (src/meaning.stet). With a condition, that goes for the edges that count. The edge of a pulse that
   is wide enough may still get a `?` for a break beside it, as above.
+- Given a time and a tick's length in picoseconds, a whole number of ticks meets the rounded count
+  exactly when it meets the time: by being at least as long for a value that has to be kept, and no
+  longer for `within` (src/requirement.stet). Reading the two times, and putting the count in the
+  requirement, are only tested.
 - Given the verdicts, the exit code is 0 exactly when all passed, 1 exactly when one is violated,
   and otherwise 3.
 
 **Checked as it runs:** that a requirement names rows of the chart and asks for a value to be kept
 for at least 1 tick, and that marks are written from left to right.
 
-**Only tested:** reading the text of rows, requirements and conditions, which includes the width of
-each character and which labels are unknown; which row a line of marks goes under; reprinting the
-rows; the ruler, the table of transitions and all wording, which includes printing a reason's
-numbers and condition, and joining ticks into a range; and main's passing of the results from one
-step to the next.
-- 8,000 random files go through main, with up to four rows, eleven requirements and three breaks,
-  and intervals of up to 30 ticks. Half of them may have windows and conditions, of up to three
-  terms. Each report is compared with a model's, character for character, and so is the exit code
-  (src/samples.tests).
+**Only tested:** reading the text of rows, requirements, conditions, times and the tick line, which
+includes the width of each character and which labels are unknown; which row a line of marks goes
+under; reprinting the rows; the ruler, the table of transitions and all wording, which includes
+printing a reason's numbers and condition, and joining ticks into a range; and main's passing of the
+results from one step to the next.
+- 12,000 random files go through main, with up to four rows, eleven requirements and three breaks,
+  and intervals of up to 30 ticks. 8,000 of them may have windows and conditions, of up to three
+  terms, and half of those have a tick line and may have times. Each report is compared with a
+  model's, character for character, and so is the exit code (src/samples.tests).
+- 20,000 random times of every size, spelled in every unit, are each read as the right number of
+  picoseconds (src/times.tests).
 - The verdicts and transitions of 30,000 small random charts are compared with those of a slow model
   that tries each short length for each break (src/model.tests). So are the verdicts on pulse widths
   of 1 and 2 ticks, in rows of up to five columns with every mix of highs, lows, unknowns and breaks
