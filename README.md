@@ -153,8 +153,8 @@ require ACK rises within 0.058us after REQ rises
 
 A time is a number and a unit, with or without space between them. The number is digits, perhaps
 with a point and more digits. The units are `ps`, `ns`, `us` (or `µs`), `ms` and `s`. A time has to
-be a whole number of picoseconds, and at most 1000 s. A tick can't be zero, and a requirement's time
-can only after `within`. A bare number still means ticks, and a row may still be named `tick`.
+be a whole number of picoseconds, and at most 1000 s. Only a `within` limit may be zero. A bare
+number still means ticks, and a row may still be named `tick`.
 
 A time is checked as a whole number of ticks, which ends the verdict's line. **One that a value has
 to be kept is rounded up, and a `within` limit is rounded down,** so rounding never passes a chart
