@@ -215,63 +215,72 @@ Otherwise it gets a `?`. Only drawn ticks are checked, so a window that is open 
 chart can pass. If the condition is never on, the requirement is undecided.
 
 ## What's proved and what's tested
-The proofs begin with rows and requirements that have been read, and end with the verdicts, the
-lines of marks and the exit code. They're about runs that finish: that the program never panics or
-runs out of memory isn't proved. A break before the first tick counts as time outside the chart, so
-"however long each break is" leaves that one out.
+The proofs start after the file's text has been read, and end before the report is put into words.
+So **a chart that is misread can still pass,** as when unknown data is
+[taken as a name](#unknown-labels). They leave out two more things:
 
-**Proved:**
-- Each row's values, ticks and breaks are placed where that row has them, and a name leads to its
-  own row (src/chart.stet).
-- The changes found in a signal are exactly the ticks at which its value differs from the last. Each
-  kind of edge is found just where it's drawn, or where an unknown stretch may hide it
-  (src/wave.stet, src/edge.stet).
+- A break before the first tick. It counts as time outside the chart, so its length is ignored.
+- Crashes. It isn't proved that the program never panics or runs out of memory.
+
+### Proved
+**The chart** (src/chart.stet, src/wave.stet, src/edge.stet)
+- Each value and break is placed where its row draws it, and each name leads to its own row.
+- A change is found at every tick where a signal differs from the tick before, and nowhere else.
+- Each kind of edge is found just where it's drawn, or where an unknown stretch may hide it.
+
+**Verdicts** (src/assessment.stet, src/harm.stet, src/meaning.stet)
 - A requirement is passed exactly when it holds however long each break is, and violated exactly
-  when it fails however long each is. That includes the edges that an unknown signal may have during
-  a break, and requirements with either form of `while`. src/rules.stet says what holding and
-  failing mean, in whole ticks, and src/assessment.stet has the claims.
-- A `^` is chosen for just the drawn edges that count and fail however long each break is. Every
-  other edge that may not pass, certain or possible, gets a `?`, unless it's skipped. A skipped edge
-  gets no mark, and one that always passes gets a `?` only if it's beside a break that may hide more
-  edges.
-- An edge gets a `^` under a condition exactly when it gets one without, and the chart shows the
-  condition on at its tick and the one before. If it loses its `^`, it gets a `?`, unless the chart
-  shows the condition off at both (src/harm.stet).
-- A window's marks are at just the ticks where its signal is unknown, is at the wrong level or
-  changes when it has to be steady, and the condition doesn't excuse that. Each is a `^` or a `?` as
-  described above, and the value found for its reason is the one drawn there (src/window.stet).
-- A window passes only if its signal is known, and keeps one value at its level, through every run
-  of ticks where the chart doesn't show the condition off. It gets a `^` only where the chart shows
-  it on (src/harm.stet).
-- Each tick, count of ticks and value that is found for a reason is the one that the chart shows: how
-  long a value lasts, when an answer comes or first may, and how far the chart goes on.
-  src/measures.stet says what each means. Putting them into words is only tested.
-- A line of marks has each mark in its tick's column, and is blank elsewhere (src/drawing.stet).
-- A signal isn't passed as steady, high or low if a tick is unknown or isn't drawn in the interval
-  of an edge that isn't skipped. That requirement is violated if the signal changes on the tick of
-  another's edge that counts. No requirement about a signal's edges is passed or violated unless
-  that signal changes (src/harm.stet).
-- When a signal has to settle after its own changes, a change never gets a `^` if the signal is
-  drawn as known on that tick or within the limit (src/harm.stet).
-- A known pulse of N ticks, with both ends drawn, meets a width of N or less, measured from either
-  end. It violates a greater one, unless a break is in it, which leaves that undecided
-  (src/meaning.stet). With a condition, that goes for the edges that count. The edge of a pulse that
-  is wide enough may still get a `?` for a break beside it, as above.
-- Given a time and a tick's length in picoseconds, a whole number of ticks meets the rounded count
-  exactly when it meets the time: by being at least as long for a value that has to be kept, and no
-  longer for `within` (src/requirement.stet). Reading the two times, and putting the count in the
-  requirement, are only tested.
-- Given the verdicts, the exit code is 0 exactly when all passed, 1 exactly when one is violated,
-  and otherwise 3.
+  when it fails however long each is. That goes for conditions and windows too, and for the edges
+  that an unknown signal may have during a break. src/rules.stet defines holding and failing.
+- A `before` or `after` requirement to be steady, high or low never passes if a tick that it needs
+  is unknown or outside the chart.
+- Such a requirement is violated if its signal changes on the same tick as the other signal's edge,
+  and that edge [counts](#limiting-the-edges).
+- A requirement about B's edges is undecided if B never changes.
+- A pulse of N ticks, at the level asked for and with both ends drawn, meets a width of N or less,
+  measured from either end. It violates a greater width, or leaves it undecided if a break is in the
+  pulse. With a condition, that goes for the edges that count.
+- A window passes only if its signal is known, and keeps one value at the level asked for, through
+  each stretch where the condition isn't off.
+- Once the report is written, the exit code is 0 if all the verdicts are passes, 1 if one is a
+  violation, and otherwise 3 (src/main.stet).
 
-**Checked as it runs:** that a requirement names rows of the chart and asks for a value to be kept
-for at least 1 tick, and that marks are written from left to right.
+**Marks** (src/assessment.stet, src/harm.stet, src/window.stet, src/drawing.stet)
+- An edge gets a `^` exactly when it's drawn, it counts, and it fails however long each break is.
+- A skipped edge gets no mark. Any other that may not pass gets a `?` if it has no `^`, whether it's
+  drawn or may be hidden in an unknown stretch.
+- An edge that always passes gets no mark, except perhaps a `?` for edges that a break beside it may
+  hide. Those have no column of their own.
+- A condition never adds a `^`. An edge keeps its `^` if it counts, loses it if it's skipped, and
+  otherwise gets a `?` instead.
+- For `D settles within 2 after D changes`, with any limit, a change never gets a `^` if D is drawn
+  as known on that tick or within the limit.
+- A window has its `^` and `?` marks at just the ticks that [Windows](#windows) describes, and a `^`
+  only where the condition is on.
+- Each mark is in its tick's column, and the other columns are blank.
 
-**Only tested:** reading the text of rows, requirements, conditions, times and the tick line, which
-includes the width of each character and which labels are unknown; which row a line of marks goes
-under; reprinting the rows; the ruler, the table of transitions and all wording, which includes
-printing a reason's numbers and condition, and joining ticks into a range; and main's passing of the
-results from one step to the next.
+**Numbers** (src/measures.stet, src/window.stet, src/requirement.stet)
+- The ticks, counts and values found for a reason are the ones that the chart shows: how long a
+  value lasts, when an answer comes or first could, and how far the chart goes on. If a value has to
+  be kept `after` another signal's edge, its value "at that edge" is the one on the tick before.
+- Rounding never changes what a time asks for. A whole number of ticks meets the rounded count
+  exactly when it meets the time.
+
+### Checked as it runs
+A requirement names rows of the chart, and asks for a value to be kept for at least 1 tick. Marks
+are written from left to right.
+
+### Only tested
+- **Reading the file:** rows, requirements, conditions, times and the tick line. That includes how
+  wide each character is, where a label ends, which labels are unknown, and that a time's spelling
+  doesn't matter.
+- **Writing the report:** the table of transitions, the ruler, the reprinted rows, and which row a
+  line of marks goes under. So is choosing and wording each reason, and printing its numbers.
+- **Passing results from one step to the next,** such as putting a time's rounded count into its
+  requirement.
+
+These are the main tests:
+
 - 12,000 random files go through main, with up to four rows, eleven requirements and three breaks,
   and intervals of up to 30 ticks. 8,000 of them may have windows and conditions, of up to three
   terms, and half of those have a tick line and may have times. Each report is compared with a
