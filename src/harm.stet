@@ -35,6 +35,51 @@ spec fn is_off_around(condition: Condition, chart: Chart, edge: Int) -> Bool {
   is_shown_off(condition, chart, edge - 1) and is_shown_off(condition, chart, edge)
 }
 
+// Whether a signal changes at this tick, and its drawing allows that to be this rise or fall. Only
+// the opposite level rules out a level, since anything else that's drawn may be at either.
+spec fn may_switch(values: [Value], tick: Int, edge: Edge) -> Bool {
+  (from, to) = if edge is :rises { (Value.low, Value.high) } else { (Value.high, Value.low) }
+  edge is :rises | :falls
+    and changes_at(values, tick)
+    and values[tick - 1] != to
+    and values[tick] != from
+}
+
+// A requirement passes only if it holds at each change that may be its edge, and isn't skipped.
+pub proof fn no_possible_edge_goes_unchecked(requirement: EdgeRule, chart: Chart, edge: Int) {
+  require requirement.names_rows_of(chart)
+  require may_switch(values_of(chart, requirement.trigger), edge, requirement.edge)
+  require not is_off_around(requirement.condition, chart, edge)
+
+  claim if assess_edges(requirement, chart).verdict() is :passed {
+    rules.always_holds_at(requirement, chart, edge)
+  }
+}
+
+// An edge is never marked as a violation if a change that may be its answer comes in time.
+pub proof fn a_possible_answer_is_no_violation(
+  requirement: EdgeRule,
+  chart: Chart,
+  edge: Size,
+  change: Size,
+) {
+  spec values = values_of(chart, requirement.subject)
+
+  require requirement.names_rows_of(chart), edge <= change <= edge + requirement.ticks
+  require requirement.demand is :response(answer) and may_switch(values, change, answer)
+  require requirement.subject != requirement.trigger or change != edge
+
+  claim not any finding in assess_edges(requirement, chart).findings {
+    finding.tick == edge and finding.is_violation()
+  }
+
+  stretch.no_waits_change_nothing(values)
+  spec short = Lengths { waits: [] }
+  prove if rules.always_fails_at(requirement, chart, edge) {
+    edge_proofs.fails_with(short.waits, requirement, chart, edge)
+  }
+}
+
 // Nothing is passed or violated unless the trigger really changes.
 pub proof fn a_decision_takes_a_change(requirement: EdgeRule, chart: Chart) {
   require requirement.names_rows_of(chart)

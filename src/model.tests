@@ -24,7 +24,16 @@ pub fn has_edge(row: [u8], edge: Str, tick: Int) -> Truth {
   }
 
   if is_drawn { return :yes }
-  if edge != "settles" and (pair.0 == 'x' or pair.1 == 'x') { :maybe } else { :no }
+  if edge != "settles" and (pair.0 == 'x' or pair.1 == 'x') { return :maybe }
+
+  // Data may be at either level, but it keeps that level for as long as it lasts.
+  may_be_drawn = match edge {
+    "rises" => pair is ('0' | 'A' | 'B', '1' | 'A' | 'B')
+    "falls" => pair is ('1' | 'A' | 'B', '0' | 'A' | 'B')
+    else => false
+  }
+
+  if may_be_drawn and pair.0 != pair.1 { :maybe } else { :no }
 }
 
 pub fn holds_at(rule: Rule, row: [u8], tick: Int) -> Truth {

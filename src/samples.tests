@@ -332,6 +332,8 @@ fn marked_chart(rows: [Row], layout: Layout, checks: [Check], results: [Judged])
   text
 }
 
+fn Row.is_known_around(self, tick: Int) -> Bool { not @values[tick - 1..tick + 1].has('x') }
+
 const hidden_in_break = "may do so again in the break, where it's unknown"
 
 fn counted(ticks: Int) -> Text {
@@ -374,6 +376,8 @@ fn why_not_answered(rule: Rule, subject: Row, layout: Layout, edge: Int) -> Text
   }
 
   match by_limit.find_where(truth => truth is not :no) {
+    some(delay) if delay <= rule.ticks and subject.is_known_around(edge + delay) =>
+      "{name} shows data where it would have to {verb}"
     some(delay) if delay <= rule.ticks => "{name} is unknown where it would have to {verb}"
     some(delay) => "{name} doesn't {verb} before tick {edge + delay}"
     none if room < rule.ticks => "the chart shows only {counted(room)} after that"
@@ -402,7 +406,7 @@ fn window_reasons(check: Check, subject: Row) -> Text {
   text
 }
 
-// A run of marks at edges that are only possible gets one line.
+// A run of marks at edges that an unknown stretch may hide gets one line.
 fn reasons(check: Check, rows: [Row], layout: Layout, marks: [u8]) -> Text {
   rule = check.rule
   if rule.kind == "window" { return window_reasons(check, rows[check.subject]) }
@@ -411,6 +415,8 @@ fn reasons(check: Check, rows: [Row], layout: Layout, marks: [u8]) -> Text {
   name = trigger.name.text
   verb = rule.edge.trim_suffix("s")
   edges = List.filled_by(marks.size, tick => has_edge(trigger.values, rule.edge, tick))
+  is_hidden =
+    List.filled_by(marks.size, at => edges[at] is :maybe and not trigger.is_known_around(at))
   condition = check.condition
   is_sure =
     List.filled_by(marks.size, at => edges[at] is :yes and counts(condition.is_on, at) is :yes)
@@ -423,15 +429,15 @@ fn reasons(check: Check, rows: [Row], layout: Layout, marks: [u8]) -> Text {
     first = tick
     tick += 1
     if marks[first] == ' ' { continue }
-    while tick < marks.size
-        and marks[tick] == '?'
-        and edges[first..tick + 1].all(edge => edge is :maybe) {
+    while tick < marks.size and marks[tick] == '?' and not is_hidden[first..tick + 1].has(false) {
       tick += 1
     }
 
     place = if tick == first + 1 { "tick {first}" } else { "ticks {first}-{tick - 1}" }
-    reason = if edges[first] is :maybe {
+    reason = if is_hidden[first] {
       "may {verb} in an unknown stretch, and that wouldn't pass"
+    } else if edges[first] is :maybe {
+      "may {verb} where data begins or ends, and that wouldn't pass"
     } else {
       why = if rule.kind == "within" {
         why_not_answered(rule, rows[check.subject], layout, first)
