@@ -11,8 +11,8 @@
 3. A break never makes a requirement undecided when its length doesn't matter.
 4. An unknown value never counts as steady.
 5. Intervals are exact: two ticks are enough for "2 ticks", and one is not.
-6. Every change of a signal is listed, nothing else is, and no edge goes unchecked unless a
-   condition skips it.
+6. Every change of a signal is listed, and nothing else is. No edge that a chart may show goes
+   unchecked, unless a condition skips it.
 7. The chart is reprinted as it was typed, with each violation marked under its own column.
 8. A known pulse of exactly N ticks, with both ends drawn, meets a requirement of N ticks and
    violates one of N + 1, measured from either end, unless a break is in it. With a condition, that
@@ -37,7 +37,12 @@
   decides it.
 - Where the chart ends too soon, a `within` reason counts the ticks after the edge's own. The reason
   for a value that has to be kept after an edge counts the edge's tick too.
-- A late answer's reason gives the first tick at which it may come, even in an unknown stretch.
+- A late answer's reason gives the first tick at which it may come, even if the edge there is only
+  possible.
+- Each possible edge where data begins or ends has a reason of its own. A change between data and
+  unknown belongs to the unknown stretch, whose neighboring edges share one.
+- If the answers in time are only possible, the first of them says whether the signal "is unknown"
+  or "shows data".
 - Names and keywords are case-sensitive. A colon after a row's name is dropped. A row named
   `require` needs that colon, and no name can begin with `#`.
 - Neighboring data values with the same label are one value, with no transition between them.

@@ -86,8 +86,8 @@ Three things are easy to get wrong, and get no warning:
 
 - **`-` is high, and never a floating bus,** so the dashes in `---<A5>---` can pass as steady. Draw a
   floating bus as `xxx` or `<Z>`.
-- **Going from low to high by way of data isn't a rise,** so `_<1>‾` has no edge for `rises` to
-  check. The same goes for a fall.
+- **No edge is hidden inside one data value,** even at a break. Draw a burst of clocks as `xxx`, and
+  not as `<8 clks>`, or its edges go unchecked.
 - **`#CS ‾‾__` is a comment,** so that row is left out. `CS#` and `nCS` are names.
 
 ### Unknown labels
@@ -122,6 +122,12 @@ In place of `steady`, write `high` or `low` to ask for that level. An edge is `r
 signal that changes on the same tick as another's edge is steady neither before it nor after it.
 The first tick is never an edge.
 
+Some edges are only **possible**. An unknown stretch may hide one at any of its ticks, or at either
+end. And data, even `<1>`, may be at either level. So where a signal changes to or from a data
+value, even by a slope, it may rise unless it was high or becomes low, and may fall unless it was
+low or becomes high. A possible edge that wouldn't pass gets a `?`, and so does an edge whose answer
+is only possible.
+
 In a `within` requirement no edge answers itself, so `A changes within 2 after A rises` limits a
 pulse's width. The one exception is `D settles within 2 after D changes`, with any number of ticks,
 where a change to a known value is its own answer, 0 ticks later.
@@ -139,8 +145,8 @@ value has to be known, be at the level asked for, and last at least that many ti
 before an edge belongs to the value that the edge ends. This works with every level and every kind
 of edge, so `require DATA steady for 3 ticks after DATA settles` checks the width of data values.
 
-A requirement is **undecided** if its result depends on the length of a break, on an edge that an
-unknown stretch may hide, or on time outside the chart. So is one whose edge never comes.
+A requirement is **undecided** if its result depends on the length of a break, on an edge that is
+only possible, or on time outside the chart. So is one whose edge is never drawn.
 
 ## Times
 Give a tick's length once, anywhere in the file, and copy a data sheet's figures in:
@@ -191,7 +197,7 @@ the answer may lie outside it.
 | anything else | may count. If it wouldn't pass, it gets a `?` and never a `^`. |
 
 To pass, at least one drawn edge has to count, and every edge that isn't skipped has to pass. That
-includes those that an unknown stretch or a break may hide.
+includes those that are only possible, and those that a break may hide.
 
 ### Windows
 `require A steady while CONDITION` asks that A be known and not change for as long as the condition
@@ -226,7 +232,8 @@ So **a chart that is misread can still pass,** as when unknown data is
 **The chart** (src/chart.stet, src/wave.stet, src/edge.stet)
 - Each value and break is placed where its row draws it, and each name leads to its own row.
 - A change is found at every tick where a signal differs from the tick before, and nowhere else.
-- Each kind of edge is found just where it's drawn, or where an unknown stretch may hide it.
+- Each kind of edge is found just where it's drawn, or where an unknown stretch or the start or end
+  of a data value makes it possible.
 
 **Verdicts** (src/assessment.stet, src/harm.stet, src/meaning.stet)
 - A requirement is passed exactly when it holds however long each break is, and violated exactly
@@ -236,6 +243,8 @@ So **a chart that is misread can still pass,** as when unknown data is
   is unknown or outside the chart.
 - Such a requirement is violated if its signal changes on the same tick as the other signal's edge,
   and that edge [counts](#limiting-the-edges).
+- A requirement about B's rises or falls passes only if it holds at every change of B that may be
+  one and isn't skipped.
 - A requirement about B's edges is undecided if B never changes.
 - A pulse of N ticks, at the level asked for and with both ends drawn, meets a width of N or less,
   measured from either end. It violates a greater width, or leaves it undecided if a break is in the
@@ -248,7 +257,8 @@ So **a chart that is misread can still pass,** as when unknown data is
 **Marks** (src/assessment.stet, src/harm.stet, src/window.stet, src/drawing.stet)
 - An edge gets a `^` exactly when it's drawn, it counts, and it fails however long each break is.
 - A skipped edge gets no mark. Any other that may not pass gets a `?` if it has no `^`, whether it's
-  drawn or may be hidden in an unknown stretch.
+  drawn or only possible.
+- An edge never gets a `^` if a change that may be the rise or fall that answers it comes in time.
 - An edge that always passes gets no mark, except perhaps a `?` for edges that a break beside it may
   hide. Those have no column of their own.
 - A condition never adds a `^`. An edge keeps its `^` if it counts, loses it if it's skipped, and

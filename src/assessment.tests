@@ -35,7 +35,7 @@ test "an answer may come on any tick from the edge's to the limit" {
   expect response_outcomes("_____‾", "__‾‾‾‾") == [:too_late(5)]
   expect response_outcomes("_‾‾‾‾", "__‾‾‾") == [:too_late(none)]
   expect response_outcomes("____", "__‾‾") == [:off_chart(1)]
-  expect response_outcomes("____x‾", "__‾‾‾‾") == [:answer_is_unknown]
+  expect response_outcomes("____x‾", "__‾‾‾‾") == [:maybe_answered(4)]
 }
 
 test "an answer across a break is undecided, unless it's late already" {

@@ -21,23 +21,33 @@ pub spec fn Edge.is_shown(self, values: [Value], tick: Int) -> Bool {
   }
 }
 
-// An unknown stretch may hide an edge at any of its ticks, or at either end.
+// An unknown stretch may hide an edge at any of its ticks, or at either end. Data may be at either
+// level, so a change to or from it may be a rise or a fall.
 pub spec fn Edge.may_come(self, values: [Value], tick: Int) -> Bool {
   is_beside_unknown =
     0 < tick < values.size and (values[tick - 1] is :unknown or values[tick] is :unknown)
-  @is_shown(values, tick) or (is_beside_unknown and self is not :settles)
+  may_switch = Edge.changes.is_shown(values, tick) and match self {
+    :rises => values[tick - 1] is not :high and values[tick] is not :low
+    :falls => values[tick - 1] is not :low and values[tick] is not :high
+    :changes | :settles => false
+  }
+
+  @is_shown(values, tick) or (is_beside_unknown and self is not :settles) or may_switch
 }
 
-// Anything may happen in an unknown stretch, except that the signal doesn't settle there.
+// Anything may happen in an unknown stretch, except that the signal doesn't settle there. Data may
+// be at either level, but nothing happens inside one value.
 table presence(edge: Edge, before: Value, after: Value, differ: Bool) -> Presence {
-  :rises   | :low     | :high    | _    => :certain
-  :falls   | :high    | :low     | _    => :certain
-  :changes | _        | _        | true => :certain
-  :settles | _        | :unknown | _    => :absent
-  :settles | _        | _        | true => :certain
-  _        | :unknown | _        | _    => :possible
-  _        | _        | :unknown | _    => :possible
-  _        | _        | _        | _    => :absent
+  :rises   | :low                 | :high                | _    => :certain
+  :falls   | :high                | :low                 | _    => :certain
+  :changes | _                    | _                    | true => :certain
+  :settles | _                    | :unknown             | _    => :absent
+  :settles | _                    | _                    | true => :certain
+  _        | :unknown             | _                    | _    => :possible
+  _        | _                    | :unknown             | _    => :possible
+  :rises   | :low or :labeled(_)  | :high or :labeled(_) | true => :possible
+  :falls   | :high or :labeled(_) | :low or :labeled(_)  | true => :possible
+  _        | _                    | _                    | _    => :absent
 }
 
 // Says whether the wave has this edge as `tick` begins. A chart's first tick is never an edge.

@@ -13,12 +13,14 @@ fn marks(edge: Edge, drawn: Str) -> Text {
 
 test "each kind of edge is found, and an unknown stretch may hide one" {
   drawn = "‾__‾xx_<A><A><B>‾"
-  expect marks(:rises, drawn) == "...^???.........."
-  expect marks(:falls, drawn) == ".^..???.........."
+  expect marks(:rises, drawn) == "...^????.....?..?"
+  expect marks(:falls, drawn) == ".^..???......?..."
   expect marks(:changes, drawn) == ".^.^^?^^.....^..^"
   expect marks(:settles, drawn) == ".^.^..^^.....^..^"
 }
 
-test "going from one level to the other by way of data is neither a rise nor a fall" {
-  expect marks(each(Edge.rises, Edge.falls), "_<1>‾<0>_") == "........."
+test "a signal may rise or fall where data begins or ends, whatever its label is" {
+  drawn = each("_<1>‾<0>_", "_<0>‾<1>_", `_<A>/<~A>\`)
+  expect marks(:rises, drawn) == ".?..?...."
+  expect marks(:falls, drawn) == ".....?..?"
 }

@@ -20,7 +20,7 @@ pub spec fn is_as_drawn(outcome: Outcome, requirement: EdgeRule, chart: Chart, e
       :off_chart(ticks) => begins_at(values, last, 0) and ticks == edge
       :depends_on_break(ticks) =>
         begins_at(values, last, edge - ticks) and has_break(chart.breaks, edge - ticks, edge)
-      :too_late(_) | :answer_is_unknown | :changes_in_window => false
+      :too_late(_) | :maybe_answered(_) | :changes_in_window => false
       :met | :hidden_in_break => true
     }
     :hold(_) => match outcome {
@@ -29,11 +29,11 @@ pub spec fn is_as_drawn(outcome: Outcome, requirement: EdgeRule, chart: Chart, e
       :off_chart(ticks) => ends_at(values, first, values.size) and edge + ticks == values.size
       :depends_on_break(ticks) =>
         ends_at(values, first, edge + ticks) and has_break(chart.breaks, edge, edge + ticks)
-      :too_late(_) | :answer_is_unknown | :changes_in_window => false
+      :too_late(_) | :maybe_answered(_) | :changes_in_window => false
       :met | :hidden_in_break => true
     }
     :response(answer) => match outcome {
-      :too_late(some(soonest)) => first <= soonest
+      :too_late(some(soonest)) | :maybe_answered(soonest) => first <= soonest
         and every tick in first..=soonest { answer.may_come(values, tick) == (tick == soonest) }
       :too_late(none) => every tick in first..values.size { not answer.may_come(values, tick) }
 
@@ -44,7 +44,7 @@ pub spec fn is_as_drawn(outcome: Outcome, requirement: EdgeRule, chart: Chart, e
           answer.is_shown(values, tick) == (tick == edge + ticks)
         }
       :wrong_value(_) | :too_short(_) | :changes_in_window => false
-      :met | :hidden_in_break | :answer_is_unknown => true
+      :met | :hidden_in_break => true
     }
   }
 }

@@ -1,11 +1,12 @@
 // Words what the command prints.
 import ./assessment { Assessment, Finding }
-import ./chart { Chart }
+import ./chart { Chart, Signal }
 import ./document { Document }
 import ./drawing
 import ./requirement { EdgeRule, Requirement, WindowRule }
 import ./timing { Outcome, Verdict }
 import ./transitions
+import ./wave { Wave }
 
 // There's one assessment for each of the document's requirements.
 pub fn write(document: Document, assessments: [Assessment]) -> Text {
@@ -39,8 +40,9 @@ fn reasons(requirement: Requirement, assessment: Assessment, chart: Chart) -> Li
 }
 
 fn edge_reasons(requirement: EdgeRule, assessment: Assessment, chart: Chart) -> List<Text> {
-  subject = chart.signals[requirement.subject].name
+  subject = chart.signals[requirement.subject]
   trigger = chart.signals[requirement.trigger].name
+  wave = chart.signals[requirement.trigger].wave
   edge = requirement.edge
   condition = requirement.condition.describe(chart)
   during = if condition.is_empty() { "" } else { " while {condition}" }
@@ -49,21 +51,28 @@ fn edge_reasons(requirement: EdgeRule, assessment: Assessment, chart: Chart) -> 
     lines.push("? the chart never shows {trigger} {edge.verb}{during}")
   }
 
-  runs = join_runs(assessment.findings, (a, b) => not a.is_certain and not b.is_certain)
+  runs = join_runs(assessment.findings, (a, b) => is_hidden(a, wave) and is_hidden(b, wave))
   for (finding, last) in runs {
     reason = if finding.is_certain {
       // An edge that stands for those in a break passes, so it doesn't matter whether it counts.
       may_count = finding.is_in_doubt and finding.outcome is not :hidden_in_break
       doubt = if may_count { ", perhaps{during}" } else { "" }
       "{trigger} {edge.name}{doubt}, and {explain(finding.outcome, subject, requirement)}"
-    } else {
+    } else if is_hidden(finding, wave) {
       "{trigger} may {edge.verb} in an unknown stretch, and that wouldn't pass"
+    } else {
+      "{trigger} may {edge.verb} where data begins or ends, and that wouldn't pass"
     }
 
     lines.push("{heading(finding, last)}: {reason}")
   }
 
   lines
+}
+
+// Whether a finding is at an edge that an unknown stretch may hide.
+fn is_hidden(finding: Finding, trigger: Wave) -> Bool {
+  not finding.is_certain and trigger.is_unknown_around(finding.tick)
 }
 
 fn window_reasons(requirement: WindowRule, assessment: Assessment, chart: Chart) -> List<Text> {
@@ -107,7 +116,8 @@ fn join_runs(
   joined
 }
 
-fn explain(outcome: Outcome, subject: Str, requirement: EdgeRule) -> Text {
+fn explain(outcome: Outcome, signal: Signal, requirement: EdgeRule) -> Text {
+  subject = signal.name
   (verb, side) = match requirement.demand {
     :setup(_) => ("change", "before")
     :hold(_) => ("change", "after")
@@ -124,7 +134,9 @@ fn explain(outcome: Outcome, subject: Str, requirement: EdgeRule) -> Text {
     :off_chart(ticks) => "the chart shows only {ticks.with_noun("tick")} {side} that"
     :too_late(some(tick)) => "{subject} doesn't {verb} before tick {tick}"
     :too_late(none) => "{subject} doesn't {verb} in the rest of the chart"
-    :answer_is_unknown => "{subject} is unknown where it would have to {verb}"
+    :maybe_answered(tick) if signal.wave.is_unknown_around(tick) =>
+      "{subject} is unknown where it would have to {verb}"
+    :maybe_answered(_) => "{subject} shows data where it would have to {verb}"
     :hidden_in_break => "may do so again in the break, where it's unknown"
     :changes_in_window => "{subject} changes"
   }

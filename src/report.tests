@@ -41,6 +41,26 @@ test "an unknown stretch takes one line" {
     """
 }
 
+test "an edge beside data has its own line, even next to an unknown stretch" {
+  expect why("‾‾‾‾‾‾‾‾‾‾‾", "_‾x_<A>‾x__", "A low 1 before B rises") == """
+    ^ tick 1: B rises, and A is high at that edge
+    ? ticks 2-3: B may rise in an unknown stretch, and that wouldn't pass
+    ? tick 4: B may rise where data begins or ends, and that wouldn't pass
+    ? tick 7: B may rise where data begins or ends, and that wouldn't pass
+    ? ticks 8-9: B may rise in an unknown stretch, and that wouldn't pass
+    """
+}
+
+test "the first possible answer gives the reason, even if it's late" {
+  (trigger, rule) = ("_‾‾‾‾‾‾‾", "A rises within 5 after B rises")
+  expect why("__<A>xx_", trigger, rule)
+    == "? tick 1: B rises, and A shows data where it would have to rise"
+  expect why(each("__x_<A>_", "<A>xx<B>"), trigger, rule)
+    == "? tick 1: B rises, and A is unknown where it would have to rise"
+  expect why("___<A>_‾", trigger, "A rises within 1 after B rises")
+    == "^ tick 1: B rises, and A doesn't rise before tick 3"
+}
+
 test "a response that doesn't pass says what became of the answer" {
   rule = "A rises within 1 after B changes"
   expect why("___‾", "_‾‾‾", rule) == "^ tick 1: B changes, and A doesn't rise before tick 3"

@@ -16,17 +16,17 @@ pub type Outcome =
   | wrong_value(Value)
   | too_short(ticks: Size)
   | depends_on_break(ticks: Size)
-  | off_chart(ticks: Size)   // The chart stops this far from the edge.
-  | too_late(answer: Size?)  // This is the first tick at which the answer may come.
-  | answer_is_unknown
-  | hidden_in_break  // More edges may come during a break, and they wouldn't pass.
+  | off_chart(ticks: Size)        // The chart stops this far from the edge.
+  | too_late(answer: Size?)       // This is the first tick at which the answer may come.
+  | maybe_answered(answer: Size)  // So is this, and it's in time.
+  | hidden_in_break               // More edges may come during a break, and they wouldn't pass.
   | changes_in_window
 
 pub fn Outcome.verdict(self) -> Verdict {
   match self {
     :met => :passed
     :wrong_value(_) | :too_short(_) | :too_late(_) | :changes_in_window => :violated
-    :depends_on_break(_) | :off_chart(_) | :answer_is_unknown | :hidden_in_break => :undecided
+    :depends_on_break(_) | :off_chart(_) | :maybe_answered(_) | :hidden_in_break => :undecided
   }
 }
 
@@ -103,7 +103,7 @@ pub fn response(answers: Edges, limit: Size, edge: Size, earliest: Size, breaks:
   }
 
   soonest = answers.possible.first_from(earliest)
-  if soonest is some(answer) and answer - edge <= limit { return :answer_is_unknown }
+  if soonest is some(answer) and answer - edge <= limit { return :maybe_answered(answer) }
 
   ticks_left = answers.size - 1 - edge
   if ticks_left < limit { :off_chart(ticks_left) } else { :too_late(soonest) }
