@@ -313,18 +313,19 @@ test "data that changes inside one pair of brackets is refused" with scenarios {
 }
 
 test "a label that is repeated after a break is the same value" with scenarios {
+  row = each("D x<A5=~=A5><A5>", "D x<=A5~A5=><A5>")
   expected = """
     tick  signal  change
        1  D       unknown -> <A5>
        ~          (a wait of unspecified length)
 
       0     5    10
-    D x<A5=~=A5><A5>
+    {row}
 
     There are no requirements to check.
 
     """
-  expect_report("D x<A5=~=A5><A5>", exit_code: 0, expected)
+  expect_report(row, exit_code: 0, expected)
 }
 
 test "a row that begins with a slope is refused, even after a break" with scenarios {
@@ -1209,4 +1210,13 @@ test "a condition skips the edges beside data, and a break in data hides none" w
 
     """
   expect_report(chart, exit_code: 3, expected)
+}
+
+test "different labels on the two sides of a break are refused" with scenarios {
+  chart = each("CLK ___~_‾‾_\nD   <A5~XX=>", "CLK __~_‾\nD   <A~5>")
+  complaint = "this data value has more than one label, so give each its own brackets"
+  with_tool(() => {
+    expect run_command("", "{chart}\nrequire D steady 2 before CLK rises\n")
+      == refusal("line 2, column 5: {complaint}")
+  })
 }
