@@ -94,6 +94,13 @@ test "a name that can't be told from a number with an unknown digit isn't steady
 
 test "a base with no digits isn't steady" { expect steadiness("[0x]") == :violated }
 
+// Returns what may set two labels apart: a break, or else padding of two columns or more.
+fn random_gap(edit rng: random.Rng, padding: Str) -> Text {
+  if rng.chance(0.3) { return padding.repeat(2 + rng.below(3)) }
+  breaks = some_of(edit rng, "~ ≈", 1 + rng.below(2))
+  padding.repeat(rng.below(4)) + breaks + padding.repeat(rng.below(2))
+}
+
 test "labels that stand apart in one pair of brackets have to be the same value" {
   labels = ["A5", "a5", "3C", "CMD = 3", "read 2", "X", "0xXX"]
   var rng = random.new(3)
@@ -101,9 +108,7 @@ test "labels that stand apart in one pair of brackets have to be the same value"
     (open, padding, close) = if rng.chance(0.5) { ("<", "=", ">") } else { ("[", " ", "]") }
     chosen = List.filled_by(2 + rng.below(2), _ => labels[rng.below(labels.size)])
     var inside = "{chosen[0]}"
-    for later in chosen[1..] {
-      inside += padding.repeat(1 + rng.below(3)) + "~".repeat(rng.below(2)) + padding + later
-    }
+    for later in chosen[1..] { inside += random_gap(edit rng, padding) + later }
 
     // What each label means is taken from brackets of its own.
     alone = chosen.map(each => values_in("[{each}]")[0])
@@ -112,6 +117,22 @@ test "labels that stand apart in one pair of brackets have to be the same value"
       expect (together, values_in(together)) == (together, [alone[0]])
     } else {
       expect values_in(together) fails :at_line(1, Mistake { column: some(2), .. })
+    }
+  }
+}
+
+test "wherever a break falls in the brackets, the value is what each side of it shows" {
+  var rng = random.new(4)
+  for _ in 0..3000 {
+    label = random_label(edit rng).replace("*", pick(edit rng, "1 x"))
+    at = rng.below(label.size + 1)
+    sides = [label[..at], label[at..]].filter(side => not side.replace("=", "").is_blank())
+    alone = sides.map(side => values_in("[{side}]")[0])
+    split = "[{label[..at]}~{label[at..]}]"
+    if alone.all(value => value == alone[0]) {
+      expect (split, values_in(split)) == (split, [alone[0]])
+    } else {
+      expect values_in(split) fails :at_line(1, Mistake { column: some(2), .. })
     }
   }
 }
