@@ -47,8 +47,8 @@
   `require` needs that colon, and no name can begin with `#`.
 - Neighboring data values with the same label are one value, with no transition between them.
 - A label that is just `0x`, in lower case, is unknown.
-- `==` or two spaces end a label, even with a break between them. A label may be repeated in its
-  brackets, as in `<A5=~=A5>`, but different ones are refused, as in `<A5==X==3C>`.
+- `==`, two spaces or a break end a label. A label may be repeated in its brackets, as in
+  `<A5==A5>`, but different ones are refused, as in `<A5==X==3C>`. Unknown labels count as the same.
 - Columns are counted as a terminal shows them, so a wide character in a label takes two ticks.
 - A row is refused if it has a tab, a gap in its waveform, or a slope to the level that it already
   has, such as `//`. A row or a requirement is refused if it has another control character.

@@ -78,7 +78,7 @@ start, break and end in the same columns. A word that begins with `#` starts a c
 | `_` | low |
 | `‾`, `¯` or `-` | high |
 | `/` and `\` | the first tick of a high and of a low, if you like to draw slopes. A row can't begin with one, even after a break, so draw the level before it. |
-| `<A5===>` or `[A5   ]` | a data value, from bracket to bracket, padded with `=` or spaces. Each new value needs brackets of its own, as in `<A5==><3C=>`. |
+| `<A5===>` or `[A5   ]` | a data value, from bracket to bracket, padded with `=` or spaces. Each new value needs brackets of its own, as in `<A5==><3C=>`. A break ends a label, as `==` does, so `<A5~A5>` is `A5`, while `<A5~XX=>` and `<A~5>` are refused as having more than one label. |
 | `x`, `X` or `?` | unknown, as are labels such as `<XX>`, `<10xx>` and `<Hi-Z>` (see below) |
 | `~` or `≈` | a break: a wait of zero or more ticks, in which every signal keeps its value. Tick numbers skip it. |
 
@@ -305,7 +305,7 @@ These are the main tests:
   its own changes gets the same reasons as it does after an identical row's (src/report.tests).
 - In every row of up to four symbols, each slope is checked as a change, or else the row is refused
   (src/slope.tests).
-- 13,000 random data values try the usual ways to write unknown and floating digits, and 3,000 more
-  try brackets that hold several labels (src/label.tests).
+- 13,000 random data values try the usual ways to write unknown and floating digits, and 6,000 more
+  try brackets that hold several labels, or a label that a break cuts (src/label.tests).
 - Other refusals are tested by examples, and test/run.sh tries very wide and very tall charts on the
   built program.

@@ -21,12 +21,12 @@ fn some_of(edit rng: random.Rng, symbols: Str, count: Int) -> Text {
   List.filled_by(count, _ => pick(edit rng, symbols)).join("")
 }
 
-// Pads a label and puts it in brackets, with breaks anywhere between them.
+// Pads a label and puts it in brackets, with breaks anywhere in the padding.
 fn bracketed(edit rng: random.Rng, label: Str) -> Text {
   (open, padding, close) = if rng.chance(0.5) { ("<", "=", ">") } else { ("[", " ", "]") }
-  var inside = padding.repeat(rng.below(3)) + label + padding.repeat(rng.below(3))
+  var inside = padding.repeat(rng.below(3)) + "L" + padding.repeat(rng.below(3))
   for _ in 0..rng.below(3) { inside.insert(rng.below(inside.size + 1), "~") }
-  "{open}{inside}{close}"
+  "{open}{inside.replace("L", label)}{close}"
 }
 
 // Returns a number with a * for each digit that may be left unknown. It has at least one.

@@ -82,8 +82,9 @@ fn Row.read_data(edit self, text: Str, open: Ascii, close: Ascii) -> Size {
     fail @mistake("this data value has no closing '{Char(close)}'")
   }
 
+  // A break ends a label, since nothing can tell one split label from two.
   pieces = unicode.split_where(inside, is_break_mark)
-  values = label.read_all(pieces.join(""))
+  values = pieces.flat_map(label.read_all)
   value = values.first() else fail @mistake("this data value has no label")
 
   // Reading <A5==X==3C> as one value would hide a change, and pass the data as steady.
