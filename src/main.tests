@@ -1220,3 +1220,36 @@ test "different labels on the two sides of a break are refused" with scenarios {
       == refusal("line 2, column 5: {complaint}")
   })
 }
+
+test "a label that is just 0X is unknown, and one with digits after that is steady" with scenarios {
+  chart = """
+    CLK ___~______‾
+    D   <A5~A5><A5>
+    E   <0X~======>
+    F   <==~0X10==>
+    require D steady 5 before CLK rises
+    require E steady 5 before CLK rises
+    require F steady 5 before CLK rises
+    """
+  expected = """
+    tick  signal  change
+       ~          (a wait of unspecified length)
+       9  CLK     low -> high
+
+        0     5
+    CLK ___~______‾
+    D   <A5~A5><A5>
+    E   <0X~======>
+                  ^  R2
+    F   <==~0X10==>
+
+    R1 passed: D steady 5 before CLK rises
+    R2 violated: E steady 5 before CLK rises
+      ^ tick 9: CLK rises, and E is unknown at that edge
+    R3 passed: F steady 5 before CLK rises
+
+    2 passed, 0 undecided, 1 violated
+
+    """
+  expect_report(chart, exit_code: 1, expected)
+}
