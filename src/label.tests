@@ -94,6 +94,27 @@ test "a name that can't be told from a number with an unknown digit isn't steady
 
 test "a base with no digits isn't steady" { expect steadiness("[0x]") == :violated }
 
+// Returns every label of this size, from the symbols that the rule for unknown ones tells apart.
+fn labels_of(size: Size) -> List<Text> {
+  if size == 0 { return [""] }
+  labels_of(size - 1).flat_map(start => "0 1 x z a b h o d s ' _ -".words().map(end => start + end))
+}
+
+test "the case of its letters never decides whether a label is unknown" {
+  for lower in labels_of(each(1..=4)) {
+    expected = read_all(lower) == [:unknown]
+    for capitals in 0..1 << lower.size {
+      label = List
+        .filled_by(lower.size, at => {
+          if (capitals >> at) & 1 == 1 { lower[at].upper_ascii() } else { lower[at] }
+        })
+        .utf8_lossy()
+
+      expect (label, read_all(label) == [:unknown]) == (label, expected)
+    }
+  }
+}
+
 // Returns what may set two labels apart: a break, or else padding of two columns or more.
 fn random_gap(edit rng: random.Rng, padding: Str) -> Text {
   if rng.chance(0.3) { return padding.repeat(2 + rng.below(3)) }
