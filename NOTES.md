@@ -46,7 +46,6 @@
 - Names and keywords are case-sensitive. A colon after a row's name is dropped. A row named
   `require` needs that colon, and no name can begin with `#`.
 - Neighboring data values with the same label are one value, with no transition between them.
-- A label that is just `0x`, in lower case, is unknown.
 - `==`, two spaces or a break end a label. A label may be repeated in its brackets, as in
   `<A5==A5>`, but different ones are refused, as in `<A5==X==3C>`. Unknown labels count as the same.
 - Columns are counted as a terminal shows them, so a wide character in a label takes two ticks.

@@ -92,19 +92,23 @@ Three things are easy to get wrong, and get no warning:
 
 ### Unknown labels
 An x or a z is an unknown digit, and case doesn't matter. A word is a run of letters, digits,
-underscores and apostrophes. A label is unknown if it has a `?`, or if one of its words
+underscores and apostrophes. A label is unknown if it has a `?`, is just `0x` or `0X`, or if one of
+its words
 
 - less any leading `0x`, has an unknown digit, and otherwise only 0 to 9 and underscores: `10xx`,
   `A5=X=3C`, `Z`, `Hi-Z`
 - is a number with a base before it and an unknown digit: `0xAX`, `0b10xx`, `8'hzz`
 - is two or more unknown digits, with any underscores, and then `h` or `b`: `XXh`, `zzzz_zzzzb`
 
+The bases are `0x`, `0b` and Verilog's `'b`, `'o`, `'d` and `'h`, which may have a width and an `s`,
+as in `8'sd`. There are no others, so `0o7x` and `0hXX` are names.
+
 No rule can tell unknown data from every name, so this one errs both ways:
 
 - **Some names are taken as unknown,** such as `ACCEL X`, `X0` and `24xx`, and are never steady.
   Write them another way. `ACCEL_X`, `Tx`, `0x10` and `1MHz` are known.
-- **Some unknown data is taken as a name,** such as `AX`, `1Xh` and `HiZ`, and can pass as steady.
-  Write `0xAX`, `0x1X` and `Hi-Z`, or use a `?`.
+- **Some unknown data is taken as a name,** such as `<AX>`, `<1Xh>`, `<HiZ>`, `<00 0x>` and
+  `<don't care>`, and can pass as steady. Write `0xAX`, `0x1X` and `Hi-Z`, or use a `?`.
 
 ## Requirements
 Each is checked at every one of B's edges, unless it has a [condition](#conditions). `for` and
@@ -306,6 +310,7 @@ These are the main tests:
 - In every row of up to four symbols, each slope is checked as a change, or else the row is refused
   (src/slope.tests).
 - 13,000 random data values try the usual ways to write unknown and floating digits, and 6,000 more
-  try brackets that hold several labels, or a label that a break cuts (src/label.tests).
+  try brackets that hold several labels, or a label that a break cuts. Short labels are tried in
+  every mix of upper and lower case (src/label.tests).
 - Other refusals are tested by examples, and test/run.sh tries very wide and very tall charts on the
   built program.

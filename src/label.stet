@@ -20,9 +20,8 @@ fn is_padding(symbol: Char) -> Bool { symbol == '=' or symbol.is_space() }
 // A value that is partly unknown or floating is unknown. No rule can tell those from every name,
 // and a false alarm is safer than a false pass, so ACCEL X is unknown too.
 fn is_unknown(label: Str) -> Bool {
-  label.has('?')
-    or label == "0x"
-    or unicode.split_where(label.lower_ascii(), ends_word).any(is_unknown_number)
+  lower = label.lower_ascii()
+  lower.has('?') or lower == "0x" or unicode.split_where(lower, ends_word).any(is_unknown_number)
 }
 
 fn ends_word(symbol: Char) -> Bool {

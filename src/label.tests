@@ -87,6 +87,11 @@ test "a name with an x or a z in it is steady" {
   expect values_in("[Zé]") == [:labeled(Frozen.of("Zé"))]
 }
 
+test "unknown data that can't be told from a name is steady" {
+  name = each("00 0x", "00 0X", "don't care", "0o7x", "0hXX")
+  expect steadiness("[{name}]") == :passed
+}
+
 test "a name that can't be told from a number with an unknown digit isn't steady" {
   name = each("ACCEL X", "X0", "24xx", "X+", "4 x 8", "Z80", "0z", "0z1", "0x0x1", "A5 X 3C")
   expect steadiness("[{name}]") == :violated
