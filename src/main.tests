@@ -1253,3 +1253,42 @@ test "a label that is just 0X is unknown, and one with digits after that is stea
     """
   expect_report(chart, exit_code: 1, expected)
 }
+
+test "a break before the first tick hides edges, and lengthens the first value" with scenarios {
+  chart = """
+    REQ ~x_‾‾_
+    ACK ~___‾_
+    require ACK rises within 2 after REQ rises
+    require ACK low 3 before ACK rises
+    require ACK low 4 before ACK rises
+    require ACK high 2 after ACK rises
+    """
+  expected = """
+    tick  signal  change
+       ~          (a wait of unspecified length)
+       1  REQ     unknown -> low
+       2  REQ     low -> high
+       3  ACK     low -> high
+       4  REQ     high -> low
+       4  ACK     high -> low
+
+         0
+    REQ ~x_‾‾_
+    ACK ~___‾_
+          ?     R1
+            ?   R3
+            ^   R4
+
+    R1 undecided: ACK rises within 2 after REQ rises
+      ? tick 1: REQ may rise in an unknown stretch, and that wouldn't pass
+    R2 passed: ACK low 3 before ACK rises
+    R3 undecided: ACK low 4 before ACK rises
+      ? tick 3: ACK rises, and the interval is 3 ticks plus an unspecified wait
+    R4 violated: ACK high 2 after ACK rises
+      ^ tick 3: ACK rises, and ACK changes only 1 tick after
+
+    1 passed, 2 undecided, 1 violated
+
+    """
+  expect_report(chart, exit_code: 1, expected)
+}
