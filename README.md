@@ -304,7 +304,7 @@ These are the main tests:
 - The verdicts and transitions of 30,000 small random charts are compared with those of a slow model
   that tries each short length for each break (src/model.tests). So are the verdicts on pulse widths
   of 1 and 2 ticks, in rows of up to five columns with every mix of highs, lows, unknowns and breaks
-  between or after them.
+  before, between or after them.
 - On short rows with every mix of lows, data, unknowns and breaks, a signal that has to settle after
   its own changes gets the same reasons as it does after an identical row's (src/report.tests).
 - In every row of up to four symbols, each slope is checked as a change, or else the row is refused

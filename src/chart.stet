@@ -16,6 +16,9 @@ pub type Chart {
 }
   claim is_layout_of(@first_row, @columns, @breaks)
 
+  // A break prolongs the tick before it, so one without such a tick would count for nothing.
+  claim every tick in @breaks.list { tick > 0 }
+
   // No two ticks share a column, so nor can two marks.
   claim every tick, column in @columns {
     column < @first_row.start + @first_row.cells.size

@@ -86,14 +86,16 @@ pub fn verdict_without_breaks(rule: Rule, subject: [u8], trigger: [u8], is_on: [
 const max_ticks = 3
 const break_lengths = max_ticks + 3
 
-// Each digit of `choice`, in base `break_lengths`, is the length of one break.
+// Each digit of `choice`, in base `break_lengths`, is the length of one break. One that comes
+// before the first tick has that tick's value.
 fn stretch(row: [u8], choice: Int) -> List<u8> {
   var ticks = List<u8>(), digits = choice
   for value in row {
     if value != '~' {
       ticks.push(value)
     } else {
-      ticks.grow_by(digits % break_lengths, ticks[ticks.size - 1])
+      kept = ticks.last() else row.first_where(each => each != '~') else panic("there's no tick")
+      ticks.grow_by(digits % break_lengths, kept)
       digits /= break_lengths
     }
   }
@@ -176,7 +178,7 @@ fn Rule.typed(self) -> Text {
 // Returns the verdict that both gave, with the kind of rule.
 fn compare_on_random_chart(edit rng: random.Rng) -> Text {
   size = 1 + rng.below(12)
-  breaks = List.filled_by(rng.below(3), _ => 1 + rng.below(size))
+  breaks = List.filled_by(rng.below(3), _ => rng.below(size + 1))
   (first, first_typed) = random_row(edit rng, size, breaks)
   (second, second_typed) = random_row(edit rng, size, breaks)
   rule = random_rule(edit rng)
@@ -222,7 +224,8 @@ test "a signal measured from its own edges agrees with the model on every short 
     edge: each("rises", "falls", "changes", "settles"),
   }
 
-  for row in short_rows(5) {
+  start = each("", "~")
+  for row in short_rows(5).map(rest => start + rest) {
     parsed = document.parse("A {row.replace("0", "_").replace("1", "‾")}\nrequire {rule.typed()}")
     found = assessment.assess(parsed.requirements[0], parsed.chart).verdict()
     expect "{row} {found.name}" == "{row} {verdict(rule, row, row)}"

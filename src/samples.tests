@@ -10,9 +10,9 @@ data Layout { start: Int, size: Int, break_marks: List<Int> }
 
 fn Layout.column(self, tick: Int) -> Int { @start + tick + @break_marks[..tick + 1].sum() }
 
-// Whether a break comes between the starts of these two ticks.
+// Whether a break comes between the starts of these two ticks. The first starts with the chart.
 fn Layout.has_break(self, first: Int, last: Int) -> Bool {
-  @column(last) - @column(first) > last - first
+  @column(last) - (if first == 0 { @start } else { @column(first) }) > last - first
 }
 
 data Name { text: Text, width: Int }
@@ -203,6 +203,7 @@ fn random_check(
 // Returns every way to give each break one of these lengths, as the tick that each moment shows.
 fn timelines(layout: Layout, lengths: [Int]) -> List<List<Int>> {
   var all: List<List<Int>> = [[]]
+  if layout.break_marks[0] > 0 { all = lengths.map(wait => List.filled(wait, 0)) }
   for tick in 0..layout.size {
     waits: List<Int> = if layout.break_marks[tick + 1] > 0 { copy lengths } else { [0] }
     all = all.flat_map(earlier => waits.map(wait => earlier + List.filled(1 + wait, tick)))
