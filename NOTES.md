@@ -6,7 +6,7 @@
   that a value has to be kept is rounded up, and a `within` limit is rounded down (rule 11).
 
 ## Rules that must always hold
-1. A requirement is passed only if it holds however long each break lasts.
+1. A requirement is passed only if it holds however long each break lasts, wherever that break is.
 2. A requirement is violated only if it fails however long each break lasts.
 3. A break never makes a requirement undecided when its length doesn't matter.
 4. An unknown value never counts as steady.
@@ -28,9 +28,8 @@
 ## Other rules
 - A break may last no time at all, so a requirement can't pass on time that a break might not give.
 - If the two sides of a break differ, the change comes when the wait ends.
-- A break before the first tick is time outside the chart. It doesn't lengthen the first value or
-  hide edges, so `~x‾‾_‾‾` passes `A high 2 after A rises`, while `x~‾‾_‾‾` leaves it undecided. The
-  same goes for `within`.
+- A break before the first tick gives the verdicts, marked ticks and reasons that it would just
+  after that tick. The table lists it where it's drawn.
 - An unknown signal may rise, fall or change at any tick of the unknown stretch, or at either end. A
   requirement that wouldn't pass at each of those ticks is undecided.
 - A requirement that reaches past either end of the chart is undecided, unless what is drawn already

@@ -80,7 +80,7 @@ start, break and end in the same columns. A word that begins with `#` starts a c
 | `/` and `\` | the first tick of a high and of a low, if you like to draw slopes. A row can't begin with one, even after a break, so draw the level before it. |
 | `<A5===>` or `[A5   ]` | a data value, from bracket to bracket, padded with `=` or spaces. Each new value needs brackets of its own, as in `<A5==><3C=>`. A break ends a label, as `==` does, so `<A5~A5>` is `A5`, while `<A5~XX=>` and `<A~5>` are refused as having more than one label. |
 | `x`, `X` or `?` | unknown, as are labels such as `<XX>`, `<10xx>` and `<Hi-Z>` (see below) |
-| `~` or `≈` | a break: a wait of zero or more ticks, in which every signal keeps its value. Tick numbers skip it. |
+| `~` or `≈` | a break: a wait of zero or more ticks, in which every signal keeps its value. Tick numbers skip it. In one before the first tick, every signal has that tick's value. |
 
 Three things are easy to get wrong, and get no warning:
 
@@ -227,14 +227,13 @@ chart can pass. If the condition is never on, the requirement is undecided.
 ## What's proved and what's tested
 The proofs start after the file's text has been read, and end before the report is put into words.
 So **a chart that is misread can still pass,** as when unknown data is
-[taken as a name](#unknown-labels). They leave out two more things:
-
-- A break before the first tick. It counts as time outside the chart, so its length is ignored.
-- Crashes. It isn't proved that the program never panics or runs out of memory.
+[taken as a name](#unknown-labels). Nor is it proved that the program never panics or runs out of
+memory.
 
 ### Proved
 **The chart** (src/chart.stet, src/wave.stet, src/edge.stet)
 - Each value and break is placed where its row draws it, and each name leads to its own row.
+- A break before the first tick is checked as one just after it, and every other where it's drawn.
 - A change is found at every tick where a signal differs from the tick before, and nowhere else.
 - Each kind of edge is found just where it's drawn, or where an unknown stretch or the start or end
   of a data value makes it possible.

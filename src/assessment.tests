@@ -78,22 +78,21 @@ fn own_outcome(row: Str, rule: Str, edge: Size) -> Outcome {
   findings.first_where(finding => finding.tick == edge)?.outcome else :met
 }
 
-test "a break before the first tick is outside the chart, so it hides no edges" {
-  rule = "A high 2 after A rises"
-  expect own_outcome("~x‾‾", rule, edge: 1) == :met
-  expect own_outcome("x~‾‾", rule, edge: 1) == :hidden_in_break
-  expect assessed_alone("~x‾‾_‾‾", rule).verdict() == :passed
-  expect assessed_alone("x~‾‾_‾‾", rule).verdict() == :undecided
+test "a break on either side of an unknown first tick hides edges" {
+  (start, rule) = (each("~x", "x~", "~x~"), "A high 2 after A rises")
+  expect own_outcome("{start}‾‾", rule, edge: 1) == :hidden_in_break
+  expect assessed_alone("{start}‾‾_‾‾", rule).verdict() == :undecided
 }
 
-test "a break before the first tick doesn't lengthen the first value" {
+test "a break before the first tick may lengthen the first value" {
   rule = "A low 2 before A rises"
-  expect own_outcome("~_‾", rule, edge: 1) == :off_chart(1)
+  expect own_outcome("~_‾", rule, edge: 1) == :depends_on_break(1)
   expect assessed_alone("~_‾", rule).verdict() == :undecided
 }
 
 test "an edge that is only possible can't make a pass by itself" {
-  found = assessed_alone(each("x‾‾", "~x‾‾"), "A high 2 after A rises")
+  (row, level) = each(("x‾‾", "high"), ("~_<A>", "steady"))
+  found = assessed_alone(row, "A {level} 2 after A rises")
   expect found.findings == [] and found.verdict() == :undecided
 }
 

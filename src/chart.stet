@@ -10,14 +10,19 @@ pub data Signal { name: Text, line: Text, wave: Wave }
 pub type Chart {
   pub readonly signals: List<Signal> = [],
   pub readonly columns: List<Size>,  // the column that each tick is drawn in
-  pub readonly breaks: Ticks,        // each tick that comes straight after a break
+  pub readonly drawn_breaks: Ticks,  // each tick that is drawn straight after a break
+  pub readonly breaks: Ticks,        // each tick that the verdicts take to come after one
   positions: Map<Text, Size> = Map(),
   first_row: Row,
 }
-  claim is_layout_of(@first_row, @columns, @breaks)
+  claim is_layout_of(@first_row, @columns, @drawn_breaks)
 
-  // A break prolongs the tick before it, so one without such a tick would count for nothing.
-  claim every tick in @breaks.list { tick > 0 }
+  // A break prolongs the tick before it, so one without such a tick would count for nothing. In a
+  // break before the first tick, signals have that tick's value, just as in one after it.
+  claim every tick in @breaks.list {
+    tick > 0 and any drawn in @drawn_breaks.list { tick == max(drawn, 1) }
+  }
+  claim every drawn in @drawn_breaks.list { @breaks.list.has(max(drawn, 1)) }
 
   // No two ticks share a column, so nor can two marks.
   claim every tick, column in @columns {
@@ -63,7 +68,7 @@ spec fn are_values_of(row: Row, values: [Value]) -> Bool {
 
 // Starts a chart that has no signals yet, and whose rows have to line up with this one.
 pub fn Chart.laid_out_like(first_row: Row) -> Chart {
-  claim result.signals.is_empty() and is_layout_of(first_row, result.columns, result.breaks)
+  claim result.signals.is_empty() and is_layout_of(first_row, result.columns, result.drawn_breaks)
 
   var columns = List<Size>(), after_break = Set<Size>()
   spec cells = first_row.cells
@@ -86,13 +91,17 @@ pub fn Chart.laid_out_like(first_row: Row) -> Chart {
     }
   }
 
-  breaks = Ticks.matching(columns.size + 1, tick => after_break.has(tick))
-  Chart { columns, breaks, first_row }
+  drawn_breaks = Ticks.matching(columns.size + 1, tick => after_break.has(tick))
+  breaks = Ticks.matching(max(columns.size, 1) + 1, tick => {
+    tick > 0 and (after_break.has(tick) or (tick == 1 and after_break.has(0)))
+  })
+
+  Chart { columns, drawn_breaks, breaks, first_row }
 }
 
 pub fn Chart.add(edit self, row: Row, line: Str) {
   // Every row that's accepted has its ticks and breaks where the chart has them.
-  claim if succeeds { is_layout_of(row, @columns, @breaks) }
+  claim if succeeds { is_layout_of(row, @columns, @drawn_breaks) }
   claim if succeeds {
     @signals.last() is some(added)
       and @signals == old @signals + [added]

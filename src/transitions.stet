@@ -5,7 +5,7 @@ import ./chart { Chart }
 // Lists every change in order of time, and from the top row down within a tick.
 pub fn list(chart: Chart) -> Text {
   var events = List<(Size, List<Text>)>()
-  for tick in chart.breaks.list {
+  for tick in chart.drawn_breaks.list {
     events.push((tick, ["~", "", "(a wait of unspecified length)"]))
   }
 
