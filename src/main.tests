@@ -1292,3 +1292,34 @@ test "a break before the first tick hides edges, and lengthens the first value" 
     """
   expect_report(chart, exit_code: 1, expected)
 }
+
+test "no-break and thin spaces are spaces, and rows are reprinted with them" with scenarios {
+  chart = """
+    tick 10\u{202f}ns
+    CLK\u{a0}_________‾_‾__
+    D\u{a0}\u{2009}\u{202f}[A\u{a0}5][A 5]<B\u{202f}>
+    require\u{a0}D steady 20\u{a0}ns before CLK rises
+    require D steady 5\u{2009}ns after\u{a0}CLK rises
+    """
+  expected = """
+    tick  signal  change
+       9  CLK     low -> high
+      10  CLK     high -> low
+      10  D       <A 5> -> <B>
+      11  CLK     low -> high
+      12  CLK     high -> low
+
+        0    5    10
+    CLK\u{a0}_________‾_‾__
+    D\u{a0}\u{2009}\u{202f}[A\u{a0}5][A 5]<B\u{202f}>
+                   ^    R1
+
+    R1 violated: D steady 20 ns before CLK rises (2 ticks)
+      ^ tick 11: CLK rises, and D changes only 1 tick before
+    R2 passed: D steady 5 ns after CLK rises (1 tick)
+
+    1 passed, 0 undecided, 1 violated
+
+    """
+  expect_report(chart, exit_code: 1, expected)
+}
