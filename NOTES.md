@@ -63,7 +63,10 @@
 - Each term of a condition is judged alone, so `EN high and EN low` is in doubt where EN is unknown.
 - A condition may name the signals that its requirement does, and is judged no differently. So in
   `CLK rises while CLK high` every rise may count, and none counts.
-- A row is reprinted with its comment, but without spaces at its end. Other lines aren't reprinted.
+- A row is reprinted with its comment, but without spaces at its end, even no-break or thin ones.
+  Other lines aren't reprinted.
+- No-break and thin spaces are reprinted in rows as they were typed. The table, the verdicts and
+  complaints have plain spaces for them.
 - A line whose first word is `tick` is the tick line if a digit or a point comes next. Otherwise
   it's a row.
 - A time may have any number of zeros before its digits or at the end of its fraction. Its unit is

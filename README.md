@@ -71,7 +71,8 @@ about, in the column of the edge. A [window](#windows) has them in the columns o
 
 ## Charts
 A row is a name, spaces and a waveform. Each column is one tick, counted from 0. All rows have to
-start, break and end in the same columns. A word that begins with `#` starts a comment.
+start, break and end in the same columns. A word that begins with `#` starts a comment. Anywhere in
+the file, a no-break or thin space (U+00A0, U+2009 or U+202F) is a plain space, one column wide.
 
 | Type | For |
 |-|-|
@@ -298,6 +299,8 @@ These are the main tests:
   and intervals of up to 30 ticks. 8,000 of them may have windows and conditions, of up to three
   terms, and half of those have a tick line and may have times. Each report is compared with a
   model's, character for character, and so is the exit code (src/samples.tests).
+- 1,000 more get no-break and thin spaces, which have to change nothing but the reprinted rows
+  (src/main.tests).
 - 20,000 random times of every size, spelled in every unit, are each read as the right number of
   picoseconds (src/times.tests).
 - The verdicts and transitions of 30,000 small random charts are compared with those of a slow model

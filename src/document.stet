@@ -1,4 +1,5 @@
 // Reads a whole input file.
+import unicode
 import ./chart { Chart }
 import ./mistake { Mistake }
 import ./requirement { Requirement }
@@ -13,17 +14,17 @@ pub type Problem = at_line(Int, Mistake) | no_rows
 pub fn parse(text: Str) -> Document {
   // Requirements are read last, so that one may stand above its signals and the tick line.
   var drawn: Chart? = none, tick_length: TickLength? = none
-  for_each_line(text, line => {
+  for_each_line(text, (line, typed) => {
     if requirement.is_requirement(line) { return }
     check_printable(line)
-    if not times.is_tick_line(line) { return add_row(edit drawn, line) }
+    if not times.is_tick_line(line) { return add_row(edit drawn, line, typed) }
     if tick_length is not none { fail Mistake { message: "there's already a tick line" } }
     tick_length = times.parse_tick_line(line)
   })
 
   chart = take drawn else fail Problem.no_rows
   var requirements = List<Requirement>()
-  for_each_line(text, line => {
+  for_each_line(text, (line, _) => {
     if not requirement.is_requirement(line) { return }
     check_printable(line)
     requirements.push(requirement.parse(line, chart, tick_length))
@@ -32,12 +33,32 @@ pub fn parse(text: Str) -> Document {
   Document { chart, requirements }
 }
 
-// Skips comments and blank lines, and adds the line's number to a mistake.
-fn for_each_line(text: Str, handle: fn(Str) fails Mistake) {
-  for index, line in text.lines() {
+// Skips comments and blank lines, and adds the line's number to a mistake. `handle` gets each line
+// with plain spaces, and as it was typed, both without the spaces at its end.
+fn for_each_line(text: Str, handle: fn(Str, Str) fails Mistake) {
+  for index, typed in text.lines() {
+    line = with_plain_spaces(typed)
     if line.is_blank() or is_comment(line) { continue }
-    handle(line.trim_end()) catch mistake { fail Problem.at_line(index + 1, mistake) }
+    handle(line.trim_end(), trim_typed(typed)) catch mistake {
+      fail Problem.at_line(index + 1, mistake)
+    }
   }
+}
+
+// Text that's copied from a data sheet may have no-break or thin spaces.
+fn is_pasted_space(symbol: Char) -> Bool { symbol is '\u{a0}' | '\u{2009}' | '\u{202f}' }
+
+fn with_plain_spaces(line: Str) -> Text {
+  if line.bytes.is_ascii() { line } else { unicode.split_where(line, is_pasted_space).join(" ") }
+}
+
+// Drops what `trim_end` would if the line's spaces were plain.
+fn trim_typed(line: Str) -> Str {
+  (kept, _) = unicode.split_suffix_where(line, symbol => {
+    symbol is ' ' | '\t' | '\r' | '\u{c}' or is_pasted_space(symbol)
+  })
+
+  kept
 }
 
 // An editor may show what follows another kind of line ending as a line of its own, so that mustn't
@@ -57,7 +78,7 @@ fn check_printable(line: Str) {
   }
 }
 
-fn add_row(edit drawn: Chart?, line: Str) {
+fn add_row(edit drawn: Chart?, line: Str, typed: Str) {
   parsed = row.parse(line) catch mistake {
     fail if is_sentence(line, mistake) {
       Mistake { message: "a requirement has to begin with 'require'" }
@@ -67,7 +88,7 @@ fn add_row(edit drawn: Chart?, line: Str) {
   }
 
   var chart = drawn.take() else Chart.laid_out_like(parsed)
-  chart.add(parsed, line)
+  chart.add(parsed, typed)
   drawn = chart
 }
 

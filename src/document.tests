@@ -72,6 +72,14 @@ test "a comment line may have any other character, and a page break at either en
   expect parse("{comment}\nA _").chart.signals.size == 1
 }
 
+test "a pasted space is one plain space, even in a label or at the end of a row" {
+  space = each("\u{a0}", "\u{2009}", "\u{202f}")
+  row = "D [A{space}5][A 5] #{space}why"
+  signal = parse("{space}\n{space}# note\n{row}{space}\t\u{c}{space}\r").chart.signals[0]
+  expect signal.line == row and signal.wave.values.size == 10 and signal.wave.changes.list == []
+  expect parse("D [A5 {space}3C]") fails :at_line(1, Mistake { column: some(2), .. })
+}
+
 test "there has to be a row" { expect parse(each("", "# nothing\n")) fails :no_rows }
 
 test "requirements may come before or after the rows" {
