@@ -1,9 +1,7 @@
 # Notes
 
 ## Open questions about the spec
-- Which way is a time rounded? The ticket doesn't say, and its cases fit the nearest tick too. But
-  that would pass 20 ns of setup where the data sheet asks for 24 ns, against rule 1. So a time
-  that a value has to be kept is rounded up, and a `within` limit is rounded down (rule 11).
+None.
 
 ## Rules that must always hold
 1. A requirement is passed only if it holds however long each break lasts, wherever that break is.
@@ -52,7 +50,6 @@
   has, such as `//`. A row or a requirement is refused if it has another control character.
 - Lines end with LF or CR LF. A comment is refused if it has another line ending, such as a lone CR.
 - Neighboring break marks are one break.
-- One answer may serve several edges in a `within` requirement.
 - A signal may have edges during a break in which it's unknown, and no pulse width passes at those.
   So `_‾‾x~` leaves `A steady 1 before A changes` undecided, though `_‾‾x` passes.
 - Edges in a break have no column, so their `?` goes on the edges drawn beside the break: on both

@@ -83,12 +83,14 @@ the file, a no-break or thin space (U+00A0, U+2009 or U+202F) is a plain space, 
 | `x`, `X` or `?` | unknown, as are labels such as `<XX>`, `<10xx>` and `<Hi-Z>` (see below) |
 | `~` or `≈` | a break: a wait of zero or more ticks, in which every signal keeps its value. Tick numbers skip it. In one before the first tick, every signal has that tick's value. |
 
-Three things are easy to get wrong, and get no warning:
+Four things are easy to get wrong, and get no warning:
 
 - **`-` is high, and never a floating bus,** so the dashes in `---<A5>---` can pass as steady. Draw a
   floating bus as `xxx` or `<Z>`.
 - **No edge is hidden inside one data value,** even at a break. Draw a burst of clocks as `xxx`, and
   not as `<8 clks>`, or its edges go unchecked.
+- **A bracket of the other kind is part of a label,** as in `<D[0]>`. So `<A5=][3C=>` is one value,
+  and can pass as steady.
 - **`#CS ‾‾__` is a comment,** so that row is left out. `CS#` and `nCS` are names.
 
 ### Unknown labels
@@ -136,6 +138,13 @@ is only possible.
 In a `within` requirement no edge answers itself, so `A changes within 2 after A rises` limits a
 pulse's width. The one exception is `D settles within 2 after D changes`, with any number of ticks,
 where a change to a known value is its own answer, 0 ticks later.
+
+A `within` requirement may ask less, or more, than you expect:
+
+- **`settles within` takes the first new known value,** even if it doesn't last. A bus that just
+  keeps its value never answers it, as when the same byte is read twice.
+- **Going unknown answers `changes within`,** though the signal may really have kept its level.
+- **One answer may serve several edges,** so a lost acknowledgment can pass.
 
 To ask for a minimum **pulse width**, name the same signal twice. Both of these pass:
 

@@ -64,6 +64,16 @@ test "one answer may serve several edges" {
   expect assessed("____‾", "_‾_‾‾", "A rises within 3 after B rises").verdict() == :passed
 }
 
+test "the first new known value is a settling, even if it doesn't last, and a kept one isn't" {
+  rule = "A settles within 2 after B rises"
+  expect assessed("xx<A>xx<B>", "_‾‾‾‾‾‾‾‾‾", rule).verdict() == :passed
+  expect assessed("<A5><A5>", "___‾‾‾‾‾", rule).verdict() == :violated
+}
+
+test "going unknown answers a requirement to change" {
+  expect assessed("__xxxx", "_‾‾‾‾‾", "A changes within 2 after B rises").verdict() == :passed
+}
+
 test "the longest interval that can be written is judged like any other" {
   longest = 1 << 56
   expect assessed("_‾‾~_", "__‾~‾", "A high {longest} after B rises").verdict() == :undecided

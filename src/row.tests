@@ -20,6 +20,7 @@ test "each column is one cell" {
 test "a data value covers its brackets and its padding" {
   expect spelled("A <A5=>[ B ]") == "A5 A5 A5 A5 A5 B B B B B"
   expect spelled("A <D[0]>") == "D[0] D[0] D[0] D[0] D[0] D[0]"
+  expect spelled("A <A][B>") == "A][B A][B A][B A][B A][B A][B"
   expect spelled("A <A~~=~>") == "A A ~ ~ A ~ A"
 }
 
