@@ -88,3 +88,14 @@ awk 'BEGIN {
   print " ps"
 }' > times
 expect 1 'R2 violated: C high 1000 s after C rises (1000000000000000 ticks)' times
+
+# A quarter of a million edges beside data, and a label that's repeated after as many breaks. The
+# chart begins with a break, and has no-break spaces.
+awk 'BEGIN {
+  printf "C\302\240~_"; for (i = 0; i < 250000; i++) printf "<%d~>", i % 2
+  printf "\nD\302\240~<"; for (i = 1; i < 250000; i++) printf "\302\240A~\302\240"
+  print "\302\240A~>\nrequire C steady 4 after C rises"
+  print "require C falls within 3 after C rises"
+  print "require D steady while C high"
+}' > data
+expect 3 '? tick 749998: C may rise where data begins or ends' data
