@@ -56,7 +56,11 @@ proof fn lengths_make_no_difference(waits: [Size], requirement: WindowRule, char
       and stays(subject, level, moment - 1, moment) == stays(values, level, before, tick)
   } by {
     stretching_keeps_state(condition, chart, moment, waits)
+
+    // A moment is at the level just if its tick is.
     stretch.stays_when_stretched(values, level, moment, moment, waits)
+
+    // And it keeps the value of the moment before just if their ticks have one value.
     stretch.stays_when_stretched(values, level, moment - 1, moment, waits)
   }
 
