@@ -33,7 +33,7 @@ fn exit_code(verdicts: [Verdict]) -> u8 {
   if verdicts.has(:violated) { 1 } else if verdicts.has(:undecided) { 3 } else { 0 }
 }
 
-fn main() -> u8 {
+pub fn main() -> u8 {
   options = cli.read<Options>("tickcheck") catch e { return cli.report(e) }
   input = io.reader_or_stdin(options.file?.path()).read_all() catch e { return report_error("{e}") }
   text = input.utf8() else return report_error("the input isn't UTF-8")

@@ -1,13 +1,9 @@
-// These tests run the real main on a simulated machine.
+// Where the real main reads its input, and how it exits. The tests in command/ run it on the cases
+// of each subject.
 import random
 import server/scenarios { CommandResult, run_command, write_file }
+import ./command/tool { expect_report, with_tool }
 import ./samples
-
-fn with_tool(scene: fn()) { scenarios.run(main, autostart: false, scene) }
-
-fn refusal(message: Str) -> CommandResult {
-  CommandResult { exit_code: 2, stderr: "tickcheck: {message}\n" }
-}
 
 test "transitions are listed in order of time" with scenarios {
   chart = """
@@ -38,18 +34,6 @@ test "transitions are listed in order of time" with scenarios {
   })
 }
 
-test "input that can't be used is refused, with the reason" with scenarios {
-  with_tool(() => {
-    write_file("latin1", [u8(0x41), 0x20, 0xaf])
-    expect run_command("latin1") == refusal("the input isn't UTF-8")
-    expect run_command("missing") == refusal("\"missing\": no such file or folder")
-    expect run_command("", input: "") == refusal("the chart has no rows")
-    expect run_command("", input: "\nA ‾‾z")
-      == refusal("line 2, column 5: 'z' isn't part of a waveform")
-    expect run_command("", input: "A _\nA _") == refusal("line 2: there's already a row for A")
-  })
-}
-
 test "the exit code is that of the worst verdict" with scenarios {
   passed = "A _‾~‾‾\nB __~‾‾\nrequire A high 1 before B rises\n"
   undecided = "require A high 2 before B rises\n"
@@ -59,14 +43,6 @@ test "the exit code is that of the worst verdict" with scenarios {
     expect run_command("", input: passed + undecided).exit_code == 3
     expect run_command("", input: passed + violated + undecided).exit_code == 1
     expect run_command("", input: passed + undecided + violated).exit_code == 1
-  })
-}
-
-test "a wrong command line exits with 2, which no verdict does" with scenarios {
-  with_tool(() => {
-    expect run_command("--strict") == refusal("unknown option --strict (see --help)")
-    expect run_command("a b")
-      == refusal("too many arguments for [FILE]: expected at most 1 (see --help)")
   })
 }
 
@@ -86,12 +62,6 @@ test "a random file gets the model's whole report and its exit code" with scenar
   })
 
   expect exit_codes.size == 3 and exit_codes.values().all(count => count > 100)
-}
-
-fn expect_report(input: Str, exit_code: u8, stdout: Str) {
-  with_tool(() => {
-    expect run_command("", input) == CommandResult { exit_code, stdout }
-  })
 }
 
 test "a pulse that is wide enough passes, measured from either end" with scenarios {
@@ -276,72 +246,6 @@ test "another signal's edge is still a race, even if its row is the same" with s
   expect_report(chart, exit_code: 1, expected)
 }
 
-test "two unknown bytes aren't steady" with scenarios {
-  chart = """
-    DATA [XX XX]
-    CLK  ____‾‾‾
-    require DATA steady for 2 ticks before CLK rises
-    """
-  expected = """
-    tick  signal  change
-       4  CLK     low -> high
-
-         0    5
-    DATA [XX XX]
-             ^    R1
-    CLK  ____‾‾‾
-
-    R1 violated: DATA steady for 2 ticks before CLK rises
-      ^ tick 4: CLK rises, and DATA is unknown at that edge
-
-    0 passed, 0 undecided, 1 violated
-
-    """
-  expect_report(chart, exit_code: 1, expected)
-}
-
-test "data that changes inside one pair of brackets is refused" with scenarios {
-  chart = """
-    DATA <A5==X==3C>
-    CLK  _____‾‾‾‾‾‾
-    require DATA steady for 2 ticks before CLK rises
-    """
-  complaint = "this data value has more than one label, so give each its own brackets"
-  with_tool(() => {
-    expect run_command("", input: chart) == refusal("line 1, column 6: {complaint}")
-  })
-}
-
-test "a label that is repeated after a break is the same value" with scenarios {
-  row = each("D x<A5=~=A5><A5>", "D x<=A5~A5=><A5>")
-  expected = """
-    tick  signal  change
-       1  D       unknown -> <A5>
-       ~          (a wait of unspecified length)
-
-      0     5    10
-    {row}
-
-    There are no requirements to check.
-
-    """
-  expect_report(row, exit_code: 0, expected)
-}
-
-test "a row that begins with a slope is refused, even after a break" with scenarios {
-  complaint = "a row can't begin with a slope, so draw the level before it"
-  chart = """
-    CLK /‾\\__/‾
-    D   xx<A==>
-    require D steady 2 before CLK rises
-    """
-  with_tool(() => {
-    expect run_command("", input: chart) == refusal("line 1, column 5: {complaint}")
-    expect run_command("", input: "SCK ~__/‾\\_\nnCS ~\\____/\n")
-      == refusal("line 2, column 6: {complaint}")
-  })
-}
-
 test "a slope with a level before it is checked as an edge" with scenarios {
   chart = """
     CLK _/‾\\__/‾
@@ -367,102 +271,6 @@ test "a slope with a level before it is checked as an edge" with scenarios {
 
     """
   expect_report(chart, exit_code: 1, expected)
-}
-
-test "partly unknown and floating data aren't steady" with scenarios {
-  chart = """
-    CLK ____‾‾‾‾‾
-    A   <10xx===>
-    B   <A5=X=3C>
-    C   [Hi-Z   ]
-    D   <8'hzz==>
-    E   [ACCEL X]
-    F   <z======>
-    require A steady 2 before CLK rises
-    require B steady 2 before CLK rises
-    require C steady 2 before CLK rises
-    require D steady 2 before CLK rises
-    require E steady 2 before CLK rises
-    require F steady 2 before CLK rises
-    """
-  expected = """
-    tick  signal  change
-       4  CLK     low -> high
-
-        0    5
-    CLK ____‾‾‾‾‾
-    A   <10xx===>
-            ^      R1
-    B   <A5=X=3C>
-            ^      R2
-    C   [Hi-Z   ]
-            ^      R3
-    D   <8'hzz==>
-            ^      R4
-    E   [ACCEL X]
-            ^      R5
-    F   <z======>
-            ^      R6
-
-    R1 violated: A steady 2 before CLK rises
-      ^ tick 4: CLK rises, and A is unknown at that edge
-    R2 violated: B steady 2 before CLK rises
-      ^ tick 4: CLK rises, and B is unknown at that edge
-    R3 violated: C steady 2 before CLK rises
-      ^ tick 4: CLK rises, and C is unknown at that edge
-    R4 violated: D steady 2 before CLK rises
-      ^ tick 4: CLK rises, and D is unknown at that edge
-    R5 violated: E steady 2 before CLK rises
-      ^ tick 4: CLK rises, and E is unknown at that edge
-    R6 violated: F steady 2 before CLK rises
-      ^ tick 4: CLK rises, and F is unknown at that edge
-
-    0 passed, 0 undecided, 6 violated
-
-    """
-  expect_report(chart, exit_code: 1, expected)
-}
-
-test "a base or a name with an x or a z in it is steady" with scenarios {
-  chart = """
-    CLK ____‾‾‾‾‾
-    A   <0x10===>
-    B   <0X10===>
-    C   [ACCEL_X]
-    D   <Tx=====>
-    E   <1MHz===>
-    F   <HiZ====>
-    require A steady 2 before CLK rises
-    require B steady 2 before CLK rises
-    require C steady 2 before CLK rises
-    require D steady 2 before CLK rises
-    require E steady 2 before CLK rises
-    require F steady 2 before CLK rises
-    """
-  expected = """
-    tick  signal  change
-       4  CLK     low -> high
-
-        0    5
-    CLK ____‾‾‾‾‾
-    A   <0x10===>
-    B   <0X10===>
-    C   [ACCEL_X]
-    D   <Tx=====>
-    E   <1MHz===>
-    F   <HiZ====>
-
-    R1 passed: A steady 2 before CLK rises
-    R2 passed: B steady 2 before CLK rises
-    R3 passed: C steady 2 before CLK rises
-    R4 passed: D steady 2 before CLK rises
-    R5 passed: E steady 2 before CLK rises
-    R6 passed: F steady 2 before CLK rises
-
-    6 passed, 0 undecided, 0 violated
-
-    """
-  expect_report(chart, exit_code: 0, expected)
 }
 
 test "a change to a known value is its own settling" with scenarios {
@@ -662,21 +470,6 @@ test "an edge that only may count is never a violation" with scenarios {
 
     """
   expect_report(chart, exit_code: 3, expected)
-}
-
-test "a condition that is malformed or names no row is refused" with scenarios {
-  chart = """
-    CLK _‾‾_
-    D   <A=>
-    EN  ‾‾‾‾
-    require D steady 1 before CLK rises while EN high and nCS low
-    """
-  with_tool(() => {
-    expect run_command("", chart)
-      == refusal("line 4: expected the name of a signal in the chart, but found 'nCS'")
-    expect run_command("", "CLK _‾‾_\nD   <A=>\nrequire D steady while CLK rises\n")
-      == refusal("line 3: expected high or low, but found 'rises'")
-  })
 }
 
 test "every term of a condition has to be on, and one that never is leaves it undecided"
@@ -1048,40 +841,6 @@ test "the longest time may be counted in the shortest tick, by rows named tick a
   expect_report(chart, exit_code: 0, expected)
 }
 
-test "a mistake in a time or a tick line is refused, with its line" with scenarios {
-  (input, message) = each(
-    (
-      "CLK _‾‾_\nD   <A=>\nrequire D steady 10 ns before CLK rises\n",
-      "line 3: a time needs a line that gives a tick's length, such as 'tick 10 ns'",
-    ),
-    (
-      "tick 10 ns\nCLK _‾‾_\nD   <A=>\ntick 10 ns\nrequire D steady 1 before CLK rises\n",
-      "line 4: there's already a tick line",
-    ),
-    (
-      "CLK _‾‾_\ntick 0.0 ns\nD   <A=>\nrequire D steady 10 ns before CLK rises\n",
-      "line 2: a tick has to be longer than zero",
-    ),
-    (
-      "tick 10 ns\nCLK _‾‾_\nD   <A=>\nrequire D steady 10 ns before CLK rises\nrequire D steady 0 ns after CLK rises\n",
-      "line 5: a signal has to be steady for at least 1 tick",
-    ),
-    (
-      "A _‾\nrequire A rises within 0 s after A rises\n",
-      "line 2: a time needs a line that gives a tick's length, such as 'tick 10 ns'",
-    ),
-    (
-      "tick 1 s\nA _‾\nrequire A low 1001 s before A rises\n",
-      "line 3: 1001 s is over the limit of 1000 s",
-    ),
-    (
-      "A _‾\nrequire A low 1 ns before A rises\ntick 0.5ps\n",
-      "line 3: 0.5ps isn't a whole number of picoseconds",
-    ),
-  )
-  with_tool(() => { expect run_command("", input) == refusal(message) })
-}
-
 test "a clock may rise where data begins or ends, even at a slope" with scenarios {
   chart = """
     CLK _‾_<0>/‾_
@@ -1210,48 +969,6 @@ test "a condition skips the edges beside data, and a break in data hides none" w
 
     """
   expect_report(chart, exit_code: 3, expected)
-}
-
-test "different labels on the two sides of a break are refused" with scenarios {
-  chart = each("CLK ___~_‾‾_\nD   <A5~XX=>", "CLK __~_‾\nD   <A~5>")
-  complaint = "this data value has more than one label, so give each its own brackets"
-  with_tool(() => {
-    expect run_command("", "{chart}\nrequire D steady 2 before CLK rises\n")
-      == refusal("line 2, column 5: {complaint}")
-  })
-}
-
-test "a label that is just 0X is unknown, and one with digits after that is steady" with scenarios {
-  chart = """
-    CLK ___~______‾
-    D   <A5~A5><A5>
-    E   <0X~======>
-    F   <==~0X10==>
-    require D steady 5 before CLK rises
-    require E steady 5 before CLK rises
-    require F steady 5 before CLK rises
-    """
-  expected = """
-    tick  signal  change
-       ~          (a wait of unspecified length)
-       9  CLK     low -> high
-
-        0     5
-    CLK ___~______‾
-    D   <A5~A5><A5>
-    E   <0X~======>
-                  ^  R2
-    F   <==~0X10==>
-
-    R1 passed: D steady 5 before CLK rises
-    R2 violated: E steady 5 before CLK rises
-      ^ tick 9: CLK rises, and E is unknown at that edge
-    R3 passed: F steady 5 before CLK rises
-
-    2 passed, 0 undecided, 1 violated
-
-    """
-  expect_report(chart, exit_code: 1, expected)
 }
 
 test "a break before the first tick hides edges, and lengthens the first value" with scenarios {
