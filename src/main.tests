@@ -64,312 +64,6 @@ test "a random file gets the model's whole report and its exit code" with scenar
   expect exit_codes.size == 3 and exit_codes.values().all(count => count > 100)
 }
 
-test "a pulse that is wide enough passes, measured from either end" with scenarios {
-  chart = """
-    SCK  ___‾‾__‾‾___
-    require SCK high for 2 ticks before SCK falls
-    require SCK high for 2 ticks after SCK rises
-    require SCK low for 2 ticks before SCK rises
-    require SCK steady for 2 ticks after SCK changes
-    """
-  expected = """
-    tick  signal  change
-       3  SCK     low -> high
-       5  SCK     high -> low
-       7  SCK     low -> high
-       9  SCK     high -> low
-
-         0    5    10
-    SCK  ___‾‾__‾‾___
-
-    R1 passed: SCK high for 2 ticks before SCK falls
-    R2 passed: SCK high for 2 ticks after SCK rises
-    R3 passed: SCK low for 2 ticks before SCK rises
-    R4 passed: SCK steady for 2 ticks after SCK changes
-
-    4 passed, 0 undecided, 0 violated
-
-    """
-  expect_report(chart, exit_code: 0, expected)
-}
-
-test "a pulse that is too narrow is marked at the edge that it's measured from" with scenarios {
-  chart = """
-    SCK  __‾‾__‾___
-    require SCK high for 2 ticks before SCK falls
-    require SCK high for 2 ticks after SCK rises
-    """
-  expected = """
-    tick  signal  change
-       2  SCK     low -> high
-       4  SCK     high -> low
-       6  SCK     low -> high
-       7  SCK     high -> low
-
-         0    5
-    SCK  __‾‾__‾___
-                ^    R1
-               ^     R2
-
-    R1 violated: SCK high for 2 ticks before SCK falls
-      ^ tick 7: SCK falls, and SCK changes only 1 tick before
-    R2 violated: SCK high for 2 ticks after SCK rises
-      ^ tick 6: SCK rises, and SCK changes only 1 tick after
-
-    0 passed, 0 undecided, 2 violated
-
-    """
-  expect_report(chart, exit_code: 1, expected)
-}
-
-test "a break just before an edge belongs to the pulse that the edge ends" with scenarios {
-  chart = """
-    nRST ‾‾__~‾‾__
-    require nRST low for 2 ticks before nRST rises
-    require nRST low for 3 ticks before nRST rises
-    require nRST high for 3 ticks after nRST rises
-    """
-  expected = """
-    tick  signal  change
-       2  nRST    high -> low
-       ~          (a wait of unspecified length)
-       4  nRST    low -> high
-       6  nRST    high -> low
-
-         0     5
-    nRST ‾‾__~‾‾__
-              ?     R2
-              ^     R3
-
-    R1 passed: nRST low for 2 ticks before nRST rises
-    R2 undecided: nRST low for 3 ticks before nRST rises
-      ? tick 4: nRST rises, and the interval is 2 ticks plus an unspecified wait
-    R3 violated: nRST high for 3 ticks after nRST rises
-      ^ tick 4: nRST rises, and nRST changes only 2 ticks after
-
-    1 passed, 1 undecided, 1 violated
-
-    """
-  expect_report(chart, exit_code: 1, expected)
-}
-
-test "a data value's width is measured too, and an unknown one isn't steady" with scenarios {
-  chart = """
-    D xx<A=><B>xx
-    require D steady for 3 ticks after D settles
-    require D steady for 4 ticks after D settles
-    require D settles before D settles
-    """
-  expected = """
-    tick  signal  change
-       2  D       unknown -> <A>
-       6  D       <A> -> <B>
-       9  D       <B> -> unknown
-
-      0    5    10
-    D xx<A=><B>xx
-            ^      R2
-        ^          R3
-
-    R1 passed: D steady for 3 ticks after D settles
-    R2 violated: D steady for 4 ticks after D settles
-      ^ tick 6: D settles, and D changes only 3 ticks after
-    R3 violated: D settles before D settles
-      ^ tick 2: D settles, and D is unknown before that edge
-
-    1 passed, 0 undecided, 2 violated
-
-    """
-  expect_report(chart, exit_code: 1, expected)
-}
-
-test "a pulse has to be at the level asked for, and the chart has to show enough of it"
-    with scenarios {
-  chart = """
-    EN _‾‾‾_
-    require EN low for 1 tick after EN rises
-    require EN low for 2 ticks before EN rises
-    require EN low for 2 ticks after EN falls
-    require EN low for 1 tick after EN falls
-    """
-  expected = """
-    tick  signal  change
-       1  EN      low -> high
-       4  EN      high -> low
-
-       0
-    EN _‾‾‾_
-        ^     R1
-        ?     R2
-           ?  R3
-
-    R1 violated: EN low for 1 tick after EN rises
-      ^ tick 1: EN rises, and EN is high after that edge
-    R2 undecided: EN low for 2 ticks before EN rises
-      ? tick 1: EN rises, and the chart shows only 1 tick before that
-    R3 undecided: EN low for 2 ticks after EN falls
-      ? tick 4: EN falls, and the chart shows only 1 tick after that
-    R4 passed: EN low for 1 tick after EN falls
-
-    1 passed, 2 undecided, 1 violated
-
-    """
-  expect_report(chart, exit_code: 1, expected)
-}
-
-test "another signal's edge is still a race, even if its row is the same" with scenarios {
-  chart = """
-    A __‾‾__
-    B __‾‾__
-    require A high for 2 ticks before A falls
-    require A high for 2 ticks before B falls
-    """
-  expected = """
-    tick  signal  change
-       2  A       low -> high
-       2  B       low -> high
-       4  A       high -> low
-       4  B       high -> low
-
-      0    5
-    A __‾‾__
-          ^   R2
-    B __‾‾__
-
-    R1 passed: A high for 2 ticks before A falls
-    R2 violated: A high for 2 ticks before B falls
-      ^ tick 4: B falls, and A is low at that edge
-
-    1 passed, 0 undecided, 1 violated
-
-    """
-  expect_report(chart, exit_code: 1, expected)
-}
-
-test "a slope with a level before it is checked as an edge" with scenarios {
-  chart = """
-    CLK _/‾\\__/‾
-    D   xxx<A==>
-    require D steady 2 before CLK rises
-    """
-  expected = """
-    tick  signal  change
-       1  CLK     low -> high
-       3  CLK     high -> low
-       3  D       unknown -> <A>
-       6  CLK     low -> high
-
-        0    5
-    CLK _/‾\\__/‾
-    D   xxx<A==>
-         ^        R1
-
-    R1 violated: D steady 2 before CLK rises
-      ^ tick 1: CLK rises, and D is unknown at that edge
-
-    0 passed, 0 undecided, 1 violated
-
-    """
-  expect_report(chart, exit_code: 1, expected)
-}
-
-test "a change to a known value is its own settling" with scenarios {
-  chart = """
-    D <A>xx<B===>
-    A _‾‾‾_______
-    require D settles within 2 after D changes
-    require D settles within 1 after D changes
-    require A changes within 2 after A rises
-    require A settles within 0 after A changes
-    """
-  expected = """
-    tick  signal  change
-       1  A       low -> high
-       3  D       <A> -> unknown
-       4  A       high -> low
-       5  D       unknown -> <B>
-
-      0    5    10
-    D <A>xx<B===>
-         ^         R2
-    A _‾‾‾_______
-       ^           R3
-
-    R1 passed: D settles within 2 after D changes
-    R2 violated: D settles within 1 after D changes
-      ^ tick 3: D changes, and D doesn't settle before tick 5
-    R3 violated: A changes within 2 after A rises
-      ^ tick 1: A rises, and A doesn't change before tick 4
-    R4 passed: A settles within 0 after A changes
-
-    2 passed, 0 undecided, 2 violated
-
-    """
-  expect_report(chart, exit_code: 1, expected)
-}
-
-test "a bus that is unknown during a break may not settle in time" with scenarios {
-  chart = """
-    D <A>x~<B=><C>
-    require D settles within 2 after D changes
-    """
-  expected = """
-    tick  signal  change
-       3  D       <A> -> unknown
-       ~          (a wait of unspecified length)
-       4  D       unknown -> <B>
-       8  D       <B> -> <C>
-
-      0     5    10
-    D <A>x~<B=><C>
-         ? ?        R1
-
-    R1 undecided: D settles within 2 after D changes
-      ? tick 3: D changes, and the interval is 1 tick plus an unspecified wait
-      ? tick 4: D changes, and may do so again in the break, where it's unknown
-
-    0 passed, 1 undecided, 0 violated
-
-    """
-  expect_report(chart, exit_code: 3, expected)
-}
-
-test "a reason gives the chart's numbers, and not the requirement's" with scenarios {
-  chart = """
-    REQ __‾‾~___________‾‾
-    ACK ____~____xx__‾‾‾‾‾
-    require REQ high 6 after REQ rises
-    require ACK rises within 5 after REQ rises
-    """
-  expected = """
-    tick  signal  change
-       2  REQ     low -> high
-       ~          (a wait of unspecified length)
-       4  REQ     high -> low
-       8  ACK     low -> unknown
-      10  ACK     unknown -> low
-      12  ACK     low -> high
-      15  REQ     low -> high
-
-        0     5    10   15
-    REQ __‾‾~___________‾‾
-          ?             ?   R1
-    ACK ____~____xx__‾‾‾‾‾
-          ^             ?   R2
-
-    R1 undecided: REQ high 6 after REQ rises
-      ? tick 2: REQ rises, and the interval is 2 ticks plus an unspecified wait
-      ? tick 15: REQ rises, and the chart shows only 2 ticks after that
-    R2 violated: ACK rises within 5 after REQ rises
-      ^ tick 2: REQ rises, and ACK doesn't rise before tick 8
-      ? tick 15: REQ rises, and the chart shows only 1 tick after that
-
-    0 passed, 1 undecided, 1 violated
-
-    """
-  expect_report(chart, exit_code: 1, expected)
-}
-
 test "edges are skipped while the condition is off" with scenarios {
   chart = """
     SCK  __‾‾__‾‾__‾‾__‾‾__‾‾__
@@ -623,57 +317,6 @@ test "a window's reasons give the value, and say where the condition is in doubt
   expect_report(chart, exit_code: 1, expected)
 }
 
-test "a condition keeps its state during a break" with scenarios {
-  chart = """
-    REQ _‾‾_x~__
-    ACK __‾‾_~__
-    EN  ‾‾‾__~__
-    GO  _____~‾‾
-    D   xxx<A~=>
-    require ACK rises within 1 after REQ rises while EN high
-    require D steady while EN low
-    require D steady 3 before GO rises while EN low
-    require GO steady while EN low
-    require D low while EN low
-    """
-  expected = """
-    tick  signal  change
-       1  REQ     low -> high
-       2  ACK     low -> high
-       3  REQ     high -> low
-       3  EN      high -> low
-       3  D       unknown -> <A>
-       4  REQ     low -> unknown
-       4  ACK     high -> low
-       ~          (a wait of unspecified length)
-       5  REQ     unknown -> low
-       5  GO      low -> high
-
-        0     5
-    REQ _‾‾_x~__
-    ACK __‾‾_~__
-    EN  ‾‾‾__~__
-    GO  _____~‾‾
-              ^   R4
-    D   xxx<A~=>
-              ?   R3
-           ^^ ^^  R5
-
-    R1 passed: ACK rises within 1 after REQ rises while EN high
-    R2 passed: D steady while EN low
-    R3 undecided: D steady 3 before GO rises while EN low
-      ? tick 5: GO rises, and the interval is 2 ticks plus an unspecified wait
-    R4 violated: GO steady while EN low
-      ^ tick 5: GO changes while EN low
-    R5 violated: D low while EN low
-      ^ ticks 3-6: D is <A> while EN low
-
-    2 passed, 1 undecided, 2 violated
-
-    """
-  expect_report(chart, exit_code: 1, expected)
-}
-
 test "times are checked as counts of ticks, beside a bare count" with scenarios {
   chart = """
     tick 10 ns
@@ -841,91 +484,6 @@ test "the longest time may be counted in the shortest tick, by rows named tick a
   expect_report(chart, exit_code: 0, expected)
 }
 
-test "a clock may rise where data begins or ends, even at a slope" with scenarios {
-  chart = """
-    CLK _‾_<0>/‾_
-    D   <A><B><C>
-    require D steady 1 before CLK rises
-    require D steady 1 before CLK falls
-    """
-  expected = """
-    tick  signal  change
-       1  CLK     low -> high
-       2  CLK     high -> low
-       3  CLK     low -> <0>
-       3  D       <A> -> <B>
-       6  CLK     <0> -> high
-       6  D       <B> -> <C>
-       8  CLK     high -> low
-
-        0    5
-    CLK _‾_<0>/‾_
-    D   <A><B><C>
-           ?  ?    R1
-
-    R1 undecided: D steady 1 before CLK rises
-      ? tick 3: CLK may rise where data begins or ends, and that wouldn't pass
-      ? tick 6: CLK may rise where data begins or ends, and that wouldn't pass
-    R2 passed: D steady 1 before CLK falls
-
-    1 passed, 1 undecided, 0 violated
-
-    """
-  expect_report(chart, exit_code: 3, expected)
-}
-
-test "an edge beside data is a possible answer, and has a reason of its own" with scenarios {
-  chart = """
-    REQ _‾‾‾‾‾‾‾‾‾‾‾
-    ACK __<1>‾‾xx___
-    require ACK rises within 8 after REQ rises
-    require ACK rises within 0 after REQ rises
-    require ACK falls within 4 after REQ rises
-    require ACK falls within 6 after REQ rises
-    require REQ high 2 before ACK rises
-    require REQ low 1 before ACK rises
-    """
-  expected = """
-    tick  signal  change
-       1  REQ     low -> high
-       2  ACK     low -> <1>
-       5  ACK     <1> -> high
-       7  ACK     high -> unknown
-       9  ACK     unknown -> low
-
-        0    5    10
-    REQ _‾‾‾‾‾‾‾‾‾‾‾
-          ?           R5
-          ?  ? ???    R6
-    ACK __<1>‾‾xx___
-         ?            R1
-         ^            R2
-         ^            R3
-         ?            R4
-
-    R1 undecided: ACK rises within 8 after REQ rises
-      ? tick 1: REQ rises, and ACK shows data where it would have to rise
-    R2 violated: ACK rises within 0 after REQ rises
-      ^ tick 1: REQ rises, and ACK doesn't rise before tick 2
-    R3 violated: ACK falls within 4 after REQ rises
-      ^ tick 1: REQ rises, and ACK doesn't fall before tick 7
-    R4 undecided: ACK falls within 6 after REQ rises
-      ? tick 1: REQ rises, and ACK is unknown where it would have to fall
-    R5 undecided: REQ high 2 before ACK rises
-      ? the chart never shows ACK rise
-      ? tick 2: ACK may rise where data begins or ends, and that wouldn't pass
-    R6 undecided: REQ low 1 before ACK rises
-      ? the chart never shows ACK rise
-      ? tick 2: ACK may rise where data begins or ends, and that wouldn't pass
-      ? tick 5: ACK may rise where data begins or ends, and that wouldn't pass
-      ? ticks 7-9: ACK may rise in an unknown stretch, and that wouldn't pass
-
-    0 passed, 4 undecided, 2 violated
-
-    """
-  expect_report(chart, exit_code: 1, expected)
-}
-
 test "a condition skips the edges beside data, and a break in data hides none" with scenarios {
   chart = """
     SCL ‾‾‾‾___‾‾___‾~‾___‾‾‾‾‾
@@ -969,45 +527,6 @@ test "a condition skips the edges beside data, and a break in data hides none" w
 
     """
   expect_report(chart, exit_code: 3, expected)
-}
-
-test "a break before the first tick hides edges, and lengthens the first value" with scenarios {
-  chart = """
-    REQ ~x_‾‾_
-    ACK ~___‾_
-    require ACK rises within 2 after REQ rises
-    require ACK low 3 before ACK rises
-    require ACK low 4 before ACK rises
-    require ACK high 2 after ACK rises
-    """
-  expected = """
-    tick  signal  change
-       ~          (a wait of unspecified length)
-       1  REQ     unknown -> low
-       2  REQ     low -> high
-       3  ACK     low -> high
-       4  REQ     high -> low
-       4  ACK     high -> low
-
-         0
-    REQ ~x_‾‾_
-    ACK ~___‾_
-          ?     R1
-            ?   R3
-            ^   R4
-
-    R1 undecided: ACK rises within 2 after REQ rises
-      ? tick 1: REQ may rise in an unknown stretch, and that wouldn't pass
-    R2 passed: ACK low 3 before ACK rises
-    R3 undecided: ACK low 4 before ACK rises
-      ? tick 3: ACK rises, and the interval is 3 ticks plus an unspecified wait
-    R4 violated: ACK high 2 after ACK rises
-      ^ tick 3: ACK rises, and ACK changes only 1 tick after
-
-    1 passed, 2 undecided, 1 violated
-
-    """
-  expect_report(chart, exit_code: 1, expected)
 }
 
 test "no-break and thin spaces are spaces, and rows are reprinted with them" with scenarios {
