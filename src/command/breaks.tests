@@ -184,3 +184,49 @@ test "a condition keeps its state during a break" with scenarios {
     """
   expect_report(chart, exit_code: 1, expected)
 }
+
+test "a mark for the edges in a break never says that the condition is in doubt" with scenarios {
+  chart = """
+    A  ~x‾‾__~
+    B  ~__‾‾x~
+    EN ~x‾‾‾x~
+    require A steady 2 after A changes
+    require B steady 2 before B changes
+    require B steady 2 before B changes while EN high
+    require B steady 3 before B changes while EN high
+    """
+  expected = """
+    tick  signal  change
+       ~          (a wait of unspecified length)
+       1  A       unknown -> high
+       1  EN      unknown -> high
+       2  B       low -> high
+       3  A       high -> low
+       4  B       high -> unknown
+       4  EN      high -> unknown
+       ~          (a wait of unspecified length)
+
+        0
+    A  ~x‾‾__~
+         ?      R1
+    B  ~__‾‾x~
+            ?   R2
+            ?   R3
+          ? ?   R4
+    EN ~x‾‾‾x~
+
+    R1 undecided: A steady 2 after A changes
+      ? tick 1: A changes, and may do so again in the break, where it's unknown
+    R2 undecided: B steady 2 before B changes
+      ? tick 4: B changes, and may do so again in the break, where it's unknown
+    R3 undecided: B steady 2 before B changes while EN high
+      ? tick 4: B changes, and may do so again in the break, where it's unknown
+    R4 undecided: B steady 3 before B changes while EN high
+      ? tick 2: B changes, and the interval is 2 ticks plus an unspecified wait
+      ? tick 4: B changes, perhaps while EN high, and B changes only 2 ticks before
+
+    0 passed, 4 undecided, 0 violated
+
+    """
+  expect_report(chart, exit_code: 3, expected)
+}

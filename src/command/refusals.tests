@@ -105,3 +105,19 @@ test "a mistake in a time or a tick line is refused, with its line" with scenari
   )
   with_tool(() => { expect run_command("", input) == refusal(message) })
 }
+
+test "a mistyped requirement is told from a row that begins with a slope" with scenarios {
+  with_tool(() => {
+    expect run_command("", "CLK _‾\n/CS __\nRequire /CS low 1 before CLK rises\n")
+      == refusal("line 3: a requirement has to begin with 'require'")
+    expect run_command("", "require C\nbefore _‾\nafter  /‾\n")
+      == refusal("line 3, column 8: a row can't begin with a slope, so draw the level before it")
+  })
+}
+
+test "a count that's joined to its word isn't taken for a time" with scenarios {
+  with_tool(() => {
+    expect run_command("", "tick 10 ns\nCLK __‾\nrequire CLK low 2ticks before CLK rises\n")
+      == refusal("line 3: expected a whole number of ticks, but found '2ticks'")
+  })
+}

@@ -168,3 +168,69 @@ test "the longest time may be counted in the shortest tick, by rows named tick a
     """
   expect_report(chart, exit_code: 0, expected)
 }
+
+test "a time to keep a value is rounded up, and a limit is rounded down, even to 0" with scenarios {
+  chart = """
+    tick 10 ns
+    CLK ____‾‾__
+    D   xx<A===>
+    ACK _______‾
+    require D steady 24 ns before CLK rises
+    require D steady 4 ns after CLK rises
+    require ACK rises within 26 ns after CLK rises
+    require ACK rises within 6 ns after CLK falls
+    require ACK falls within 19 ns after CLK rises
+    """
+  expected = """
+    tick  signal  change
+       2  D       unknown -> <A>
+       4  CLK     low -> high
+       6  CLK     high -> low
+       7  ACK     low -> high
+
+        0    5
+    CLK ____‾‾__
+    D   xx<A===>
+            ^     R1
+    ACK _______‾
+            ^     R3
+              ^   R4
+            ^     R5
+
+    R1 violated: D steady 24 ns before CLK rises (3 ticks)
+      ^ tick 4: CLK rises, and D changes only 2 ticks before
+    R2 passed: D steady 4 ns after CLK rises (1 tick)
+    R3 violated: ACK rises within 26 ns after CLK rises (2 ticks)
+      ^ tick 4: CLK rises, and ACK doesn't rise before tick 7
+    R4 violated: ACK rises within 6 ns after CLK falls (0 ticks)
+      ^ tick 6: CLK falls, and ACK doesn't rise before tick 7
+    R5 violated: ACK falls within 19 ns after CLK rises (1 tick)
+      ^ tick 4: CLK rises, and ACK doesn't fall in the rest of the chart
+
+    1 passed, 0 undecided, 4 violated
+
+    """
+  expect_report(chart, exit_code: 1, expected)
+}
+
+test "thousands have a comma in a reason, and none in a time's count" with scenarios {
+  row = "nRST -{"_".repeat(1200)}-"
+  ruler = List.filled_by(241, step => "{step * 5}".pad_end(5)).join("").trim_end()
+  expected = """
+    tick  signal  change
+       1  nRST    high -> low
+    1201  nRST    low -> high
+
+         {ruler}
+    {row}
+    {" ".repeat(1206)}^  R1
+
+    R1 violated: nRST low 1.5 us before nRST rises (1500 ticks)
+      ^ tick 1201: nRST rises, and nRST changes only 1,200 ticks before
+
+    0 passed, 0 undecided, 1 violated
+
+    """
+  chart = "tick 1 ns\n{row}\nrequire nRST low 1.5 us before nRST rises\n"
+  expect_report(chart, exit_code: 1, expected)
+}

@@ -1,6 +1,6 @@
 // Ways of typing a file that mustn't change what it means.
 import random
-import server/scenarios { CommandResult, run_command }
+import server/scenarios { CommandResult, run_command, write_file }
 import ../samples
 import ./tool { expect_report, with_tool }
 
@@ -69,4 +69,62 @@ test "pasted spaces change nothing but the reprinted rows, even in a file that's
   })
 
   expect exit_codes.size == 4 and exit_codes.values().all(count => count > 30)
+}
+
+test "a file may have CR LF, indents, comments and requirements above its rows" with scenarios {
+  lines = [
+    "require 値 steady 3 before CLK rises  # setup",
+    "",
+    "  CLK: __¯¯_≈~_--  # 10 MHz  \t",
+    "  値:  x<円=~~=>?",
+    "# hold",
+    "require\t値  steady 2 after CLK rises",
+  ]
+  stdout = """
+    tick  signal  change
+       1  値      unknown -> <円>
+       2  CLK     low -> high
+       4  CLK     high -> low
+       ~          (a wait of unspecified length)
+       6  CLK     low -> high
+       7  値      <円> -> unknown
+
+           0      5
+      CLK: __¯¯_≈~_--  # 10 MHz
+      値:  x<円=~~=>?
+             ^         R1
+                   ^   R2
+
+    R1 violated: 値 steady 3 before CLK rises
+      ^ tick 2: CLK rises, and 値 changes only 1 tick before
+    R2 violated: 値 steady 2 after CLK rises
+      ^ tick 6: CLK rises, and 値 changes only 1 tick after
+
+    0 passed, 0 undecided, 2 violated
+
+    """
+  with_tool(() => {
+    write_file("bus.chart", lines.join("\r\n"))
+    expect run_command("bus.chart") == CommandResult { exit_code: 1, stdout }
+  })
+}
+
+test "a row that begins with # is a comment, and the kind of bracket makes no change"
+    with scenarios {
+  chart = """
+    CS# ‾‾‾‾‾‾‾‾
+    #CS ____‾‾‾‾
+    D   <A5>[A5]
+    """
+  stdout = """
+    No signal changes.
+
+        0    5
+    CS# ‾‾‾‾‾‾‾‾
+    D   <A5>[A5]
+
+    There are no requirements to check.
+
+    """
+  with_tool(() => { expect run_command("-", chart) == CommandResult { stdout } })
 }
