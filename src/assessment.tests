@@ -1,9 +1,8 @@
-import ./document
 import ./edge { Edge }
+import ./helpers { checked }
 
 fn assessed(subject: Str, trigger: Str, rule: Str = "A low 2 before B rises") -> Assessment {
-  parsed = document.parse("A {subject}\nB {trigger}\nrequire {rule}")
-  assess(parsed.requirements[0], parsed.chart)
+  checked("A {subject}\nB {trigger}\nrequire {rule}").assessments[0]
 }
 
 test "every edge is checked, and the worst one gives the verdict" {

@@ -1,9 +1,8 @@
-import ./assessment
-import ./document
+import ./helpers { checked }
 
 fn drawn(text: Str) -> Text {
-  parsed = document.parse(text)
-  draw(parsed, parsed.requirements.map(each => assessment.assess(each, parsed.chart)))
+  found = checked(text)
+  draw(found.document, found.assessments)
 }
 
 test "marks stand under the signal at fault, in the column of the edge" {

@@ -1,20 +1,19 @@
 // Makes up data values as authors write them, and checks what a clock edge makes of each.
 import random
-import ./assessment
 import ./document
+import ./helpers { checked, pick }
 import ./mistake { Mistake }
-import ./model { pick }
 import ./timing { Verdict }
 
 // Asks whether the value, which has to be ASCII, is steady from end to end.
 fn steadiness(value: Str) -> Verdict {
   clock = value.split('~').map(piece => "_".repeat(piece.size)).join("~")
-  parsed = document.parse("""
+  found = checked("""
     D {value}
     C {clock[..clock.size - 1]}‾
     require D steady {clock.count("_") - 1} before C rises
     """)
-  assessment.assess(parsed.requirements[0], parsed.chart).verdict()
+  found.assessments[0].verdict()
 }
 
 fn some_of(edit rng: random.Rng, symbols: Str, count: Int) -> Text {

@@ -2,8 +2,7 @@
 // combination, and then looks at each tick. The model's rows have a letter for each column: 0, 1, x
 // for unknown, A or B for data, and ~ for a break.
 import random
-import ./assessment
-import ./document
+import ./helpers { checked, pick }
 import ./report
 
 pub type Truth = yes | maybe | no
@@ -134,11 +133,6 @@ fn transitions(first: [u8], second: [u8]) -> List<Text> {
   lines
 }
 
-pub fn pick(edit rng: random.Rng, words: Str) -> Text {
-  choices = words.words().list()
-  choices[rng.below(choices.size)]
-}
-
 // Returns a row as the model has it, and as an author would type it.
 fn random_row(edit rng: random.Rng, size: Int, breaks: [Int]) -> (List<u8>, Text) {
   var row = List<u8>(), typed = ""
@@ -184,8 +178,8 @@ fn compare_on_random_chart(edit rng: random.Rng) -> Text {
   rule = random_rule(edit rng)
   input = "A {first_typed}\nB {second_typed}\nrequire {rule.typed()}"
 
-  parsed = document.parse(input)
-  output = report.write(parsed, [assessment.assess(parsed.requirements[0], parsed.chart)])
+  found = checked(input)
+  output = report.write(found.document, found.assessments)
 
   expected = verdict(rule, first, if rule.is_own_trigger { first } else { second })
   expect output.contains("\nR1 {expected}: ")
@@ -226,8 +220,8 @@ test "a signal measured from its own edges agrees with the model on every short 
 
   start = each("", "~")
   for row in short_rows(5).map(rest => start + rest) {
-    parsed = document.parse("A {row.replace("0", "_").replace("1", "‾")}\nrequire {rule.typed()}")
-    found = assessment.assess(parsed.requirements[0], parsed.chart).verdict()
+    input = "A {row.replace("0", "_").replace("1", "‾")}\nrequire {rule.typed()}"
+    found = checked(input).assessments[0].verdict()
     expect "{row} {found.name}" == "{row} {verdict(rule, row, row)}"
   }
 }

@@ -1,5 +1,4 @@
-import ./assessment
-import ./document
+import ./helpers { checked }
 import ./model
 
 fn why(first_row: Str, second_row: Str, rule: Str) -> Text {
@@ -11,9 +10,8 @@ fn why_while(first_row: Str, second_row: Str, enable: Str, rule: Str) -> Text {
 }
 
 fn reasons_for(input: Str) -> Text {
-  parsed = document.parse(input)
-  wanted = parsed.requirements[0]
-  reasons(wanted, assessment.assess(wanted, parsed.chart), parsed.chart).join("\n")
+  found = checked(input)
+  reasons(found.document.requirements[0], found.assessments[0], found.document.chart).join("\n")
 }
 
 test "a violation says what was measured" {

@@ -1,7 +1,8 @@
 // Makes up whole input files, in every notation, along with the report that each should get. Rows
 // have a letter for each tick, as in model.tests, which says what holds once there are no breaks.
 import random
-import ./model { Rule, Truth, counts, has_edge, holds_at, pick }
+import ./helpers { pick }
+import ./model { Rule, Truth, counts, has_edge, holds_at }
 
 pub data Sample { input: Text, report: Text, exit_code: Int }
 
