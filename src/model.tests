@@ -3,84 +3,9 @@
 // for unknown, A or B for data, and ~ for a break.
 import random
 import ./helpers { checked, pick }
+import ./model/judging { verdict_without_breaks }
+import ./model/sample { Rule, Truth }
 import ./report
-
-pub type Truth = yes | maybe | no
-
-// The subject is A. `wanted` is a level, or an edge if the kind is "within". A "window" ignores the
-// fields after that.
-pub data Rule { kind: Text, wanted: Text, ticks: Int, is_own_trigger: Bool, edge: Text }
-
-pub fn has_edge(row: [u8], edge: Str, tick: Int) -> Truth {
-  if tick == 0 { return :no }
-  if tick >= row.size { return :maybe }
-  pair = (row[tick - 1], row[tick])
-  is_drawn = match edge {
-    "rises" => pair is ('0', '1')
-    "falls" => pair is ('1', '0')
-    "changes" => pair.0 != pair.1
-    else => pair.0 != pair.1 and pair.1 != 'x'
-  }
-
-  if is_drawn { return :yes }
-  if edge != "settles" and (pair.0 == 'x' or pair.1 == 'x') { return :maybe }
-
-  // Data may be at either level, but it keeps that level for as long as it lasts.
-  may_be_drawn = match edge {
-    "rises" => pair is ('0' | 'A' | 'B', '1' | 'A' | 'B')
-    "falls" => pair is ('1' | 'A' | 'B', '0' | 'A' | 'B')
-    else => false
-  }
-
-  if may_be_drawn and pair.0 != pair.1 { :maybe } else { :no }
-}
-
-pub fn holds_at(rule: Rule, row: [u8], tick: Int) -> Truth {
-  if rule.kind == "within" {
-    var answers = List.filled_by(rule.ticks + 1, delay => has_edge(row, rule.wanted, tick + delay))
-    is_settling = rule.wanted == "settles" and rule.edge == "changes"
-    if rule.is_own_trigger and not is_settling { answers[0] = :no }
-    return if answers.has(:yes) { :yes } else if answers.has(:maybe) { :maybe } else { :no }
-  }
-
-  // Against another signal's edge, the value has to last for a tick on the far side of it too.
-  overlap = if rule.is_own_trigger { 0 } else { 1 }
-  first = if rule.kind == "before" { tick - rule.ticks } else { tick - overlap }
-  width = rule.ticks + overlap
-  shown = row[max(first, 0)..min(first + width, row.size)]
-  allowed = match rule.wanted {
-    "low" => "0"
-    "high" => "1"
-    else => "01AB"
-  }
-
-  if shown.any(value => value != shown[0] or not allowed.bytes.has(value)) { return :no }
-  if shown.size == width { :yes } else { :maybe }
-}
-
-// Whether an edge at this tick counts. `is_on` has the condition's truth at each tick.
-pub fn counts(is_on: [Truth], tick: Int) -> Truth {
-  match (is_on[tick - 1], is_on[tick]) {
-    (:no, :no) => :no
-    (:yes, :yes) => :yes
-    else => :maybe
-  }
-}
-
-pub fn verdict_without_breaks(rule: Rule, subject: [u8], trigger: [u8], is_on: [Truth]) -> Text {
-  var has_any_edge = false, has_doubt = false
-  for tick in 0..trigger.size {
-    edge = has_edge(trigger, rule.edge, tick)
-    if edge is :no or counts(is_on, tick) is :no { continue }
-    holds = holds_at(rule, subject, tick)
-    is_sure = edge is :yes and counts(is_on, tick) is :yes
-    if is_sure and holds is :no { return "violated" }
-    if is_sure { has_any_edge = true }
-    if holds is not :yes { has_doubt = true }
-  }
-
-  if has_any_edge and not has_doubt { "passed" } else { "undecided" }
-}
 
 const max_ticks = 3
 const break_lengths = max_ticks + 3

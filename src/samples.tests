@@ -1,22 +1,10 @@
-// Makes up whole input files, in every notation, along with the report that each should get. Rows
-// have a letter for each tick, as in model.tests, which says what holds once there are no breaks.
+// Makes up whole input files, in every notation, along with the report that each should get.
 import random
 import ./helpers { pick }
-import ./model { Rule, Truth, counts, has_edge, holds_at }
+import ./model/judging { Judged, counts, has_edge, holds_at, judge, window_faults }
+import ./model/sample { Check, Condition, Layout, Name, Row, Rule, Truth, word }
 
 pub data Sample { input: Text, report: Text, exit_code: Int }
-
-// `break_marks` counts those before each tick, and its last item those after the last tick.
-data Layout { start: Int, size: Int, break_marks: List<Int> }
-
-fn Layout.column(self, tick: Int) -> Int { @start + tick + @break_marks[..tick + 1].sum() }
-
-// Whether a break comes between the starts of these two ticks. The first starts with the chart.
-fn Layout.has_break(self, first: Int, last: Int) -> Bool {
-  @column(last) - (if first == 0 { @start } else { @column(first) }) > last - first
-}
-
-data Name { text: Text, width: Int }
 
 const names: List<Name> = [
   Name { text: "A", width: 1 },
@@ -26,20 +14,6 @@ const names: List<Name> = [
   Name { text: "high", width: 4 },
   Name { text: "DATA[7]", width: 7 },
 ]
-
-data Row { name: Name, values: List<u8>, line: Text }
-
-data Check {
-  rule: Rule,
-  subject: Int,
-  trigger: Int,
-  condition: Condition,
-  text: Text,
-  has_time: Bool = false,
-}
-
-// `text` is empty, or begins with " while".
-data Condition { text: Text, is_on: List<Truth> }
 
 fn sometimes(edit rng: random.Rng, text: Str) -> Text {
   if rng.below(2) == 0 { text } else { "" }
@@ -201,101 +175,6 @@ fn random_check(
   Check { rule, subject, trigger, condition, text, has_time }
 }
 
-// Returns every way to give each break one of these lengths, as the tick that each moment shows.
-fn timelines(layout: Layout, lengths: [Int]) -> List<List<Int>> {
-  var all: List<List<Int>> = [[]]
-  if layout.break_marks[0] > 0 { all = lengths.map(wait => List.filled(wait, 0)) }
-  for tick in 0..layout.size {
-    waits: List<Int> = if layout.break_marks[tick + 1] > 0 { copy lengths } else { [0] }
-    all = all.flat_map(earlier => waits.map(wait => earlier + List.filled(1 + wait, tick)))
-  }
-
-  all
-}
-
-// `marks` has a '^', a '?' or a space for each tick.
-data Judged { verdict: Text, marks: List<u8> }
-
-// Returns the mark and the words for each tick of a window. Both are blank where nothing is wrong.
-fn window_faults(wanted: Str, values: [u8], is_on: [Truth]) -> List<(u8, Text)> {
-  List.filled_by(values.size, tick => {
-    value = values[tick]
-    is_wrong = value == 'x' or (wanted != "steady" and wanted != word(value))
-    is_change = wanted == "steady" and tick > 0 and values[tick - 1] != value
-    involved = is_on[if is_change and not is_wrong { tick - 1 } else { tick }..tick + 1]
-    if involved.has(:no) or not (is_wrong or is_change) { return (' ', "") }
-
-    words = if is_wrong { "is {word(value)}" } else { "changes" }
-    if involved.has(:maybe) { ('?', "{words}, perhaps") } else { ('^', words) }
-  })
-}
-
-fn judge_window(check: Check, rows: [Row], layout: Layout) -> Judged {
-  values = rows[check.subject].values
-  verdicts = timelines(layout, [0, 1, 2]).map(timeline => {
-    is_on = timeline.map(tick => check.condition.is_on[tick])
-    faults = window_faults(check.rule.wanted, timeline.map(tick => values[tick]), is_on)
-    if faults.any(fault => fault.0 == '^') { return "violated" }
-    if is_on.has(:yes) and faults.all(fault => fault.0 == ' ') { "passed" } else { "undecided" }
-  })
-
-  Judged {
-    verdict: if verdicts.all(each => each == verdicts[0]) { verdicts[0] } else { "undecided" },
-    marks: window_faults(check.rule.wanted, values, check.condition.is_on).map(fault => fault.0),
-  }
-}
-
-fn judge(check: Check, rows: [Row], layout: Layout) -> Judged {
-  rule = check.rule
-  if rule.kind == "window" { return judge_window(check, rows, layout) }
-
-  var verdicts = Set<Text>(), unsafe_breaks = Set<Int>()
-  var may_not_pass = Set<Int>(), may_not_fail = Set<Int>()
-  for timeline in timelines(layout, [0, 1, rule.ticks + 2]) {
-    subject = timeline.map(tick => rows[check.subject].values[tick])
-    trigger = timeline.map(tick => rows[check.trigger].values[tick])
-    is_on = timeline.map(tick => check.condition.is_on[tick])
-    verdicts.add(model.verdict_without_breaks(rule, subject, trigger, is_on))
-    for moment, tick in timeline {
-      edge = has_edge(trigger, rule.edge, moment)
-      if edge is :no or counts(is_on, moment) is :no { continue }
-      holds = holds_at(rule, subject, moment)
-      if timeline[moment - 1] == tick {
-        if holds is not :yes { unsafe_breaks.add(tick + 1) }
-      } else {
-        if holds is not :yes { may_not_pass.add(tick) }
-        if holds is not :no or edge is not :yes or counts(is_on, moment) is not :yes {
-          may_not_fail.add(tick)
-        }
-      }
-    }
-  }
-
-  var marks = List.filled(layout.size, u8(' '))
-  for tick in may_not_pass {
-    marks[tick] = if may_not_fail.has(tick) { '?' } else { '^' }
-  }
-
-  // An edge in a break has no column, so it's marked beside the break, as NOTES.md says.
-  for after in unsafe_breaks {
-    beside = [after - 1, after].filter(tick => 0 < tick < layout.size)
-    if rule.kind != "within" and beside.any(tick => may_not_pass.has(tick)) { continue }
-    for tick in beside {
-      if marks[tick] == ' ' { marks[tick] = '?' }
-    }
-  }
-
-  Judged { verdict: if verdicts.size == 1 { verdicts.keys()[0] } else { "undecided" }, marks }
-}
-
-table word(value: u8) -> Str {
-  '0'  => "low"
-  '1'  => "high"
-  'A'  => "<A>"
-  'B'  => "<値>"
-  else => "unknown"
-}
-
 fn transitions(rows: [Row], layout: Layout) -> Text {
   changing = rows.filter(row => row.values.any(value => value != row.values[0]))
   width = max(changing.map(row => row.name.width).max() else 0, "signal".size)
@@ -333,8 +212,6 @@ fn marked_chart(rows: [Row], layout: Layout, checks: [Check], results: [Judged])
 
   text
 }
-
-fn Row.is_known_around(self, tick: Int) -> Bool { not @values[tick - 1..tick + 1].has('x') }
 
 const hidden_in_break = "may do so again in the break, where it's unknown"
 
