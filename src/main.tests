@@ -3,7 +3,9 @@
 import random
 import server/scenarios { CommandResult, run_command, write_file }
 import ./command/tool { with_tool }
-import ./samples
+import ./model/generator
+import ./model/judging
+import ./model/wording
 
 test "transitions are listed in order of time" with scenarios {
   chart = """
@@ -52,11 +54,12 @@ test "a random file gets the model's whole report and its exit code" with scenar
   var rng = random.new(each(1..=4)), exit_codes = Map<Int, Int>()
   with_tool(() => {
     for _ in 0..1000 {
-      sample = samples.random_sample(edit rng, has_conditions, has_times)
+      sample = generator.random_sample(edit rng, has_conditions, has_times)
+      results = sample.checks.map(check => judging.judge(check, sample.rows, sample.layout))
       found = run_command("", sample.input)
       expect (sample.input, found.stderr) == (sample.input, "")
-      expect found.stdout == sample.report
-      expect found.exit_code == sample.exit_code
+      expect found.stdout == wording.expected_report(sample, results)
+      expect found.exit_code == wording.expected_exit_code(results)
       exit_codes.increment(found.exit_code)
     }
   })

@@ -1,5 +1,5 @@
 import random
-import ./samples { random_spelling }
+import ./model/generator { random_spelling }
 
 fn complaint(text: Str) -> Text {
   _ = parse(text) catch mistake { return mistake.message }

@@ -1,7 +1,7 @@
 // Ways of typing a file that mustn't change what it means.
 import random
 import server/scenarios { CommandResult, run_command, write_file }
-import ../samples
+import ../model/generator
 import ./tool { expect_report, with_tool }
 
 // Returns the text with some of its spaces as they may be pasted from a data sheet.
@@ -50,7 +50,7 @@ test "pasted spaces change nothing but the reprinted rows, even in a file that's
   with_tool(() => {
     for _ in 0..1000 {
       // A stray space may make a gap, part two labels or fill a blank line.
-      var symbols = samples.random_sample(edit rng, true, true).input.char_list()
+      var symbols = generator.random_sample(edit rng, true, true).input.char_list()
       for _ in 0..rng.below(3) { symbols.insert(rng.below(symbols.size + 1), ' ') }
       plain = symbols.map(symbol => "{symbol}").join("")
 

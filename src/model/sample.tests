@@ -1,6 +1,9 @@
 // An input file as the model sees it. A row has a letter for each tick: 0, 1, x for unknown, and A
 // or B for data. Nothing in the model calls the program's code.
 
+// `input` is the file as it's typed.
+pub data Sample { input: Text, layout: Layout, rows: List<Row>, checks: List<Check> }
+
 pub type Truth = yes | maybe | no
 
 // `wanted` is a level, or an edge if the kind is "within". A "window" ignores the other fields.

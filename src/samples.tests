@@ -1,402 +1,0 @@
-// Makes up whole input files, in every notation, along with the report that each should get.
-import random
-import ./helpers { pick }
-import ./model/judging { Judged, counts, has_edge, holds_at, judge, window_faults }
-import ./model/sample { Check, Condition, Layout, Name, Row, Rule, Truth, word }
-
-pub data Sample { input: Text, report: Text, exit_code: Int }
-
-const names: List<Name> = [
-  Name { text: "A", width: 1 },
-  Name { text: "a", width: 1 },
-  Name { text: "/CS", width: 3 },
-  Name { text: "時計", width: 4 },
-  Name { text: "high", width: 4 },
-  Name { text: "DATA[7]", width: 7 },
-]
-
-fn sometimes(edit rng: random.Rng, text: Str) -> Text {
-  if rng.below(2) == 0 { text } else { "" }
-}
-
-fn random_layout(edit rng: random.Rng) -> Layout {
-  size = 1 + rng.below(24)
-  var break_marks = List.filled(size + 1, 0)
-  for _ in 0..rng.below(4) {
-    // Breaks matter most at the ends, and beside the first tick.
-    anywhere = rng.below(size + 1)
-    break_marks[[0, 1, size, anywhere, anywhere, anywhere][rng.below(6)]] += 1
-  }
-
-  Layout { start: 11 + rng.below(3), size, break_marks }
-}
-
-// Returns what is typed for each tick of one value. A wide letter leaves the next tick empty.
-fn random_symbols(edit rng: random.Rng, value: u8, width: Int, is_change: Bool) -> List<Text> {
-  if value is '0' | '1' {
-    (level, slope) = if value == '0' { ("_", `\`) } else { ("‾ ¯ -", "/") }
-    var symbols = List.filled_by(width, _ => pick(edit rng, level))
-    if is_change and rng.below(2) == 0 { symbols[0] = slope }
-    return symbols
-  }
-
-  if value == 'x' and (width < 3 or rng.below(2) == 0) {
-    return List.filled_by(width, _ => pick(edit rng, "x X ?"))
-  }
-
-  (open, padding, close) = if rng.below(2) == 0 { ("<", "=", ">") } else { ("[", " ", "]") }
-  var symbols: List<Text> = [open]
-  match value {
-    'A' => symbols.push("A")
-    'B' => symbols.append(["値", ""])
-    else => symbols.push(pick(edit rng, "x X ?"))
-  }
-
-  symbols.grow_to(width - 1, padding)
-  symbols.push(close)
-  symbols
-}
-
-fn random_row(edit rng: random.Rng, name: Name, layout: Layout) -> Row {
-  var values = List<u8>(), symbols = List<Text>()
-  while values.size < layout.size {
-    width = min(1 + rng.below(1 + rng.below(12)), layout.size - values.size)
-    var choices = "0 0 0 1 1 1 x"
-    if width >= 3 { choices += " A" }
-    if width >= 4 and layout.break_marks[values.size + 2] == 0 { choices += " B" }
-    value = pick(edit rng, choices)[0]
-    is_change = values.last() is some(previous) and previous != value
-    symbols.append(random_symbols(edit rng, value, width, is_change))
-    values.grow_by(width, value)
-  }
-
-  indent = sometimes(edit rng, "  ")
-  colon = sometimes(edit rng, ":")
-  var line = indent + name.text + colon
-  line += " ".repeat(layout.start - indent.size - name.width - colon.size)
-  for tick, count in layout.break_marks {
-    for _ in 0..count { line += pick(edit rng, "~ ≈") }
-    if tick < layout.size { line += symbols[tick] }
-  }
-
-  Row { name, values, line: line + sometimes(edit rng, "  # _‾ ^ ?") }
-}
-
-fn random_condition(edit rng: random.Rng, rows: [Row], size: Int) -> Condition {
-  terms = List.filled_by(size, _ => (rows[rng.below(rows.size)], pick(edit rng, "0 1")[0]))
-  is_on = List.filled_by(rows[0].values.size, tick => {
-    pairs = terms.map(((row, level)) => (row.values[tick], level))
-    if pairs.any(pair => pair is ('0', '1') | ('1', '0')) { return Truth.no }
-    if pairs.all(pair => pair.0 == pair.1) { Truth.yes } else { Truth.maybe }
-  })
-
-  text = terms.map(((row, level)) => "{row.name.text} {word(level)}").join(" and ")
-  Condition { text: if size == 0 { "" } else { " while {text}" }, is_on }
-}
-
-const units: List<(Text, Int)> = [
-  ("ps", 1),
-  ("ns", 1000),
-  ("us", 1_000_000),
-  ("\u{b5}s", 1_000_000),
-  ("\u{3bc}s", 1_000_000),
-  ("ms", 1_000_000_000),
-  ("s", 1_000_000_000_000),
-]
-
-// Returns one of the ways to write this many picoseconds, by long division.
-pub fn random_spelling(edit rng: random.Rng, picoseconds: Int) -> Text {
-  (unit, size) = units[rng.below(units.size)]
-  var fraction = "", rest = picoseconds % size
-  while rest > 0 {
-    fraction += "{rest * 10 / size}"
-    rest = rest * 10 % size
-  }
-
-  paddings = [0, 0, 1, 25]
-  whole = "0".repeat(paddings[rng.below(4)]) + "{picoseconds / size}"
-  fraction += "0".repeat(paddings[rng.below(4)])
-  point = if fraction.is_empty() { "" } else { "." }
-  "{whole}{point}{fraction}{" ".repeat(rng.below(2))}{unit}"
-}
-
-// Returns a time that this rule's count of ticks is the answer to: the fewest ticks that last as
-// long, or for `within`, the most that last no longer.
-fn random_time(edit rng: random.Rng, rule: Rule, tick_length: Int) -> Text {
-  slack = [0, min(1, tick_length - 1), rng.below(tick_length), tick_length - 1][rng.below(4)]
-  exact = rule.ticks * tick_length
-  random_spelling(edit rng, if rule.kind == "within" { exact + slack } else { exact - slack })
-}
-
-fn random_check(
-  edit rng: random.Rng,
-  rows: [Row],
-  has_conditions: Bool,
-  tick_length: Int?,
-) -> Check {
-  terms = if has_conditions { [0, 1, 1, 1, 2, 3][rng.below(6)] } else { 0 }
-  condition = random_condition(edit rng, rows, terms)
-  edges = "rises falls changes settles"
-  subject = rng.below(rows.size)
-  trigger = rng.below(rows.size)
-  kind =
-    pick(edit rng, if terms > 0 { "before after within window" } else { "before after within" })
-  wanted = pick(edit rng, if kind == "within" { edges } else { "steady steady high low" })
-  ticks = rng.below([2, 4, 8, 30][rng.below(4)]) + if kind == "within" { 0 } else { 1 }
-  rule = Rule {
-    kind,
-    wanted,
-    ticks,
-    is_own_trigger: subject == trigger,
-    edge: pick(edit rng, edges),
-  }
-
-  if kind == "window" {
-    text = "{rows[subject].name.text} {wanted}{condition.text}"
-    return Check { rule, subject, trigger, condition, text }
-  }
-
-  unit = pick(edit rng, "tick ticks")
-  var interval = "{ticks}{sometimes(edit rng, " {unit}")}", has_time = false
-  if tick_length is some(length) and rng.below(4) > 0 {
-    interval = random_time(edit rng, rule, length)
-    has_time = true
-  }
-
-  demand = if kind == "within" {
-    "{wanted} within {interval} after"
-  } else if kind == "before" and wanted == "steady" and rng.below(2) == 0 {
-    if ticks == 1 and not has_time { "settles before" } else { "settles {interval} before" }
-  } else {
-    "{wanted} {sometimes(edit rng, "for ")}{interval} {kind}"
-  }
-
-  text = "{rows[subject].name.text} {demand} {rows[trigger].name.text} {rule.edge}{condition.text}"
-  Check { rule, subject, trigger, condition, text, has_time }
-}
-
-fn transitions(rows: [Row], layout: Layout) -> Text {
-  changing = rows.filter(row => row.values.any(value => value != row.values[0]))
-  width = max(changing.map(row => row.name.width).max() else 0, "signal".size)
-  var lines = ""
-  for tick, count in layout.break_marks {
-    if count > 0 {
-      lines += "   ~  {" ".repeat(width)}  (a wait of unspecified length)\n"
-    }
-
-    if not (0 < tick < layout.size) { continue }
-    for row in rows {
-      if row.values[tick - 1] == row.values[tick] { continue }
-      lines += "{"{tick}".pad_start(4)}  {row.name.text}{" ".repeat(width - row.name.width)}  "
-      lines += "{word(row.values[tick - 1])} -> {word(row.values[tick])}\n"
-    }
-  }
-
-  if lines.is_empty() { return "No signal changes.\n" }
-  "tick  {"signal".pad_end(width)}  change\n{lines}"
-}
-
-fn marked_chart(rows: [Row], layout: Layout, checks: [Check], results: [Judged]) -> Text {
-  var text = ""
-  for tick in 0..layout.size by 5 { text = text.pad_end(layout.column(tick)) + "{tick}" }
-  text += "\n"
-  for position, row in rows {
-    text += "{row.line}\n"
-    for index, result in results {
-      if checks[index].subject != position or result.marks.all(mark => mark == ' ') { continue }
-      var line = List.filled(layout.column(layout.size), u8(' '))
-      for tick, mark in result.marks { line[layout.column(tick)] = mark }
-      text += "{line.utf8_lossy()}  R{index + 1}\n"
-    }
-  }
-
-  text
-}
-
-const hidden_in_break = "may do so again in the break, where it's unknown"
-
-fn counted(ticks: Int) -> Text {
-  if ticks == 1 { "1 tick" } else { "{ticks} ticks" }
-}
-
-// Words the reason for a mark at a certain edge, by walking along the value to its end.
-fn why_not_kept(rule: Rule, subject: Row, layout: Layout, edge: Int) -> Text {
-  name = subject.name.text
-  is_before = rule.kind == "before"
-  at = if is_before == rule.is_own_trigger { edge - 1 } else { edge }
-  value = subject.values[at]
-  if value == 'x' or (rule.wanted != "steady" and rule.wanted != word(value)) {
-    return "{name} is {word(value)} {if rule.is_own_trigger { rule.kind } else { "at" }} that edge"
-  }
-
-  var start = at, end = at
-  while subject.values.get(start - 1) == value { start -= 1 }
-  while subject.values.get(end) == value { end += 1 }
-
-  (first, last) = if is_before { (start, edge) } else { (edge, end) }
-  length = counted(last - first)
-  if last - first >= rule.ticks { return hidden_in_break }
-  if layout.has_break(first, last) { return "the interval is {length} plus an unspecified wait" }
-  if first == 0 or last == layout.size { return "the chart shows only {length} {rule.kind} that" }
-  if first == last { return "{name} changes on the same tick" }
-  "{name} changes only {length} {rule.kind}"
-}
-
-// Does the same for a `within` rule, by trying every limit that the chart has room for.
-fn why_not_answered(rule: Rule, subject: Row, layout: Layout, edge: Int) -> Text {
-  name = subject.name.text
-  verb = rule.wanted.trim_suffix("s")
-  room = layout.size - 1 - edge
-  by_limit =
-    List.filled_by(room + 1, ticks => holds_at(Rule { ..rule, ticks }, subject.values, edge))
-  if by_limit.find(:yes) is some(delay) and delay <= rule.ticks {
-    if not layout.has_break(edge, edge + delay) { return hidden_in_break }
-    return "the interval is {counted(delay)} plus an unspecified wait"
-  }
-
-  match by_limit.find_where(truth => truth is not :no) {
-    some(delay) if delay <= rule.ticks and subject.is_known_around(edge + delay) =>
-      "{name} shows data where it would have to {verb}"
-    some(delay) if delay <= rule.ticks => "{name} is unknown where it would have to {verb}"
-    some(delay) => "{name} doesn't {verb} before tick {edge + delay}"
-    none if room < rule.ticks => "the chart shows only {counted(room)} after that"
-    none => "{name} doesn't {verb} in the rest of the chart"
-  }
-}
-
-fn window_reasons(check: Check, subject: Row) -> Text {
-  condition = check.condition
-  var text = "", first = 0
-  if not condition.is_on.has(:yes) {
-    text += "  ? the chart never shows {condition.text.trim_prefix(" while ")}\n"
-  }
-
-  faults = window_faults(check.rule.wanted, subject.values, condition.is_on)
-  for tick, fault in faults {
-    if faults.get(tick + 1) == fault { continue }
-    place = if first == tick { "tick {tick}" } else { "ticks {first}-{tick}" }
-    if fault.0 != ' ' {
-      text += "  {Char(fault.0)} {place}: {subject.name.text} {fault.1}{condition.text}\n"
-    }
-
-    first = tick + 1
-  }
-
-  text
-}
-
-// A run of marks at edges that an unknown stretch may hide gets one line.
-fn reasons(check: Check, rows: [Row], layout: Layout, marks: [u8]) -> Text {
-  rule = check.rule
-  if rule.kind == "window" { return window_reasons(check, rows[check.subject]) }
-
-  trigger = rows[check.trigger]
-  name = trigger.name.text
-  verb = rule.edge.trim_suffix("s")
-  edges = List.filled_by(marks.size, tick => has_edge(trigger.values, rule.edge, tick))
-  is_hidden =
-    List.filled_by(marks.size, at => edges[at] is :maybe and not trigger.is_known_around(at))
-  condition = check.condition
-  is_sure =
-    List.filled_by(marks.size, at => edges[at] is :yes and counts(condition.is_on, at) is :yes)
-  var text = "", tick = 0
-  if not is_sure.has(true) {
-    text += "  ? the chart never shows {name} {verb}{condition.text}\n"
-  }
-
-  while tick < marks.size {
-    first = tick
-    tick += 1
-    if marks[first] == ' ' { continue }
-    while tick < marks.size and marks[tick] == '?' and not is_hidden[first..tick + 1].has(false) {
-      tick += 1
-    }
-
-    place = if tick == first + 1 { "tick {first}" } else { "ticks {first}-{tick - 1}" }
-    reason = if is_hidden[first] {
-      "may {verb} in an unknown stretch, and that wouldn't pass"
-    } else if edges[first] is :maybe {
-      "may {verb} where data begins or ends, and that wouldn't pass"
-    } else {
-      why = if rule.kind == "within" {
-        why_not_answered(rule, rows[check.subject], layout, first)
-      } else {
-        why_not_kept(rule, rows[check.subject], layout, first)
-      }
-
-      perhaps = if is_sure[first] or why == hidden_in_break {
-        ""
-      } else {
-        ", perhaps{condition.text}"
-      }
-
-      "{rule.edge}{perhaps}, and {why}"
-    }
-
-    text += "  {Char(marks[first])} {place}: {name} {reason}\n"
-  }
-
-  text
-}
-
-fn verdicts(rows: [Row], layout: Layout, checks: [Check], results: [Judged]) -> Text {
-  if checks.is_empty() { return "There are no requirements to check.\n" }
-
-  var text = ""
-  for index, check in checks {
-    count = if check.has_time { " ({counted(check.rule.ticks)})" } else { "" }
-    text += "R{index + 1} {results[index].verdict}: {check.text}{count}\n"
-    text += reasons(check, rows, layout, results[index].marks)
-  }
-
-  totals = ["passed", "undecided", "violated"].map(verdict => {
-    "{results.count(result => result.verdict == verdict)} {verdict}"
-  })
-
-  "{text}\n{totals.join(", ")}\n"
-}
-
-// Requirements, the tick line, comments and blank lines may stand anywhere among the rows.
-fn typed(edit rng: random.Rng, rows: [Row], checks: [Check], tick_length: Int?) -> Text {
-  var lines = rows.map(row => row.line + sometimes(edit rng, "  ")), earliest = 0
-  for check in checks {
-    earliest += rng.below(lines.size + 1 - earliest)
-    lines.insert(earliest, "require {check.text}{sometimes(edit rng, " # why")}")
-    earliest += 1
-  }
-
-  if tick_length is some(length) {
-    line = "tick {random_spelling(edit rng, length)}{sometimes(edit rng, " # 1 ns")}"
-    lines.insert(rng.below(lines.size + 1), line)
-  }
-
-  for _ in 0..rng.below(3) {
-    lines.insert(rng.below(lines.size + 1), sometimes(edit rng, " # X _‾"))
-  }
-
-  line_end = sometimes(edit rng, "\r") + "\n"
-  lines.join(line_end) + sometimes(edit rng, line_end)
-}
-
-pub fn random_sample(edit rng: random.Rng, has_conditions: Bool, has_times: Bool) -> Sample {
-  tick_length: Int? = if has_times { (1 + rng.below(30)) * 10.pow(rng.below(13)) } else { none }
-  layout = random_layout(edit rng)
-  var shuffled = copy names
-  rng.shuffle(edit shuffled)
-  rows = shuffled[..1 + rng.below(4)].map(name => random_row(edit rng, name, layout))
-  checks = List.filled_by(
-    rng.below([2, 5, 12][rng.below(3)]),
-    _ => random_check(edit rng, rows, has_conditions, tick_length),
-  )
-  results = checks.map(check => judge(check, rows, layout))
-
-  parts = [
-    transitions(rows, layout),
-    marked_chart(rows, layout, checks, results),
-    verdicts(rows, layout, checks, results),
-  ]
-
-  found = results.map(result => result.verdict)
-  exit_code = if found.has("violated") { 1 } else if found.has("undecided") { 3 } else { 0 }
-  Sample { input: typed(edit rng, rows, checks, tick_length), report: parts.join("\n"), exit_code }
-}
