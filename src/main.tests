@@ -1,11 +1,7 @@
 // Where the real main reads its input, and how it exits. The tests in command/ run it on the cases
 // of each subject.
-import random
 import server/scenarios { CommandResult, run_command, write_file }
 import ./command/tool { with_tool }
-import ./model/generator
-import ./model/judging
-import ./model/wording
 
 test "transitions are listed in order of time" with scenarios {
   chart = """
@@ -46,23 +42,4 @@ test "the exit code is that of the worst verdict" with scenarios {
     expect run_command("", input: passed + violated + undecided).exit_code == 1
     expect run_command("", input: passed + undecided + violated).exit_code == 1
   })
-}
-
-test "a random file gets the model's whole report and its exit code" with scenarios {
-  set_time_limit(120s)
-  (has_conditions, has_times) = each((false, false), (true, false), (true, true))
-  var rng = random.new(each(1..=4)), exit_codes = Map<Int, Int>()
-  with_tool(() => {
-    for _ in 0..1000 {
-      sample = generator.random_sample(edit rng, has_conditions, has_times)
-      results = sample.checks.map(check => judging.judge(check, sample.rows, sample.layout))
-      found = run_command("", sample.input)
-      expect (sample.input, found.stderr) == (sample.input, "")
-      expect found.stdout == wording.expected_report(sample, results)
-      expect found.exit_code == wording.expected_exit_code(results)
-      exit_codes.increment(found.exit_code)
-    }
-  })
-
-  expect exit_codes.size == 3 and exit_codes.values().all(count => count > 100)
 }

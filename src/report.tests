@@ -1,5 +1,5 @@
 import ./helpers { checked }
-import ./model
+import ./model/generator
 
 fn why(first_row: Str, second_row: Str, rule: Str) -> Text {
   reasons_for("A {first_row}\nB {second_row}\nrequire {rule}")
@@ -88,7 +88,7 @@ test "a break in an unknown stretch adds no mark to a pulse that is wide enough"
 
 test "a signal settles after its own changes as it does after those of an identical row" {
   ticks = each(0..=3)
-  for letters in model.short_rows(5) {
+  for letters in generator.short_rows(5) {
     row = letters.replace("0", "_").replace("1", "<A>")
     own = why(row, row, "A settles within {ticks} after A changes")
     twin = why(row, row, "A settles within {ticks} after B changes")

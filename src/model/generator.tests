@@ -206,3 +206,69 @@ pub fn random_sample(edit rng: random.Rng, has_conditions: Bool, has_times: Bool
   )
   Sample { input: typed(edit rng, rows, checks, tick_length), layout, rows, checks }
 }
+
+pub const max_small_ticks = 3
+
+fn random_small_rule(edit rng: random.Rng) -> Rule {
+  edges = "rises falls changes settles"
+  kind = pick(edit rng, "before after within")
+  wanted = pick(edit rng, if kind == "within" { edges } else { "steady steady high low" })
+  ticks = if kind == "within" {
+    rng.below(max_small_ticks + 1)
+  } else {
+    1 + rng.below(max_small_ticks)
+  }
+
+  Rule { kind, wanted, ticks, is_own_trigger: rng.below(8) == 0, edge: pick(edit rng, edges) }
+}
+
+// Asks that the first row, A, keep the rule at the second row's edges or at its own.
+fn plain_sample(layout: Layout, rows: [Row], rule: Rule) -> Sample {
+  trigger = if rule.is_own_trigger { 0 } else { 1 }
+  interval = if rule.kind == "within" {
+    "within {rule.ticks} after"
+  } else {
+    "{rule.ticks} {rule.kind}"
+  }
+
+  text = "A {rule.wanted} {interval} {rows[trigger].name.text} {rule.edge}"
+  condition = Condition { text: "", is_on: List.filled(layout.size, Truth.yes) }
+  Sample {
+    input: "{rows.map(row => row.line).join("\n")}\nrequire {text}",
+    layout,
+    rows,
+    checks: [Check { rule, subject: 0, trigger, condition, text }],
+  }
+}
+
+// Has two short rows, at most two break marks, and one requirement with a short interval.
+pub fn random_small_sample(edit rng: random.Rng) -> Sample {
+  size = 1 + rng.below(12)
+  var break_marks = List.filled(size + 1, 0)
+  for _ in 0..rng.below(3) { break_marks[rng.below(size + 1)] += 1 }
+
+  layout = Layout { start: 5, size, break_marks }
+  rows = ["A", "B"].map(text => random_row(edit rng, Name { text, width: 1 }, layout))
+  plain_sample(layout, rows, random_small_rule(edit rng))
+}
+
+// `columns` has the model's letter for each tick, and ~ for each break mark.
+pub fn one_row_sample(columns: Str, rule: Rule) -> Sample {
+  values = columns.replace("~", "").into_bytes()
+  var break_marks = List.filled(values.size + 1, 0), tick = 0
+  for column in columns.bytes {
+    if column == '~' { break_marks[tick] += 1 } else { tick += 1 }
+  }
+
+  line = "A {columns.replace("0", "_").replace("1", "‾")}"
+  row = Row { name: Name { text: "A", width: 1 }, values, line }
+  plain_sample(Layout { start: 2, size: values.size, break_marks }, [row], rule)
+}
+
+// Returns every row of up to `columns` columns, apart from those with data or neighboring breaks.
+pub fn short_rows(columns: Size) -> List<Text> {
+  if columns == 1 { return ["0", "1", "x"] }
+
+  longer = short_rows(columns - 1).flat_map(row => ["0", "1", "x", "~"].map(last => row + last))
+  short_rows(1) + longer.filter(row => not row.contains("~~"))
+}

@@ -1,6 +1,6 @@
 // The model's verdicts and marks. It gives the breaks real lengths, in every combination, and then
 // looks at each tick.
-import ./sample { Check, Layout, Row, Rule, Truth, word }
+import ./sample { Check, Layout, Row, Rule, Sample, Truth, word }
 
 pub fn has_edge(row: [u8], edge: Str, tick: Int) -> Truth {
   if tick == 0 { return :no }
@@ -58,7 +58,7 @@ pub fn counts(is_on: [Truth], tick: Int) -> Truth {
   }
 }
 
-pub fn verdict_without_breaks(rule: Rule, subject: [u8], trigger: [u8], is_on: [Truth]) -> Text {
+fn verdict_without_breaks(rule: Rule, subject: [u8], trigger: [u8], is_on: [Truth]) -> Text {
   var has_any_edge = false, has_doubt = false
   for tick in 0..trigger.size {
     edge = has_edge(trigger, rule.edge, tick)
@@ -73,13 +73,18 @@ pub fn verdict_without_breaks(rule: Rule, subject: [u8], trigger: [u8], is_on: [
   if has_any_edge and not has_doubt { "passed" } else { "undecided" }
 }
 
-// Returns every way to give each break one of these lengths, as the tick that each moment shows.
+// Returns every way to give each break mark one of these lengths, as the tick that each moment
+// shows. A break before the first tick shows that tick.
 fn timelines(layout: Layout, lengths: [Int]) -> List<List<Int>> {
   var all: List<List<Int>> = [[]]
-  if layout.break_marks[0] > 0 { all = lengths.map(wait => List.filled(wait, 0)) }
-  for tick in 0..layout.size {
-    waits: List<Int> = if layout.break_marks[tick + 1] > 0 { copy lengths } else { [0] }
-    all = all.flat_map(earlier => waits.map(wait => earlier + List.filled(1 + wait, tick)))
+  for tick, marks in layout.break_marks {
+    for _ in 0..marks {
+      all = all.flat_map(start => lengths.map(wait => start + List.filled(wait, max(tick - 1, 0))))
+    }
+
+    if tick < layout.size {
+      for edit timeline in all { timeline.push(tick) }
+    }
   }
 
   all
@@ -102,9 +107,9 @@ pub fn window_faults(wanted: Str, values: [u8], is_on: [Truth]) -> List<(u8, Tex
   })
 }
 
-fn judge_window(check: Check, rows: [Row], layout: Layout) -> Judged {
+fn judge_window(check: Check, rows: [Row], layout: Layout, lengths: [Int]) -> Judged {
   values = rows[check.subject].values
-  verdicts = timelines(layout, [0, 1, 2]).map(timeline => {
+  verdicts = timelines(layout, lengths).map(timeline => {
     is_on = timeline.map(tick => check.condition.is_on[tick])
     faults = window_faults(check.rule.wanted, timeline.map(tick => values[tick]), is_on)
     if faults.any(fault => fault.0 == '^') { return "violated" }
@@ -117,13 +122,11 @@ fn judge_window(check: Check, rows: [Row], layout: Layout) -> Judged {
   }
 }
 
-pub fn judge(check: Check, rows: [Row], layout: Layout) -> Judged {
+fn judge_edges(check: Check, rows: [Row], layout: Layout, lengths: [Int]) -> Judged {
   rule = check.rule
-  if rule.kind == "window" { return judge_window(check, rows, layout) }
-
   var verdicts = Set<Text>(), unsafe_breaks = Set<Int>()
   var may_not_pass = Set<Int>(), may_not_fail = Set<Int>()
-  for timeline in timelines(layout, [0, 1, rule.ticks + 2]) {
+  for timeline in timelines(layout, lengths) {
     subject = timeline.map(tick => rows[check.subject].values[tick])
     trigger = timeline.map(tick => rows[check.trigger].values[tick])
     is_on = timeline.map(tick => check.condition.is_on[tick])
@@ -158,4 +161,15 @@ pub fn judge(check: Check, rows: [Row], layout: Layout) -> Judged {
   }
 
   Judged { verdict: if verdicts.size == 1 { verdicts.keys()[0] } else { "undecided" }, marks }
+}
+
+// Judges each of the sample's checks, trying these lengths for each break.
+pub fn judge(sample: Sample, lengths_for: fn(Rule) -> List<Int>) -> List<Judged> {
+  sample.checks.map(check => {
+    if check.rule.kind == "window" {
+      judge_window(check, sample.rows, sample.layout, lengths_for(check.rule))
+    } else {
+      judge_edges(check, sample.rows, sample.layout, lengths_for(check.rule))
+    }
+  })
 }
