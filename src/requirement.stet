@@ -5,6 +5,7 @@ import ./edge { Edge }
 import ./mistake { Mistake }
 import ./times { TickLength, Time }
 import ./timing { Level }
+import ./words { Words, after_keyword }
 
 pub type Requirement = at_edges(EdgeRule) | window(WindowRule)
 
@@ -80,18 +81,23 @@ pub fn is_requirement(line: Str) -> Bool { line.words().first() == "require" }
 pub fn parse(line: Str, chart: Chart, tick_length: TickLength?) -> Requirement {
   require is_requirement(line)
 
-  all = line.words().list()
-  var words = Words { rest: all[1..all.find_where(word => word.starts_with("#")) else all.size] }
+  all = after_keyword(line)
+  var words = Words { rest: all }
   var text = words.rest.join(" ")
-  subject = words.read_signal(chart)
-  if words.accept_window() is some(level) {
-    return :window(WindowRule { text, subject, level, condition: words.read_condition(chart) })
+  subject = read_signal(edit words, chart)
+  if accept_window(edit words) is some(level) {
+    return :window(WindowRule {
+      text,
+      subject,
+      level,
+      condition: read_condition(edit words, chart),
+    })
   }
 
-  (demand, interval) = words.read_demand()
-  trigger = words.read_signal(chart)
+  (demand, interval) = read_demand(edit words)
+  trigger = read_signal(edit words, chart)
   edge = words.read("rises, falls, changes or settles", word => Edge.from_name(word))
-  condition = if words.accept("while") { words.read_condition(chart) } else { Condition {} }
+  condition = if words.accept("while") { read_condition(edit words, chart) } else { Condition {} }
   if not words.rest.is_empty() { fail words.expected("the end of the line") }
 
   ticks = match interval {
@@ -111,62 +117,37 @@ const no_tick_line = "a time needs a line that gives a tick's length, such as 't
 // An interval as it was typed.
 type Interval = ticks(Size) | time(Time)
 
-type Words { rest: [Str] }
-
-fn Words.expected(self, what: Str) -> Mistake {
-  found = if @rest.first() is some(word) { "found '{word}'" } else { "the line ends" }
-  Mistake { message: "expected {what}, but {found}" }
-}
-
-// Skips the next word if it's this one.
-fn Words.accept(edit self, word: Str) -> Bool {
-  if @rest.first() != word { return false }
-  @rest = @rest[1..]
-  true
-}
-
-fn Words.read_keyword(edit self, word: Str) {
-  if not @accept(word) { fail @expected(word) }
-}
-
-fn Words.read<T>(edit self, what: Str, meaning: fn(Str) -> T?) -> T {
-  word = @rest.first() else fail @expected(what)
-  value = meaning(word) else fail @expected(what)
-  @rest = @rest[1..]
-  value
-}
-
-fn Words.read_signal(edit self, chart: Chart) -> Size {
-  @read("the name of a signal in the chart", word => chart.find(word))
+fn read_signal(edit words: Words, chart: Chart) -> Size {
+  words.read("the name of a signal in the chart", word => chart.find(word))
 }
 
 // Skips the next two words if they're a level and `while`.
-fn Words.accept_window(edit self) -> Level? {
-  [word, "while", ..] = @rest else return none
+fn accept_window(edit words: Words) -> Level? {
+  [word, "while", ..] = words.rest else return none
   level = try Level.from_name(word)
-  @rest = @rest[2..]
+  words.rest = words.rest[2..]
   level
 }
 
 // A condition takes up the rest of the line.
-fn Words.read_condition(edit self, chart: Chart) -> Condition {
+fn read_condition(edit words: Words, chart: Chart) -> Condition {
   var terms = List<Term>()
   loop {
-    signal = @read_signal(chart)
-    is_high = @accept("high")
-    if not is_high and not @accept("low") { fail @expected("high or low") }
+    signal = read_signal(edit words, chart)
+    is_high = words.accept("high")
+    if not is_high and not words.accept("low") { fail words.expected("high or low") }
     terms.push(Term { signal, is_high })
-    if @rest.is_empty() { return Condition { terms } }
-    if not @accept("and") { fail @expected("'and' or the end of the line") }
+    if words.rest.is_empty() { return Condition { terms } }
+    if not words.accept("and") { fail words.expected("'and' or the end of the line") }
   }
 }
 
 // Skips the next word or two if they're meant as a time, and fails if that time can't be used.
-fn Words.accept_time(edit self) -> Time? {
-  first = try @rest.first()
+fn accept_time(edit words: Words) -> Time? {
+  first = try words.rest.first()
   if not first.bytes.any(byte => byte.is_digit()) { return none }
 
-  is_unit_apart = match @rest[1..] {
+  is_unit_apart = match words.rest[1..] {
     ["tick" | "ticks" | "before" | "after", ..] | [] => false
     [_, "before" | "after", ..] => true  // This stands where a unit would, so it's an unknown one.
     [next, ..] => times.is_unit(next)
@@ -176,21 +157,21 @@ fn Words.accept_time(edit self) -> Time? {
   if not is_unit_apart and not is_unit_joined { return none }
 
   size = if is_unit_apart { 2 } else { 1 }
-  time = times.parse(@rest[..size].join(" "))
-  @rest = @rest[size..]
+  time = times.parse(words.rest[..size].join(" "))
+  words.rest = words.rest[size..]
   time
 }
 
-fn Words.read_interval(edit self) -> Interval {
-  if @accept_time() is some(time) { return :time(time) }
+fn read_interval(edit words: Words) -> Interval {
+  if accept_time(edit words) is some(time) { return :time(time) }
 
-  ticks = @read("a whole number of ticks", word => Size.of(try word.parse_digits(10)))
-  _ = @accept("ticks") or @accept("tick")
+  ticks = words.read("a whole number of ticks", word => Size.of(try word.parse_digits(10)))
+  _ = words.accept("ticks") or words.accept("tick")
   :ticks(ticks)
 }
 
-fn Words.read_steady_interval(edit self, level: Level) -> Interval {
-  interval = @read_interval()
+fn read_steady_interval(edit words: Words, level: Level) -> Interval {
+  interval = read_interval(edit words)
   if interval is :ticks(0) | :time(0) {
     fail Mistake { message: "a signal has to be {level.name} for at least 1 tick" }
   }
@@ -198,38 +179,38 @@ fn Words.read_steady_interval(edit self, level: Level) -> Interval {
   interval
 }
 
-fn Words.read_demand(edit self) -> (Demand, Interval) {
-  if @rest.get(1) != "within" and @accept("settles") { return @read_settling() }
+fn read_demand(edit words: Words) -> (Demand, Interval) {
+  if words.rest.get(1) != "within" and words.accept("settles") { return read_settling(edit words) }
 
   for answer in Edge.all {
-    if @accept(answer.name) { return @read_response(answer) }
+    if words.accept(answer.name) { return read_response(edit words, answer) }
   }
 
   choices = "steady, high, low, rises, falls, changes or settles"
-  level = @read(choices, word => Level.from_name(word))
-  _ = @accept("for")
-  interval = @read_steady_interval(level)
-  if @accept("before") { return (:setup(level), interval) }
-  if @accept("after") { return (:hold(level), interval) }
-  fail @expected("before or after")
+  level = words.read(choices, word => Level.from_name(word))
+  _ = words.accept("for")
+  interval = read_steady_interval(edit words, level)
+  if words.accept("before") { return (:setup(level), interval) }
+  if words.accept("after") { return (:hold(level), interval) }
+  fail words.expected("before or after")
 }
 
 // "settles 2 ticks before" is another way to ask for a setup time, which is 1 tick if it's left
 // out.
-fn Words.read_settling(edit self) -> (Demand, Interval) {
-  interval = if @rest.first() == "before" {
+fn read_settling(edit words: Words) -> (Demand, Interval) {
+  interval = if words.rest.first() == "before" {
     Interval.ticks(1)
   } else {
-    @read_steady_interval(:steady)
+    read_steady_interval(edit words, :steady)
   }
 
-  @read_keyword("before")
+  words.read_keyword("before")
   (:setup(:steady), interval)
 }
 
-fn Words.read_response(edit self, answer: Edge) -> (Demand, Interval) {
-  @read_keyword("within")
-  interval = @read_interval()
-  @read_keyword("after")
+fn read_response(edit words: Words, answer: Edge) -> (Demand, Interval) {
+  words.read_keyword("within")
+  interval = read_interval(edit words)
+  words.read_keyword("after")
   (:response(answer), interval)
 }

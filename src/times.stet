@@ -1,5 +1,6 @@
 // Reads a time, such as `30 ns` or `0.05us`, exactly, and the line that gives a tick's length.
 import ./mistake { Mistake }
+import ./words
 
 const max_time = 1_000_000_000_000_000  // This is 1000 s.
 
@@ -48,8 +49,7 @@ pub fn is_tick_line(line: Str) -> Bool {
 pub fn parse_tick_line(line: Str) -> TickLength {
   require is_tick_line(line)
 
-  words = line.words().list()
-  time = parse(words[1..words.find_where(word => word.starts_with("#")) else words.size].join(" "))
+  time = parse(words.after_keyword(line).join(" "))
   TickLength.of(time) else fail Mistake { message: "a tick has to be longer than zero" }
 }
 
