@@ -4,6 +4,7 @@ import ./chart { Chart }
 import ./mistake { Mistake }
 import ./requirement { Requirement }
 import ./row
+import ./sentence
 import ./times { TickLength }
 
 pub data Document { chart: Chart, requirements: List<Requirement> }
@@ -15,7 +16,7 @@ pub fn parse(text: Str) -> Document {
   // Requirements are read last, so that one may stand above its signals and the tick line.
   var drawn: Chart? = none, tick_length: TickLength? = none
   for_each_line(text, (line, typed) => {
-    if requirement.is_requirement(line) { return }
+    if sentence.is_requirement(line) { return }
     check_printable(line)
     if not times.is_tick_line(line) { return add_row(edit drawn, line, typed) }
     if tick_length is not none { fail Mistake { message: "there's already a tick line" } }
@@ -25,9 +26,9 @@ pub fn parse(text: Str) -> Document {
   chart = take drawn else fail Problem.no_rows
   var requirements = List<Requirement>()
   for_each_line(text, (line, _) => {
-    if not requirement.is_requirement(line) { return }
+    if not sentence.is_requirement(line) { return }
     check_printable(line)
-    requirements.push(requirement.parse(line, chart, tick_length))
+    requirements.push(sentence.parse(line, chart, tick_length))
   })
 
   Document { chart, requirements }
