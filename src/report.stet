@@ -20,7 +20,7 @@ fn verdicts(document: Document, assessments: [Assessment]) -> Text {
   var text = ""
   for index, requirement in document.requirements {
     assessment = assessments[index]
-    text += "R{index + 1} {assessment.verdict().name}: {requirement.text()}\n"
+    text += "R{index + 1} {assessment.verdict().name}: {restate(requirement)}\n"
     for reason in reasons(requirement, assessment, document.chart) { text += "  {reason}\n" }
   }
 
@@ -29,6 +29,17 @@ fn verdicts(document: Document, assessments: [Assessment]) -> Text {
   })
 
   text + "\n{totals.join(", ")}\n"
+}
+
+// Gives a requirement in its author's words, and then the count that any time was rounded to.
+fn restate(requirement: Requirement) -> Text {
+  match requirement {
+    // Thousands have no comma here, as in "(1500 ticks)", though they do in a reason.
+    :at_edges(rule) if rule.is_from_time =>
+      "{rule.text} ({rule.ticks.with_noun("tick").replace(",", "")})"
+    :at_edges(rule) => rule.text
+    :window(rule) => rule.text
+  }
 }
 
 // Says why a requirement didn't pass, in a line for each place.

@@ -14,6 +14,17 @@ fn reasons_for(input: Str) -> Text {
   reasons(found.document.requirements[0], found.assessments[0], found.document.chart).join("\n")
 }
 
+fn restated(text: Str) -> Text {
+  restate(checked("tick 10 ns\nA _\nB _\ns _\nrequire {text}").document.requirements[0])
+}
+
+test "a time is kept as it was typed, and its count comes after any condition" {
+  expect restated("A low 030.0ns after B rises while s low # why")
+    == "A low 030.0ns after B rises while s low (3 ticks)"
+  expect restated("A low 1 \t ns after B rises") == "A low 1 ns after B rises (1 tick)"
+  expect restated("A low 12 us after B rises") == "A low 12 us after B rises (1200 ticks)"
+}
+
 test "a violation says what was measured" {
   expect why("_‾‾‾", "__‾‾", "A steady 2 before B rises")
     == "^ tick 2: B rises, and A changes only 1 tick before"

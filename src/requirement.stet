@@ -6,13 +6,6 @@ import ./timing { Level }
 
 pub type Requirement = at_edges(EdgeRule) | window(WindowRule)
 
-pub fn Requirement.text(self) -> Str {
-  match self {
-    :at_edges(rule) => rule.text
-    :window(rule) => rule.text
-  }
-}
-
 pub fn Requirement.subject(self) -> Size {
   match self {
     :at_edges(rule) => rule.subject
@@ -26,13 +19,13 @@ pub data WindowRule { text: Text, subject: Size, level: Level, condition: Condit
 // What the subject has to do about each of the trigger's edges.
 pub type Demand = setup(Level) | hold(Level) | response(Edge)
 
-// `subject` and `trigger` are positions in the chart's signals. If the requirement gives a time,
-// `text` ends with the count of ticks that it's rounded to.
+// `subject` and `trigger` are positions in the chart's signals.
 pub data EdgeRule {
   text: Text,
   subject: Size,
   demand: Demand,
   ticks: Size,
+  is_from_time: Bool = false,  // `ticks` is a time that was rounded
   trigger: Size,
   edge: Edge,
   condition: Condition = Condition {},

@@ -16,7 +16,7 @@ pub fn parse(line: Str, chart: Chart, tick_length: TickLength?) -> Requirement {
 
   all = after_keyword(line)
   var words = Words { rest: all }
-  var text = words.rest.join(" ")
+  text = words.rest.join(" ")
   subject = read_signal(edit words, chart)
   if accept_window(edit words) is some(level) {
     return :window(WindowRule {
@@ -39,11 +39,8 @@ pub fn parse(line: Str, chart: Chart, tick_length: TickLength?) -> Requirement {
       rounding.ticks_for(demand, time, tick_length else fail Mistake { message: no_tick_line })
   }
 
-  if interval is :time(_) {
-    text += if ticks == 1 { " (1 tick)" } else { " ({ticks} ticks)" }
-  }
-
-  :at_edges(EdgeRule { text, subject, demand, ticks, trigger, edge, condition })
+  is_from_time = interval is :time(_)
+  :at_edges(EdgeRule { text, subject, demand, ticks, is_from_time, trigger, edge, condition })
 }
 
 const no_tick_line = "a time needs a line that gives a tick's length, such as 'tick 10 ns'"

@@ -101,13 +101,6 @@ test "a time is rounded up if a value has to be kept, and down if it limits an a
   expect parsed("A {each(Edge.all).name} within {time} after B rises").ticks == down
 }
 
-test "a time is kept as it was typed, and its count comes after any condition" {
-  expect parsed("A low 030.0ns after B rises while s low # why").text
-    == "A low 030.0ns after B rises while s low (3 ticks)"
-  expect parsed("A low 1 \t ns after B rises").text == "A low 1 ns after B rises (1 tick)"
-  expect parsed("A low 12 us after B rises").text == "A low 12 us after B rises (1200 ticks)"
-}
-
 test "a time of zero is refused just where a count of 0 is" {
   zero = each("0 ns", "0.00s")
   expect complaint("A {each("steady {zero} after", "settles {zero} before")} B rises")
@@ -124,7 +117,8 @@ test "a time that can't be read is quoted whole" {
 }
 
 test "a signal that is named like a unit isn't taken for one" {
-  expect parsed("s low 2 before s rises").text == "s low 2 before s rises"
+  expect parsed("s low 2 before s rises")
+    is EdgeRule { text: "s low 2 before s rises", ticks: 2, is_from_time: false, .. }
   expect parsed("s low 2 s before s rises").ticks == 200_000_000
   expect complaint("A low before s rises") == "expected a whole number of ticks, but found 'before'"
 }
