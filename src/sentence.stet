@@ -7,7 +7,7 @@ import ./requirement { Demand, EdgeRule, Requirement, WindowRule }
 import ./rounding
 import ./times { TickLength, Time }
 import ./timing { Level }
-import ./words { Words, after_keyword }
+import ./words { Words, after_keyword, wrong_word }
 
 pub fn is_requirement(line: Str) -> Bool { line.words().first() == "require" }
 
@@ -27,26 +27,26 @@ pub fn parse(line: Str, chart: Chart, tick_length: TickLength?) -> Requirement {
     })
   }
 
-  (demand, interval) = read_demand(edit words)
+  (demand, figure) = read_demand(edit words)
   trigger = read_signal(edit words, chart)
   edge = words.read("rises, falls, changes or settles", word => Edge.from_name(word))
   condition = if words.accept("while") { read_condition(edit words, chart) } else { Condition {} }
   if not words.rest.is_empty() { fail words.expected("the end of the line") }
 
-  ticks = match interval {
+  ticks = match figure {
     :ticks(count) => count
     :time(time) =>
       rounding.ticks_for(demand, time, tick_length else fail Mistake { message: no_tick_line })
   }
 
-  is_from_time = interval is :time(_)
+  is_from_time = figure is :time(_)
   :at_edges(EdgeRule { text, subject, demand, ticks, is_from_time, trigger, edge, condition })
 }
 
 const no_tick_line = "a time needs a line that gives a tick's length, such as 'tick 10 ns'"
 
-// An interval as it was typed.
-type Interval = ticks(Size) | time(Time)
+// How long a requirement says, as it was typed.
+type Figure = ticks(Size) | time(Time)
 
 fn read_signal(edit words: Words, chart: Chart) -> Size {
   words.read("the name of a signal in the chart", word => chart.find(word))
@@ -73,44 +73,48 @@ fn read_condition(edit words: Words, chart: Chart) -> Condition {
   }
 }
 
-// Skips the next word or two if they're meant as a time, and fails if that time can't be used.
-fn accept_time(edit words: Words) -> Time? {
-  first = try words.rest.first()
-  if not first.bytes.any(byte => byte.is_digit()) { return none }
+// A figure that can't be read still has to be taken as a time or a count, to get that complaint. So
+// a number is any word with a digit in it, and its unit needn't be a known one.
+fn read_figure(edit words: Words) -> Figure {
+  what = "a whole number of ticks"
+  number = words.next() else fail words.expected(what)
+  if not number.bytes.any(byte => byte.is_digit()) { fail wrong_word(what, number) }
+  if accept_unit(edit words) is some(unit) { return :time(times.parse("{number} {unit}")) }
+  if has_joined_unit(number) { return :time(times.parse(number)) }
 
-  is_unit_apart = match words.rest[1..] {
-    ["tick" | "ticks" | "before" | "after", ..] | [] => false
-    [_, "before" | "after", ..] => true  // This stands where a unit would, so it's an unknown one.
-    [next, ..] => times.is_unit(next)
-  }
-
-  is_unit_joined = first[first.size - 1].is_letter() and not first.contains("tick")
-  if not is_unit_apart and not is_unit_joined { return none }
-
-  size = if is_unit_apart { 2 } else { 1 }
-  time = times.parse(words.rest[..size].join(" "))
-  words.rest = words.rest[size..]
-  time
-}
-
-fn read_interval(edit words: Words) -> Interval {
-  if accept_time(edit words) is some(time) { return :time(time) }
-
-  ticks = words.read("a whole number of ticks", word => Size.of(try word.parse_digits(10)))
+  ticks = to_count(number) else fail wrong_word(what, number)
   _ = words.accept("ticks") or words.accept("tick")
   :ticks(ticks)
 }
 
-fn read_steady_interval(edit words: Words, level: Level) -> Interval {
-  interval = read_interval(edit words)
-  if interval is :ticks(0) | :time(0) {
+fn to_count(number: Str) -> Size? { Size.of(try number.parse_digits(10)) }
+
+// Skips the word after a number if it's meant as the unit of a time, and returns it.
+fn accept_unit(edit words: Words) -> Str? {
+  is_unit = match words.rest {
+    ["tick" | "ticks" | "before" | "after", ..] | [] => false
+    [_, "before" | "after", ..] => true  // Only a unit can stand here, as in `2 cycles before`.
+    [word, ..] => times.is_unit(word)
+  }
+
+  if is_unit { words.next() } else { none }
+}
+
+// `30ns` and `30NS` are meant as times, but `2ticks` is a count that lacks its space.
+fn has_joined_unit(number: Str) -> Bool {
+  number[number.size - 1].is_letter() and not number.contains("tick")
+}
+
+fn read_steady_figure(edit words: Words, level: Level) -> Figure {
+  figure = read_figure(edit words)
+  if figure is :ticks(0) | :time(0) {
     fail Mistake { message: "a signal has to be {level.name} for at least 1 tick" }
   }
 
-  interval
+  figure
 }
 
-fn read_demand(edit words: Words) -> (Demand, Interval) {
+fn read_demand(edit words: Words) -> (Demand, Figure) {
   if words.rest.get(1) != "within" and words.accept("settles") { return read_settling(edit words) }
 
   for answer in Edge.all {
@@ -120,28 +124,28 @@ fn read_demand(edit words: Words) -> (Demand, Interval) {
   choices = "steady, high, low, rises, falls, changes or settles"
   level = words.read(choices, word => Level.from_name(word))
   _ = words.accept("for")
-  interval = read_steady_interval(edit words, level)
-  if words.accept("before") { return (:setup(level), interval) }
-  if words.accept("after") { return (:hold(level), interval) }
+  figure = read_steady_figure(edit words, level)
+  if words.accept("before") { return (:setup(level), figure) }
+  if words.accept("after") { return (:hold(level), figure) }
   fail words.expected("before or after")
 }
 
 // "settles 2 ticks before" is another way to ask for a setup time, which is 1 tick if it's left
 // out.
-fn read_settling(edit words: Words) -> (Demand, Interval) {
-  interval = if words.rest.first() == "before" {
-    Interval.ticks(1)
+fn read_settling(edit words: Words) -> (Demand, Figure) {
+  figure = if words.rest.first() == "before" {
+    Figure.ticks(1)
   } else {
-    read_steady_interval(edit words, :steady)
+    read_steady_figure(edit words, :steady)
   }
 
   words.read_keyword("before")
-  (:setup(:steady), interval)
+  (:setup(:steady), figure)
 }
 
-fn read_response(edit words: Words, answer: Edge) -> (Demand, Interval) {
+fn read_response(edit words: Words, answer: Edge) -> (Demand, Figure) {
   words.read_keyword("within")
-  interval = read_interval(edit words)
+  figure = read_figure(edit words)
   words.read_keyword("after")
-  (:response(answer), interval)
+  (:response(answer), figure)
 }

@@ -11,9 +11,19 @@ pub fn after_keyword(line: Str) -> List<Str> {
 
 pub data Words { rest: [Str] }
 
+pub fn wrong_word(expected: Str, found: Str) -> Mistake {
+  Mistake { message: "expected {expected}, but found '{found}'" }
+}
+
 pub fn Words.expected(self, what: Str) -> Mistake {
-  found = if @rest.first() is some(word) { "found '{word}'" } else { "the line ends" }
-  Mistake { message: "expected {what}, but {found}" }
+  if @rest.first() is some(word) { return wrong_word(what, word) }
+  Mistake { message: "expected {what}, but the line ends" }
+}
+
+pub fn Words.next(edit self) -> Str? {
+  word = try @rest.first()
+  @rest = @rest[1..]
+  word
 }
 
 // Skips the next word if it's this one.
@@ -28,8 +38,6 @@ pub fn Words.read_keyword(edit self, word: Str) {
 }
 
 pub fn Words.read<T>(edit self, what: Str, meaning: fn(Str) -> T?) -> T {
-  word = @rest.first() else fail @expected(what)
-  value = meaning(word) else fail @expected(what)
-  @rest = @rest[1..]
-  value
+  word = @next() else fail @expected(what)
+  meaning(word) else fail wrong_word(what, word)
 }
