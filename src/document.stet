@@ -15,7 +15,8 @@ pub type Problem = at_line(Int, Mistake) | no_rows
 pub fn parse(text: Str) -> Document {
   // Requirements are read last, so that one may stand above its signals and the tick line.
   var drawn: Chart? = none, tick_length: TickLength? = none
-  for_each_line(text, (line, typed) => {
+  for_each_line(text, typed => {
+    line = with_plain_spaces(typed)
     if sentence.is_requirement(line) { return }
     check_printable(line)
     if not times.is_tick_line(line) { return add_row(edit drawn, line, typed) }
@@ -25,7 +26,8 @@ pub fn parse(text: Str) -> Document {
 
   chart = take drawn else fail Problem.no_rows
   var requirements = List<Requirement>()
-  for_each_line(text, (line, _) => {
+  for_each_line(text, typed => {
+    line = with_plain_spaces(typed)
     if not sentence.is_requirement(line) { return }
     check_printable(line)
     requirements.push(sentence.parse(line, chart, tick_length))
@@ -34,16 +36,19 @@ pub fn parse(text: Str) -> Document {
   Document { chart, requirements }
 }
 
-// Skips comments and blank lines, and adds the line's number to a mistake. `handle` gets each line
-// with plain spaces, and as it was typed, both without the spaces at its end.
-fn for_each_line(text: Str, handle: fn(Str, Str) fails Mistake) {
+// Hands on each line without the spaces at its end, and adds the line's number to a mistake. Skips
+// comments and blank lines.
+fn for_each_line(text: Str, handle: fn(Str) fails Mistake) {
   for index, typed in text.lines() {
-    line = with_plain_spaces(typed)
-    if line.is_blank() or is_comment(line) { continue }
-    handle(line.trim_end(), trim_typed(typed)) catch mistake {
-      fail Problem.at_line(index + 1, mistake)
-    }
+    if typed.is_blank() or is_comment(typed) { continue }
+    (trimmed, _) = unicode.split_suffix_where(typed, is_space)
+    handle(trimmed) catch mistake { fail Problem.at_line(index + 1, mistake) }
   }
+}
+
+// `Char.is_space` would take in more line endings, which `check_printable` has to see.
+fn is_space(symbol: Char) -> Bool {
+  is_pasted_space(symbol) or (Ascii.of(Int(symbol)) is some(byte) and byte.is_space())
 }
 
 // Text that's copied from a data sheet may have no-break or thin spaces.
@@ -53,19 +58,11 @@ fn with_plain_spaces(line: Str) -> Text {
   if line.bytes.is_ascii() { line } else { unicode.split_where(line, is_pasted_space).join(" ") }
 }
 
-// Drops what `trim_end` would if the line's spaces were plain.
-fn trim_typed(line: Str) -> Str {
-  (kept, _) = unicode.split_suffix_where(line, symbol => {
-    symbol is ' ' | '\t' | '\r' | '\u{c}' or is_pasted_space(symbol)
-  })
-
-  kept
-}
-
 // An editor may show what follows another kind of line ending as a line of its own, so that mustn't
 // be skipped. Such a line is left for `check_printable` to refuse.
 fn is_comment(line: Str) -> Bool {
-  line.trim().starts_with("#") and not line.trim().chars.any(is_line_ending)
+  trimmed = unicode.trim_where(line, is_space)
+  trimmed.starts_with("#") and not trimmed.chars.any(is_line_ending)
 }
 
 fn is_line_ending(symbol: Char) -> Bool {
