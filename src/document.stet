@@ -77,26 +77,17 @@ fn check_printable(line: Str) {
 }
 
 fn add_row(edit drawn: Chart?, line: Str, typed: Str) {
-  parsed = row.parse(line) catch mistake {
-    fail if is_sentence(line, mistake) {
-      Mistake { message: "a requirement has to begin with 'require'" }
-    } else {
-      mistake
+  parsed = row.parse(line) catch refusal {
+    fail match refusal {
+      Mistake(_) if sentence.has_requirement_words(line) => Mistake {
+        message: "a requirement has to begin with 'require'",
+      }
+      Mistake(mistake) => mistake
+      row.AlmostRow(almost) => almost.mistake
     }
   }
 
   var chart = drawn.take() else Chart.laid_out_like(parsed)
   chart.add(parsed, typed)
   drawn = chart
-}
-
-// Whether a line that was refused as a row seems to be meant as a requirement.
-fn is_sentence(line: Str, mistake: Mistake) -> Bool {
-  if line.words().list() is [_, "steady" | "high" | "low", "while", ..] { return true }
-  if not line.cut('#').0.words().any(word => word is "before" | "after") { return false }
-  if mistake.message != row.leading_slope { return true }
-
-  // `after /‾` is a row but for its slope, while `Require /CS low 1 after CLK falls` isn't.
-  _ = row.parse(line.replace("/", "_").replace(`\`, "_")) catch _ { return true }
-  false
 }

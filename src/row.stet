@@ -10,7 +10,9 @@ pub type Cell = tick(Value) | break_mark
 // `start` is the column of the first cell.
 pub data Row { name: Text, start: Size, cells: List<Cell> }
 
-pub const leading_slope = "a row can't begin with a slope, so draw the level before it"
+// A line that is a row but for its slopes, such as `after /‾`. Any other that's refused gets a
+// plain Mistake, and may not be meant as a row at all, like `Require /CS low 1 after CLK falls`.
+pub data AlmostRow { mistake: Mistake }
 
 pub fn parse(line: Str) -> Row {
   var name_end = line.skip(0, " ")
@@ -24,6 +26,7 @@ pub fn parse(line: Str) -> Row {
   if name.is_empty() { fail Mistake { message: "expected a signal's name" } }
 
   var row = Row { name, start: unicode.display_width(line[..wave_start]), cells: [] }
+  row.refuse_leading_slope(line[wave_start..])
   row.read_waveform(line[wave_start..])
   if not row.cells.any(cell => cell is :tick(_)) {
     fail Mistake { message: "expected a signal's name, a space and then its waveform" }
@@ -37,6 +40,22 @@ fn is_break_mark(symbol: Char) -> Bool { symbol is '~' | '≈' }
 // Returns a mistake at the column that is about to be read.
 fn Row.mistake(self, take message: Text) -> Mistake {
   Mistake { message, column: @start + @cells.size }
+}
+
+// With no tick before it, a slope's edge would go unchecked.
+fn Row.refuse_leading_slope(self, waveform: Str) {
+  (breaks, rest) = unicode.split_prefix_where(waveform, is_break_mark)
+  if rest.get(0) is not some('/' | '\\') { return }
+
+  mistake = Mistake {
+    message: "a row can't begin with a slope, so draw the level before it",
+    column: @start + breaks.char_count(),
+  }
+
+  // The slope is the first mistake, so the rest is only read to see whether it's a waveform.
+  var scratch = copy self
+  scratch.read_waveform(rest.replace("/", "_").replace(`\`, "_")) catch _ { fail mistake }
+  fail AlmostRow { mistake }
 }
 
 fn Row.read_waveform(edit self, text: Str) {
@@ -61,14 +80,10 @@ fn Row.read_waveform(edit self, text: Str) {
   }
 }
 
-// A slope is the first tick of its level, and has to be a change. With no tick before it, its edge
-// would go unchecked. And some authors type `//` for a break, which mustn't be read as two high
-// ticks.
+// A slope is the first tick of its level, and has to be a change. Some authors type `//` for a
+// break, which mustn't be read as two high ticks.
 fn Row.read_slope(edit self, take level: Value) {
-  some(:tick(previous)) =
-    @cells.last_where(cell => cell is :tick(_)) else fail @mistake(leading_slope)
-
-  if previous == level {
+  if @cells.last_where(cell => cell is :tick(_)) is some(:tick(previous)) and previous == level {
     fail @mistake("this slope leads to the level that the signal has already (a break is '~')")
   }
 

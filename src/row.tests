@@ -48,6 +48,14 @@ test "a mistake is placed at its column" {
   expect parse(each("A _<A", "A _<A<B>", "A _[A>", "A _<==>")) fails Mistake { column: some(3), .. }
 }
 
+test "a line that begins with a slope is almost a row, unless something else is wrong with it" {
+  expect parse(each("A ~/‾", `A ≈\\_<R/W> # why`)) fails AlmostRow {
+    mistake: Mistake { column: some(3), .. },
+  }
+
+  expect parse(each("A ~/CS", "A ~/‾ low", "A ~/<B")) fails Mistake { column: some(3), .. }
+}
+
 test "a row needs a name and a tick, and has no tabs" {
   expect parse(each("___", "A ~", ": __", "A\t__")) fails Mistake { column: none, .. }
 }

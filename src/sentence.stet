@@ -11,6 +11,12 @@ import ./words { Words, after_keyword, wrong_word }
 
 pub fn is_requirement(line: Str) -> Bool { line.words().first() == "require" }
 
+// Whether a line that's neither a row nor a requirement seems to be meant as a requirement.
+pub fn has_requirement_words(line: Str) -> Bool {
+  line.words().list() is [_, "steady" | "high" | "low", "while", ..]
+    or line.cut('#').0.words().any(word => word is "before" | "after")
+}
+
 pub fn parse(line: Str, chart: Chart, tick_length: TickLength?) -> Requirement {
   require is_requirement(line)
 
