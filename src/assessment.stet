@@ -53,179 +53,174 @@ pub fn assess(requirement: Requirement, chart: Chart) -> Assessment {
   }
 }
 
-pub fn assess_edges(requirement: EdgeRule, chart: Chart) -> Assessment {
-  require requirement.names_rows_of(chart)
+pub fn assess_edges(rule: EdgeRule, chart: Chart) -> Assessment {
+  require rule.names_rows_of(chart)
 
   // A requirement is passed exactly when it holds however long each break is, and violated exactly
   // when it fails however long each is.
-  claim (result.verdict() is :passed) == rules.is_always_met(requirement, chart)
-  claim (result.verdict() is :violated) == rules.is_always_violated(requirement, chart)
+  claim (result.verdict() is :passed) == rules.is_always_met(rule, chart)
+  claim (result.verdict() is :violated) == rules.is_always_violated(rule, chart)
 
   // A violation is found at just the edges that count, and that fail however long each break is.
   claim every tick in 0..chart.columns.size {
     (any finding in result.findings { finding.tick == tick and finding.is_violation() })
-      == (counts(requirement, chart, tick) and always_fails_at(requirement, chart, tick))
+      == (counts(rule, chart, tick) and always_fails_at(rule, chart, tick))
   }
 
   // No edge goes unchecked unless it's skipped, and nothing is found at one that always passes,
   // unless that's for the edges in a break beside it.
   claim every tick in 0..chart.columns.size {
-    if is_checked(requirement, chart, tick) and not always_holds_at(requirement, chart, tick) {
+    if is_checked(rule, chart, tick) and not always_holds_at(rule, chart, tick) {
       any finding in result.findings { finding.tick == tick }
     }
   }
 
   claim every finding in result.findings {
-    is_checked(requirement, chart, finding.tick)
-      and (not always_holds_at(requirement, chart, finding.tick)
-        or verdict_proofs.stands_for_hidden(requirement, chart, finding.tick))
+    is_checked(rule, chart, finding.tick)
+      and (not always_holds_at(rule, chart, finding.tick)
+        or verdict_proofs.stands_for_hidden(rule, chart, finding.tick))
   }
 
   // Every tick, count of ticks and value that goes into a reason is the one that the chart shows.
   claim every finding in result.findings {
-    has_drawn_doubts(finding, requirement, chart)
-      and is_as_drawn(finding.outcome, requirement, chart, finding.tick)
+    has_drawn_doubts(finding, rule, chart)
+      and is_as_drawn(finding.outcome, rule, chart, finding.tick)
   }
 
   claim are_in_order(result.findings)
-  claim (result.counted > 0)
-    == any tick in 0..chart.columns.size { counts(requirement, chart, tick) }
+  claim (result.counted > 0) == any tick in 0..chart.columns.size { counts(rule, chart, tick) }
 
-  proof verdict_proofs.drawn_edges_decide_a_pass(requirement, chart)
-  proof verdict_proofs.one_edge_decides_a_violation(requirement, chart)
-  match requirement.demand {
-    :setup(level) =>
-      at_each(requirement, chart, tick => judge_setup(requirement, level, chart, tick))
-    :hold(level) => at_each(requirement, chart, tick => judge_hold(requirement, level, chart, tick))
+  proof verdict_proofs.drawn_edges_decide_a_pass(rule, chart)
+  proof verdict_proofs.one_edge_decides_a_violation(rule, chart)
+  match rule.demand {
+    :setup(level) => at_each(rule, chart, tick => judge_setup(rule, level, chart, tick))
+    :hold(level) => at_each(rule, chart, tick => judge_hold(rule, level, chart, tick))
     :response(answer) => {
-      answers = answer.find_all(chart.signals[requirement.subject].wave)
-      at_each(requirement, chart, tick => judge_response(requirement, answers, chart, tick))
+      answers = answer.find_all(chart.signals[rule.subject].wave)
+      at_each(rule, chart, tick => judge_response(rule, answers, chart, tick))
     }
   }
 }
 
 // Whether a finding is unsure of its edge, and of its condition, just where the chart is.
-spec fn has_drawn_doubts(finding: Finding, requirement: EdgeRule, chart: Chart) -> Bool {
-  (condition, tick) = (requirement.condition, finding.tick)
-  finding.is_certain == requirement.edge.is_shown(rules.values_of(chart, requirement.trigger), tick)
+spec fn has_drawn_doubts(finding: Finding, rule: EdgeRule, chart: Chart) -> Bool {
+  (condition, tick) = (rule.condition, finding.tick)
+  finding.is_certain == rule.edge.is_shown(rules.values_of(chart, rule.trigger), tick)
     and finding.is_in_doubt != (is_on(condition, chart, tick - 1) and is_on(condition, chart, tick))
 }
 
 // A signal is unknown on both sides of an edge that it hides in a break, so it can't pass there.
 // The edge at the far end of that unknown value shows as much, unless the chart stops first.
-fn judge_setup(requirement: EdgeRule, level: Level, chart: Chart, tick: Size) -> Outcome {
-  require requirement.names_rows_of(chart)
-  require 0 < tick < chart.columns.size, requirement.demand == :setup(level)
-  claim is_outcome_at(requirement, chart, tick, result)
+fn judge_setup(rule: EdgeRule, level: Level, chart: Chart, tick: Size) -> Outcome {
+  require rule.names_rows_of(chart)
+  require 0 < tick < chart.columns.size, rule.demand == :setup(level)
+  claim is_outcome_at(rule, chart, tick, result)
 
-  subject = chart.signals[requirement.subject].wave
-  is_own = requirement.is_own_trigger()
-  outcome = timing.setup(subject, level, requirement.ticks, tick, is_own, chart.breaks)
-  proof edge_proofs.setup_is_exact(requirement, level, chart, tick)
+  subject = chart.signals[rule.subject].wave
+  is_own = rule.is_own_trigger()
+  outcome = timing.setup(subject, level, rule.ticks, tick, is_own, chart.breaks)
+  proof edge_proofs.setup_is_exact(rule, level, chart, tick)
   ends_hidden =
-    is_own and tick + 1 == chart.columns.size and break_hides_edges(requirement, chart, tick + 1)
+    is_own and tick + 1 == chart.columns.size and break_hides_edges(rule, chart, tick + 1)
   if outcome is :met and ends_hidden { :hidden_in_break } else { outcome }
 }
 
 // This mirrors `judge_setup`, at the start of the chart.
-fn judge_hold(requirement: EdgeRule, level: Level, chart: Chart, tick: Size) -> Outcome {
-  require requirement.names_rows_of(chart)
-  require 0 < tick < chart.columns.size, requirement.demand == :hold(level)
-  claim is_outcome_at(requirement, chart, tick, result)
+fn judge_hold(rule: EdgeRule, level: Level, chart: Chart, tick: Size) -> Outcome {
+  require rule.names_rows_of(chart)
+  require 0 < tick < chart.columns.size, rule.demand == :hold(level)
+  claim is_outcome_at(rule, chart, tick, result)
 
-  subject = chart.signals[requirement.subject].wave
-  is_own = requirement.is_own_trigger()
-  outcome = timing.hold(subject, level, requirement.ticks, tick, is_own, chart.breaks)
-  proof edge_proofs.hold_is_exact(requirement, level, chart, tick)
-  starts_hidden = is_own and tick == 1 and break_hides_edges(requirement, chart, tick)
+  subject = chart.signals[rule.subject].wave
+  is_own = rule.is_own_trigger()
+  outcome = timing.hold(subject, level, rule.ticks, tick, is_own, chart.breaks)
+  proof edge_proofs.hold_is_exact(rule, level, chart, tick)
+  starts_hidden = is_own and tick == 1 and break_hides_edges(rule, chart, tick)
   if outcome is :met and starts_hidden { :hidden_in_break } else { outcome }
 }
 
-fn judge_response(requirement: EdgeRule, answers: Edges, chart: Chart, tick: Size) -> Outcome {
-  require requirement.names_rows_of(chart)
+fn judge_response(rule: EdgeRule, answers: Edges, chart: Chart, tick: Size) -> Outcome {
+  require rule.names_rows_of(chart)
   require 0 < tick < chart.columns.size, answers.size == chart.columns.size
-  claim if are_answers_to(requirement, chart, answers) {
-    is_outcome_at(requirement, chart, tick, result)
-  }
+  claim if are_answers_to(rule, chart, answers) { is_outcome_at(rule, chart, tick, result) }
 
-  earliest = if requirement.may_be_answered_at_once() { tick } else { tick + 1 }
-  outcome = timing.response(answers, requirement.ticks, tick, earliest, chart.breaks)
-  proof if are_answers_to(requirement, chart, answers) {
-    edge_proofs.response_is_exact(requirement, answers, chart, tick, earliest)
+  earliest = if rule.may_be_answered_at_once() { tick } else { tick + 1 }
+  outcome = timing.response(answers, rule.ticks, tick, earliest, chart.breaks)
+  proof if are_answers_to(rule, chart, answers) {
+    edge_proofs.response_is_exact(rule, answers, chart, tick, earliest)
   }
 
   is_beside_hidden =
-    break_hides_edges(requirement, chart, tick) or break_hides_edges(requirement, chart, tick + 1)
+    break_hides_edges(rule, chart, tick) or break_hides_edges(rule, chart, tick + 1)
   if outcome is :met and is_beside_hidden { :hidden_in_break } else { outcome }
 }
 
-spec fn is_outcome_at(requirement: EdgeRule, chart: Chart, tick: Int, outcome: Outcome) -> Bool {
+spec fn is_outcome_at(rule: EdgeRule, chart: Chart, tick: Int, outcome: Outcome) -> Bool {
   verdict = if outcome is :hidden_in_break { Verdict.passed } else { outcome.verdict() }
-  edge_proofs.is_verdict_at(requirement, chart, tick, verdict)
-    and is_as_drawn(outcome, requirement, chart, tick)
+  edge_proofs.is_verdict_at(rule, chart, tick, verdict)
+    and is_as_drawn(outcome, rule, chart, tick)
     and (outcome is :hidden_in_break)
-      == (verdict is :passed and verdict_proofs.stands_for_hidden(requirement, chart, tick))
+      == (verdict is :passed and verdict_proofs.stands_for_hidden(rule, chart, tick))
 }
 
 // Whether a break comes just before this tick, and the trigger may have edges during it that aren't
 // skipped.
-fn break_hides_edges(requirement: EdgeRule, chart: Chart, tick: Int) -> Bool {
-  claim result == verdict_proofs.hides_edges(requirement, chart, tick)
+fn break_hides_edges(rule: EdgeRule, chart: Chart, tick: Int) -> Bool {
+  claim result == verdict_proofs.hides_edges(rule, chart, tick)
 
-  chart.signals[requirement.trigger].wave.values[tick - 1] is :unknown
-    and requirement.edge is not :settles
+  chart.signals[rule.trigger].wave.values[tick - 1] is :unknown
+    and rule.edge is not :settles
     and chart.breaks.first_from(tick) == tick
-    and requirement.condition.at(chart, tick - 1) is not :off
+    and rule.condition.at(chart, tick - 1) is not :off
 }
 
-fn at_each(requirement: EdgeRule, chart: Chart, judge: fn(Size) -> Outcome) -> Assessment {
-  require requirement.trigger < chart.signals.size
+fn at_each(rule: EdgeRule, chart: Chart, judge: fn(Size) -> Outcome) -> Assessment {
+  require rule.trigger < chart.signals.size
 
   spec size = chart.columns.size
 
   // The findings are the edges that don't pass, each once and in order, with what is wrong there.
   claim are_in_order(result.findings)
   claim every finding in result.findings {
-    is_checked(requirement, chart, finding.tick)
-      and has_drawn_doubts(finding, requirement, chart)
+    is_checked(rule, chart, finding.tick)
+      and has_drawn_doubts(finding, rule, chart)
       and finding.outcome == judge(finding.tick)
       and finding.outcome is not :met
   }
 
   claim every tick in 0..size {
-    not is_checked(requirement, chart, tick)
+    not is_checked(rule, chart, tick)
       or judge(tick) is :met
       or any finding in result.findings { finding.tick == tick }
   }
 
-  claim (result.counted > 0) == any tick in 0..size { counts(requirement, chart, tick) }
+  claim (result.counted > 0) == any tick in 0..size { counts(rule, chart, tick) }
 
   // A pass takes one edge that counts, and a pass at each that isn't skipped.
   claim (result.verdict() is :passed)
-    == (result.counted > 0 and every tick in 0..size {
-      not is_checked(requirement, chart, tick) or judge(tick) is :met
-    })
+    == (result.counted > 0
+      and every tick in 0..size { not is_checked(rule, chart, tick) or judge(tick) is :met })
 
   // A violation takes an edge that counts.
   claim every tick in 0..size {
     (any finding in result.findings { finding.tick == tick and finding.is_violation() })
-      == (counts(requirement, chart, tick) and judge(tick).verdict() is :violated)
+      == (counts(rule, chart, tick) and judge(tick).verdict() is :violated)
   }
 
   claim (result.verdict() is :violated) == any tick in 0..size {
-    counts(requirement, chart, tick) and judge(tick).verdict() is :violated
+    counts(rule, chart, tick) and judge(tick).verdict() is :violated
   }
 
-  trigger = chart.signals[requirement.trigger].wave
+  trigger = chart.signals[rule.trigger].wave
   var findings = List<Finding>(), counted = 0
   for tick in 0..chart.columns.size {
     invariant are_in_order(findings)
     invariant every finding in findings { finding.tick < tick }
-    invariant (counted > 0) == any done in 0..tick { counts(requirement, chart, done) }
+    invariant (counted > 0) == any done in 0..tick { counts(rule, chart, done) }
 
-    edge = requirement.edge.at(trigger, tick)
+    edge = rule.edge.at(trigger, tick)
     if edge is :absent { continue }
-    state = requirement.condition.at_start_of(chart, tick)
+    state = rule.condition.at_start_of(chart, tick)
     if state is :off { continue }
 
     is_certain = edge is :certain

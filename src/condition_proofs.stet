@@ -30,40 +30,39 @@ pub proof fn stretching_keeps_state(
 
 // No edge counts during a break. One is checked there if the trigger is unknown, unless the
 // condition is off.
-pub proof fn picks_when_stretched(requirement: EdgeRule, chart: Chart, moment: Int, waits: [Size]) {
-  spec drawn = values_of(chart, requirement.trigger)
+pub proof fn picks_when_stretched(rule: EdgeRule, chart: Chart, moment: Int, waits: [Size]) {
+  spec drawn = values_of(chart, rule.trigger)
   spec tick = tick_of(moment, waits)
   spec is_drawn = moment == start_of(tick, waits)
   spec is_hidden = drawn.get(tick) is some(:unknown)
-    and requirement.edge is not :settles
-    and not is_off(requirement.condition, chart, tick)
+    and rule.edge is not :settles
+    and not is_off(rule.condition, chart, tick)
 
-  claim counts_with(waits, requirement, chart, moment)
-    == (is_drawn and counts(requirement, chart, tick))
-  claim is_checked_with(waits, requirement, chart, moment)
-    == if is_drawn { is_checked(requirement, chart, tick) } else { is_hidden }
+  claim counts_with(waits, rule, chart, moment) == (is_drawn and counts(rule, chart, tick))
+  claim is_checked_with(waits, rule, chart, moment)
+    == if is_drawn { is_checked(rule, chart, tick) } else { is_hidden }
 
-  stretch.edges_when_stretched(requirement.edge, drawn, moment, waits)
-  stretching_keeps_state(requirement.condition, chart, moment - 1, waits)
-  stretching_keeps_state(requirement.condition, chart, moment, waits)
+  stretch.edges_when_stretched(rule.edge, drawn, moment, waits)
+  stretching_keeps_state(rule.condition, chart, moment - 1, waits)
+  stretching_keeps_state(rule.condition, chart, moment, waits)
 }
 
-pub proof fn picks_keep_their_ticks(requirement: EdgeRule, chart: Chart, waits: [Size]) {
-  spec drawn = values_of(chart, requirement.trigger)
-  spec real = trigger_with(waits, requirement, chart)
+pub proof fn picks_keep_their_ticks(rule: EdgeRule, chart: Chart, waits: [Size]) {
+  spec drawn = values_of(chart, rule.trigger)
+  spec real = trigger_with(waits, rule, chart)
   claim real.size == start_of(drawn.size, waits)
   claim every tick in 0..drawn.size {
     moment = start_of(tick, waits)
-    counts_with(waits, requirement, chart, moment) == counts(requirement, chart, tick)
-      and is_checked_with(waits, requirement, chart, moment) == is_checked(requirement, chart, tick)
+    counts_with(waits, rule, chart, moment) == counts(rule, chart, tick)
+      and is_checked_with(waits, rule, chart, moment) == is_checked(rule, chart, tick)
   } by {
-    picks_when_stretched(requirement, chart, start_of(tick, waits), waits)
+    picks_when_stretched(rule, chart, start_of(tick, waits), waits)
   }
 
   claim every moment in 0..real.size {
-    if counts_with(waits, requirement, chart, moment) {
+    if counts_with(waits, rule, chart, moment) {
       any tick in 1..drawn.size {
-        moment == start_of(tick, waits) and counts(requirement, chart, tick)
+        moment == start_of(tick, waits) and counts(rule, chart, tick)
       }
     }
   }

@@ -9,139 +9,118 @@ import ./timing { Level, Verdict }
 import ./wave { Value }
 
 // Makes every break longer than the requirement's interval.
-pub spec fn long_waits(requirement: EdgeRule, chart: Chart) -> [Size] {
-  all_lasting(requirement.ticks + 1, chart.breaks)
+pub spec fn long_waits(rule: EdgeRule, chart: Chart) -> [Size] {
+  all_lasting(rule.ticks + 1, chart.breaks)
 }
 
 // The lengths that help the most. More time helps a value to stay, and makes an answer late.
-pub spec fn best_waits(requirement: EdgeRule, chart: Chart) -> [Size] {
-  if requirement.demand is :response(_) { [] } else { long_waits(requirement, chart) }
+pub spec fn best_waits(rule: EdgeRule, chart: Chart) -> [Size] {
+  if rule.demand is :response(_) { [] } else { long_waits(rule, chart) }
 }
 
-pub spec fn is_inner_tick(requirement: EdgeRule, chart: Chart, tick: Int) -> Bool {
-  requirement.subject < chart.signals.size and 0 < tick < chart.columns.size
+pub spec fn is_inner_tick(rule: EdgeRule, chart: Chart, tick: Int) -> Bool {
+  rule.subject < chart.signals.size and 0 < tick < chart.columns.size
 }
 
 // Whether this is the verdict at one edge: passed or violated if all lengths agree on that.
-pub spec fn is_verdict_at(
-  requirement: EdgeRule,
-  chart: Chart,
-  edge: Int,
-  verdict: Verdict,
-) -> Bool {
-  (verdict is :passed) == always_holds_at(requirement, chart, edge)
-    and (verdict is :violated) == always_fails_at(requirement, chart, edge)
+pub spec fn is_verdict_at(rule: EdgeRule, chart: Chart, edge: Int, verdict: Verdict) -> Bool {
+  (verdict is :passed) == always_holds_at(rule, chart, edge)
+    and (verdict is :violated) == always_fails_at(rule, chart, edge)
 }
 
-pub spec fn holds_with(waits: [Size], requirement: EdgeRule, chart: Chart, edge: Int) -> Bool {
-  holds_at(requirement, subject_with(waits, requirement, chart), start_of(edge, waits))
+pub spec fn holds_with(waits: [Size], rule: EdgeRule, chart: Chart, edge: Int) -> Bool {
+  holds_at(rule, subject_with(waits, rule, chart), start_of(edge, waits))
 }
 
-pub spec fn fails_with(waits: [Size], requirement: EdgeRule, chart: Chart, edge: Int) -> Bool {
-  fails_at(requirement, subject_with(waits, requirement, chart), start_of(edge, waits))
+pub spec fn fails_with(waits: [Size], rule: EdgeRule, chart: Chart, edge: Int) -> Bool {
+  fails_at(rule, subject_with(waits, rule, chart), start_of(edge, waits))
 }
 
-pub proof fn setup_is_exact(requirement: EdgeRule, level: Level, chart: Chart, edge: Size) {
-  require requirement.demand == :setup(level), is_inner_tick(requirement, chart, edge)
+pub proof fn setup_is_exact(rule: EdgeRule, level: Level, chart: Chart, edge: Size) {
+  require rule.demand == :setup(level), is_inner_tick(rule, chart, edge)
 
-  spec wave = chart.signals[requirement.subject].wave
-  spec is_own = requirement.is_own_trigger()
-  spec verdict = timing.setup(wave, level, requirement.ticks, edge, is_own, chart.breaks).verdict()
-  claim is_verdict_at(requirement, chart, edge, verdict)
-  claim if fails_with(best_waits(requirement, chart), requirement, chart, edge) {
-    verdict is :violated
-  }
+  spec wave = chart.signals[rule.subject].wave
+  spec is_own = rule.is_own_trigger()
+  spec verdict = timing.setup(wave, level, rule.ticks, edge, is_own, chart.breaks).verdict()
+  claim is_verdict_at(rule, chart, edge, verdict)
+  claim if fails_with(best_waits(rule, chart), rule, chart, edge) { verdict is :violated }
 
   prove every lengths: Lengths {
-    if are_at(lengths.waits, chart.breaks) {
-      is_bounded(lengths.waits, requirement, chart, edge, verdict)
-    }
+    if are_at(lengths.waits, chart.breaks) { is_bounded(lengths.waits, rule, chart, edge, verdict) }
   } by {
-    meaning.setup_is_right(
-      wave, level, requirement.ticks, edge, is_own, chart.breaks, lengths.waits,
-    )
-    setup_agrees(requirement, level, wave.values, edge, lengths.waits)
+    meaning.setup_is_right(wave, level, rule.ticks, edge, is_own, chart.breaks, lengths.waits)
+    setup_agrees(rule, level, wave.values, edge, lengths.waits)
   }
 
-  bounds_give_verdict(requirement, chart, edge, verdict)
+  bounds_give_verdict(rule, chart, edge, verdict)
 }
 
-pub proof fn hold_is_exact(requirement: EdgeRule, level: Level, chart: Chart, edge: Size) {
-  require requirement.demand == :hold(level), is_inner_tick(requirement, chart, edge)
+pub proof fn hold_is_exact(rule: EdgeRule, level: Level, chart: Chart, edge: Size) {
+  require rule.demand == :hold(level), is_inner_tick(rule, chart, edge)
 
-  spec wave = chart.signals[requirement.subject].wave
-  spec is_own = requirement.is_own_trigger()
-  spec verdict = timing.hold(wave, level, requirement.ticks, edge, is_own, chart.breaks).verdict()
-  claim is_verdict_at(requirement, chart, edge, verdict)
-  claim if fails_with(best_waits(requirement, chart), requirement, chart, edge) {
-    verdict is :violated
-  }
+  spec wave = chart.signals[rule.subject].wave
+  spec is_own = rule.is_own_trigger()
+  spec verdict = timing.hold(wave, level, rule.ticks, edge, is_own, chart.breaks).verdict()
+  claim is_verdict_at(rule, chart, edge, verdict)
+  claim if fails_with(best_waits(rule, chart), rule, chart, edge) { verdict is :violated }
 
   prove every lengths: Lengths {
-    if are_at(lengths.waits, chart.breaks) {
-      is_bounded(lengths.waits, requirement, chart, edge, verdict)
-    }
+    if are_at(lengths.waits, chart.breaks) { is_bounded(lengths.waits, rule, chart, edge, verdict) }
   } by {
-    meaning.hold_is_right(wave, level, requirement.ticks, edge, is_own, chart.breaks, lengths.waits)
-    hold_agrees(requirement, level, wave.values, edge, lengths.waits)
+    meaning.hold_is_right(wave, level, rule.ticks, edge, is_own, chart.breaks, lengths.waits)
+    hold_agrees(rule, level, wave.values, edge, lengths.waits)
   }
 
-  bounds_give_verdict(requirement, chart, edge, verdict)
+  bounds_give_verdict(rule, chart, edge, verdict)
 }
 
-pub spec fn are_answers_to(requirement: EdgeRule, chart: Chart, answers: Edges) -> Bool {
-  requirement.subject < chart.signals.size
-    and requirement.demand is :response(answer)
-    and answer.is_listed_in(answers, values_of(chart, requirement.subject))
+pub spec fn are_answers_to(rule: EdgeRule, chart: Chart, answers: Edges) -> Bool {
+  rule.subject < chart.signals.size
+    and rule.demand is :response(answer)
+    and answer.is_listed_in(answers, values_of(chart, rule.subject))
 }
 
 pub proof fn response_is_exact(
-  requirement: EdgeRule,
+  rule: EdgeRule,
   answers: Edges,
   chart: Chart,
   edge: Size,
   earliest: Size,
 ) {
-  require are_answers_to(requirement, chart, answers), is_inner_tick(requirement, chart, edge)
-  require earliest == rules.interval(requirement, edge).0
+  require are_answers_to(rule, chart, answers), is_inner_tick(rule, chart, edge)
+  require earliest == rules.interval(rule, edge).0
 
-  spec verdict = timing.response(answers, requirement.ticks, edge, earliest, chart.breaks).verdict()
-  claim is_verdict_at(requirement, chart, edge, verdict)
+  spec verdict = timing.response(answers, rule.ticks, edge, earliest, chart.breaks).verdict()
+  claim is_verdict_at(rule, chart, edge, verdict)
 
-  spec values = values_of(chart, requirement.subject)
-  prove (verdict is :violated) == fails_at(requirement, values, edge)
+  spec values = values_of(chart, rule.subject)
+  prove (verdict is :violated) == fails_at(rule, values, edge)
   stretch.no_waits_change_nothing(values)
   prove every lengths: Lengths {
-    if are_at(lengths.waits, chart.breaks) {
-      is_bounded(lengths.waits, requirement, chart, edge, verdict)
-    }
+    if are_at(lengths.waits, chart.breaks) { is_bounded(lengths.waits, rule, chart, edge, verdict) }
   } by {
-    meaning.response_is_right(
-      answers, requirement.ticks, edge, earliest, chart.breaks, lengths.waits,
-    )
-    if requirement.demand is :response(answer) {
-      response_agrees(requirement, answer, answers, values, edge, lengths.waits)
-      if verdict is :violated {
-        late_stays_late(requirement, answer, values, edge, lengths.waits)
-      }
+    meaning.response_is_right(answers, rule.ticks, edge, earliest, chart.breaks, lengths.waits)
+    if rule.demand is :response(answer) {
+      response_agrees(rule, answer, answers, values, edge, lengths.waits)
+      if verdict is :violated { late_stays_late(rule, answer, values, edge, lengths.waits) }
     }
   }
 
-  bounds_give_verdict(requirement, chart, edge, verdict)
+  bounds_give_verdict(rule, chart, edge, verdict)
 }
 
-pub proof fn best_waits_decide(requirement: EdgeRule, chart: Chart, edge: Size) {
-  require is_inner_tick(requirement, chart, edge)
-  require fails_with(best_waits(requirement, chart), requirement, chart, edge)
-  claim always_fails_at(requirement, chart, edge)
+pub proof fn best_waits_decide(rule: EdgeRule, chart: Chart, edge: Size) {
+  require is_inner_tick(rule, chart, edge)
+  require fails_with(best_waits(rule, chart), rule, chart, edge)
+  claim always_fails_at(rule, chart, edge)
 
-  spec values = values_of(chart, requirement.subject)
-  if requirement.demand is :setup(level) { setup_is_exact(requirement, level, chart, edge) }
-  if requirement.demand is :hold(level) { hold_is_exact(requirement, level, chart, edge) }
-  if requirement.demand is :response(answer) {
+  spec values = values_of(chart, rule.subject)
+  if rule.demand is :setup(level) { setup_is_exact(rule, level, chart, edge) }
+  if rule.demand is :hold(level) { hold_is_exact(rule, level, chart, edge) }
+  if rule.demand is :response(answer) {
     stretch.no_waits_change_nothing(values)
-    prove every lengths: Lengths { fails_with(lengths.waits, requirement, chart, edge) } by {
-      late_stays_late(requirement, answer, values, edge, lengths.waits)
+    prove every lengths: Lengths { fails_with(lengths.waits, rule, chart, edge) } by {
+      late_stays_late(rule, answer, values, edge, lengths.waits)
     }
   }
 }
@@ -149,15 +128,15 @@ pub proof fn best_waits_decide(requirement: EdgeRule, chart: Chart, edge: Size) 
 // What meaning.stet's four claims say about one choice of lengths.
 spec fn is_bounded(
   waits: [Size],
-  requirement: EdgeRule,
+  rule: EdgeRule,
   chart: Chart,
   edge: Int,
   verdict: Verdict,
 ) -> Bool {
-  holds = holds_with(waits, requirement, chart, edge)
-  is_broken = fails_with(waits, requirement, chart, edge)
-  is_long = are_longer_than(waits, requirement.ticks, chart.breaks)
-  (is_best, is_worst) = if requirement.demand is :response(_) {
+  holds = holds_with(waits, rule, chart, edge)
+  is_broken = fails_with(waits, rule, chart, edge)
+  is_long = are_longer_than(waits, rule.ticks, chart.breaks)
+  (is_best, is_worst) = if rule.demand is :response(_) {
     (waits.is_empty(), is_long)
   } else {
     (is_long, waits.is_empty())
@@ -170,42 +149,32 @@ spec fn is_bounded(
   }
 }
 
-proof fn bounds_give_verdict(requirement: EdgeRule, chart: Chart, edge: Int, verdict: Verdict) {
+proof fn bounds_give_verdict(rule: EdgeRule, chart: Chart, edge: Int, verdict: Verdict) {
   require every lengths: Lengths {
-    if are_at(lengths.waits, chart.breaks) {
-      is_bounded(lengths.waits, requirement, chart, edge, verdict)
-    }
+    if are_at(lengths.waits, chart.breaks) { is_bounded(lengths.waits, rule, chart, edge, verdict) }
   }
 
-  claim is_verdict_at(requirement, chart, edge, verdict)
-  claim if fails_with(best_waits(requirement, chart), requirement, chart, edge) {
-    verdict is :violated
-  }
+  claim is_verdict_at(rule, chart, edge, verdict)
+  claim if fails_with(best_waits(rule, chart), rule, chart, edge) { verdict is :violated }
 
   spec short = Lengths { waits: [] }
-  spec long = Lengths { waits: long_waits(requirement, chart) }
-  prove is_bounded(short.waits, requirement, chart, edge, verdict)
-  prove is_bounded(long.waits, requirement, chart, edge, verdict)
+  spec long = Lengths { waits: long_waits(rule, chart) }
+  prove is_bounded(short.waits, rule, chart, edge, verdict)
+  prove is_bounded(long.waits, rule, chart, edge, verdict)
 }
 
-proof fn setup_agrees(
-  requirement: EdgeRule,
-  level: Level,
-  values: [Value],
-  edge: Int,
-  waits: [Size],
-) {
-  require requirement.demand == :setup(level), 0 < edge < values.size
+proof fn setup_agrees(rule: EdgeRule, level: Level, values: [Value], edge: Int, waits: [Size]) {
+  require rule.demand == :setup(level), 0 < edge < values.size
 
-  spec last = if requirement.is_own_trigger() { edge - 1 } else { edge }
+  spec last = if rule.is_own_trigger() { edge - 1 } else { edge }
   spec subject = stretched(values, waits)
-  claim holds_at(requirement, subject, start_of(edge, waits))
-    == meaning.setup_holds(values, level, requirement.ticks, edge, last, waits)
-  claim fails_at(requirement, subject, start_of(edge, waits))
-    == meaning.setup_fails(values, level, requirement.ticks, edge, last, waits)
+  claim holds_at(rule, subject, start_of(edge, waits))
+    == meaning.setup_holds(values, level, rule.ticks, edge, last, waits)
+  claim fails_at(rule, subject, start_of(edge, waits))
+    == meaning.setup_fails(values, level, rule.ticks, edge, last, waits)
 
   stretch.stretching_keeps_values(values, waits)
-  spec moments = rules.interval(requirement, start_of(edge, waits))
+  spec moments = rules.interval(rule, start_of(edge, waits))
   spec first = tick_of(max(moments.0, 0), waits)
   prove tick_of(moments.1, waits) == last
   stretch.stays_when_stretched(values, level, max(moments.0, 0), moments.1, waits)
@@ -218,24 +187,18 @@ proof fn setup_agrees(
   stays_unless_changed(values, level, first, last)
 }
 
-proof fn hold_agrees(
-  requirement: EdgeRule,
-  level: Level,
-  values: [Value],
-  edge: Int,
-  waits: [Size],
-) {
-  require requirement.demand == :hold(level), 0 < edge < values.size
+proof fn hold_agrees(rule: EdgeRule, level: Level, values: [Value], edge: Int, waits: [Size]) {
+  require rule.demand == :hold(level), 0 < edge < values.size
 
-  spec first = if requirement.is_own_trigger() { edge } else { edge - 1 }
+  spec first = if rule.is_own_trigger() { edge } else { edge - 1 }
   spec subject = stretched(values, waits)
-  claim holds_at(requirement, subject, start_of(edge, waits))
-    == meaning.hold_holds(values, level, requirement.ticks, edge, first, waits)
-  claim fails_at(requirement, subject, start_of(edge, waits))
-    == meaning.hold_fails(values, level, requirement.ticks, edge, first, waits)
+  claim holds_at(rule, subject, start_of(edge, waits))
+    == meaning.hold_holds(values, level, rule.ticks, edge, first, waits)
+  claim fails_at(rule, subject, start_of(edge, waits))
+    == meaning.hold_fails(values, level, rule.ticks, edge, first, waits)
 
   stretch.stretching_keeps_values(values, waits)
-  spec moments = rules.interval(requirement, start_of(edge, waits))
+  spec moments = rules.interval(rule, start_of(edge, waits))
   spec last_moment = min(moments.1, subject.size - 1)
   spec last = tick_of(last_moment, waits)
   stretch.stays_when_stretched(values, level, moments.0, last_moment, waits)
@@ -261,20 +224,20 @@ proof fn stays_unless_changed(values: [Value], level: Level, first: Int, last: I
 }
 
 proof fn response_agrees(
-  requirement: EdgeRule,
+  rule: EdgeRule,
   answer: Edge,
   answers: Edges,
   values: [Value],
   edge: Int,
   waits: [Size],
 ) {
-  require requirement.demand == :response(answer), 0 < edge < values.size
+  require rule.demand == :response(answer), 0 < edge < values.size
   require answer.is_listed_in(answers, values)
 
-  spec earliest = rules.interval(requirement, edge).0
+  spec earliest = rules.interval(rule, edge).0
   spec subject = stretched(values, waits)
-  claim holds_at(requirement, subject, start_of(edge, waits))
-    == meaning.is_answered(answers.certain, requirement.ticks, edge, earliest, waits)
+  claim holds_at(rule, subject, start_of(edge, waits))
+    == meaning.is_answered(answers.certain, rule.ticks, edge, earliest, waits)
 
   prove every tick in edge..=values.size {
     meaning.elapsed(edge, tick, waits) == start_of(tick, waits) - start_of(edge, waits)
@@ -295,15 +258,9 @@ proof fn response_agrees(
 }
 
 // An answer that is late when the breaks take no time is late however long they take.
-proof fn late_stays_late(
-  requirement: EdgeRule,
-  answer: Edge,
-  values: [Value],
-  edge: Int,
-  waits: [Size],
-) {
-  require requirement.demand == :response(answer), 0 < edge, fails_at(requirement, values, edge)
-  claim fails_at(requirement, stretched(values, waits), start_of(edge, waits))
+proof fn late_stays_late(rule: EdgeRule, answer: Edge, values: [Value], edge: Int, waits: [Size]) {
+  require rule.demand == :response(answer), 0 < edge, fails_at(rule, values, edge)
+  claim fails_at(rule, stretched(values, waits), start_of(edge, waits))
 
   stretch.stretching_keeps_values(values, waits)
 }

@@ -46,158 +46,154 @@ spec fn may_switch(values: [Value], tick: Int, edge: Edge) -> Bool {
 }
 
 // A requirement passes only if it holds at each change that may be its edge, and isn't skipped.
-pub proof fn no_possible_edge_goes_unchecked(requirement: EdgeRule, chart: Chart, edge: Int) {
-  require requirement.names_rows_of(chart)
-  require may_switch(values_of(chart, requirement.trigger), edge, requirement.edge)
-  require not is_off_around(requirement.condition, chart, edge)
+pub proof fn no_possible_edge_goes_unchecked(rule: EdgeRule, chart: Chart, edge: Int) {
+  require rule.names_rows_of(chart)
+  require may_switch(values_of(chart, rule.trigger), edge, rule.edge)
+  require not is_off_around(rule.condition, chart, edge)
 
-  claim if assess_edges(requirement, chart).verdict() is :passed {
-    rules.always_holds_at(requirement, chart, edge)
+  claim if assess_edges(rule, chart).verdict() is :passed {
+    rules.always_holds_at(rule, chart, edge)
   }
 }
 
 // An edge is never marked as a violation if a change that may be its answer comes in time.
 pub proof fn a_possible_answer_is_no_violation(
-  requirement: EdgeRule,
+  rule: EdgeRule,
   chart: Chart,
   edge: Size,
   change: Size,
 ) {
-  spec values = values_of(chart, requirement.subject)
+  spec values = values_of(chart, rule.subject)
 
-  require requirement.names_rows_of(chart), edge <= change <= edge + requirement.ticks
-  require requirement.demand is :response(answer) and may_switch(values, change, answer)
-  require requirement.subject != requirement.trigger or change != edge
+  require rule.names_rows_of(chart), edge <= change <= edge + rule.ticks
+  require rule.demand is :response(answer) and may_switch(values, change, answer)
+  require rule.subject != rule.trigger or change != edge
 
-  claim not any finding in assess_edges(requirement, chart).findings {
+  claim not any finding in assess_edges(rule, chart).findings {
     finding.tick == edge and finding.is_violation()
   }
 
   stretch.no_waits_change_nothing(values)
   spec short = Lengths { waits: [] }
-  prove if rules.always_fails_at(requirement, chart, edge) {
-    edge_proofs.fails_with(short.waits, requirement, chart, edge)
+  prove if rules.always_fails_at(rule, chart, edge) {
+    edge_proofs.fails_with(short.waits, rule, chart, edge)
   }
 }
 
 // Nothing is passed or violated unless the trigger really changes.
-pub proof fn a_decision_takes_a_change(requirement: EdgeRule, chart: Chart) {
-  require requirement.names_rows_of(chart)
+pub proof fn a_decision_takes_a_change(rule: EdgeRule, chart: Chart) {
+  require rule.names_rows_of(chart)
 
-  spec trigger = values_of(chart, requirement.trigger)
-  claim if assess_edges(requirement, chart).verdict() is not :undecided {
+  spec trigger = values_of(chart, rule.trigger)
+  claim if assess_edges(rule, chart).verdict() is not :undecided {
     any tick in 0..trigger.size { changes_at(trigger, tick) }
   }
 }
 
 // A signal never passes as steady, high or low if it's unknown or not drawn in the interval of any
 // edge that isn't skipped, even one that is only possible.
-pub proof fn unknown_is_never_steady(requirement: EdgeRule, chart: Chart, edge: Int) {
-  require requirement.names_rows_of(chart)
-  require requirement.edge.may_come(values_of(chart, requirement.trigger), edge)
-  require not is_off_around(requirement.condition, chart, edge)
+pub proof fn unknown_is_never_steady(rule: EdgeRule, chart: Chart, edge: Int) {
+  require rule.names_rows_of(chart)
+  require rule.edge.may_come(values_of(chart, rule.trigger), edge)
+  require not is_off_around(rule.condition, chart, edge)
 
-  spec subject = values_of(chart, requirement.subject)
-  spec is_passed = assess_edges(requirement, chart).verdict() is :passed
-  claim if is_passed and requirement.demand is :setup(_) {
-    every tick in edge - requirement.ticks..edge {
+  spec subject = values_of(chart, rule.subject)
+  spec is_passed = assess_edges(rule, chart).verdict() is :passed
+  claim if is_passed and rule.demand is :setup(_) {
+    every tick in edge - rule.ticks..edge {
       subject.get(tick) is some(value) and value is not :unknown
     }
   }
 
-  claim if is_passed and requirement.demand is :hold(_) {
-    every tick in edge..edge + requirement.ticks {
+  claim if is_passed and rule.demand is :hold(_) {
+    every tick in edge..edge + rule.ticks {
       subject.get(tick) is some(value) and value is not :unknown
     }
   }
 
-  without_waits(requirement, chart)
+  without_waits(rule, chart)
 }
 
 // A signal that changes on the very tick of another's edge is never steady for it, if it counts.
-pub proof fn a_race_is_violated(requirement: EdgeRule, chart: Chart, edge: Int) {
-  require requirement.names_rows_of(chart), requirement.subject != requirement.trigger
-  require requirement.demand is not :response(_)
-  require requirement.edge.is_shown(values_of(chart, requirement.trigger), edge)
-  require is_on_around(requirement.condition, chart, edge)
-  require changes_at(values_of(chart, requirement.subject), edge)
-  claim assess_edges(requirement, chart).verdict() is :violated
+pub proof fn a_race_is_violated(rule: EdgeRule, chart: Chart, edge: Int) {
+  require rule.names_rows_of(chart), rule.subject != rule.trigger
+  require rule.demand is not :response(_)
+  require rule.edge.is_shown(values_of(chart, rule.trigger), edge)
+  require is_on_around(rule.condition, chart, edge)
+  require changes_at(values_of(chart, rule.subject), edge)
+  claim assess_edges(rule, chart).verdict() is :violated
 
-  if requirement.demand is :setup(level) {
-    edge_proofs.setup_is_exact(requirement, level, chart, edge)
-  }
+  if rule.demand is :setup(level) { edge_proofs.setup_is_exact(rule, level, chart, edge) }
 
-  if requirement.demand is :hold(level) {
-    edge_proofs.hold_is_exact(requirement, level, chart, edge)
-  }
+  if rule.demand is :hold(level) { edge_proofs.hold_is_exact(rule, level, chart, edge) }
 }
 
 // A pulse with no break in it is marked as a violation exactly when it's too narrow, measured from
 // either end.
 pub proof fn only_a_narrow_pulse_is_marked(
-  requirement: EdgeRule,
+  rule: EdgeRule,
   chart: Chart,
   level: Level,
   start: Size,
   end: Size,
 ) {
-  spec values = values_of(chart, requirement.subject)
-  spec edge = if requirement.demand is :setup(_) { end } else { start }
+  spec values = values_of(chart, rule.subject)
+  spec edge = if rule.demand is :setup(_) { end } else { start }
 
-  require requirement.names_rows_of(chart), requirement.subject == requirement.trigger
-  require requirement.demand == :setup(level) or requirement.demand == :hold(level)
+  require rule.names_rows_of(chart), rule.subject == rule.trigger
+  require rule.demand == :setup(level) or rule.demand == :hold(level)
   require changes_at(values, start), changes_at(values, end), stays(values, level, start, end - 1)
-  require requirement.edge.is_shown(values, edge), is_on_around(requirement.condition, chart, edge)
+  require rule.edge.is_shown(values, edge), is_on_around(rule.condition, chart, edge)
   require not any tick in chart.breaks.list { start < tick <= end }
 
-  claim (any finding in assess_edges(requirement, chart).findings {
+  claim (any finding in assess_edges(rule, chart).findings {
     finding.tick == edge and finding.is_violation()
-  }) == (end - start < requirement.ticks)
+  }) == (end - start < rule.ticks)
 
-  spec wave = chart.signals[requirement.subject].wave
-  meaning.pulse_width_is_exact(wave, level, requirement.ticks, start, end, chart.breaks)
-  if requirement.demand is :setup(_) {
-    edge_proofs.setup_is_exact(requirement, level, chart, edge)
+  spec wave = chart.signals[rule.subject].wave
+  meaning.pulse_width_is_exact(wave, level, rule.ticks, start, end, chart.breaks)
+  if rule.demand is :setup(_) {
+    edge_proofs.setup_is_exact(rule, level, chart, edge)
   } else {
-    edge_proofs.hold_is_exact(requirement, level, chart, edge)
+    edge_proofs.hold_is_exact(rule, level, chart, edge)
   }
 }
 
 // A change is never marked as a violation for not settling if the signal is known in time, even on
 // that change's own tick.
 pub proof fn settling_in_time_is_no_violation(
-  requirement: EdgeRule,
+  rule: EdgeRule,
   chart: Chart,
   change: Size,
   known: Size,
 ) {
-  spec values = values_of(chart, requirement.subject)
+  spec values = values_of(chart, rule.subject)
 
-  require requirement.names_rows_of(chart), requirement.subject == requirement.trigger
-  require requirement.demand == :response(:settles), requirement.edge is :changes
-  require change <= known <= change + requirement.ticks
+  require rule.names_rows_of(chart), rule.subject == rule.trigger
+  require rule.demand == :response(:settles), rule.edge is :changes
+  require change <= known <= change + rule.ticks
   require values.get(known) is some(value) and value is not :unknown
 
-  claim not any finding in assess_edges(requirement, chart).findings {
+  claim not any finding in assess_edges(rule, chart).findings {
     finding.tick == change and finding.is_violation()
   }
 
   if changes_at(values, change) { settles_by(values, change, known) }
   stretch.no_waits_change_nothing(values)
   spec short = Lengths { waits: [] }
-  prove if rules.always_fails_at(requirement, chart, change) {
-    edge_proofs.fails_with(short.waits, requirement, chart, change)
+  prove if rules.always_fails_at(rule, chart, change) {
+    edge_proofs.fails_with(short.waits, rule, chart, change)
   }
 }
 
 // A condition adds no violation, and keeps one just where the chart shows it on. It hides one only
 // where the chart shows it off.
-pub proof fn a_condition_only_picks_edges(requirement: EdgeRule, chart: Chart, edge: Size) {
-  require requirement.names_rows_of(chart), edge < chart.columns.size
+pub proof fn a_condition_only_picks_edges(rule: EdgeRule, chart: Chart, edge: Size) {
+  require rule.names_rows_of(chart), edge < chart.columns.size
 
-  spec condition = requirement.condition
-  spec plain = EdgeRule { ..requirement, condition: Condition {} }
-  spec findings = assess_edges(requirement, chart).findings
+  spec condition = rule.condition
+  spec plain = EdgeRule { ..rule, condition: Condition {} }
+  spec findings = assess_edges(rule, chart).findings
   spec fails_without = any finding in assess_edges(plain, chart).findings {
     finding.tick == edge and finding.is_violation()
   }
@@ -208,51 +204,50 @@ pub proof fn a_condition_only_picks_edges(requirement: EdgeRule, chart: Chart, e
     any finding in findings { finding.tick == edge }
   }
 
-  prove rules.always_fails_at(plain, chart, edge) == rules.always_fails_at(requirement, chart, edge)
+  prove rules.always_fails_at(plain, chart, edge) == rules.always_fails_at(rule, chart, edge)
   spec short = Lengths { waits: [] }
-  prove if rules.always_fails_at(requirement, chart, edge) {
-    edge_proofs.fails_with(short.waits, requirement, chart, edge)
-      and not edge_proofs.holds_with(short.waits, requirement, chart, edge)
-      and not rules.always_holds_at(requirement, chart, edge)
+  prove if rules.always_fails_at(rule, chart, edge) {
+    edge_proofs.fails_with(short.waits, rule, chart, edge)
+      and not edge_proofs.holds_with(short.waits, rule, chart, edge)
+      and not rules.always_holds_at(rule, chart, edge)
   }
 }
 
 // A window passes only if its signal is known, and keeps one value at its level, through any run of
 // ticks at which the chart doesn't show the condition off.
 pub proof fn a_window_excuses_only_where_off(
-  requirement: WindowRule,
+  rule: WindowRule,
   chart: Chart,
   first: Size,
   last: Size,
 ) {
-  require requirement.subject < chart.signals.size, first <= last < chart.columns.size
-  require every tick in first..=last { not is_shown_off(requirement.condition, chart, tick) }
+  require rule.subject < chart.signals.size, first <= last < chart.columns.size
+  require every tick in first..=last { not is_shown_off(rule.condition, chart, tick) }
 
-  spec values = values_of(chart, requirement.subject)
-  claim if window.assess(requirement, chart) returns found {
+  spec values = values_of(chart, rule.subject)
+  claim if window.assess(rule, chart) returns found {
     if found.verdict() is :passed {
-      stays(values, requirement.level, first, last)
+      stays(values, rule.level, first, last)
         and every tick in first..=last { values[tick] is not :unknown }
     }
   }
 
   if first < last {
-    a_window_excuses_only_where_off(requirement, chart, first, last - 1)
+    a_window_excuses_only_where_off(rule, chart, first, last - 1)
   }
 }
 
 // A window gets a `^` only where the chart shows the condition on. If its signal is at the level
 // there, it has just changed, and the window was open already.
-pub proof fn a_window_blames_only_where_on(requirement: WindowRule, chart: Chart, tick: Size) {
-  require requirement.subject < chart.signals.size
+pub proof fn a_window_blames_only_where_on(rule: WindowRule, chart: Chart, tick: Size) {
+  require rule.subject < chart.signals.size
 
-  spec values = values_of(chart, requirement.subject)
-  spec has_changed_inside =
-    changes_at(values, tick) and is_on_around(requirement.condition, chart, tick)
-  claim if window.assess(requirement, chart) returns found {
+  spec values = values_of(chart, rule.subject)
+  spec has_changed_inside = changes_at(values, tick) and is_on_around(rule.condition, chart, tick)
+  claim if window.assess(rule, chart) returns found {
     if (any finding in found.findings { finding.tick == tick and finding.is_violation() }) {
-      is_shown_on(requirement.condition, chart, tick)
-        and (has_changed_inside or not stays(values, requirement.level, tick, tick))
+      is_shown_on(rule.condition, chart, tick)
+        and (has_changed_inside or not stays(values, rule.level, tick, tick))
     }
   }
 }
@@ -264,14 +259,12 @@ proof fn settles_by(values: [Value], change: Int, known: Int) {
   if not changes_at(values, known) { settles_by(values, change, known - 1) }
 }
 
-proof fn without_waits(requirement: EdgeRule, chart: Chart) {
-  claim rules.subject_with([], requirement, chart) == values_of(chart, requirement.subject)
-  claim rules.trigger_with([], requirement, chart) == values_of(chart, requirement.trigger)
-  claim if rules.is_always_met(requirement, chart) { rules.is_met_with([], requirement, chart) }
-  claim if rules.is_always_violated(requirement, chart) {
-    rules.is_violated_with([], requirement, chart)
-  }
+proof fn without_waits(rule: EdgeRule, chart: Chart) {
+  claim rules.subject_with([], rule, chart) == values_of(chart, rule.subject)
+  claim rules.trigger_with([], rule, chart) == values_of(chart, rule.trigger)
+  claim if rules.is_always_met(rule, chart) { rules.is_met_with([], rule, chart) }
+  claim if rules.is_always_violated(rule, chart) { rules.is_violated_with([], rule, chart) }
 
-  stretch.no_waits_change_nothing(values_of(chart, requirement.subject))
-  stretch.no_waits_change_nothing(values_of(chart, requirement.trigger))
+  stretch.no_waits_change_nothing(values_of(chart, rule.subject))
+  stretch.no_waits_change_nothing(values_of(chart, rule.trigger))
 }

@@ -10,10 +10,10 @@ import ./timing { Outcome }
 import ./wave { Value }
 
 // Whether all that this outcome carries is what the chart shows, for an edge at this tick.
-pub spec fn is_as_drawn(outcome: Outcome, requirement: EdgeRule, chart: Chart, edge: Int) -> Bool {
-  values = rules.values_of(chart, requirement.subject)
-  (first, last) = rules.interval(requirement, edge)
-  match requirement.demand {
+pub spec fn is_as_drawn(outcome: Outcome, rule: EdgeRule, chart: Chart, edge: Int) -> Bool {
+  values = rules.values_of(chart, rule.subject)
+  (first, last) = rules.interval(rule, edge)
+  match rule.demand {
     :setup(_) => match outcome {
       :wrong_value(value) => values.get(last) == value
       :too_short(ticks) => begins_at(values, last, edge - ticks) and ticks < edge

@@ -50,12 +50,12 @@ fn reasons(requirement: Requirement, assessment: Assessment, chart: Chart) -> Li
   }
 }
 
-fn edge_reasons(requirement: EdgeRule, assessment: Assessment, chart: Chart) -> List<Text> {
-  subject = chart.signals[requirement.subject]
-  trigger = chart.signals[requirement.trigger].name
-  wave = chart.signals[requirement.trigger].wave
-  edge = requirement.edge
-  condition = requirement.condition.describe(chart)
+fn edge_reasons(rule: EdgeRule, assessment: Assessment, chart: Chart) -> List<Text> {
+  subject = chart.signals[rule.subject]
+  trigger = chart.signals[rule.trigger].name
+  wave = chart.signals[rule.trigger].wave
+  edge = rule.edge
+  condition = rule.condition.describe(chart)
   during = if condition.is_empty() { "" } else { " while {condition}" }
   var lines = List<Text>()
   if assessment.counted == 0 {
@@ -68,7 +68,7 @@ fn edge_reasons(requirement: EdgeRule, assessment: Assessment, chart: Chart) -> 
       // An edge that stands for those in a break passes, so it doesn't matter whether it counts.
       may_count = finding.is_in_doubt and finding.outcome is not :hidden_in_break
       doubt = if may_count { ", perhaps{during}" } else { "" }
-      "{trigger} {edge.name}{doubt}, and {explain(finding.outcome, subject, requirement)}"
+      "{trigger} {edge.name}{doubt}, and {explain(finding.outcome, subject, rule)}"
     } else if is_hidden(finding, wave) {
       "{trigger} may {edge.verb} in an unknown stretch, and that wouldn't pass"
     } else {
@@ -86,9 +86,9 @@ fn is_hidden(finding: Finding, trigger: Wave) -> Bool {
   not finding.is_certain and trigger.is_unknown_around(finding.tick)
 }
 
-fn window_reasons(requirement: WindowRule, assessment: Assessment, chart: Chart) -> List<Text> {
-  subject = chart.signals[requirement.subject].name
-  condition = requirement.condition.describe(chart)
+fn window_reasons(rule: WindowRule, assessment: Assessment, chart: Chart) -> List<Text> {
+  subject = chart.signals[rule.subject].name
+  condition = rule.condition.describe(chart)
   var lines = List<Text>()
   if assessment.counted == 0 { lines.push("? the chart never shows {condition}") }
 
@@ -127,15 +127,15 @@ fn join_runs(
   joined
 }
 
-fn explain(outcome: Outcome, signal: Signal, requirement: EdgeRule) -> Text {
+fn explain(outcome: Outcome, signal: Signal, rule: EdgeRule) -> Text {
   subject = signal.name
-  (verb, side) = match requirement.demand {
+  (verb, side) = match rule.demand {
     :setup(_) => ("change", "before")
     :hold(_) => ("change", "after")
     :response(answer) => (answer.verb, "after")
   }
 
-  place = if requirement.is_own_trigger() { side } else { "at" }
+  place = if rule.is_own_trigger() { side } else { "at" }
   match outcome {
     :met => "the requirement is met"
     :wrong_value(value) => "{subject} is {value.describe()} {place} that edge"

@@ -4,6 +4,7 @@ import ./condition { Condition }
 import ./edge { Edge }
 import ./timing { Level }
 
+// A requirement is one of two kinds of rule.
 pub type Requirement = at_edges(EdgeRule) | window(WindowRule)
 
 pub fn Requirement.subject(self) -> Size {

@@ -13,29 +13,29 @@ import ./wave { Value }
 // The ticks that a requirement looks at, for an edge at this tick. Another signal's edge is a race,
 // so a value has to cover a tick on the far side of it too. And an edge can't answer itself,
 // except that a change may be its own settling.
-pub spec fn interval(requirement: EdgeRule, edge: Int) -> (Int, Int) {
-  is_own = requirement.subject == requirement.trigger
-  match requirement.demand {
-    :setup(_) => (edge - requirement.ticks, if is_own { edge - 1 } else { edge })
-    :hold(_) => (if is_own { edge } else { edge - 1 }, edge + requirement.ticks - 1)
-    :response(:settles) if requirement.edge is :changes => (edge, edge + requirement.ticks)
-    :response(_) => (if is_own { edge + 1 } else { edge }, edge + requirement.ticks)
+pub spec fn interval(rule: EdgeRule, edge: Int) -> (Int, Int) {
+  is_own = rule.subject == rule.trigger
+  match rule.demand {
+    :setup(_) => (edge - rule.ticks, if is_own { edge - 1 } else { edge })
+    :hold(_) => (if is_own { edge } else { edge - 1 }, edge + rule.ticks - 1)
+    :response(:settles) if rule.edge is :changes => (edge, edge + rule.ticks)
+    :response(_) => (if is_own { edge + 1 } else { edge }, edge + rule.ticks)
   }
 }
 
 // The subject is drawn doing what is asked.
-pub spec fn holds_at(requirement: EdgeRule, subject: [Value], edge: Int) -> Bool {
-  (first, last) = interval(requirement, edge)
-  match requirement.demand {
+pub spec fn holds_at(rule: EdgeRule, subject: [Value], edge: Int) -> Bool {
+  (first, last) = interval(rule, edge)
+  match rule.demand {
     :setup(level) | :hold(level) => stays(subject, level, first, last)
     :response(answer) => any tick in first..=last { answer.is_shown(subject, tick) }
   }
 }
 
 // What is drawn breaks the requirement, whatever happens outside the chart.
-pub spec fn fails_at(requirement: EdgeRule, subject: [Value], edge: Int) -> Bool {
-  (first, last) = interval(requirement, edge)
-  match requirement.demand {
+pub spec fn fails_at(rule: EdgeRule, subject: [Value], edge: Int) -> Bool {
+  (first, last) = interval(rule, edge)
+  match rule.demand {
     :setup(level) | :hold(level) =>
       not stays(subject, level, max(first, 0), min(last, subject.size - 1))
     :response(answer) => last < subject.size
@@ -47,12 +47,12 @@ pub spec fn values_of(chart: Chart, signal: Int) -> [Value] {
   if chart.signals.get(signal) is some(found) { found.wave.values } else { [] }
 }
 
-pub spec fn subject_with(waits: [Size], requirement: EdgeRule, chart: Chart) -> [Value] {
-  stretched(values_of(chart, requirement.subject), waits)
+pub spec fn subject_with(waits: [Size], rule: EdgeRule, chart: Chart) -> [Value] {
+  stretched(values_of(chart, rule.subject), waits)
 }
 
-pub spec fn trigger_with(waits: [Size], requirement: EdgeRule, chart: Chart) -> [Value] {
-  stretched(values_of(chart, requirement.trigger), waits)
+pub spec fn trigger_with(waits: [Size], rule: EdgeRule, chart: Chart) -> [Value] {
+  stretched(values_of(chart, rule.trigger), waits)
 }
 
 pub spec fn shows_level(values: [Value], tick: Int, is_high: Bool) -> Bool {
@@ -74,17 +74,17 @@ pub spec fn is_on(condition: Condition, chart: Chart, tick: Int) -> Bool {
 }
 
 // An edge may come at this tick, and isn't skipped.
-pub spec fn is_checked(requirement: EdgeRule, chart: Chart, tick: Int) -> Bool {
-  condition = requirement.condition
-  requirement.edge.may_come(values_of(chart, requirement.trigger), tick)
+pub spec fn is_checked(rule: EdgeRule, chart: Chart, tick: Int) -> Bool {
+  condition = rule.condition
+  rule.edge.may_come(values_of(chart, rule.trigger), tick)
     and not (is_off(condition, chart, tick - 1) and is_off(condition, chart, tick))
 }
 
 // An edge is drawn at this tick, and the condition is on at both sides of it.
-pub spec fn counts(requirement: EdgeRule, chart: Chart, tick: Int) -> Bool {
-  requirement.edge.is_shown(values_of(chart, requirement.trigger), tick)
-    and is_on(requirement.condition, chart, tick - 1)
-    and is_on(requirement.condition, chart, tick)
+pub spec fn counts(rule: EdgeRule, chart: Chart, tick: Int) -> Bool {
+  rule.edge.is_shown(values_of(chart, rule.trigger), tick)
+    and is_on(rule.condition, chart, tick - 1)
+    and is_on(rule.condition, chart, tick)
 }
 
 // The next four say the same as those, once the breaks have these lengths.
@@ -100,102 +100,100 @@ pub spec fn is_on_with(waits: [Size], condition: Condition, chart: Chart, tick: 
   }
 }
 
-pub spec fn is_checked_with(waits: [Size], requirement: EdgeRule, chart: Chart, tick: Int) -> Bool {
-  condition = requirement.condition
-  requirement.edge.may_come(trigger_with(waits, requirement, chart), tick)
+pub spec fn is_checked_with(waits: [Size], rule: EdgeRule, chart: Chart, tick: Int) -> Bool {
+  condition = rule.condition
+  rule.edge.may_come(trigger_with(waits, rule, chart), tick)
     and not (is_off_with(waits, condition, chart, tick - 1)
       and is_off_with(waits, condition, chart, tick))
 }
 
-pub spec fn counts_with(waits: [Size], requirement: EdgeRule, chart: Chart, tick: Int) -> Bool {
-  requirement.edge.is_shown(trigger_with(waits, requirement, chart), tick)
-    and is_on_with(waits, requirement.condition, chart, tick - 1)
-    and is_on_with(waits, requirement.condition, chart, tick)
+pub spec fn counts_with(waits: [Size], rule: EdgeRule, chart: Chart, tick: Int) -> Bool {
+  rule.edge.is_shown(trigger_with(waits, rule, chart), tick)
+    and is_on_with(waits, rule.condition, chart, tick - 1)
+    and is_on_with(waits, rule.condition, chart, tick)
 }
 
-pub spec fn always_holds_at(requirement: EdgeRule, chart: Chart, tick: Int) -> Bool {
+pub spec fn always_holds_at(rule: EdgeRule, chart: Chart, tick: Int) -> Bool {
   every lengths: Lengths {
     waits = lengths.waits
     if are_at(waits, chart.breaks) {
-      holds_at(requirement, subject_with(waits, requirement, chart), start_of(tick, waits))
+      holds_at(rule, subject_with(waits, rule, chart), start_of(tick, waits))
     }
   }
 }
 
-pub spec fn always_fails_at(requirement: EdgeRule, chart: Chart, tick: Int) -> Bool {
+pub spec fn always_fails_at(rule: EdgeRule, chart: Chart, tick: Int) -> Bool {
   every lengths: Lengths {
     waits = lengths.waits
     if are_at(waits, chart.breaks) {
-      fails_at(requirement, subject_with(waits, requirement, chart), start_of(tick, waits))
+      fails_at(rule, subject_with(waits, rule, chart), start_of(tick, waits))
     }
   }
 }
 
 // With these lengths, an edge counts, and the requirement holds at each that isn't skipped.
-pub spec fn is_met_with(waits: [Size], requirement: EdgeRule, chart: Chart) -> Bool {
-  subject = subject_with(waits, requirement, chart)
-  trigger = trigger_with(waits, requirement, chart)
-  (any tick in 0..trigger.size { counts_with(waits, requirement, chart, tick) })
+pub spec fn is_met_with(waits: [Size], rule: EdgeRule, chart: Chart) -> Bool {
+  subject = subject_with(waits, rule, chart)
+  trigger = trigger_with(waits, rule, chart)
+  (any tick in 0..trigger.size { counts_with(waits, rule, chart, tick) })
     and every tick in 0..trigger.size {
-      if is_checked_with(waits, requirement, chart, tick) { holds_at(requirement, subject, tick) }
+      if is_checked_with(waits, rule, chart, tick) { holds_at(rule, subject, tick) }
     }
 }
 
 // With these lengths, the requirement fails at an edge that counts.
-pub spec fn is_violated_with(waits: [Size], requirement: EdgeRule, chart: Chart) -> Bool {
-  subject = subject_with(waits, requirement, chart)
-  trigger = trigger_with(waits, requirement, chart)
+pub spec fn is_violated_with(waits: [Size], rule: EdgeRule, chart: Chart) -> Bool {
+  subject = subject_with(waits, rule, chart)
+  trigger = trigger_with(waits, rule, chart)
   any tick in 0..trigger.size {
-    counts_with(waits, requirement, chart, tick) and fails_at(requirement, subject, tick)
+    counts_with(waits, rule, chart, tick) and fails_at(rule, subject, tick)
   }
 }
 
-pub spec fn is_always_met(requirement: EdgeRule, chart: Chart) -> Bool {
+pub spec fn is_always_met(rule: EdgeRule, chart: Chart) -> Bool {
   every lengths: Lengths {
-    if are_at(lengths.waits, chart.breaks) { is_met_with(lengths.waits, requirement, chart) }
+    if are_at(lengths.waits, chart.breaks) { is_met_with(lengths.waits, rule, chart) }
   }
 }
 
-pub spec fn is_always_violated(requirement: EdgeRule, chart: Chart) -> Bool {
+pub spec fn is_always_violated(rule: EdgeRule, chart: Chart) -> Bool {
   every lengths: Lengths {
-    if are_at(lengths.waits, chart.breaks) { is_violated_with(lengths.waits, requirement, chart) }
+    if are_at(lengths.waits, chart.breaks) { is_violated_with(lengths.waits, rule, chart) }
   }
 }
 
 // With these lengths, the window opens, and the subject keeps one value at its level until the
 // condition is off.
-pub spec fn is_window_met_with(waits: [Size], requirement: WindowRule, chart: Chart) -> Bool {
-  condition = requirement.condition
-  subject = stretched(values_of(chart, requirement.subject), waits)
+pub spec fn is_window_met_with(waits: [Size], rule: WindowRule, chart: Chart) -> Bool {
+  condition = rule.condition
+  subject = stretched(values_of(chart, rule.subject), waits)
   (any tick in 0..subject.size { is_on_with(waits, condition, chart, tick) })
     and every tick in 0..subject.size {
       opens = tick == 0 or is_off_with(waits, condition, chart, tick - 1)
       is_off_with(waits, condition, chart, tick)
-        or stays(subject, requirement.level, if opens { tick } else { tick - 1 }, tick)
+        or stays(subject, rule.level, if opens { tick } else { tick - 1 }, tick)
     }
 }
 
 // With these lengths, the subject doesn't keep one value at its level while the condition is on.
-pub spec fn is_window_violated_with(waits: [Size], requirement: WindowRule, chart: Chart) -> Bool {
-  condition = requirement.condition
-  subject = stretched(values_of(chart, requirement.subject), waits)
+pub spec fn is_window_violated_with(waits: [Size], rule: WindowRule, chart: Chart) -> Bool {
+  condition = rule.condition
+  subject = stretched(values_of(chart, rule.subject), waits)
   any tick in 0..subject.size {
     opens = tick == 0 or not is_on_with(waits, condition, chart, tick - 1)
     is_on_with(waits, condition, chart, tick)
-      and not stays(subject, requirement.level, if opens { tick } else { tick - 1 }, tick)
+      and not stays(subject, rule.level, if opens { tick } else { tick - 1 }, tick)
   }
 }
 
-pub spec fn is_window_always_met(requirement: WindowRule, chart: Chart) -> Bool {
+pub spec fn is_window_always_met(rule: WindowRule, chart: Chart) -> Bool {
   every lengths: Lengths {
-    if are_at(lengths.waits, chart.breaks) { is_window_met_with(lengths.waits, requirement, chart) }
+    if are_at(lengths.waits, chart.breaks) { is_window_met_with(lengths.waits, rule, chart) }
   }
 }
 
-pub spec fn is_window_always_violated(requirement: WindowRule, chart: Chart) -> Bool {
+pub spec fn is_window_always_violated(rule: WindowRule, chart: Chart) -> Bool {
   every lengths: Lengths {
-    if are_at(lengths.waits, chart.breaks) {
-      is_window_violated_with(lengths.waits, requirement, chart)
-    }
+    if are_at(lengths.waits, chart.breaks) { is_window_violated_with(lengths.waits, rule, chart) }
   }
 }

@@ -7,43 +7,40 @@ import ./rules { is_off, is_off_with, is_on, is_on_with, values_of }
 import ./stretch { Lengths, start_of, stretched, tick_of }
 import ./window { surely_fails_at, may_fail_at }
 
-spec fn passes_as_drawn(requirement: WindowRule, chart: Chart) -> Bool {
-  (any tick in 0..chart.columns.size { is_on(requirement.condition, chart, tick) })
-    and every tick in 0..chart.columns.size { not may_fail_at(requirement, chart, tick) }
+spec fn passes_as_drawn(rule: WindowRule, chart: Chart) -> Bool {
+  (any tick in 0..chart.columns.size { is_on(rule.condition, chart, tick) })
+    and every tick in 0..chart.columns.size { not may_fail_at(rule, chart, tick) }
 }
 
-spec fn fails_as_drawn(requirement: WindowRule, chart: Chart) -> Bool {
-  any tick in 0..chart.columns.size { surely_fails_at(requirement, chart, tick) }
+spec fn fails_as_drawn(rule: WindowRule, chart: Chart) -> Bool {
+  any tick in 0..chart.columns.size { surely_fails_at(rule, chart, tick) }
 }
 
-pub proof fn drawn_ticks_decide(requirement: WindowRule, chart: Chart) {
-  require requirement.subject < chart.signals.size
-  claim rules.is_window_always_met(requirement, chart) == passes_as_drawn(requirement, chart)
-  claim rules.is_window_always_violated(requirement, chart) == fails_as_drawn(requirement, chart)
+pub proof fn drawn_ticks_decide(rule: WindowRule, chart: Chart) {
+  require rule.subject < chart.signals.size
+  claim rules.is_window_always_met(rule, chart) == passes_as_drawn(rule, chart)
+  claim rules.is_window_always_violated(rule, chart) == fails_as_drawn(rule, chart)
 
   prove every lengths: Lengths {
-    rules.is_window_met_with(lengths.waits, requirement, chart)
-        == passes_as_drawn(requirement, chart)
-      and rules.is_window_violated_with(lengths.waits, requirement, chart)
-        == fails_as_drawn(requirement, chart)
+    rules.is_window_met_with(lengths.waits, rule, chart) == passes_as_drawn(rule, chart)
+      and rules.is_window_violated_with(lengths.waits, rule, chart) == fails_as_drawn(rule, chart)
   } by {
-    lengths_make_no_difference(lengths.waits, requirement, chart)
+    lengths_make_no_difference(lengths.waits, rule, chart)
   }
 
   spec short = Lengths { waits: [] }
   prove meaning.are_at(short.waits, chart.breaks)
 }
 
-proof fn lengths_make_no_difference(waits: [Size], requirement: WindowRule, chart: Chart) {
-  require requirement.subject < chart.signals.size
-  claim rules.is_window_met_with(waits, requirement, chart) == passes_as_drawn(requirement, chart)
-  claim rules.is_window_violated_with(waits, requirement, chart)
-    == fails_as_drawn(requirement, chart)
+proof fn lengths_make_no_difference(waits: [Size], rule: WindowRule, chart: Chart) {
+  require rule.subject < chart.signals.size
+  claim rules.is_window_met_with(waits, rule, chart) == passes_as_drawn(rule, chart)
+  claim rules.is_window_violated_with(waits, rule, chart) == fails_as_drawn(rule, chart)
 
-  spec values = values_of(chart, requirement.subject)
+  spec values = values_of(chart, rule.subject)
   spec subject = stretched(values, waits)
-  spec condition = requirement.condition
-  spec level = requirement.level
+  spec condition = rule.condition
+  spec level = rule.level
   stretch.stretching_keeps_values(values, waits)
   prove every moment in 0..subject.size {
     tick = tick_of(moment, waits)
