@@ -3,9 +3,9 @@ import ./chart { Chart }
 import ./edge { Edges }
 import ./edge_proofs { are_answers_to }
 import ./measures { is_as_drawn }
-import ./requirement { EdgeRule, Requirement }
+import ./one_edge { Outcome, Verdict }
+import ./requirement { EdgeRule, Level, Requirement }
 import ./rules { always_fails_at, always_holds_at, counts, is_checked, is_on }
-import ./timing { Level, Outcome, Verdict }
 import ./verdict_proofs
 import ./window
 
@@ -118,7 +118,7 @@ fn judge_setup(rule: EdgeRule, level: Level, chart: Chart, tick: Size) -> Outcom
 
   subject = chart.signals[rule.subject].wave
   is_own = rule.is_own_trigger()
-  outcome = timing.setup(subject, level, rule.ticks, tick, is_own, chart.breaks)
+  outcome = one_edge.setup(subject, level, rule.ticks, tick, is_own, chart.breaks)
   proof edge_proofs.setup_is_exact(rule, level, chart, tick)
   ends_hidden =
     is_own and tick + 1 == chart.columns.size and break_hides_edges(rule, chart, tick + 1)
@@ -133,7 +133,7 @@ fn judge_hold(rule: EdgeRule, level: Level, chart: Chart, tick: Size) -> Outcome
 
   subject = chart.signals[rule.subject].wave
   is_own = rule.is_own_trigger()
-  outcome = timing.hold(subject, level, rule.ticks, tick, is_own, chart.breaks)
+  outcome = one_edge.hold(subject, level, rule.ticks, tick, is_own, chart.breaks)
   proof edge_proofs.hold_is_exact(rule, level, chart, tick)
   starts_hidden = is_own and tick == 1 and break_hides_edges(rule, chart, tick)
   if outcome is :met and starts_hidden { :hidden_in_break } else { outcome }
@@ -145,7 +145,7 @@ fn judge_response(rule: EdgeRule, answers: Edges, chart: Chart, tick: Size) -> O
   claim if are_answers_to(rule, chart, answers) { is_outcome_at(rule, chart, tick, result) }
 
   earliest = if rule.may_be_answered_at_once() { tick } else { tick + 1 }
-  outcome = timing.response(answers, rule.ticks, tick, earliest, chart.breaks)
+  outcome = one_edge.response(answers, rule.ticks, tick, earliest, chart.breaks)
   proof if are_answers_to(rule, chart, answers) {
     edge_proofs.response_is_exact(rule, answers, chart, tick, earliest)
   }

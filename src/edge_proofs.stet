@@ -2,10 +2,10 @@
 import ./chart { Chart }
 import ./edge { Edge, Edges }
 import ./meaning { are_at, are_longer_than, changes_at, stays }
-import ./requirement { EdgeRule }
+import ./one_edge { Verdict }
+import ./requirement { EdgeRule, Level }
 import ./rules { always_fails_at, always_holds_at, fails_at, holds_at, subject_with, values_of }
 import ./stretch { Lengths, all_lasting, start_of, stretched, tick_of }
-import ./timing { Level, Verdict }
 import ./wave { Value }
 
 // Makes every break longer than the requirement's interval.
@@ -41,7 +41,7 @@ pub proof fn setup_is_exact(rule: EdgeRule, level: Level, chart: Chart, edge: Si
 
   spec wave = chart.signals[rule.subject].wave
   spec is_own = rule.is_own_trigger()
-  spec verdict = timing.setup(wave, level, rule.ticks, edge, is_own, chart.breaks).verdict()
+  spec verdict = one_edge.setup(wave, level, rule.ticks, edge, is_own, chart.breaks).verdict()
   claim is_verdict_at(rule, chart, edge, verdict)
   claim if fails_with(best_waits(rule, chart), rule, chart, edge) { verdict is :violated }
 
@@ -60,7 +60,7 @@ pub proof fn hold_is_exact(rule: EdgeRule, level: Level, chart: Chart, edge: Siz
 
   spec wave = chart.signals[rule.subject].wave
   spec is_own = rule.is_own_trigger()
-  spec verdict = timing.hold(wave, level, rule.ticks, edge, is_own, chart.breaks).verdict()
+  spec verdict = one_edge.hold(wave, level, rule.ticks, edge, is_own, chart.breaks).verdict()
   claim is_verdict_at(rule, chart, edge, verdict)
   claim if fails_with(best_waits(rule, chart), rule, chart, edge) { verdict is :violated }
 
@@ -90,7 +90,7 @@ pub proof fn response_is_exact(
   require are_answers_to(rule, chart, answers), is_inner_tick(rule, chart, edge)
   require earliest == rules.interval(rule, edge).0
 
-  spec verdict = timing.response(answers, rule.ticks, edge, earliest, chart.breaks).verdict()
+  spec verdict = one_edge.response(answers, rule.ticks, edge, earliest, chart.breaks).verdict()
   claim is_verdict_at(rule, chart, edge, verdict)
 
   spec values = values_of(chart, rule.subject)

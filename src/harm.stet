@@ -7,10 +7,9 @@ import ./condition { Condition, Term }
 import ./edge { Edge }
 import ./edge_proofs
 import ./meaning { changes_at, stays }
-import ./requirement { EdgeRule, WindowRule }
+import ./requirement { EdgeRule, Level, WindowRule }
 import ./rules { values_of }
 import ./stretch { Lengths }
-import ./timing { Level }
 import ./wave { Value }
 import ./window
 

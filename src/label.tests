@@ -3,7 +3,7 @@ import random
 import ./document
 import ./helpers { checked, pick }
 import ./mistake { Mistake }
-import ./timing { Verdict }
+import ./one_edge { Verdict }
 
 // Asks whether the value, which has to be ASCII, is steady from end to end.
 fn steadiness(value: Str) -> Verdict {

@@ -4,8 +4,8 @@ import io
 import system
 import ./assessment
 import ./document { Problem }
+import ./one_edge { Verdict }
 import ./report
-import ./timing { Verdict }
 
 // Reads a typed timing chart from FILE or standard input, lists its transitions and checks its
 // requirements. Exits with 1 if one is violated, or else with 3 if one is undecided.

@@ -1,5 +1,5 @@
 // What each kind of requirement means once every break has been given a length, and proofs that
-// timing.stet's verdicts are right for all such lengths.
+// one_edge.stet's verdicts are right for all such lengths.
 //
 // `waits` gives the lengths. It has an item for each tick that is spent in a break, and that item
 // is the drawn tick that follows the break. So [4, 4, 4] makes the break before tick 4 last 3
@@ -9,8 +9,9 @@
 // lengths. The others say that it's enough to hold with the least helpful lengths, or to fail with
 // the most helpful ones, so a break leaves nothing undecided unless its length matters.
 import ./edge { Edges }
+import ./one_edge { Verdict }
+import ./requirement { Level }
 import ./ticks { Ticks }
-import ./timing { Level, Verdict }
 import ./wave { Value, Wave }
 
 pub spec fn are_at(waits: [Size], breaks: Ticks) -> Bool {
@@ -87,7 +88,7 @@ pub proof fn setup_is_right(
 ) {
   require 0 < edge < wave.values.size, are_at(waits, breaks)
 
-  spec verdict = timing.setup(wave, level, needed, edge, is_own_edge, breaks).verdict()
+  spec verdict = one_edge.setup(wave, level, needed, edge, is_own_edge, breaks).verdict()
   spec last = edge - 1 + overlap(is_own_edge)
   spec is_met = setup_holds(wave.values, level, needed, edge, last, waits)
   spec is_broken = setup_fails(wave.values, level, needed, edge, last, waits)
@@ -138,7 +139,7 @@ pub proof fn hold_is_right(
 ) {
   require 0 < edge < wave.values.size, are_at(waits, breaks)
 
-  spec verdict = timing.hold(wave, level, needed, edge, is_own_edge, breaks).verdict()
+  spec verdict = one_edge.hold(wave, level, needed, edge, is_own_edge, breaks).verdict()
   spec first = edge - overlap(is_own_edge)
   spec is_met = hold_holds(wave.values, level, needed, edge, first, waits)
   spec is_broken = hold_fails(wave.values, level, needed, edge, first, waits)
@@ -168,8 +169,8 @@ pub proof fn pulse_width_is_exact(
   spec if_too_short = if has_break { Verdict.undecided } else { Verdict.violated }
   spec expected = if end - start >= needed { Verdict.passed } else { if_too_short }
 
-  claim timing.setup(wave, level, needed, end, is_own_edge: true, breaks).verdict() == expected
-  claim timing.hold(wave, level, needed, start, is_own_edge: true, breaks).verdict() == expected
+  claim one_edge.setup(wave, level, needed, end, is_own_edge: true, breaks).verdict() == expected
+  claim one_edge.hold(wave, level, needed, start, is_own_edge: true, breaks).verdict() == expected
 }
 
 pub spec fn is_answered(
@@ -193,7 +194,7 @@ pub proof fn response_is_right(
   require edge <= earliest, edge < answers.size, are_at(waits, breaks)
   require every tick in answers.certain.list { answers.possible.list.has(tick) }
 
-  spec verdict = timing.response(answers, limit, edge, earliest, breaks).verdict()
+  spec verdict = one_edge.response(answers, limit, edge, earliest, breaks).verdict()
   spec is_met = is_answered(answers.certain, limit, edge, earliest, waits)
 
   // The chart goes on past the limit, and shows nothing in time that could be an answer.

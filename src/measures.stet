@@ -3,10 +3,10 @@
 // assessment.stet claims to give these, so they mustn't call the code that finds them.
 import ./chart { Chart }
 import ./meaning { changes_at }
+import ./one_edge { Outcome }
 import ./requirement { EdgeRule }
 import ./rules
 import ./ticks { Ticks }
-import ./timing { Outcome }
 import ./wave { Value }
 
 // Whether all that this outcome carries is what the chart shows, for an edge at this tick.

@@ -3,8 +3,8 @@ import ./assessment { Assessment, Finding }
 import ./chart { Chart, Signal }
 import ./document { Document }
 import ./drawing
+import ./one_edge { Outcome, Verdict }
 import ./requirement { EdgeRule, Requirement, WindowRule }
-import ./timing { Outcome, Verdict }
 import ./transitions
 import ./wave { Wave }
 

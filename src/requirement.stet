@@ -2,7 +2,8 @@
 import ./chart { Chart }
 import ./condition { Condition }
 import ./edge { Edge }
-import ./timing { Level }
+import ./one_edge { hold, response, setup }
+import ./wave { Value }
 
 // A requirement is one of two kinds of rule.
 pub type Requirement = at_edges(EdgeRule) | window(WindowRule)
@@ -12,6 +13,17 @@ pub fn Requirement.subject(self) -> Size {
     :at_edges(rule) => rule.subject
     :window(rule) => rule.subject
   }
+}
+
+// The value that a signal has to keep.
+pub type Level = steady | high | low
+
+pub table allows(level: Level, value: Value) -> Bool {
+  _       | :unknown => false
+  :steady | _        => true
+  :high   | :high    => true
+  :low    | :low     => true
+  _       | _        => false
 }
 
 // The subject has to keep its level for as long as the condition is on.

@@ -3,10 +3,9 @@ import ./chart { Chart }
 import ./condition { Condition, Term }
 import ./edge { Edge }
 import ./mistake { Mistake }
-import ./requirement { Demand, EdgeRule, Requirement, WindowRule }
+import ./requirement { Demand, EdgeRule, Level, Requirement, WindowRule }
 import ./rounding
 import ./times { TickLength, Time }
-import ./timing { Level }
 import ./words { Words, after_keyword, wrong_word }
 
 pub fn is_requirement(line: Str) -> Bool { line.words().first() == "require" }

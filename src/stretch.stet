@@ -3,9 +3,9 @@
 //
 // A *tick* is a position in the chart as it was drawn, and a *moment* is one in the redrawn signal.
 import ./edge { Edge }
-import ./meaning { are_at, are_longer_than, changes_at, elapsed, stays }
+import ./meaning { are_at, are_longer_than, elapsed, stays }
+import ./requirement { Level }
 import ./ticks { Ticks }
-import ./timing { Level }
 import ./wave { Value }
 
 // One choice of lengths. Unlike a list in the program, it can be of any size.

@@ -5,7 +5,7 @@ import ./edge_proofs { best_waits, holds_with, long_waits }
 import ./meaning { are_at }
 import ./requirement { EdgeRule }
 import ./rules {
-  always_fails_at, always_holds_at, counts, holds_at, is_checked, is_off, is_met_with,
+  always_fails_at, always_holds_at, counts, holds_at, is_checked, is_met_with, is_off,
   is_violated_with, subject_with, trigger_with, values_of,
 }
 import ./stretch { Lengths, start_of, stretched, tick_of }

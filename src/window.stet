@@ -2,9 +2,8 @@
 import ./assessment { Assessment, Finding, are_in_order }
 import ./chart { Chart }
 import ./meaning { changes_at, stays }
-import ./requirement { WindowRule }
+import ./requirement { WindowRule, allows }
 import ./rules { is_off, is_on, values_of }
-import ./timing
 import ./window_proofs
 
 pub fn assess(rule: WindowRule, chart: Chart) -> Assessment {
@@ -99,7 +98,7 @@ fn judge(rule: WindowRule, chart: Chart, tick: Size) -> Finding? {
   if state is :off { return none }
 
   values = chart.signals[rule.subject].wave.values
-  if not timing.allows(rule.level, values[tick]) {
+  if not allows(rule.level, values[tick]) {
     is_in_doubt = state is :in_doubt
     return Finding { tick, is_certain: true, is_in_doubt, outcome: :wrong_value(values[tick]) }
   }

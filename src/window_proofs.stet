@@ -5,7 +5,7 @@ import ./meaning { stays }
 import ./requirement { WindowRule }
 import ./rules { is_off, is_off_with, is_on, is_on_with, values_of }
 import ./stretch { Lengths, start_of, stretched, tick_of }
-import ./window { surely_fails_at, may_fail_at }
+import ./window { may_fail_at, surely_fails_at }
 
 spec fn passes_as_drawn(rule: WindowRule, chart: Chart) -> Bool {
   (any tick in 0..chart.columns.size { is_on(rule.condition, chart, tick) })

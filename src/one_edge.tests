@@ -1,11 +1,12 @@
 import ./document
+import ./requirement
 
-fn setup_of(drawn: Str, level: Level, needed: Size, edge: Size) -> Outcome {
+fn setup_of(drawn: Str, level: requirement.Level, needed: Size, edge: Size) -> Outcome {
   chart = document.parse("A {drawn}").chart
   setup(chart.signals[0].wave, level, needed, edge, is_own_edge: false, chart.breaks)
 }
 
-fn hold_of(drawn: Str, level: Level, needed: Size, edge: Size) -> Outcome {
+fn hold_of(drawn: Str, level: requirement.Level, needed: Size, edge: Size) -> Outcome {
   chart = document.parse("A {drawn}").chart
   hold(chart.signals[0].wave, level, needed, edge, is_own_edge: false, chart.breaks)
 }
@@ -23,8 +24,8 @@ test "a change on the edge's own tick is a race" {
 }
 
 test "an unknown value isn't steady, and a level has to be the one asked for" {
-  expect setup_of("xxxx", each(Level.all), 1, edge: 2) == :wrong_value(:unknown)
-  expect hold_of("xx~xx", each(Level.all), 1, edge: 2) == :wrong_value(:unknown)
+  expect setup_of("xxxx", each(requirement.Level.all), 1, edge: 2) == :wrong_value(:unknown)
+  expect hold_of("xx~xx", each(requirement.Level.all), 1, edge: 2) == :wrong_value(:unknown)
   expect setup_of("____", :high, 1, edge: 2) == :wrong_value(:low)
   expect hold_of("____", :low, 1, edge: 2) == :met
 }

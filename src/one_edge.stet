@@ -4,6 +4,7 @@
 // if the edge is another signal's. If it's the wave's own edge, it just ends one value and begins
 // the next.
 import ./edge { Edges }
+import ./requirement { Level, allows }
 import ./ticks { Ticks }
 import ./wave { Value, Wave }
 
@@ -28,17 +29,6 @@ pub fn Outcome.verdict(self) -> Verdict {
     :wrong_value(_) | :too_short(_) | :too_late(_) | :changes_in_window => :violated
     :depends_on_break(_) | :off_chart(_) | :maybe_answered(_) | :hidden_in_break => :undecided
   }
-}
-
-// The value that a signal has to keep.
-pub type Level = steady | high | low
-
-pub table allows(level: Level, value: Value) -> Bool {
-  _       | :unknown => false
-  :steady | _        => true
-  :high   | :high    => true
-  :low    | :low     => true
-  _       | _        => false
 }
 
 // Judges whether the wave has been at the level for `needed` ticks when the edge comes.
