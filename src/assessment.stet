@@ -1,12 +1,13 @@
 // Checks a requirement at every edge that it's about. window.stet checks those that name no edge.
 import ./chart { Chart }
 import ./edge { Edges }
-import ./edge_proofs { are_answers_to }
+import ./meaning/rules { always_fails_at, always_holds_at, counts, is_checked, is_on }
+import ./meaning/signals { is_shown, values_of }
 import ./measures { is_as_drawn }
 import ./one_edge { Outcome, Verdict }
+import ./proofs/edge_proofs { are_answers_to }
+import ./proofs/verdict_proofs
 import ./requirement { EdgeRule, Level, Requirement }
-import ./rules { always_fails_at, always_holds_at, counts, is_checked, is_on }
-import ./verdict_proofs
 import ./window
 
 // A place where a requirement didn't pass. If it isn't certain, there may be no edge there at all.
@@ -105,7 +106,7 @@ pub fn assess_edges(rule: EdgeRule, chart: Chart) -> Assessment {
 // Whether a finding is unsure of its edge, and of its condition, just where the chart is.
 spec fn has_drawn_doubts(finding: Finding, rule: EdgeRule, chart: Chart) -> Bool {
   (condition, tick) = (rule.condition, finding.tick)
-  finding.is_certain == rule.edge.is_shown(rules.values_of(chart, rule.trigger), tick)
+  finding.is_certain == is_shown(rule.edge, values_of(chart, rule.trigger), tick)
     and finding.is_in_doubt != (is_on(condition, chart, tick - 1) and is_on(condition, chart, tick))
 }
 

@@ -1,6 +1,6 @@
 // The condition after a requirement's `while`, and where the chart shows it on or off.
 import ./chart { Chart }
-import ./rules { is_off, is_on }
+import ./meaning/rules { is_off, is_on }
 
 // `signal` is a position in the chart's signals.
 pub data Term { signal: Size, is_high: Bool }

@@ -1,16 +1,19 @@
 // Verdicts that would mislead an author, and proofs that `assess_edges` and `window.assess` never
-// give them. These speak of the chart as it's drawn, so a mistake in rules.stet's definitions can't
+// give them. These speak of the chart as it's drawn, so a mistake in meaning/rules.stet can't
 // hide one.
 import ./assessment { assess_edges }
 import ./chart { Chart }
 import ./condition { Condition, Term }
 import ./edge { Edge }
-import ./edge_proofs
-import ./meaning { changes_at, stays }
+import ./meaning/lengths { Lengths }
+import ./meaning/rules
+import ./meaning/signals { changes_at, is_shown, may_come, stays, values_of }
+import ./one_edge { Verdict }
+import ./proofs/edge_proofs
+import ./proofs/stretch_proofs
 import ./requirement { EdgeRule, Level, WindowRule }
-import ./rules { values_of }
-import ./stretch { Lengths }
-import ./wave { Value }
+import ./ticks { Ticks }
+import ./wave { Value, Wave }
 import ./window
 
 // Whether a term's signal is drawn as high, or else as low, at this tick.
@@ -72,7 +75,7 @@ pub proof fn a_possible_answer_is_no_violation(
     finding.tick == edge and finding.is_violation()
   }
 
-  stretch.no_waits_change_nothing(values)
+  stretch_proofs.no_waits_change_nothing(values)
   spec short = Lengths { waits: [] }
   prove if rules.always_fails_at(rule, chart, edge) {
     edge_proofs.fails_with(short.waits, rule, chart, edge)
@@ -93,7 +96,7 @@ pub proof fn a_decision_takes_a_change(rule: EdgeRule, chart: Chart) {
 // edge that isn't skipped, even one that is only possible.
 pub proof fn unknown_is_never_steady(rule: EdgeRule, chart: Chart, edge: Int) {
   require rule.names_rows_of(chart)
-  require rule.edge.may_come(values_of(chart, rule.trigger), edge)
+  require may_come(rule.edge, values_of(chart, rule.trigger), edge)
   require not is_off_around(rule.condition, chart, edge)
 
   spec subject = values_of(chart, rule.subject)
@@ -117,7 +120,7 @@ pub proof fn unknown_is_never_steady(rule: EdgeRule, chart: Chart, edge: Int) {
 pub proof fn a_race_is_violated(rule: EdgeRule, chart: Chart, edge: Int) {
   require rule.names_rows_of(chart), rule.subject != rule.trigger
   require rule.demand is not :response(_)
-  require rule.edge.is_shown(values_of(chart, rule.trigger), edge)
+  require is_shown(rule.edge, values_of(chart, rule.trigger), edge)
   require is_on_around(rule.condition, chart, edge)
   require changes_at(values_of(chart, rule.subject), edge)
   claim assess_edges(rule, chart).verdict() is :violated
@@ -125,6 +128,27 @@ pub proof fn a_race_is_violated(rule: EdgeRule, chart: Chart, edge: Int) {
   if rule.demand is :setup(level) { edge_proofs.setup_is_exact(rule, level, chart, edge) }
 
   if rule.demand is :hold(level) { edge_proofs.hold_is_exact(rule, level, chart, edge) }
+}
+
+// A pulse with both ends drawn meets a requirement of its own width or less, measured from either
+// end. It violates any longer one, unless a break is in it, which leaves that undecided.
+pub proof fn pulse_width_is_exact(
+  wave: Wave,
+  level: Level,
+  needed: Size,
+  start: Size,
+  end: Size,
+  breaks: Ticks,
+) {
+  require changes_at(wave.values, start), changes_at(wave.values, end)
+  require stays(wave.values, level, start, end - 1)
+
+  spec has_break = any tick in breaks.list { start < tick <= end }
+  spec if_too_short = if has_break { Verdict.undecided } else { Verdict.violated }
+  spec expected = if end - start >= needed { Verdict.passed } else { if_too_short }
+
+  claim one_edge.setup(wave, level, needed, end, is_own_edge: true, breaks).verdict() == expected
+  claim one_edge.hold(wave, level, needed, start, is_own_edge: true, breaks).verdict() == expected
 }
 
 // A pulse with no break in it is marked as a violation exactly when it's too narrow, measured from
@@ -142,7 +166,7 @@ pub proof fn only_a_narrow_pulse_is_marked(
   require rule.names_rows_of(chart), rule.subject == rule.trigger
   require rule.demand == :setup(level) or rule.demand == :hold(level)
   require changes_at(values, start), changes_at(values, end), stays(values, level, start, end - 1)
-  require rule.edge.is_shown(values, edge), is_on_around(rule.condition, chart, edge)
+  require is_shown(rule.edge, values, edge), is_on_around(rule.condition, chart, edge)
   require not any tick in chart.breaks.list { start < tick <= end }
 
   claim (any finding in assess_edges(rule, chart).findings {
@@ -150,7 +174,7 @@ pub proof fn only_a_narrow_pulse_is_marked(
   }) == (end - start < rule.ticks)
 
   spec wave = chart.signals[rule.subject].wave
-  meaning.pulse_width_is_exact(wave, level, rule.ticks, start, end, chart.breaks)
+  pulse_width_is_exact(wave, level, rule.ticks, start, end, chart.breaks)
   if rule.demand is :setup(_) {
     edge_proofs.setup_is_exact(rule, level, chart, edge)
   } else {
@@ -178,7 +202,7 @@ pub proof fn settling_in_time_is_no_violation(
   }
 
   if changes_at(values, change) { settles_by(values, change, known) }
-  stretch.no_waits_change_nothing(values)
+  stretch_proofs.no_waits_change_nothing(values)
   spec short = Lengths { waits: [] }
   prove if rules.always_fails_at(rule, chart, change) {
     edge_proofs.fails_with(short.waits, rule, chart, change)
@@ -253,7 +277,7 @@ pub proof fn a_window_blames_only_where_on(rule: WindowRule, chart: Chart, tick:
 
 proof fn settles_by(values: [Value], change: Int, known: Int) {
   require changes_at(values, change), change <= known < values.size, values[known] is not :unknown
-  claim any tick in change..=known { Edge.settles.is_shown(values, tick) }
+  claim any tick in change..=known { is_shown(Edge.settles, values, tick) }
 
   if not changes_at(values, known) { settles_by(values, change, known - 1) }
 }
@@ -264,6 +288,6 @@ proof fn without_waits(rule: EdgeRule, chart: Chart) {
   claim if rules.is_always_met(rule, chart) { rules.is_met_with([], rule, chart) }
   claim if rules.is_always_violated(rule, chart) { rules.is_violated_with([], rule, chart) }
 
-  stretch.no_waits_change_nothing(values_of(chart, rule.subject))
-  stretch.no_waits_change_nothing(values_of(chart, rule.trigger))
+  stretch_proofs.no_waits_change_nothing(values_of(chart, rule.subject))
+  stretch_proofs.no_waits_change_nothing(values_of(chart, rule.trigger))
 }

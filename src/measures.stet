@@ -2,16 +2,16 @@
 //
 // assessment.stet claims to give these, so they mustn't call the code that finds them.
 import ./chart { Chart }
-import ./meaning { changes_at }
+import ./meaning/rules
+import ./meaning/signals { changes_at, is_shown, may_come, values_of }
 import ./one_edge { Outcome }
 import ./requirement { EdgeRule }
-import ./rules
 import ./ticks { Ticks }
 import ./wave { Value }
 
 // Whether all that this outcome carries is what the chart shows, for an edge at this tick.
 pub spec fn is_as_drawn(outcome: Outcome, rule: EdgeRule, chart: Chart, edge: Int) -> Bool {
-  values = rules.values_of(chart, rule.subject)
+  values = values_of(chart, rule.subject)
   (first, last) = rules.interval(rule, edge)
   match rule.demand {
     :setup(_) => match outcome {
@@ -34,14 +34,14 @@ pub spec fn is_as_drawn(outcome: Outcome, rule: EdgeRule, chart: Chart, edge: In
     }
     :response(answer) => match outcome {
       :too_late(some(soonest)) | :maybe_answered(soonest) => first <= soonest
-        and every tick in first..=soonest { answer.may_come(values, tick) == (tick == soonest) }
-      :too_late(none) => every tick in first..values.size { not answer.may_come(values, tick) }
+        and every tick in first..=soonest { may_come(answer, values, tick) == (tick == soonest) }
+      :too_late(none) => every tick in first..values.size { not may_come(answer, values, tick) }
 
       // An answer comes as a tick begins, so this counts to the start of the last tick.
       :off_chart(ticks) => edge + ticks == values.size - 1
       :depends_on_break(ticks) => has_break(chart.breaks, edge, edge + ticks)
         and every tick in first..=edge + ticks {
-          answer.is_shown(values, tick) == (tick == edge + ticks)
+          is_shown(answer, values, tick) == (tick == edge + ticks)
         }
       :wrong_value(_) | :too_short(_) | :changes_in_window => false
       :met | :hidden_in_break => true

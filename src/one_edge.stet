@@ -1,4 +1,4 @@
-// Judges the timing of a signal against one edge. meaning.stet proves that the verdicts are right.
+// Judges the timing of a signal against one edge.
 //
 // An edge "at" a tick is the instant at which that tick begins. A change at that instant is a race
 // if the edge is another signal's. If it's the wave's own edge, it just ends one value and begins

@@ -1,8 +1,8 @@
 // Reads one row of a chart, such as `DATA  xx<A5=~==>xx`.
 import unicode
+import ./label
 import ./mistake { Mistake }
 import ./wave { Value }
-import ./label
 
 // What one column of a row shows.
 pub type Cell = tick(Value) | break_mark

@@ -1,10 +1,10 @@
 // Checks a signal at every tick at which a condition isn't off.
 import ./assessment { Assessment, Finding, are_in_order }
 import ./chart { Chart }
-import ./meaning { changes_at, stays }
+import ./meaning/rules { is_off, is_on }
+import ./meaning/signals { changes_at, stays, values_of }
+import ./proofs/window_proofs
 import ./requirement { WindowRule, allows }
-import ./rules { is_off, is_on, values_of }
-import ./window_proofs
 
 pub fn assess(rule: WindowRule, chart: Chart) -> Assessment {
   require rule.subject < chart.signals.size

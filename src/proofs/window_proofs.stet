@@ -1,11 +1,12 @@
 // Shows that a window's drawn ticks give its verdict, however long each break is.
-import ./chart { Chart }
+import ../chart { Chart }
+import ../meaning/lengths { Lengths, are_at, start_of, stretched }
+import ../meaning/rules { is_off, is_off_with, is_on, is_on_with }
+import ../meaning/signals { stays, values_of }
+import ../requirement { WindowRule }
+import ../window { may_fail_at, surely_fails_at }
 import ./condition_proofs { stretching_keeps_state }
-import ./meaning { stays }
-import ./requirement { WindowRule }
-import ./rules { is_off, is_off_with, is_on, is_on_with, values_of }
-import ./stretch { Lengths, start_of, stretched, tick_of }
-import ./window { may_fail_at, surely_fails_at }
+import ./stretch_proofs { tick_of }
 
 spec fn passes_as_drawn(rule: WindowRule, chart: Chart) -> Bool {
   (any tick in 0..chart.columns.size { is_on(rule.condition, chart, tick) })
@@ -29,7 +30,7 @@ pub proof fn drawn_ticks_decide(rule: WindowRule, chart: Chart) {
   }
 
   spec short = Lengths { waits: [] }
-  prove meaning.are_at(short.waits, chart.breaks)
+  prove are_at(short.waits, chart.breaks)
 }
 
 proof fn lengths_make_no_difference(waits: [Size], rule: WindowRule, chart: Chart) {
@@ -41,7 +42,7 @@ proof fn lengths_make_no_difference(waits: [Size], rule: WindowRule, chart: Char
   spec subject = stretched(values, waits)
   spec condition = rule.condition
   spec level = rule.level
-  stretch.stretching_keeps_values(values, waits)
+  stretch_proofs.stretching_keeps_values(values, waits)
   prove every moment in 0..subject.size {
     tick = tick_of(moment, waits)
     before = tick_of(moment - 1, waits)
@@ -55,10 +56,10 @@ proof fn lengths_make_no_difference(waits: [Size], rule: WindowRule, chart: Char
     stretching_keeps_state(condition, chart, moment, waits)
 
     // A moment is at the level just if its tick is.
-    stretch.stays_when_stretched(values, level, moment, moment, waits)
+    stretch_proofs.stays_when_stretched(values, level, moment, moment, waits)
 
     // And it keeps the value of the moment before just if their ticks have one value.
-    stretch.stays_when_stretched(values, level, moment - 1, moment, waits)
+    stretch_proofs.stays_when_stretched(values, level, moment - 1, moment, waits)
   }
 
   prove every tick in 0..values.size {

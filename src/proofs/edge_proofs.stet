@@ -1,12 +1,15 @@
-// Carries meaning.stet's proofs over to the terms of rules.stet, one edge at a time.
-import ./chart { Chart }
-import ./edge { Edge, Edges }
-import ./meaning { are_at, are_longer_than, changes_at, stays }
-import ./one_edge { Verdict }
-import ./requirement { EdgeRule, Level }
-import ./rules { always_fails_at, always_holds_at, fails_at, holds_at, subject_with, values_of }
-import ./stretch { Lengths, all_lasting, start_of, stretched, tick_of }
-import ./wave { Value }
+// Carries interval_proofs.stet's results over to the terms of meaning/rules.stet, one edge at a
+// time.
+import ../chart { Chart }
+import ../edge { Edge, Edges }
+import ../meaning/lengths { Lengths, are_at, start_of, stretched }
+import ../meaning/rules { always_fails_at, always_holds_at, fails_at, holds_at, subject_with }
+import ../meaning/signals { changes_at, is_shown, stays, values_of }
+import ../one_edge { Verdict }
+import ../requirement { EdgeRule, Level }
+import ../wave { Value }
+import ./interval_proofs
+import ./stretch_proofs { all_lasting, are_longer_than, elapsed, tick_of }
 
 // Makes every break longer than the requirement's interval.
 pub spec fn long_waits(rule: EdgeRule, chart: Chart) -> [Size] {
@@ -48,7 +51,9 @@ pub proof fn setup_is_exact(rule: EdgeRule, level: Level, chart: Chart, edge: Si
   prove every lengths: Lengths {
     if are_at(lengths.waits, chart.breaks) { is_bounded(lengths.waits, rule, chart, edge, verdict) }
   } by {
-    meaning.setup_is_right(wave, level, rule.ticks, edge, is_own, chart.breaks, lengths.waits)
+    interval_proofs.setup_is_right(
+      wave, level, rule.ticks, edge, is_own, chart.breaks, lengths.waits,
+    )
     setup_agrees(rule, level, wave.values, edge, lengths.waits)
   }
 
@@ -67,7 +72,9 @@ pub proof fn hold_is_exact(rule: EdgeRule, level: Level, chart: Chart, edge: Siz
   prove every lengths: Lengths {
     if are_at(lengths.waits, chart.breaks) { is_bounded(lengths.waits, rule, chart, edge, verdict) }
   } by {
-    meaning.hold_is_right(wave, level, rule.ticks, edge, is_own, chart.breaks, lengths.waits)
+    interval_proofs.hold_is_right(
+      wave, level, rule.ticks, edge, is_own, chart.breaks, lengths.waits,
+    )
     hold_agrees(rule, level, wave.values, edge, lengths.waits)
   }
 
@@ -95,11 +102,13 @@ pub proof fn response_is_exact(
 
   spec values = values_of(chart, rule.subject)
   prove (verdict is :violated) == fails_at(rule, values, edge)
-  stretch.no_waits_change_nothing(values)
+  stretch_proofs.no_waits_change_nothing(values)
   prove every lengths: Lengths {
     if are_at(lengths.waits, chart.breaks) { is_bounded(lengths.waits, rule, chart, edge, verdict) }
   } by {
-    meaning.response_is_right(answers, rule.ticks, edge, earliest, chart.breaks, lengths.waits)
+    interval_proofs.response_is_right(
+      answers, rule.ticks, edge, earliest, chart.breaks, lengths.waits,
+    )
     if rule.demand is :response(answer) {
       response_agrees(rule, answer, answers, values, edge, lengths.waits)
       if verdict is :violated { late_stays_late(rule, answer, values, edge, lengths.waits) }
@@ -118,14 +127,14 @@ pub proof fn best_waits_decide(rule: EdgeRule, chart: Chart, edge: Size) {
   if rule.demand is :setup(level) { setup_is_exact(rule, level, chart, edge) }
   if rule.demand is :hold(level) { hold_is_exact(rule, level, chart, edge) }
   if rule.demand is :response(answer) {
-    stretch.no_waits_change_nothing(values)
+    stretch_proofs.no_waits_change_nothing(values)
     prove every lengths: Lengths { fails_with(lengths.waits, rule, chart, edge) } by {
       late_stays_late(rule, answer, values, edge, lengths.waits)
     }
   }
 }
 
-// What meaning.stet's four claims say about one choice of lengths.
+// What interval_proofs.stet's four claims say about one choice of lengths.
 spec fn is_bounded(
   waits: [Size],
   rule: EdgeRule,
@@ -169,19 +178,19 @@ proof fn setup_agrees(rule: EdgeRule, level: Level, values: [Value], edge: Int, 
   spec last = if rule.is_own_trigger() { edge - 1 } else { edge }
   spec subject = stretched(values, waits)
   claim holds_at(rule, subject, start_of(edge, waits))
-    == meaning.setup_holds(values, level, rule.ticks, edge, last, waits)
+    == interval_proofs.setup_holds(values, level, rule.ticks, edge, last, waits)
   claim fails_at(rule, subject, start_of(edge, waits))
-    == meaning.setup_fails(values, level, rule.ticks, edge, last, waits)
+    == interval_proofs.setup_fails(values, level, rule.ticks, edge, last, waits)
 
-  stretch.stretching_keeps_values(values, waits)
+  stretch_proofs.stretching_keeps_values(values, waits)
   spec moments = rules.interval(rule, start_of(edge, waits))
   spec first = tick_of(max(moments.0, 0), waits)
   prove tick_of(moments.1, waits) == last
-  stretch.stays_when_stretched(values, level, max(moments.0, 0), moments.1, waits)
+  stretch_proofs.stays_when_stretched(values, level, max(moments.0, 0), moments.1, waits)
   prove every tick in 0..=edge {
-    meaning.elapsed(tick, edge, waits) == start_of(edge, waits) - start_of(tick, waits)
+    elapsed(tick, edge, waits) == start_of(edge, waits) - start_of(tick, waits)
   } by {
-    stretch.starts_differ_by_elapsed(tick, edge, waits)
+    stretch_proofs.starts_differ_by_elapsed(tick, edge, waits)
   }
 
   stays_unless_changed(values, level, first, last)
@@ -193,19 +202,19 @@ proof fn hold_agrees(rule: EdgeRule, level: Level, values: [Value], edge: Int, w
   spec first = if rule.is_own_trigger() { edge } else { edge - 1 }
   spec subject = stretched(values, waits)
   claim holds_at(rule, subject, start_of(edge, waits))
-    == meaning.hold_holds(values, level, rule.ticks, edge, first, waits)
+    == interval_proofs.hold_holds(values, level, rule.ticks, edge, first, waits)
   claim fails_at(rule, subject, start_of(edge, waits))
-    == meaning.hold_fails(values, level, rule.ticks, edge, first, waits)
+    == interval_proofs.hold_fails(values, level, rule.ticks, edge, first, waits)
 
-  stretch.stretching_keeps_values(values, waits)
+  stretch_proofs.stretching_keeps_values(values, waits)
   spec moments = rules.interval(rule, start_of(edge, waits))
   spec last_moment = min(moments.1, subject.size - 1)
   spec last = tick_of(last_moment, waits)
-  stretch.stays_when_stretched(values, level, moments.0, last_moment, waits)
+  stretch_proofs.stays_when_stretched(values, level, moments.0, last_moment, waits)
   prove every tick in edge..=values.size {
-    meaning.elapsed(edge, tick, waits) == start_of(tick, waits) - start_of(edge, waits)
+    elapsed(edge, tick, waits) == start_of(tick, waits) - start_of(edge, waits)
   } by {
-    stretch.starts_differ_by_elapsed(edge, tick, waits)
+    stretch_proofs.starts_differ_by_elapsed(edge, tick, waits)
   }
 
   stays_unless_changed(values, level, first, last)
@@ -237,23 +246,23 @@ proof fn response_agrees(
   spec earliest = rules.interval(rule, edge).0
   spec subject = stretched(values, waits)
   claim holds_at(rule, subject, start_of(edge, waits))
-    == meaning.is_answered(answers.certain, rule.ticks, edge, earliest, waits)
+    == interval_proofs.is_answered(answers.certain, rule.ticks, edge, earliest, waits)
 
   prove every tick in edge..=values.size {
-    meaning.elapsed(edge, tick, waits) == start_of(tick, waits) - start_of(edge, waits)
+    elapsed(edge, tick, waits) == start_of(tick, waits) - start_of(edge, waits)
   }
 
-  prove every tick in answers.certain.list { answer.is_shown(subject, start_of(tick, waits)) } by {
-    stretch.edges_when_stretched(answer, values, start_of(tick, waits), waits)
+  prove every tick in answers.certain.list { is_shown(answer, subject, start_of(tick, waits)) } by {
+    stretch_proofs.edges_when_stretched(answer, values, start_of(tick, waits), waits)
   }
 
   prove every moment in 0..subject.size {
-    if answer.is_shown(subject, moment) {
+    if is_shown(answer, subject, moment) {
       moment == start_of(tick_of(moment, waits), waits)
-        and answer.is_shown(values, tick_of(moment, waits))
+        and is_shown(answer, values, tick_of(moment, waits))
     }
   } by {
-    stretch.edges_when_stretched(answer, values, moment, waits)
+    stretch_proofs.edges_when_stretched(answer, values, moment, waits)
   }
 }
 
@@ -262,5 +271,5 @@ proof fn late_stays_late(rule: EdgeRule, answer: Edge, values: [Value], edge: In
   require rule.demand == :response(answer), 0 < edge, fails_at(rule, values, edge)
   claim fails_at(rule, stretched(values, waits), start_of(edge, waits))
 
-  stretch.stretching_keeps_values(values, waits)
+  stretch_proofs.stretching_keeps_values(values, waits)
 }

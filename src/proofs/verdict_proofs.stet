@@ -1,14 +1,15 @@
 // Goes from the verdicts at the edges that are drawn to the verdict of a whole requirement.
-import ./chart { Chart }
+import ../chart { Chart }
+import ../meaning/lengths { Lengths, are_at, start_of, stretched }
+import ../meaning/rules {
+  always_fails_at, always_holds_at, counts, holds_at, is_checked, is_met_with, is_off,
+  is_violated_with, subject_with, trigger_with,
+}
+import ../meaning/signals { is_shown, values_of }
+import ../requirement { EdgeRule }
 import ./condition_proofs { picks_keep_their_ticks, picks_when_stretched }
 import ./edge_proofs { best_waits, holds_with, long_waits }
-import ./meaning { are_at }
-import ./requirement { EdgeRule }
-import ./rules {
-  always_fails_at, always_holds_at, counts, holds_at, is_checked, is_met_with, is_off,
-  is_violated_with, subject_with, trigger_with, values_of,
-}
-import ./stretch { Lengths, start_of, stretched, tick_of }
+import ./stretch_proofs { tick_of }
 
 // If each choice of lengths fails at some edge, one edge fails for them all: the one that fails
 // with the most helpful lengths.
@@ -137,7 +138,7 @@ proof fn hidden_edge_holds(rule: EdgeRule, chart: Chart, moment: Int, waits: [Si
   spec values = values_of(chart, rule.subject)
   spec drawn = values_of(chart, rule.trigger)
   spec short = Lengths { waits: [] }
-  stretch.no_waits_change_nothing(values)
+  stretch_proofs.no_waits_change_nothing(values)
   prove hides_edges(rule, chart, tick + 1)
   prove every beside in tick..=tick + 1 {
     if 0 < beside < values.size {
@@ -152,7 +153,7 @@ proof fn hidden_edge_holds(rule: EdgeRule, chart: Chart, moment: Int, waits: [Si
   prove not rule.is_own_trigger() and rule.demand is not :response(_)
   spec moments = rules.interval(rule, moment)
   if rule.demand is :setup(level) | :hold(level) {
-    stretch.stays_when_stretched(values, level, moments.0, moments.1, waits)
+    stretch_proofs.stays_when_stretched(values, level, moments.0, moments.1, waits)
   }
 }
 
@@ -173,11 +174,11 @@ proof fn hidden_edge_fails(rule: EdgeRule, chart: Chart, tick: Int) {
   // The whole interval around this edge lies in the break, where nothing changes.
   prove every moment in hidden - 1..=hidden + rule.ticks { tick_of(moment, waits) == tick - 1 }
 
-  stretch.stretching_keeps_values(values, waits)
+  stretch_proofs.stretching_keeps_values(values, waits)
   picks_when_stretched(rule, chart, hidden, waits)
   if rule.demand is :response(answer) {
     prove every moment in hidden..=hidden + rule.ticks {
-      not answer.is_shown(stretched(values, waits), moment)
+      not is_shown(answer, stretched(values, waits), moment)
     }
   }
 }

@@ -1,49 +1,17 @@
-// What each kind of requirement means once every break has been given a length, and proofs that
-// one_edge.stet's verdicts are right for all such lengths.
-//
-// `waits` gives the lengths. It has an item for each tick that is spent in a break, and that item
-// is the drawn tick that follows the break. So [4, 4, 4] makes the break before tick 4 last 3
-// ticks.
+// Shows that one_edge.stet's verdicts are right for all lengths of the breaks, in terms of the
+// ticks that are drawn. edge_proofs.stet shows that those terms agree with meaning/rules.stet's.
 //
 // Each kind's proof has four claims. The first two say that a pass or a violation is right for any
 // lengths. The others say that it's enough to hold with the least helpful lengths, or to fail with
 // the most helpful ones, so a break leaves nothing undecided unless its length matters.
-import ./edge { Edges }
-import ./one_edge { Verdict }
-import ./requirement { Level }
-import ./ticks { Ticks }
-import ./wave { Value, Wave }
-
-pub spec fn are_at(waits: [Size], breaks: Ticks) -> Bool {
-  every wait in waits { breaks.list.has(wait) }
-}
-
-pub spec fn are_longer_than(waits: [Size], ticks: Int, breaks: Ticks) -> Bool {
-  every position in breaks.list { waits.count(wait => wait == position) > ticks }
-}
-
-// The real time from the start of one drawn tick to the start of another.
-pub spec fn elapsed(start: Int, end: Int, waits: [Size]) -> Int {
-  end - start + waits.count(wait => start < wait <= end)
-}
-
-spec fn is_at(level: Level, value: Value) -> Bool {
-  match level {
-    :steady => value is not :unknown
-    :high => value is :high
-    :low => value is :low
-  }
-}
-
-// Whether the signal has one value, at the level, in all of the ticks first..=last.
-pub spec fn stays(values: [Value], level: Level, first: Int, last: Int) -> Bool {
-  0 <= first <= last < values.size
-    and every tick in first..=last { is_at(level, values[tick]) and values[tick] == values[first] }
-}
-
-pub spec fn changes_at(values: [Value], tick: Int) -> Bool {
-  0 < tick < values.size and values[tick - 1] != values[tick]
-}
+import ../edge { Edges }
+import ../meaning/lengths { are_at }
+import ../meaning/signals { changes_at, stays }
+import ../one_edge
+import ../requirement { Level }
+import ../ticks { Ticks }
+import ../wave { Value, Wave }
+import ./stretch_proofs { are_longer_than, elapsed }
 
 // How many ticks on the far side of the edge the value has to cover too, so that there's no race.
 spec fn overlap(is_own_edge: Bool) -> Int {
@@ -150,27 +118,6 @@ pub proof fn hold_is_right(
   claim if is_broken and are_longer_than(waits, needed, breaks) { verdict is :violated }
 
   unchanged(wave.values, first, (wave.changes.first_from(first + 1) else wave.values.size) - 1)
-}
-
-// A pulse with both ends drawn meets a requirement of its own width or less, measured from either
-// end. It violates any longer one, unless a break is in it, which leaves that undecided.
-pub proof fn pulse_width_is_exact(
-  wave: Wave,
-  level: Level,
-  needed: Size,
-  start: Size,
-  end: Size,
-  breaks: Ticks,
-) {
-  require changes_at(wave.values, start), changes_at(wave.values, end)
-  require stays(wave.values, level, start, end - 1)
-
-  spec has_break = any tick in breaks.list { start < tick <= end }
-  spec if_too_short = if has_break { Verdict.undecided } else { Verdict.violated }
-  spec expected = if end - start >= needed { Verdict.passed } else { if_too_short }
-
-  claim one_edge.setup(wave, level, needed, end, is_own_edge: true, breaks).verdict() == expected
-  claim one_edge.hold(wave, level, needed, start, is_own_edge: true, breaks).verdict() == expected
 }
 
 pub spec fn is_answered(

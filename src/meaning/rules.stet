@@ -1,14 +1,14 @@
-// What a whole requirement means. `holds_at` and `fails_at` are about a signal with no breaks, and
-// only look at its values tick by tick. The rest tries those on every length of every break.
+// What a requirement means. `holds_at` and `fails_at` are about a signal with no breaks, and only
+// look at its values tick by tick. The rest tries those on every length of every break.
 //
-// assessment.stet and window.stet claim to give these answers, so they mustn't call the code that
-// finds them.
-import ./chart { Chart }
-import ./condition { Condition }
-import ./meaning { are_at, stays }
-import ./requirement { EdgeRule, WindowRule }
-import ./stretch { Lengths, start_of, stretched }
-import ./wave { Value }
+// This folder has the definitions that have to be trusted, since the claims are stated in them. So
+// they mustn't call the code that finds the answers, or anything in proofs/, which has only steps.
+import ../chart { Chart }
+import ../condition { Condition }
+import ../requirement { EdgeRule, WindowRule }
+import ../wave { Value }
+import ./lengths { Lengths, are_at, start_of, stretched }
+import ./signals { is_shown, may_come, shows_level, stays, values_of }
 
 // The ticks that a requirement looks at, for an edge at this tick. Another signal's edge is a race,
 // so a value has to cover a tick on the far side of it too. And an edge can't answer itself,
@@ -28,7 +28,7 @@ pub spec fn holds_at(rule: EdgeRule, subject: [Value], edge: Int) -> Bool {
   (first, last) = interval(rule, edge)
   match rule.demand {
     :setup(level) | :hold(level) => stays(subject, level, first, last)
-    :response(answer) => any tick in first..=last { answer.is_shown(subject, tick) }
+    :response(answer) => any tick in first..=last { is_shown(answer, subject, tick) }
   }
 }
 
@@ -39,12 +39,8 @@ pub spec fn fails_at(rule: EdgeRule, subject: [Value], edge: Int) -> Bool {
     :setup(level) | :hold(level) =>
       not stays(subject, level, max(first, 0), min(last, subject.size - 1))
     :response(answer) => last < subject.size
-      and every tick in first..=last { not answer.may_come(subject, tick) }
+      and every tick in first..=last { not may_come(answer, subject, tick) }
   }
-}
-
-pub spec fn values_of(chart: Chart, signal: Int) -> [Value] {
-  if chart.signals.get(signal) is some(found) { found.wave.values } else { [] }
 }
 
 pub spec fn subject_with(waits: [Size], rule: EdgeRule, chart: Chart) -> [Value] {
@@ -53,10 +49,6 @@ pub spec fn subject_with(waits: [Size], rule: EdgeRule, chart: Chart) -> [Value]
 
 pub spec fn trigger_with(waits: [Size], rule: EdgeRule, chart: Chart) -> [Value] {
   stretched(values_of(chart, rule.trigger), waits)
-}
-
-pub spec fn shows_level(values: [Value], tick: Int, is_high: Bool) -> Bool {
-  0 <= tick < values.size and if is_high { values[tick] is :high } else { values[tick] is :low }
 }
 
 // A condition is off if any term's signal is drawn at the opposite level.
@@ -76,13 +68,13 @@ pub spec fn is_on(condition: Condition, chart: Chart, tick: Int) -> Bool {
 // An edge may come at this tick, and isn't skipped.
 pub spec fn is_checked(rule: EdgeRule, chart: Chart, tick: Int) -> Bool {
   condition = rule.condition
-  rule.edge.may_come(values_of(chart, rule.trigger), tick)
+  may_come(rule.edge, values_of(chart, rule.trigger), tick)
     and not (is_off(condition, chart, tick - 1) and is_off(condition, chart, tick))
 }
 
 // An edge is drawn at this tick, and the condition is on at both sides of it.
 pub spec fn counts(rule: EdgeRule, chart: Chart, tick: Int) -> Bool {
-  rule.edge.is_shown(values_of(chart, rule.trigger), tick)
+  is_shown(rule.edge, values_of(chart, rule.trigger), tick)
     and is_on(rule.condition, chart, tick - 1)
     and is_on(rule.condition, chart, tick)
 }
@@ -102,13 +94,13 @@ pub spec fn is_on_with(waits: [Size], condition: Condition, chart: Chart, tick: 
 
 pub spec fn is_checked_with(waits: [Size], rule: EdgeRule, chart: Chart, tick: Int) -> Bool {
   condition = rule.condition
-  rule.edge.may_come(trigger_with(waits, rule, chart), tick)
+  may_come(rule.edge, trigger_with(waits, rule, chart), tick)
     and not (is_off_with(waits, condition, chart, tick - 1)
       and is_off_with(waits, condition, chart, tick))
 }
 
 pub spec fn counts_with(waits: [Size], rule: EdgeRule, chart: Chart, tick: Int) -> Bool {
-  rule.edge.is_shown(trigger_with(waits, rule, chart), tick)
+  is_shown(rule.edge, trigger_with(waits, rule, chart), tick)
     and is_on_with(waits, rule.condition, chart, tick - 1)
     and is_on_with(waits, rule.condition, chart, tick)
 }

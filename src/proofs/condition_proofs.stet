@@ -1,12 +1,14 @@
 // Shows that a break's length makes no difference to a condition, or to the edges that it picks.
-import ./chart { Chart }
-import ./condition { Condition }
-import ./requirement { EdgeRule }
-import ./rules {
+import ../chart { Chart }
+import ../condition { Condition }
+import ../meaning/lengths { start_of, stretched }
+import ../meaning/rules {
   counts, counts_with, is_checked, is_checked_with, is_off, is_off_with, is_on, is_on_with,
-  shows_level, trigger_with, values_of,
+  trigger_with,
 }
-import ./stretch { start_of, stretched, tick_of }
+import ../meaning/signals { shows_level, values_of }
+import ../requirement { EdgeRule }
+import ./stretch_proofs { tick_of }
 
 pub proof fn stretching_keeps_state(
   condition: Condition,
@@ -24,7 +26,7 @@ pub proof fn stretching_keeps_state(
     shows_level(real, moment, term.is_high) == shows_level(values, tick, term.is_high)
       and shows_level(real, moment, not term.is_high) == shows_level(values, tick, not term.is_high)
   } by {
-    stretch.stretching_keeps_values(values_of(chart, term.signal), waits)
+    stretch_proofs.stretching_keeps_values(values_of(chart, term.signal), waits)
   }
 }
 
@@ -42,7 +44,7 @@ pub proof fn picks_when_stretched(rule: EdgeRule, chart: Chart, moment: Int, wai
   claim is_checked_with(waits, rule, chart, moment)
     == if is_drawn { is_checked(rule, chart, tick) } else { is_hidden }
 
-  stretch.edges_when_stretched(rule.edge, drawn, moment, waits)
+  stretch_proofs.edges_when_stretched(rule.edge, drawn, moment, waits)
   stretching_keeps_state(rule.condition, chart, moment - 1, waits)
   stretching_keeps_state(rule.condition, chart, moment, waits)
 }
@@ -67,5 +69,5 @@ pub proof fn picks_keep_their_ticks(rule: EdgeRule, chart: Chart, waits: [Size])
     }
   }
 
-  stretch.stretching_keeps_values(drawn, waits)
+  stretch_proofs.stretching_keeps_values(drawn, waits)
 }

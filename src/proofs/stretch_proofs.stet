@@ -1,36 +1,10 @@
-// Redraws a signal with each break given a real length, for proofs. `waits` gives the lengths, as
-// in meaning.stet.
-//
-// A *tick* is a position in the chart as it was drawn, and a *moment* is one in the redrawn signal.
-import ./edge { Edge }
-import ./meaning { are_at, are_longer_than, elapsed, stays }
-import ./requirement { Level }
-import ./ticks { Ticks }
-import ./wave { Value }
-
-// One choice of lengths. Unlike a list in the program, it can be of any size.
-pub spec data Lengths { waits: List<Size> }
-
-// Each value is kept for its own tick, and for as long as the break after it lasts.
-pub spec fn stretched(values: [Value], waits: [Size]) -> [Value] {
-  last = values.last() else return []
-  stretched(values[..values.size - 1], waits)
-    + repeated(last, 1 + waits.count(wait => wait == values.size))
-}
-
-spec fn repeated(value: Value, count: Int) -> [Value] {
-  claim result.size == max(count, 0) and every item in result { item == value }
-
-  if count <= 0 { [] } else { repeated(value, count - 1) + [value] }
-}
-
-// The moment at which a tick begins.
-pub spec fn start_of(tick: Int, waits: [Size]) -> Int {
-  claim result >= tick
-
-  if tick <= 0 { return tick }
-  start_of(tick - 1, waits) + 1 + waits.count(wait => wait == tick)
-}
+// What stays the same when a signal is redrawn with lengths for its breaks.
+import ../edge { Edge }
+import ../meaning/lengths { are_at, start_of, stretched }
+import ../meaning/signals { is_shown, may_come, stays }
+import ../requirement { Level }
+import ../ticks { Ticks }
+import ../wave { Value }
 
 // The tick whose value is kept at this moment.
 pub spec fn tick_of(moment: Int, waits: [Size]) -> Int {
@@ -40,6 +14,15 @@ pub spec fn tick_of(moment: Int, waits: [Size]) -> Int {
   if moment <= 0 { return moment }
   before = tick_of(moment - 1, waits)
   if start_of(before + 1, waits) == moment { before + 1 } else { before }
+}
+
+// The real time from the start of one drawn tick to the start of another.
+pub spec fn elapsed(start: Int, end: Int, waits: [Size]) -> Int {
+  end - start + waits.count(wait => start < wait <= end)
+}
+
+pub spec fn are_longer_than(waits: [Size], ticks: Int, breaks: Ticks) -> Bool {
+  every position in breaks.list { waits.count(wait => wait == position) > ticks }
 }
 
 // Gives each of these breaks the same length.
@@ -54,17 +37,6 @@ pub proof fn starts_differ_by_elapsed(first: Int, last: Int, waits: [Size]) {
   claim start_of(last, waits) - start_of(first, waits) == elapsed(first, last, waits)
 
   if first < last { starts_differ_by_elapsed(first, last - 1, waits) }
-}
-
-// Breaks only ever move ticks further apart.
-pub proof fn starts_keep_order(first: Int, last: Int, waits: [Size]) {
-  require first <= last
-  decreases last - first
-
-  about start_of(first, waits), start_of(last, waits)
-  claim start_of(last, waits) - start_of(first, waits) >= last - first
-
-  if first < last { starts_keep_order(first, last - 1, waits) }
 }
 
 pub proof fn stretching_keeps_values(values: [Value], waits: [Size]) {
@@ -103,10 +75,10 @@ pub proof fn edges_when_stretched(edge: Edge, values: [Value], moment: Int, wait
   spec is_drawn = moment == start_of(tick, waits)
   spec is_hidden = values.get(tick) is some(:unknown) and edge is not :settles
 
-  claim edge.is_shown(stretched(values, waits), moment)
-    == (is_drawn and edge.is_shown(values, tick))
-  claim edge.may_come(stretched(values, waits), moment)
-    == if is_drawn { edge.may_come(values, tick) } else { is_hidden }
+  claim is_shown(edge, stretched(values, waits), moment)
+    == (is_drawn and is_shown(edge, values, tick))
+  claim may_come(edge, stretched(values, waits), moment)
+    == if is_drawn { may_come(edge, values, tick) } else { is_hidden }
 
   stretching_keeps_values(values, waits)
 }
