@@ -1,12 +1,13 @@
 // Checks a requirement at every edge that it's about. window.stet checks those that name no edge.
 import ./chart { Chart }
 import ./edge { Edges }
-import ./meaning/rules { always_fails_at, always_holds_at, counts, is_checked, is_on }
-import ./meaning/signals { is_shown, values_of }
-import ./measures { is_as_drawn }
+import ./meaning/findings {
+  are_in_order, has_drawn_doubts, has_edges_in_break, is_measured, stands_for_break,
+}
+import ./meaning/rules { always_fails_at, always_holds_at, counts, is_checked }
 import ./one_edge { Outcome, Verdict }
 import ./proofs/edge_proofs { are_answers_to }
-import ./proofs/verdict_proofs
+import ./proofs/verdict_proofs { is_outcome_at }
 import ./requirement { EdgeRule, Level, Requirement }
 import ./window
 
@@ -25,12 +26,6 @@ pub fn Finding.mark(self) -> Char {
 // `counted` is the number of certain edges, or of a window's ticks, at which the condition is on,
 // and `findings` are in order of time.
 pub data Assessment { counted: Size, findings: List<Finding> }
-
-pub spec fn are_in_order(findings: [Finding]) -> Bool {
-  every later in 0..findings.size {
-    every earlier in 0..later { findings[earlier].tick < findings[later].tick }
-  }
-}
 
 pub fn Assessment.verdict(self) -> Verdict {
   if @findings.any(finding => finding.is_violation()) { return :violated }
@@ -79,13 +74,13 @@ pub fn assess_edges(rule: EdgeRule, chart: Chart) -> Assessment {
   claim every finding in result.findings {
     is_checked(rule, chart, finding.tick)
       and (not always_holds_at(rule, chart, finding.tick)
-        or verdict_proofs.stands_for_hidden(rule, chart, finding.tick))
+        or stands_for_break(rule, chart, finding.tick))
   }
 
   // Every tick, count of ticks and value that goes into a reason is the one that the chart shows.
   claim every finding in result.findings {
     has_drawn_doubts(finding, rule, chart)
-      and is_as_drawn(finding.outcome, rule, chart, finding.tick)
+      and is_measured(finding.outcome, rule, chart, finding.tick)
   }
 
   claim are_in_order(result.findings)
@@ -103,14 +98,7 @@ pub fn assess_edges(rule: EdgeRule, chart: Chart) -> Assessment {
   }
 }
 
-// Whether a finding is unsure of its edge, and of its condition, just where the chart is.
-spec fn has_drawn_doubts(finding: Finding, rule: EdgeRule, chart: Chart) -> Bool {
-  (condition, tick) = (rule.condition, finding.tick)
-  finding.is_certain == is_shown(rule.edge, values_of(chart, rule.trigger), tick)
-    and finding.is_in_doubt != (is_on(condition, chart, tick - 1) and is_on(condition, chart, tick))
-}
-
-// A signal is unknown on both sides of an edge that it hides in a break, so it can't pass there.
+// A signal is unknown on both sides of an edge that it has in a break, so it can't pass there.
 // The edge at the far end of that unknown value shows as much, unless the chart stops first.
 fn judge_setup(rule: EdgeRule, level: Level, chart: Chart, tick: Size) -> Outcome {
   require rule.names_rows_of(chart)
@@ -121,9 +109,9 @@ fn judge_setup(rule: EdgeRule, level: Level, chart: Chart, tick: Size) -> Outcom
   is_own = rule.is_own_trigger()
   outcome = one_edge.setup(subject, level, rule.ticks, tick, is_own, chart.breaks)
   proof edge_proofs.setup_is_exact(rule, level, chart, tick)
-  ends_hidden =
-    is_own and tick + 1 == chart.columns.size and break_hides_edges(rule, chart, tick + 1)
-  if outcome is :met and ends_hidden { :hidden_in_break } else { outcome }
+  ends_in_break =
+    is_own and tick + 1 == chart.columns.size and finds_edges_in_break(rule, chart, tick + 1)
+  if outcome is :met and ends_in_break { :edges_in_break } else { outcome }
 }
 
 // This mirrors `judge_setup`, at the start of the chart.
@@ -136,8 +124,8 @@ fn judge_hold(rule: EdgeRule, level: Level, chart: Chart, tick: Size) -> Outcome
   is_own = rule.is_own_trigger()
   outcome = one_edge.hold(subject, level, rule.ticks, tick, is_own, chart.breaks)
   proof edge_proofs.hold_is_exact(rule, level, chart, tick)
-  starts_hidden = is_own and tick == 1 and break_hides_edges(rule, chart, tick)
-  if outcome is :met and starts_hidden { :hidden_in_break } else { outcome }
+  starts_in_break = is_own and tick == 1 and finds_edges_in_break(rule, chart, tick)
+  if outcome is :met and starts_in_break { :edges_in_break } else { outcome }
 }
 
 fn judge_response(rule: EdgeRule, answers: Edges, chart: Chart, tick: Size) -> Outcome {
@@ -151,23 +139,15 @@ fn judge_response(rule: EdgeRule, answers: Edges, chart: Chart, tick: Size) -> O
     edge_proofs.response_is_exact(rule, answers, chart, tick, earliest)
   }
 
-  is_beside_hidden =
-    break_hides_edges(rule, chart, tick) or break_hides_edges(rule, chart, tick + 1)
-  if outcome is :met and is_beside_hidden { :hidden_in_break } else { outcome }
-}
-
-spec fn is_outcome_at(rule: EdgeRule, chart: Chart, tick: Int, outcome: Outcome) -> Bool {
-  verdict = if outcome is :hidden_in_break { Verdict.passed } else { outcome.verdict() }
-  edge_proofs.is_verdict_at(rule, chart, tick, verdict)
-    and is_as_drawn(outcome, rule, chart, tick)
-    and (outcome is :hidden_in_break)
-      == (verdict is :passed and verdict_proofs.stands_for_hidden(rule, chart, tick))
+  is_beside_break =
+    finds_edges_in_break(rule, chart, tick) or finds_edges_in_break(rule, chart, tick + 1)
+  if outcome is :met and is_beside_break { :edges_in_break } else { outcome }
 }
 
 // Whether a break comes just before this tick, and the trigger may have edges during it that aren't
 // skipped.
-fn break_hides_edges(rule: EdgeRule, chart: Chart, tick: Int) -> Bool {
-  claim result == verdict_proofs.hides_edges(rule, chart, tick)
+fn finds_edges_in_break(rule: EdgeRule, chart: Chart, tick: Int) -> Bool {
+  claim result == has_edges_in_break(rule, chart, tick)
 
   chart.signals[rule.trigger].wave.values[tick - 1] is :unknown
     and rule.edge is not :settles

@@ -43,8 +43,8 @@ test "an answer across a break is undecided, unless it's late already" {
 }
 
 test "a trigger that is unknown during a break may go unanswered there" {
-  expect response_outcomes("_‾~", "_x~", :changes) == [:hidden_in_break]
-  expect response_outcomes("_~‾", "x~_", :changes) == [:hidden_in_break]
+  expect response_outcomes("_‾~", "_x~", :changes) == [:edges_in_break]
+  expect response_outcomes("_~‾", "x~_", :changes) == [:edges_in_break]
   expect response_outcomes("_~‾", "x~_", :settles) == []
 }
 
@@ -89,7 +89,7 @@ fn own_outcome(row: Str, rule: Str, edge: Size) -> Outcome {
 
 test "a break on either side of an unknown first tick hides edges" {
   (start, rule) = (each("~x", "x~", "~x~"), "A high 2 after A rises")
-  expect own_outcome("{start}‾‾", rule, edge: 1) == :hidden_in_break
+  expect own_outcome("{start}‾‾", rule, edge: 1) == :edges_in_break
   expect assessed_alone("{start}‾‾_‾‾", rule).verdict() == :undecided
 }
 

@@ -20,14 +20,14 @@ pub type Outcome =
   | off_chart(ticks: Size)        // The chart stops this far from the edge.
   | too_late(answer: Size?)       // This is the first tick at which the answer may come.
   | maybe_answered(answer: Size)  // So is this, and it's in time.
-  | hidden_in_break               // More edges may come during a break, and they wouldn't pass.
+  | edges_in_break                // More edges may come during a break, and they wouldn't pass.
   | changes_in_window
 
 pub fn Outcome.verdict(self) -> Verdict {
   match self {
     :met => :passed
     :wrong_value(_) | :too_short(_) | :too_late(_) | :changes_in_window => :violated
-    :depends_on_break(_) | :off_chart(_) | :maybe_answered(_) | :hidden_in_break => :undecided
+    :depends_on_break(_) | :off_chart(_) | :maybe_answered(_) | :edges_in_break => :undecided
   }
 }
 

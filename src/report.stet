@@ -62,14 +62,17 @@ fn edge_reasons(rule: EdgeRule, assessment: Assessment, chart: Chart) -> List<Te
     lines.push("? the chart never shows {trigger} {edge.verb}{during}")
   }
 
-  runs = join_runs(assessment.findings, (a, b) => is_hidden(a, wave) and is_hidden(b, wave))
+  runs = join_runs(
+    assessment.findings,
+    (a, b) => is_in_unknown_stretch(a, wave) and is_in_unknown_stretch(b, wave),
+  )
   for (finding, last) in runs {
     reason = if finding.is_certain {
       // An edge that stands for those in a break passes, so it doesn't matter whether it counts.
-      may_count = finding.is_in_doubt and finding.outcome is not :hidden_in_break
+      may_count = finding.is_in_doubt and finding.outcome is not :edges_in_break
       doubt = if may_count { ", perhaps{during}" } else { "" }
       "{trigger} {edge.name}{doubt}, and {explain(finding.outcome, subject, rule)}"
-    } else if is_hidden(finding, wave) {
+    } else if is_in_unknown_stretch(finding, wave) {
       "{trigger} may {edge.verb} in an unknown stretch, and that wouldn't pass"
     } else {
       "{trigger} may {edge.verb} where data begins or ends, and that wouldn't pass"
@@ -82,7 +85,7 @@ fn edge_reasons(rule: EdgeRule, assessment: Assessment, chart: Chart) -> List<Te
 }
 
 // Whether a finding is at an edge that an unknown stretch may hide.
-fn is_hidden(finding: Finding, trigger: Wave) -> Bool {
+fn is_in_unknown_stretch(finding: Finding, trigger: Wave) -> Bool {
   not finding.is_certain and trigger.is_unknown_around(finding.tick)
 }
 
@@ -148,7 +151,7 @@ fn explain(outcome: Outcome, signal: Signal, rule: EdgeRule) -> Text {
     :maybe_answered(tick) if signal.wave.is_unknown_around(tick) =>
       "{subject} is unknown where it would have to {verb}"
     :maybe_answered(_) => "{subject} shows data where it would have to {verb}"
-    :hidden_in_break => "may do so again in the break, where it's unknown"
+    :edges_in_break => "may do so again in the break, where it's unknown"
     :changes_in_window => "{subject} changes"
   }
 }

@@ -1,8 +1,8 @@
 // Checks a signal at every tick at which a condition isn't off.
-import ./assessment { Assessment, Finding, are_in_order }
+import ./assessment { Assessment, Finding }
 import ./chart { Chart }
-import ./meaning/rules { is_off, is_on }
-import ./meaning/signals { changes_at, stays, values_of }
+import ./meaning/findings { are_in_order, is_window_finding, may_fail_at }
+import ./meaning/rules { is_on }
 import ./proofs/window_proofs
 import ./requirement { WindowRule, allows }
 
@@ -18,7 +18,7 @@ pub fn assess(rule: WindowRule, chart: Chart) -> Assessment {
 
   // The findings are the ticks at which it may fail, each once and in order, as they're drawn.
   claim are_in_order(result.findings)
-  claim every finding in result.findings { is_as_drawn(finding, rule, chart) }
+  claim every finding in result.findings { is_window_finding(finding, rule, chart) }
   claim every tick in 0..size {
     if may_fail_at(rule, chart, tick) {
       any finding in result.findings { finding.tick == tick }
@@ -31,7 +31,7 @@ pub fn assess(rule: WindowRule, chart: Chart) -> Assessment {
   var findings = List<Finding>(), counted = 0
   for tick in 0..chart.columns.size {
     invariant every finding in findings {
-      finding.tick < tick and is_as_drawn(finding, rule, chart)
+      finding.tick < tick and is_window_finding(finding, rule, chart)
     }
 
     invariant every done in 0..tick {
@@ -49,50 +49,12 @@ pub fn assess(rule: WindowRule, chart: Chart) -> Assessment {
   Assessment { counted, findings }
 }
 
-// The subject is unknown at this tick, or isn't at the level asked for.
-spec fn is_wrong_at(rule: WindowRule, chart: Chart, tick: Int) -> Bool {
-  not stays(values_of(chart, rule.subject), rule.level, tick, tick)
-}
-
-// The subject has to be steady, and differs from the tick before.
-spec fn is_unsteady_at(rule: WindowRule, chart: Chart, tick: Int) -> Bool {
-  rule.level is :steady and changes_at(values_of(chart, rule.subject), tick)
-}
-
-// Something is wrong at this tick, and the condition doesn't excuse it.
-pub spec fn may_fail_at(rule: WindowRule, chart: Chart, tick: Int) -> Bool {
-  condition = rule.condition
-  not is_off(condition, chart, tick)
-    and (is_wrong_at(rule, chart, tick)
-      or (is_unsteady_at(rule, chart, tick) and not is_off(condition, chart, tick - 1)))
-}
-
-// Something is wrong at this tick, and the condition is on wherever that matters.
-pub spec fn surely_fails_at(rule: WindowRule, chart: Chart, tick: Int) -> Bool {
-  condition = rule.condition
-  is_on(condition, chart, tick)
-    and (is_wrong_at(rule, chart, tick)
-      or (is_unsteady_at(rule, chart, tick) and is_on(condition, chart, tick - 1)))
-}
-
-// Whether a finding's tick, mark, doubt and value are those that the chart shows.
-spec fn is_as_drawn(finding: Finding, rule: WindowRule, chart: Chart) -> Bool {
-  tick = finding.tick
-  tick < chart.columns.size
-    and may_fail_at(rule, chart, tick)
-    and finding.is_violation() == surely_fails_at(rule, chart, tick)
-    and finding.is_in_doubt != finding.is_violation()
-    and if is_wrong_at(rule, chart, tick) {
-      finding.outcome is :wrong_value(value) and values_of(chart, rule.subject).get(tick) == value
-    } else {
-      finding.outcome is :changes_in_window
-    }
-}
-
 fn judge(rule: WindowRule, chart: Chart, tick: Size) -> Finding? {
   require rule.subject < chart.signals.size, tick < chart.columns.size
   claim (result is not none) == may_fail_at(rule, chart, tick)
-  claim if result is some(finding) { finding.tick == tick and is_as_drawn(finding, rule, chart) }
+  claim if result is some(finding) {
+    finding.tick == tick and is_window_finding(finding, rule, chart)
+  }
 
   state = rule.condition.at(chart, tick)
   if state is :off { return none }

@@ -56,7 +56,7 @@ fn marked_chart(rows: [Row], layout: Layout, checks: [Check], results: [Judged])
   text
 }
 
-const hidden_in_break = "may do so again in the break, where it's unknown"
+const edges_in_break = "may do so again in the break, where it's unknown"
 
 fn counted(ticks: Int) -> Text {
   if ticks == 1 { "1 tick" } else { "{ticks} ticks" }
@@ -78,7 +78,7 @@ fn why_not_kept(rule: Rule, subject: Row, layout: Layout, edge: Int) -> Text {
 
   (first, last) = if is_before { (start, edge) } else { (edge, end) }
   length = counted(last - first)
-  if last - first >= rule.ticks { return hidden_in_break }
+  if last - first >= rule.ticks { return edges_in_break }
   if layout.has_break(first, last) { return "the interval is {length} plus an unspecified wait" }
   if first == 0 or last == layout.size { return "the chart shows only {length} {rule.kind} that" }
   if first == last { return "{name} changes on the same tick" }
@@ -93,7 +93,7 @@ fn why_not_answered(rule: Rule, subject: Row, layout: Layout, edge: Int) -> Text
   by_limit =
     List.filled_by(room + 1, ticks => holds_at(Rule { ..rule, ticks }, subject.values, edge))
   if by_limit.find(:yes) is some(delay) and delay <= rule.ticks {
-    if not layout.has_break(edge, edge + delay) { return hidden_in_break }
+    if not layout.has_break(edge, edge + delay) { return edges_in_break }
     return "the interval is {counted(delay)} plus an unspecified wait"
   }
 
@@ -137,7 +137,7 @@ fn reasons(check: Check, rows: [Row], layout: Layout, marks: [u8]) -> Text {
   name = trigger.name.text
   verb = rule.edge.trim_suffix("s")
   edges = List.filled_by(marks.size, tick => has_edge(trigger.values, rule.edge, tick))
-  is_hidden =
+  in_stretch =
     List.filled_by(marks.size, at => edges[at] is :maybe and not trigger.is_known_around(at))
   condition = check.condition
   is_sure =
@@ -151,12 +151,12 @@ fn reasons(check: Check, rows: [Row], layout: Layout, marks: [u8]) -> Text {
     first = tick
     tick += 1
     if marks[first] == ' ' { continue }
-    while tick < marks.size and marks[tick] == '?' and not is_hidden[first..tick + 1].has(false) {
+    while tick < marks.size and marks[tick] == '?' and not in_stretch[first..tick + 1].has(false) {
       tick += 1
     }
 
     place = if tick == first + 1 { "tick {first}" } else { "ticks {first}-{tick - 1}" }
-    reason = if is_hidden[first] {
+    reason = if in_stretch[first] {
       "may {verb} in an unknown stretch, and that wouldn't pass"
     } else if edges[first] is :maybe {
       "may {verb} where data begins or ends, and that wouldn't pass"
@@ -167,7 +167,7 @@ fn reasons(check: Check, rows: [Row], layout: Layout, marks: [u8]) -> Text {
         why_not_kept(rule, rows[check.subject], layout, first)
       }
 
-      perhaps = if is_sure[first] or why == hidden_in_break {
+      perhaps = if is_sure[first] or why == edges_in_break {
         ""
       } else {
         ", perhaps{condition.text}"

@@ -36,13 +36,13 @@ pub proof fn picks_when_stretched(rule: EdgeRule, chart: Chart, moment: Int, wai
   spec drawn = values_of(chart, rule.trigger)
   spec tick = tick_of(moment, waits)
   spec is_drawn = moment == start_of(tick, waits)
-  spec is_hidden = drawn.get(tick) is some(:unknown)
+  spec may_be_in_break = drawn.get(tick) is some(:unknown)
     and rule.edge is not :settles
     and not is_off(rule.condition, chart, tick)
 
   claim counts_with(waits, rule, chart, moment) == (is_drawn and counts(rule, chart, tick))
   claim is_checked_with(waits, rule, chart, moment)
-    == if is_drawn { is_checked(rule, chart, tick) } else { is_hidden }
+    == if is_drawn { is_checked(rule, chart, tick) } else { may_be_in_break }
 
   stretch_proofs.edges_when_stretched(rule.edge, drawn, moment, waits)
   stretching_keeps_state(rule.condition, chart, moment - 1, waits)

@@ -73,12 +73,12 @@ pub proof fn stays_when_stretched(
 pub proof fn edges_when_stretched(edge: Edge, values: [Value], moment: Int, waits: [Size]) {
   spec tick = tick_of(moment, waits)
   spec is_drawn = moment == start_of(tick, waits)
-  spec is_hidden = values.get(tick) is some(:unknown) and edge is not :settles
+  spec may_be_in_break = values.get(tick) is some(:unknown) and edge is not :settles
 
   claim is_shown(edge, stretched(values, waits), moment)
     == (is_drawn and is_shown(edge, values, tick))
   claim may_come(edge, stretched(values, waits), moment)
-    == if is_drawn { may_come(edge, values, tick) } else { is_hidden }
+    == if is_drawn { may_come(edge, values, tick) } else { may_be_in_break }
 
   stretching_keeps_values(values, waits)
 }

@@ -1,30 +1,31 @@
 // Shows that a window's drawn ticks give its verdict, however long each break is.
 import ../chart { Chart }
+import ../meaning/findings { may_fail_at, surely_fails_at }
 import ../meaning/lengths { Lengths, are_at, start_of, stretched }
 import ../meaning/rules { is_off, is_off_with, is_on, is_on_with }
 import ../meaning/signals { stays, values_of }
 import ../requirement { WindowRule }
-import ../window { may_fail_at, surely_fails_at }
 import ./condition_proofs { stretching_keeps_state }
 import ./stretch_proofs { tick_of }
 
-spec fn passes_as_drawn(rule: WindowRule, chart: Chart) -> Bool {
+spec fn passes_at_drawn_ticks(rule: WindowRule, chart: Chart) -> Bool {
   (any tick in 0..chart.columns.size { is_on(rule.condition, chart, tick) })
     and every tick in 0..chart.columns.size { not may_fail_at(rule, chart, tick) }
 }
 
-spec fn fails_as_drawn(rule: WindowRule, chart: Chart) -> Bool {
+spec fn fails_at_drawn_ticks(rule: WindowRule, chart: Chart) -> Bool {
   any tick in 0..chart.columns.size { surely_fails_at(rule, chart, tick) }
 }
 
 pub proof fn drawn_ticks_decide(rule: WindowRule, chart: Chart) {
   require rule.subject < chart.signals.size
-  claim rules.is_window_always_met(rule, chart) == passes_as_drawn(rule, chart)
-  claim rules.is_window_always_violated(rule, chart) == fails_as_drawn(rule, chart)
+  claim rules.is_window_always_met(rule, chart) == passes_at_drawn_ticks(rule, chart)
+  claim rules.is_window_always_violated(rule, chart) == fails_at_drawn_ticks(rule, chart)
 
   prove every lengths: Lengths {
-    rules.is_window_met_with(lengths.waits, rule, chart) == passes_as_drawn(rule, chart)
-      and rules.is_window_violated_with(lengths.waits, rule, chart) == fails_as_drawn(rule, chart)
+    rules.is_window_met_with(lengths.waits, rule, chart) == passes_at_drawn_ticks(rule, chart)
+      and rules.is_window_violated_with(lengths.waits, rule, chart)
+        == fails_at_drawn_ticks(rule, chart)
   } by {
     lengths_make_no_difference(lengths.waits, rule, chart)
   }
@@ -35,8 +36,8 @@ pub proof fn drawn_ticks_decide(rule: WindowRule, chart: Chart) {
 
 proof fn lengths_make_no_difference(waits: [Size], rule: WindowRule, chart: Chart) {
   require rule.subject < chart.signals.size
-  claim rules.is_window_met_with(waits, rule, chart) == passes_as_drawn(rule, chart)
-  claim rules.is_window_violated_with(waits, rule, chart) == fails_as_drawn(rule, chart)
+  claim rules.is_window_met_with(waits, rule, chart) == passes_at_drawn_ticks(rule, chart)
+  claim rules.is_window_violated_with(waits, rule, chart) == fails_at_drawn_ticks(rule, chart)
 
   spec values = values_of(chart, rule.subject)
   spec subject = stretched(values, waits)
