@@ -1,20 +1,21 @@
-// Verdicts that would mislead an author, and proofs that `assess_edges` and `window.assess` never
-// give them. These speak of the chart as it's drawn, so a mistake in meaning/rules.stet can't
-// hide one.
-import ./assessment { assess_edges }
+// Verdicts that would mislead an author, and proofs that `edge_check.assess` and
+// `window_check.assess` never give them. These speak of the chart as it's drawn, so a mistake in
+// meaning/rules.stet can't hide one.
+import ./assessment { Verdict }
 import ./chart { Chart }
 import ./condition { Condition, Term }
 import ./edge { Edge }
+import ./edge_check
 import ./meaning/lengths { Lengths }
 import ./meaning/rules
 import ./meaning/signals { changes_at, is_shown, may_come, stays, values_of }
-import ./one_edge { Verdict }
+import ./one_edge
 import ./proofs/edge_proofs
 import ./proofs/stretch_proofs
 import ./requirement { EdgeRule, Level, WindowRule }
 import ./ticks { Ticks }
 import ./wave { Value, Wave }
-import ./window
+import ./window_check
 
 // Whether a term's signal is drawn as high, or else as low, at this tick.
 spec fn is_drawn(term: Term, chart: Chart, tick: Int, as_high: Bool) -> Bool {
@@ -53,7 +54,7 @@ pub proof fn no_possible_edge_goes_unchecked(rule: EdgeRule, chart: Chart, edge:
   require may_switch(values_of(chart, rule.trigger), edge, rule.edge)
   require not is_off_around(rule.condition, chart, edge)
 
-  claim if assess_edges(rule, chart).verdict() is :passed {
+  claim if edge_check.assess(rule, chart).verdict() is :passed {
     rules.always_holds_at(rule, chart, edge)
   }
 }
@@ -71,7 +72,7 @@ pub proof fn a_possible_answer_is_no_violation(
   require rule.demand is :response(answer) and may_switch(values, change, answer)
   require rule.subject != rule.trigger or change != edge
 
-  claim not any finding in assess_edges(rule, chart).findings {
+  claim not any finding in edge_check.assess(rule, chart).findings {
     finding.tick == edge and finding.is_violation()
   }
 
@@ -87,7 +88,7 @@ pub proof fn a_decision_takes_a_change(rule: EdgeRule, chart: Chart) {
   require rule.names_rows_of(chart)
 
   spec trigger = values_of(chart, rule.trigger)
-  claim if assess_edges(rule, chart).verdict() is not :undecided {
+  claim if edge_check.assess(rule, chart).verdict() is not :undecided {
     any tick in 0..trigger.size { changes_at(trigger, tick) }
   }
 }
@@ -100,7 +101,7 @@ pub proof fn unknown_is_never_steady(rule: EdgeRule, chart: Chart, edge: Int) {
   require not is_off_around(rule.condition, chart, edge)
 
   spec subject = values_of(chart, rule.subject)
-  spec is_passed = assess_edges(rule, chart).verdict() is :passed
+  spec is_passed = edge_check.assess(rule, chart).verdict() is :passed
   claim if is_passed and rule.demand is :setup(_) {
     every tick in edge - rule.ticks..edge {
       subject.get(tick) is some(value) and value is not :unknown
@@ -123,7 +124,7 @@ pub proof fn a_race_is_violated(rule: EdgeRule, chart: Chart, edge: Int) {
   require is_shown(rule.edge, values_of(chart, rule.trigger), edge)
   require is_on_around(rule.condition, chart, edge)
   require changes_at(values_of(chart, rule.subject), edge)
-  claim assess_edges(rule, chart).verdict() is :violated
+  claim edge_check.assess(rule, chart).verdict() is :violated
 
   if rule.demand is :setup(level) { edge_proofs.setup_is_exact(rule, level, chart, edge) }
 
@@ -169,7 +170,7 @@ pub proof fn only_a_narrow_pulse_is_marked(
   require is_shown(rule.edge, values, edge), is_on_around(rule.condition, chart, edge)
   require not any tick in chart.breaks.list { start < tick <= end }
 
-  claim (any finding in assess_edges(rule, chart).findings {
+  claim (any finding in edge_check.assess(rule, chart).findings {
     finding.tick == edge and finding.is_violation()
   }) == (end - start < rule.ticks)
 
@@ -197,7 +198,7 @@ pub proof fn settling_in_time_is_no_violation(
   require change <= known <= change + rule.ticks
   require values.get(known) is some(value) and value is not :unknown
 
-  claim not any finding in assess_edges(rule, chart).findings {
+  claim not any finding in edge_check.assess(rule, chart).findings {
     finding.tick == change and finding.is_violation()
   }
 
@@ -216,8 +217,8 @@ pub proof fn a_condition_only_picks_edges(rule: EdgeRule, chart: Chart, edge: Si
 
   spec condition = rule.condition
   spec plain = EdgeRule { ..rule, condition: Condition {} }
-  spec findings = assess_edges(rule, chart).findings
-  spec fails_without = any finding in assess_edges(plain, chart).findings {
+  spec findings = edge_check.assess(rule, chart).findings
+  spec fails_without = any finding in edge_check.assess(plain, chart).findings {
     finding.tick == edge and finding.is_violation()
   }
 
@@ -248,7 +249,7 @@ pub proof fn a_window_excuses_only_where_off(
   require every tick in first..=last { not is_shown_off(rule.condition, chart, tick) }
 
   spec values = values_of(chart, rule.subject)
-  claim if window.assess(rule, chart) returns found {
+  claim if window_check.assess(rule, chart) returns found {
     if found.verdict() is :passed {
       stays(values, rule.level, first, last)
         and every tick in first..=last { values[tick] is not :unknown }
@@ -267,7 +268,7 @@ pub proof fn a_window_blames_only_where_on(rule: WindowRule, chart: Chart, tick:
 
   spec values = values_of(chart, rule.subject)
   spec has_changed_inside = changes_at(values, tick) and is_on_around(rule.condition, chart, tick)
-  claim if window.assess(rule, chart) returns found {
+  claim if window_check.assess(rule, chart) returns found {
     if (any finding in found.findings { finding.tick == tick and finding.is_violation() }) {
       is_shown_on(rule.condition, chart, tick)
         and (has_changed_inside or not stays(values, rule.level, tick, tick))

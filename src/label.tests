@@ -1,9 +1,9 @@
 // Makes up data values as authors write them, and checks what a clock edge makes of each.
 import random
+import ./assessment { Verdict }
 import ./document
 import ./helpers { checked, pick }
 import ./mistake { Mistake }
-import ./one_edge { Verdict }
 
 // Asks whether the value, which has to be ASCII, is steady from end to end.
 fn steadiness(value: Str) -> Verdict {

@@ -2,9 +2,9 @@
 import cli
 import io
 import system
-import ./assessment
+import ./assessment { Verdict }
+import ./check
 import ./document { Problem }
-import ./one_edge { Verdict }
 import ./report
 
 // Reads a typed timing chart from FILE or standard input, lists its transitions and checks its
@@ -39,7 +39,7 @@ pub fn main() -> u8 {
   text = input.utf8() else return report_error("the input isn't UTF-8")
   parsed = document.parse(text) catch problem { return report_error(describe_problem(problem)) }
 
-  assessments = parsed.requirements.map(each => assessment.assess(each, parsed.chart))
+  assessments = parsed.requirements.map(each => check.assess(each, parsed.chart))
   io.with_stdout(add => add(report.write(parsed, assessments))) catch e {
     return report_error("the output is incomplete: {e}")
   }

@@ -3,12 +3,11 @@
 // An edge "at" a tick is the instant at which that tick begins. A change at that instant is a race
 // if the edge is another signal's. If it's the wave's own edge, it just ends one value and begins
 // the next.
+import ./assessment { Verdict }
 import ./edge { Edges }
 import ./requirement { Level, allows }
 import ./ticks { Ticks }
 import ./wave { Value, Wave }
-
-pub type Verdict = passed | undecided | violated
 
 // What the chart shows at one edge, or at one tick of a window. A number of ticks leaves out the
 // breaks.

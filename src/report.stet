@@ -1,9 +1,9 @@
 // Words what the command prints.
-import ./assessment { Assessment, Finding }
+import ./assessment { Assessment, Finding, Verdict }
 import ./chart { Chart, Signal }
 import ./document { Document }
 import ./drawing
-import ./one_edge { Outcome, Verdict }
+import ./one_edge { Outcome }
 import ./requirement { EdgeRule, Requirement, WindowRule }
 import ./transitions
 import ./wave { Wave }

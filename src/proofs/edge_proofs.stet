@@ -1,11 +1,12 @@
 // Carries interval_proofs.stet's results over to the terms of meaning/rules.stet, one edge at a
 // time.
+import ../assessment { Verdict }
 import ../chart { Chart }
 import ../edge { Edge, Edges }
 import ../meaning/lengths { Lengths, are_at, start_of, stretched }
 import ../meaning/rules { always_fails_at, always_holds_at, fails_at, holds_at, subject_with }
 import ../meaning/signals { changes_at, is_shown, stays, values_of }
-import ../one_edge { Verdict }
+import ../one_edge
 import ../requirement { EdgeRule, Level }
 import ../wave { Value }
 import ./interval_proofs

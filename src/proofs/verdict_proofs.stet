@@ -1,4 +1,5 @@
 // Goes from the verdicts at the edges that are drawn to the verdict of a whole requirement.
+import ../assessment { Verdict }
 import ../chart { Chart }
 import ../meaning/findings { has_edges_in_break, is_measured, stands_for_break }
 import ../meaning/lengths { Lengths, are_at, start_of, stretched }
@@ -7,7 +8,7 @@ import ../meaning/rules {
   is_violated_with, subject_with, trigger_with,
 }
 import ../meaning/signals { is_shown, values_of }
-import ../one_edge { Outcome, Verdict }
+import ../one_edge { Outcome }
 import ../requirement { EdgeRule }
 import ./condition_proofs { picks_keep_their_ticks, picks_when_stretched }
 import ./edge_proofs { best_waits, holds_with, is_verdict_at, long_waits }
