@@ -1,20 +1,26 @@
 // Reprints the chart, with a ruler above it and marks under the rows that didn't pass.
-import ./assessment { Assessment, Finding }
+import ./assessment { Fault, Finding }
 import ./chart { Chart }
-import ./document { Document }
+import ./check { Results }
 
 const ruler_step = 5
 
-pub fn draw(document: Document, assessments: [Assessment]) -> Text {
-  chart = document.chart
+pub fn draw(results: Results) -> Text {
+  chart = results.chart
   var rows = chart.signals.map(signal => "{signal.line}\n")
-  for index, requirement in document.requirements {
-    findings = assessments[index].findings
-    if findings.is_empty() { continue }
-    rows[requirement.subject()] += "{marks(findings, chart)}  R{index + 1}\n"
+  for index, checked in results.checked {
+    match checked {
+      :at_edges(rule, found) => add_marks(edit rows[rule.subject], found.findings, index, chart)
+      :window(rule, found) => add_marks(edit rows[rule.subject], found.findings, index, chart)
+    }
   }
 
   "{ruler(chart)}\n{rows.join("")}"
+}
+
+// Adds the line for the requirement at this index, unless it has nothing to mark.
+fn add_marks<F: Fault>(edit row: Text, findings: [Finding<F>], index: Size, chart: Chart) {
+  if not findings.is_empty() { row += "{marks(findings, chart)}  R{index + 1}\n" }
 }
 
 fn ruler(chart: Chart) -> Text {
@@ -27,7 +33,7 @@ fn ruler(chart: Chart) -> Text {
   line
 }
 
-fn marks(findings: [Finding], chart: Chart) -> Text {
+fn marks<F: Fault>(findings: [Finding<F>], chart: Chart) -> Text {
   claim result.size == chart.width() and is_marked(result, findings, chart)
 
   var line = ""
@@ -40,7 +46,7 @@ fn marks(findings: [Finding], chart: Chart) -> Text {
 }
 
 // Each finding's column has its mark, and every other column is blank.
-spec fn is_marked(line: [u8], findings: [Finding], chart: Chart) -> Bool {
+spec fn is_marked<F: Fault>(line: [u8], findings: [Finding<F>], chart: Chart) -> Bool {
   (every finding in findings {
     chart.columns.get(finding.tick) is some(column)
       and line.get(column) == if finding.is_violation() { '^' } else { '?' }

@@ -1,9 +1,6 @@
 import ./helpers { checked }
 
-fn drawn(text: Str) -> Text {
-  found = checked(text)
-  draw(found.document, found.assessments)
-}
+fn drawn(text: Str) -> Text { draw(checked(text)) }
 
 test "marks stand under the signal at fault, in the column of the edge" {
   chart = """

@@ -1,17 +1,17 @@
 // Checks a rule at every edge that it's about.
-import ./assessment { Assessment, Finding }
+import ./assessment { Assessment, EdgeFault, Finding, Shortfall, verdict_for }
 import ./chart { Chart }
 import ./edge { Edges }
 import ./meaning/findings {
   are_in_order, has_drawn_doubts, has_edges_in_break, is_measured, stands_for_break,
 }
 import ./meaning/rules { always_fails_at, always_holds_at, counts, is_checked }
-import ./one_edge { Outcome }
+import ./one_edge
 import ./proofs/edge_proofs { are_answers_to }
-import ./proofs/verdict_proofs { is_outcome_at }
+import ./proofs/verdict_proofs { is_shortfall_at }
 import ./requirement { EdgeRule, Level }
 
-pub fn assess(rule: EdgeRule, chart: Chart) -> Assessment {
+pub fn assess(rule: EdgeRule, chart: Chart) -> Assessment<EdgeFault> {
   require rule.names_rows_of(chart)
 
   // A requirement is passed exactly when it holds however long each break is, and violated exactly
@@ -42,7 +42,7 @@ pub fn assess(rule: EdgeRule, chart: Chart) -> Assessment {
   // Every tick, count of ticks and value that goes into a reason is the one that the chart shows.
   claim every finding in result.findings {
     has_drawn_doubts(finding, rule, chart)
-      and is_measured(finding.outcome, rule, chart, finding.tick)
+      and is_measured(finding.fault.shortfall, rule, chart, finding.tick)
   }
 
   claim are_in_order(result.findings)
@@ -62,48 +62,48 @@ pub fn assess(rule: EdgeRule, chart: Chart) -> Assessment {
 
 // A signal is unknown on both sides of an edge that it has in a break, so it can't pass there.
 // The edge at the far end of that unknown value shows as much, unless the chart stops first.
-fn judge_setup(rule: EdgeRule, level: Level, chart: Chart, tick: Size) -> Outcome {
+fn judge_setup(rule: EdgeRule, level: Level, chart: Chart, tick: Size) -> Shortfall? {
   require rule.names_rows_of(chart)
   require 0 < tick < chart.columns.size, rule.demand == :setup(level)
-  claim is_outcome_at(rule, chart, tick, result)
+  claim is_shortfall_at(rule, chart, tick, result)
 
   subject = chart.signals[rule.subject].wave
   is_own = rule.is_own_trigger()
-  outcome = one_edge.setup(subject, level, rule.ticks, tick, is_own, chart.breaks)
+  shortfall = one_edge.setup(subject, level, rule.ticks, tick, is_own, chart.breaks)
   proof edge_proofs.setup_is_exact(rule, level, chart, tick)
   ends_in_break =
     is_own and tick + 1 == chart.columns.size and finds_edges_in_break(rule, chart, tick + 1)
-  if outcome is :met and ends_in_break { :edges_in_break } else { outcome }
+  if shortfall is none and ends_in_break { :edges_in_break } else { shortfall }
 }
 
 // This mirrors `judge_setup`, at the start of the chart.
-fn judge_hold(rule: EdgeRule, level: Level, chart: Chart, tick: Size) -> Outcome {
+fn judge_hold(rule: EdgeRule, level: Level, chart: Chart, tick: Size) -> Shortfall? {
   require rule.names_rows_of(chart)
   require 0 < tick < chart.columns.size, rule.demand == :hold(level)
-  claim is_outcome_at(rule, chart, tick, result)
+  claim is_shortfall_at(rule, chart, tick, result)
 
   subject = chart.signals[rule.subject].wave
   is_own = rule.is_own_trigger()
-  outcome = one_edge.hold(subject, level, rule.ticks, tick, is_own, chart.breaks)
+  shortfall = one_edge.hold(subject, level, rule.ticks, tick, is_own, chart.breaks)
   proof edge_proofs.hold_is_exact(rule, level, chart, tick)
   starts_in_break = is_own and tick == 1 and finds_edges_in_break(rule, chart, tick)
-  if outcome is :met and starts_in_break { :edges_in_break } else { outcome }
+  if shortfall is none and starts_in_break { :edges_in_break } else { shortfall }
 }
 
-fn judge_response(rule: EdgeRule, answers: Edges, chart: Chart, tick: Size) -> Outcome {
+fn judge_response(rule: EdgeRule, answers: Edges, chart: Chart, tick: Size) -> Shortfall? {
   require rule.names_rows_of(chart)
-  require 0 < tick < chart.columns.size, answers.size == chart.columns.size
-  claim if are_answers_to(rule, chart, answers) { is_outcome_at(rule, chart, tick, result) }
+  require 0 < tick < chart.columns.size, answers.by_tick.size == chart.columns.size
+  claim if are_answers_to(rule, chart, answers) { is_shortfall_at(rule, chart, tick, result) }
 
   earliest = if rule.may_be_answered_at_once() { tick } else { tick + 1 }
-  outcome = one_edge.response(answers, rule.ticks, tick, earliest, chart.breaks)
+  shortfall = one_edge.response(answers, rule.ticks, tick, earliest, chart.breaks)
   proof if are_answers_to(rule, chart, answers) {
     edge_proofs.response_is_exact(rule, answers, chart, tick, earliest)
   }
 
   is_beside_break =
     finds_edges_in_break(rule, chart, tick) or finds_edges_in_break(rule, chart, tick + 1)
-  if outcome is :met and is_beside_break { :edges_in_break } else { outcome }
+  if shortfall is none and is_beside_break { :edges_in_break } else { shortfall }
 }
 
 // Whether a break comes just before this tick, and the trigger may have edges during it that aren't
@@ -117,7 +117,7 @@ fn finds_edges_in_break(rule: EdgeRule, chart: Chart, tick: Int) -> Bool {
     and rule.condition.at(chart, tick - 1) is not :off
 }
 
-fn at_each(rule: EdgeRule, chart: Chart, judge: fn(Size) -> Outcome) -> Assessment {
+fn at_each(rule: EdgeRule, chart: Chart, judge: fn(Size) -> Shortfall?) -> Assessment<EdgeFault> {
   require rule.trigger < chart.signals.size
 
   spec size = chart.columns.size
@@ -127,13 +127,12 @@ fn at_each(rule: EdgeRule, chart: Chart, judge: fn(Size) -> Outcome) -> Assessme
   claim every finding in result.findings {
     is_checked(rule, chart, finding.tick)
       and has_drawn_doubts(finding, rule, chart)
-      and finding.outcome == judge(finding.tick)
-      and finding.outcome is not :met
+      and judge(finding.tick) == finding.fault.shortfall
   }
 
   claim every tick in 0..size {
     not is_checked(rule, chart, tick)
-      or judge(tick) is :met
+      or judge(tick) is none
       or any finding in result.findings { finding.tick == tick }
   }
 
@@ -142,35 +141,32 @@ fn at_each(rule: EdgeRule, chart: Chart, judge: fn(Size) -> Outcome) -> Assessme
   // A pass takes one edge that counts, and a pass at each that isn't skipped.
   claim (result.verdict() is :passed)
     == (result.counted > 0
-      and every tick in 0..size { not is_checked(rule, chart, tick) or judge(tick) is :met })
+      and every tick in 0..size { not is_checked(rule, chart, tick) or judge(tick) is none })
 
   // A violation takes an edge that counts.
   claim every tick in 0..size {
     (any finding in result.findings { finding.tick == tick and finding.is_violation() })
-      == (counts(rule, chart, tick) and judge(tick).verdict() is :violated)
+      == (counts(rule, chart, tick) and verdict_for(judge(tick)) is :violated)
   }
 
   claim (result.verdict() is :violated) == any tick in 0..size {
-    counts(rule, chart, tick) and judge(tick).verdict() is :violated
+    counts(rule, chart, tick) and verdict_for(judge(tick)) is :violated
   }
 
   trigger = chart.signals[rule.trigger].wave
-  var findings = List<Finding>(), counted = 0
+  var findings = List<Finding<EdgeFault>>(), counted = 0
   for tick in 0..chart.columns.size {
     invariant are_in_order(findings)
     invariant every finding in findings { finding.tick < tick }
     invariant (counted > 0) == any done in 0..tick { counts(rule, chart, done) }
 
-    edge = rule.edge.at(trigger, tick)
-    if edge is :absent { continue }
-    state = rule.condition.at_start_of(chart, tick)
-    if state is :off { continue }
+    edge = rule.edge.at(trigger, tick) else continue
+    condition = rule.condition.at_start_of(chart, tick)
+    if condition is :off { continue }
 
-    is_certain = edge is :certain
-    if is_certain and state is :on { counted += 1 }
-    outcome = judge(tick)
-    if outcome is not :met {
-      findings.push(Finding { tick, is_certain, is_in_doubt: state is :in_doubt, outcome })
+    if edge is :certain and condition is :on { counted += 1 }
+    if judge(tick) is some(shortfall) {
+      findings.push(Finding { tick, condition, fault: EdgeFault { edge, shortfall } })
     }
   }
 

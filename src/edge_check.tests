@@ -1,16 +1,28 @@
 import ./edge { Edge }
-import ./helpers { checked }
+import ./helpers { checked, edge_assessment }
 
-fn assessed(subject: Str, trigger: Str, rule: Str = "A low 2 before B rises") -> Assessment {
-  checked("A {subject}\nB {trigger}\nrequire {rule}").assessments[0]
+fn assessed(
+  subject: Str,
+  trigger: Str,
+  rule: Str = "A low 2 before B rises",
+) -> Assessment<EdgeFault> {
+  edge_assessment(checked("A {subject}\nB {trigger}\nrequire {rule}"))
 }
 
 test "every edge is checked, and the worst one gives the verdict" {
   found = assessed("____‾__", "_‾_‾__‾")
   expect found.counted == 3
   expect found.findings == [
-    Finding { tick: 1, is_certain: true, outcome: :off_chart(1) },
-    Finding { tick: 6, is_certain: true, outcome: :too_short(1) },
+    Finding {
+      tick: 1,
+      condition: :on,
+      fault: EdgeFault { edge: :certain, shortfall: :off_chart(1) },
+    },
+    Finding {
+      tick: 6,
+      condition: :on,
+      fault: EdgeFault { edge: :certain, shortfall: :too_short(1) },
+    },
   ]
   expect found.verdict() == :violated
 }
@@ -24,28 +36,28 @@ test "an edge that may be hidden can stop a pass, but isn't a violation" {
   expect assessed("_____‾‾", "__‾_xx_").verdict() == :undecided
 }
 
-fn response_outcomes(subject: Str, trigger: Str, edge: Edge = :rises) -> List<Outcome> {
+fn response_shortfalls(subject: Str, trigger: Str, edge: Edge = :rises) -> List<Shortfall> {
   rule = "A {edge.name} within 2 after B {edge.name}"
-  assessed(subject, trigger, rule).findings.map(finding => finding.outcome)
+  assessed(subject, trigger, rule).findings.map(finding => finding.fault.shortfall)
 }
 
 test "an answer may come on any tick from the edge's to the limit" {
-  expect response_outcomes(each("__‾‾‾‾", "___‾‾‾", "____‾‾"), "__‾‾‾‾") == []
-  expect response_outcomes("_____‾", "__‾‾‾‾") == [:too_late(5)]
-  expect response_outcomes("_‾‾‾‾", "__‾‾‾") == [:too_late(none)]
-  expect response_outcomes("____", "__‾‾") == [:off_chart(1)]
-  expect response_outcomes("____x‾", "__‾‾‾‾") == [:maybe_answered(4)]
+  expect response_shortfalls(each("__‾‾‾‾", "___‾‾‾", "____‾‾"), "__‾‾‾‾") == []
+  expect response_shortfalls("_____‾", "__‾‾‾‾") == [:too_late(5)]
+  expect response_shortfalls("_‾‾‾‾", "__‾‾‾") == [:too_late(none)]
+  expect response_shortfalls("____", "__‾‾") == [:off_chart(1)]
+  expect response_shortfalls("____x‾", "__‾‾‾‾") == [:maybe_answered(4, :unknown_stretch)]
 }
 
 test "an answer across a break is undecided, unless it's late already" {
-  expect response_outcomes("__~‾‾‾", "_‾~‾‾‾") == [:depends_on_break(1)]
-  expect response_outcomes("__~__‾", "_‾~‾‾‾") == [:too_late(4)]
+  expect response_shortfalls("__~‾‾‾", "_‾~‾‾‾") == [:depends_on_break(1)]
+  expect response_shortfalls("__~__‾", "_‾~‾‾‾") == [:too_late(4)]
 }
 
 test "a trigger that is unknown during a break may go unanswered there" {
-  expect response_outcomes("_‾~", "_x~", :changes) == [:edges_in_break]
-  expect response_outcomes("_~‾", "x~_", :changes) == [:edges_in_break]
-  expect response_outcomes("_~‾", "x~_", :settles) == []
+  expect response_shortfalls("_‾~", "_x~", :changes) == [:edges_in_break]
+  expect response_shortfalls("_~‾", "x~_", :changes) == [:edges_in_break]
+  expect response_shortfalls("_~‾", "x~_", :settles) == []
 }
 
 test "an edge doesn't answer itself" {
@@ -80,22 +92,22 @@ test "the longest interval that can be written is judged like any other" {
   expect assessed("_‾‾_", "__‾‾", "A falls within {longest} after B rises").verdict() == :passed
 }
 
-fn assessed_alone(row: Str, rule: Str) -> Assessment { assessed(row, row, rule) }
+fn assessed_alone(row: Str, rule: Str) -> Assessment<EdgeFault> { assessed(row, row, rule) }
 
-fn own_outcome(row: Str, rule: Str, edge: Size) -> Outcome {
+fn own_shortfall(row: Str, rule: Str, edge: Size) -> Shortfall? {
   findings = assessed_alone(row, rule).findings
-  findings.first_where(finding => finding.tick == edge)?.outcome else :met
+  findings.first_where(finding => finding.tick == edge)?.fault.shortfall
 }
 
 test "a break on either side of an unknown first tick hides edges" {
   (start, rule) = (each("~x", "x~", "~x~"), "A high 2 after A rises")
-  expect own_outcome("{start}‾‾", rule, edge: 1) == :edges_in_break
+  expect own_shortfall("{start}‾‾", rule, edge: 1) == :edges_in_break
   expect assessed_alone("{start}‾‾_‾‾", rule).verdict() == :undecided
 }
 
 test "a break before the first tick may lengthen the first value" {
   rule = "A low 2 before A rises"
-  expect own_outcome("~_‾", rule, edge: 1) == :depends_on_break(1)
+  expect own_shortfall("~_‾", rule, edge: 1) == :depends_on_break(1)
   expect assessed_alone("~_‾", rule).verdict() == :undecided
 }
 
@@ -116,6 +128,6 @@ test "a pulse of N ticks meets N and violates N + 1, measured from either end" {
   // None of these breaks is in the pulse.
   row = "{each(opposite, "xxx", "<B>")}{each("", "~")}{pulse}{each(opposite, "x~x", "<~B>")}"
   (side, edge) = each(("after", 3), ("before", 3 + width))
-  expect own_outcome(row, "A {level} {width} {side} A changes", edge) == :met
-  expect own_outcome(row, "A {level} {width + 1} {side} A changes", edge) == :too_short(width)
+  expect own_shortfall(row, "A {level} {width} {side} A changes", edge) is none
+  expect own_shortfall(row, "A {level} {width + 1} {side} A changes", edge) == :too_short(width)
 }

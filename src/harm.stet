@@ -1,7 +1,7 @@
 // Verdicts that would mislead an author, and proofs that `edge_check.assess` and
 // `window_check.assess` never give them. These speak of the chart as it's drawn, so a mistake in
 // meaning/rules.stet can't hide one.
-import ./assessment { Verdict }
+import ./assessment { Verdict, verdict_for }
 import ./chart { Chart }
 import ./condition { Condition, Term }
 import ./edge { Edge }
@@ -148,8 +148,9 @@ pub proof fn pulse_width_is_exact(
   spec if_too_short = if has_break { Verdict.undecided } else { Verdict.violated }
   spec expected = if end - start >= needed { Verdict.passed } else { if_too_short }
 
-  claim one_edge.setup(wave, level, needed, end, is_own_edge: true, breaks).verdict() == expected
-  claim one_edge.hold(wave, level, needed, start, is_own_edge: true, breaks).verdict() == expected
+  claim verdict_for(one_edge.setup(wave, level, needed, end, is_own_edge: true, breaks)) == expected
+  claim verdict_for(one_edge.hold(wave, level, needed, start, is_own_edge: true, breaks))
+    == expected
 }
 
 // A pulse with no break in it is marked as a violation exactly when it's too narrow, measured from

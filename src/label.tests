@@ -13,7 +13,7 @@ fn steadiness(value: Str) -> Verdict {
     C {clock[..clock.size - 1]}‾
     require D steady {clock.count("_") - 1} before C rises
     """)
-  found.assessments[0].verdict()
+  found.checked[0].verdict()
 }
 
 fn some_of(edit rng: random.Rng, symbols: Str, count: Int) -> Text {

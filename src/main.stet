@@ -39,10 +39,10 @@ pub fn main() -> u8 {
   text = input.utf8() else return report_error("the input isn't UTF-8")
   parsed = document.parse(text) catch problem { return report_error(describe_problem(problem)) }
 
-  assessments = parsed.requirements.map(each => check.assess(each, parsed.chart))
-  io.with_stdout(add => add(report.write(parsed, assessments))) catch e {
+  results = check.run(parsed)
+  io.with_stdout(add => add(report.write(results))) catch e {
     return report_error("the output is incomplete: {e}")
   }
 
-  exit_code(assessments.map(each => each.verdict()))
+  exit_code(results.checked.map(each => each.verdict()))
 }

@@ -1,34 +1,13 @@
-// Judges the timing of a signal against one edge.
+// Judges the timing of a signal against one edge, and finds no shortfall if it passes.
 //
 // An edge "at" a tick is the instant at which that tick begins. A change at that instant is a race
 // if the edge is another signal's. If it's the wave's own edge, it just ends one value and begins
 // the next.
-import ./assessment { Verdict }
+import ./assessment { Shortfall }
 import ./edge { Edges }
 import ./requirement { Level, allows }
 import ./ticks { Ticks }
-import ./wave { Value, Wave }
-
-// What the chart shows at one edge, or at one tick of a window. A number of ticks leaves out the
-// breaks.
-pub type Outcome =
-  | met
-  | wrong_value(Value)
-  | too_short(ticks: Size)
-  | depends_on_break(ticks: Size)
-  | off_chart(ticks: Size)        // The chart stops this far from the edge.
-  | too_late(answer: Size?)       // This is the first tick at which the answer may come.
-  | maybe_answered(answer: Size)  // So is this, and it's in time.
-  | edges_in_break                // More edges may come during a break, and they wouldn't pass.
-  | changes_in_window
-
-pub fn Outcome.verdict(self) -> Verdict {
-  match self {
-    :met => :passed
-    :wrong_value(_) | :too_short(_) | :too_late(_) | :changes_in_window => :violated
-    :depends_on_break(_) | :off_chart(_) | :maybe_answered(_) | :edges_in_break => :undecided
-  }
-}
+import ./wave { Wave }
 
 // Judges whether the wave has been at the level for `needed` ticks when the edge comes.
 pub fn setup(
@@ -38,11 +17,11 @@ pub fn setup(
   edge: Size,
   is_own_edge: Bool,
   breaks: Ticks,
-) -> Outcome {
+) -> Shortfall? {
   require 0 < edge < wave.values.size
 
   // Nothing passes on a tick that is unknown, or that isn't drawn.
-  claim if result is :met {
+  claim if result is none {
     needed <= edge
       and every tick in edge - needed..edge { wave.values[tick] is not :unknown }
       and (is_own_edge or wave.values[edge] is not :unknown)
@@ -63,11 +42,11 @@ pub fn hold(
   edge: Size,
   is_own_edge: Bool,
   breaks: Ticks,
-) -> Outcome {
+) -> Shortfall? {
   require 0 < edge < wave.values.size
 
   // Nothing passes on a tick that is unknown, or that isn't drawn.
-  claim if result is :met {
+  claim if result is none {
     edge + needed <= wave.values.size
       and every tick in edge..edge + needed { wave.values[tick] is not :unknown }
       and (is_own_edge or wave.values[edge - 1] is not :unknown)
@@ -83,18 +62,28 @@ pub fn hold(
 
 // Judges whether one of the answers, from `earliest` on, comes at most `limit` ticks after the
 // edge.
-pub fn response(answers: Edges, limit: Size, edge: Size, earliest: Size, breaks: Ticks) -> Outcome {
-  require edge <= earliest, edge < answers.size
+pub fn response(
+  answers: Edges,
+  limit: Size,
+  edge: Size,
+  earliest: Size,
+  breaks: Ticks,
+) -> Shortfall? {
+  require edge <= earliest, edge < answers.by_tick.size
 
   if answers.certain.first_from(earliest) is some(answer) and answer - edge <= limit {
     delay = Interval(edge, answer, breaks)
-    return if delay.has_break { :depends_on_break(delay.ticks) } else { :met }
+    return if delay.has_break { :depends_on_break(delay.ticks) } else { none }
   }
 
   soonest = answers.possible.first_from(earliest)
-  if soonest is some(answer) and answer - edge <= limit { return :maybe_answered(answer) }
+  if soonest is some(answer)
+      and answer - edge <= limit
+      and answers.by_tick[answer] is some(:possible(doubt)) {
+    return :maybe_answered(answer, doubt)
+  }
 
-  ticks_left = answers.size - 1 - edge
+  ticks_left = answers.by_tick.size - 1 - edge
   if ticks_left < limit { :off_chart(ticks_left) } else { :too_late(soonest) }
 }
 
@@ -108,8 +97,8 @@ fn Interval.new(start: Size, end: Size, breaks: Ticks) -> Interval {
   Interval { ticks: end - start, has_break: breaks.last_up_to(end) is some(tick) and tick > start }
 }
 
-fn judge_length(interval: Interval, needed: Size, is_cut_off: Bool) -> Outcome {
-  if interval.ticks >= needed { return :met }
+fn judge_length(interval: Interval, needed: Size, is_cut_off: Bool) -> Shortfall? {
+  if interval.ticks >= needed { return none }
   if interval.has_break { return :depends_on_break(interval.ticks) }
   if is_cut_off { :off_chart(interval.ticks) } else { :too_short(interval.ticks) }
 }

@@ -1,59 +1,53 @@
 // Words what the command prints.
-import ./assessment { Assessment, Finding, Verdict }
-import ./chart { Chart, Signal }
-import ./document { Document }
+import ./assessment { Assessment, EdgeFault, Fault, Finding, Shortfall, Verdict, WindowFault }
+import ./chart { Chart }
+import ./check { Checked, Results }
 import ./drawing
-import ./one_edge { Outcome }
-import ./requirement { EdgeRule, Requirement, WindowRule }
+import ./requirement { EdgeRule, WindowRule }
 import ./transitions
-import ./wave { Wave }
 
-// There's one assessment for each of the document's requirements.
-pub fn write(document: Document, assessments: [Assessment]) -> Text {
-  marked_chart = drawing.draw(document, assessments)
-  [transitions.list(document.chart), marked_chart, verdicts(document, assessments)].join("\n")
+pub fn write(results: Results) -> Text {
+  [transitions.list(results.chart), drawing.draw(results), verdicts(results)].join("\n")
 }
 
-fn verdicts(document: Document, assessments: [Assessment]) -> Text {
-  if assessments.is_empty() { return "There are no requirements to check.\n" }
+fn verdicts(results: Results) -> Text {
+  if results.checked.is_empty() { return "There are no requirements to check.\n" }
 
   var text = ""
-  for index, requirement in document.requirements {
-    assessment = assessments[index]
-    text += "R{index + 1} {assessment.verdict().name}: {restate(requirement)}\n"
-    for reason in reasons(requirement, assessment, document.chart) { text += "  {reason}\n" }
+  for index, checked in results.checked {
+    text += "R{index + 1} {checked.verdict().name}: {restate(checked)}\n"
+    for reason in reasons(checked, results.chart) { text += "  {reason}\n" }
   }
 
   totals = Verdict.all.map(verdict => {
-    "{assessments.count(each => each.verdict() == verdict)} {verdict.name}"
+    "{results.checked.count(each => each.verdict() == verdict)} {verdict.name}"
   })
 
   text + "\n{totals.join(", ")}\n"
 }
 
 // Gives a requirement in its author's words, and then the count that any time was rounded to.
-fn restate(requirement: Requirement) -> Text {
-  match requirement {
+fn restate(checked: Checked) -> Text {
+  match checked {
     // Thousands have no comma here, as in "(1500 ticks)", though they do in a reason.
-    :at_edges(rule) if rule.is_from_time =>
+    :at_edges(rule, _) if rule.is_from_time =>
       "{rule.text} ({rule.ticks.with_noun("tick").replace(",", "")})"
-    :at_edges(rule) => rule.text
-    :window(rule) => rule.text
+    :at_edges(rule, _) => rule.text
+    :window(rule, _) => rule.text
   }
 }
 
 // Says why a requirement didn't pass, in a line for each place.
-fn reasons(requirement: Requirement, assessment: Assessment, chart: Chart) -> List<Text> {
-  match requirement {
-    :at_edges(rule) => edge_reasons(rule, assessment, chart)
-    :window(rule) => window_reasons(rule, assessment, chart)
+fn reasons(checked: Checked, chart: Chart) -> List<Text> {
+  match checked {
+    :at_edges(rule, assessment) => edge_reasons(rule, assessment, chart)
+    :window(rule, assessment) => window_reasons(rule, assessment, chart)
   }
 }
 
-fn edge_reasons(rule: EdgeRule, assessment: Assessment, chart: Chart) -> List<Text> {
-  subject = chart.signals[rule.subject]
+fn edge_reasons(rule: EdgeRule, assessment: Assessment<EdgeFault>, chart: Chart) -> List<Text> {
+  subject = chart.signals[rule.subject].name
   trigger = chart.signals[rule.trigger].name
-  wave = chart.signals[rule.trigger].wave
   edge = rule.edge
   condition = rule.condition.describe(chart)
   during = if condition.is_empty() { "" } else { " while {condition}" }
@@ -62,20 +56,20 @@ fn edge_reasons(rule: EdgeRule, assessment: Assessment, chart: Chart) -> List<Te
     lines.push("? the chart never shows {trigger} {edge.verb}{during}")
   }
 
-  runs = join_runs(
-    assessment.findings,
-    (a, b) => is_in_unknown_stretch(a, wave) and is_in_unknown_stretch(b, wave),
-  )
+  runs = join_runs(assessment.findings, (a, b) => is_in_stretch(a) and is_in_stretch(b))
   for (finding, last) in runs {
-    reason = if finding.is_certain {
-      // An edge that stands for those in a break passes, so it doesn't matter whether it counts.
-      may_count = finding.is_in_doubt and finding.outcome is not :edges_in_break
-      doubt = if may_count { ", perhaps{during}" } else { "" }
-      "{trigger} {edge.name}{doubt}, and {explain(finding.outcome, subject, rule)}"
-    } else if is_in_unknown_stretch(finding, wave) {
-      "{trigger} may {edge.verb} in an unknown stretch, and that wouldn't pass"
-    } else {
-      "{trigger} may {edge.verb} where data begins or ends, and that wouldn't pass"
+    shortfall = finding.fault.shortfall
+    reason = match finding.fault.edge {
+      :certain => {
+        // An edge that stands for those in a break passes, so it doesn't matter whether it counts.
+        may_count = finding.condition is :in_doubt and shortfall is not :edges_in_break
+        doubt = if may_count { ", perhaps{during}" } else { "" }
+        "{trigger} {edge.name}{doubt}, and {explain(shortfall, subject, rule)}"
+      }
+      :possible(:unknown_stretch) =>
+        "{trigger} may {edge.verb} in an unknown stretch, and that wouldn't pass"
+      :possible(:data_boundary) =>
+        "{trigger} may {edge.verb} where data begins or ends, and that wouldn't pass"
     }
 
     lines.push("{heading(finding, last)}: {reason}")
@@ -84,38 +78,45 @@ fn edge_reasons(rule: EdgeRule, assessment: Assessment, chart: Chart) -> List<Te
   lines
 }
 
-// Whether a finding is at an edge that an unknown stretch may hide.
-fn is_in_unknown_stretch(finding: Finding, trigger: Wave) -> Bool {
-  not finding.is_certain and trigger.is_unknown_around(finding.tick)
+fn is_in_stretch(finding: Finding<EdgeFault>) -> Bool {
+  finding.fault.edge is :possible(:unknown_stretch)
 }
 
-fn window_reasons(rule: WindowRule, assessment: Assessment, chart: Chart) -> List<Text> {
+fn window_reasons(
+  rule: WindowRule,
+  assessment: Assessment<WindowFault>,
+  chart: Chart,
+) -> List<Text> {
   subject = chart.signals[rule.subject].name
   condition = rule.condition.describe(chart)
   var lines = List<Text>()
   if assessment.counted == 0 { lines.push("? the chart never shows {condition}") }
 
-  runs = join_runs(assessment.findings, (a, b) => a.mark() == b.mark() and a.outcome == b.outcome)
+  runs = join_runs(assessment.findings, (a, b) => a.mark() == b.mark() and a.fault == b.fault)
   for (finding, last) in runs {
-    fault = if finding.outcome is :wrong_value(value) { "is {value.describe()}" } else { "changes" }
-    doubt = if finding.is_in_doubt { ", perhaps" } else { "" }
+    fault = match finding.fault {
+      :wrong_value(value) => "is {value.describe()}"
+      :changes => "changes"
+    }
+
+    doubt = if finding.condition is :in_doubt { ", perhaps" } else { "" }
     lines.push("{heading(finding, last)}: {subject} {fault}{doubt} while {condition}")
   }
 
   lines
 }
 
-fn heading(first: Finding, last: Size) -> Text {
+fn heading<F: Fault>(first: Finding<F>, last: Size) -> Text {
   place = if last == first.tick { "tick {last}" } else { "ticks {first.tick}-{last}" }
   "{first.mark()} {place}"
 }
 
 // Keeps the first finding of each run of neighbors that are alike, paired with the run's last tick.
-fn join_runs(
-  findings: [Finding],
-  are_alike: fn(Finding, Finding) -> Bool,
-) -> List<(Finding, Size)> {
-  var joined = List<(Finding, Size)>()
+fn join_runs<F: Fault + Copy>(
+  findings: [Finding<F>],
+  are_alike: fn(Finding<F>, Finding<F>) -> Bool,
+) -> List<(Finding<F>, Size)> {
+  var joined = List<(Finding<F>, Size)>()
   for index, finding in findings {
     continues = findings.get(index - 1) is some(previous)
       and finding.tick == previous.tick + 1
@@ -130,8 +131,7 @@ fn join_runs(
   joined
 }
 
-fn explain(outcome: Outcome, signal: Signal, rule: EdgeRule) -> Text {
-  subject = signal.name
+fn explain(shortfall: Shortfall, subject: Str, rule: EdgeRule) -> Text {
   (verb, side) = match rule.demand {
     :setup(_) => ("change", "before")
     :hold(_) => ("change", "after")
@@ -139,8 +139,7 @@ fn explain(outcome: Outcome, signal: Signal, rule: EdgeRule) -> Text {
   }
 
   place = if rule.is_own_trigger() { side } else { "at" }
-  match outcome {
-    :met => "the requirement is met"
+  match shortfall {
     :wrong_value(value) => "{subject} is {value.describe()} {place} that edge"
     :too_short(0) => "{subject} changes on the same tick"
     :too_short(ticks) => "{subject} changes only {ticks.with_noun("tick")} {side}"
@@ -148,10 +147,8 @@ fn explain(outcome: Outcome, signal: Signal, rule: EdgeRule) -> Text {
     :off_chart(ticks) => "the chart shows only {ticks.with_noun("tick")} {side} that"
     :too_late(some(tick)) => "{subject} doesn't {verb} before tick {tick}"
     :too_late(none) => "{subject} doesn't {verb} in the rest of the chart"
-    :maybe_answered(tick) if signal.wave.is_unknown_around(tick) =>
-      "{subject} is unknown where it would have to {verb}"
-    :maybe_answered(_) => "{subject} shows data where it would have to {verb}"
+    :maybe_answered(_, :unknown_stretch) => "{subject} is unknown where it would have to {verb}"
+    :maybe_answered(_, :data_boundary) => "{subject} shows data where it would have to {verb}"
     :edges_in_break => "may do so again in the break, where it's unknown"
-    :changes_in_window => "{subject} changes"
   }
 }

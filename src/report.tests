@@ -11,11 +11,11 @@ fn why_while(first_row: Str, second_row: Str, enable: Str, rule: Str) -> Text {
 
 fn reasons_for(input: Str) -> Text {
   found = checked(input)
-  reasons(found.document.requirements[0], found.assessments[0], found.document.chart).join("\n")
+  reasons(found.checked[0], found.chart).join("\n")
 }
 
 fn restated(text: Str) -> Text {
-  restate(checked("tick 10 ns\nA _\nB _\ns _\nrequire {text}").document.requirements[0])
+  restate(checked("tick 10 ns\nA _\nB _\ns _\nrequire {text}").checked[0])
 }
 
 test "a time is kept as it was typed, and its count comes after any condition" {

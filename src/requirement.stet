@@ -8,13 +8,6 @@ import ./wave { Value }
 // A requirement is one of two kinds of rule.
 pub type Requirement = at_edges(EdgeRule) | window(WindowRule)
 
-pub fn Requirement.subject(self) -> Size {
-  match self {
-    :at_edges(rule) => rule.subject
-    :window(rule) => rule.subject
-  }
-}
-
 // The value that a signal has to keep.
 pub type Level = steady | high | low
 

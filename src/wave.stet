@@ -30,11 +30,6 @@ pub fn Wave.new(take values: List<Value>) -> Wave {
   Wave { values, changes }
 }
 
-// Whether the signal is unknown on either side of the instant at which `tick` begins.
-pub fn Wave.is_unknown_around(self, tick: Size) -> Bool {
-  @values[tick - 1] is :unknown or @values[tick] is :unknown
-}
-
 test "a change is at the first tick of the new value" {
   expect Wave([:low, :low, :high, :unknown, :unknown, :low]).changes.list == [2, 3, 5]
   expect Wave([]).changes.list == []

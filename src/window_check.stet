@@ -1,12 +1,12 @@
 // Checks a signal at every tick at which a condition isn't off.
-import ./assessment { Assessment, Finding }
+import ./assessment { Assessment, Finding, WindowFault }
 import ./chart { Chart }
 import ./meaning/findings { are_in_order, is_window_finding, may_fail_at }
 import ./meaning/rules { is_on }
 import ./proofs/window_proofs
 import ./requirement { WindowRule, allows }
 
-pub fn assess(rule: WindowRule, chart: Chart) -> Assessment {
+pub fn assess(rule: WindowRule, chart: Chart) -> Assessment<WindowFault> {
   require rule.subject < chart.signals.size
 
   spec size = chart.columns.size
@@ -28,7 +28,7 @@ pub fn assess(rule: WindowRule, chart: Chart) -> Assessment {
   claim (result.counted > 0) == any tick in 0..size { is_on(rule.condition, chart, tick) }
 
   proof window_proofs.drawn_ticks_decide(rule, chart)
-  var findings = List<Finding>(), counted = 0
+  var findings = List<Finding<WindowFault>>(), counted = 0
   for tick in 0..chart.columns.size {
     invariant every finding in findings {
       finding.tick < tick and is_window_finding(finding, rule, chart)
@@ -49,20 +49,19 @@ pub fn assess(rule: WindowRule, chart: Chart) -> Assessment {
   Assessment { counted, findings }
 }
 
-fn judge(rule: WindowRule, chart: Chart, tick: Size) -> Finding? {
+fn judge(rule: WindowRule, chart: Chart, tick: Size) -> Finding<WindowFault>? {
   require rule.subject < chart.signals.size, tick < chart.columns.size
   claim (result is not none) == may_fail_at(rule, chart, tick)
   claim if result is some(finding) {
     finding.tick == tick and is_window_finding(finding, rule, chart)
   }
 
-  state = rule.condition.at(chart, tick)
-  if state is :off { return none }
+  condition = rule.condition.at(chart, tick)
+  if condition is :off { return none }
 
   values = chart.signals[rule.subject].wave.values
   if not allows(rule.level, values[tick]) {
-    is_in_doubt = state is :in_doubt
-    return Finding { tick, is_certain: true, is_in_doubt, outcome: :wrong_value(values[tick]) }
+    return Finding { tick, condition, fault: :wrong_value(values[tick]) }
   }
 
   if rule.level is not :steady or tick == 0 or values[tick - 1] == values[tick] { return none }
@@ -71,6 +70,5 @@ fn judge(rule: WindowRule, chart: Chart, tick: Size) -> Finding? {
   before = rule.condition.at(chart, tick - 1)
   if before is :off { return none }
 
-  is_in_doubt = before is :in_doubt or state is :in_doubt
-  Finding { tick, is_certain: true, is_in_doubt, outcome: :changes_in_window }
+  Finding { tick, condition: if before is :on { condition } else { :in_doubt }, fault: :changes }
 }

@@ -1,6 +1,6 @@
 // What it means for a signal with no breaks to keep a value, to change and to have an edge.
 import ../chart { Chart }
-import ../edge { Edge }
+import ../edge { Doubt, Edge }
 import ../requirement { Level }
 import ../wave { Value }
 
@@ -40,16 +40,25 @@ pub spec fn is_shown(edge: Edge, values: [Value], tick: Int) -> Bool {
   }
 }
 
+spec fn is_beside_unknown(values: [Value], tick: Int) -> Bool {
+  0 < tick < values.size and (values[tick - 1] is :unknown or values[tick] is :unknown)
+}
+
 // An unknown stretch may hide an edge at any of its ticks, or at either end. Data may be at either
 // level, so a change to or from it may be a rise or a fall.
 pub spec fn may_come(edge: Edge, values: [Value], tick: Int) -> Bool {
-  is_beside_unknown =
-    0 < tick < values.size and (values[tick - 1] is :unknown or values[tick] is :unknown)
   may_switch = is_shown(:changes, values, tick) and match edge {
     :rises => values[tick - 1] is not :high and values[tick] is not :low
     :falls => values[tick - 1] is not :low and values[tick] is not :high
     :changes | :settles => false
   }
 
-  is_shown(edge, values, tick) or (is_beside_unknown and edge is not :settles) or may_switch
+  is_shown(edge, values, tick)
+    or (is_beside_unknown(values, tick) and edge is not :settles)
+    or may_switch
+}
+
+// An edge that's only possible is put down to an unknown stretch if one is beside it.
+pub spec fn is_reason_for(doubt: Doubt, values: [Value], tick: Int) -> Bool {
+  (doubt is :unknown_stretch) == is_beside_unknown(values, tick)
 }

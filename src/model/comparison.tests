@@ -44,8 +44,7 @@ test "a random file gets the model's whole report and its exit code" with scenar
 // Returns the verdict that the program and the model both gave.
 fn compare_on_every_length(sample: Sample) -> Text {
   results = judge(sample, every_length)
-  found = checked(sample.input)
-  expect (sample.input, report.write(found.document, found.assessments))
+  expect (sample.input, report.write(checked(sample.input)))
     == (sample.input, expected_report(sample, results))
   results[0].verdict
 }

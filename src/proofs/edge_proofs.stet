@@ -1,6 +1,6 @@
 // Carries interval_proofs.stet's results over to the terms of meaning/rules.stet, one edge at a
 // time.
-import ../assessment { Verdict }
+import ../assessment { Verdict, verdict_for }
 import ../chart { Chart }
 import ../edge { Edge, Edges }
 import ../meaning/lengths { Lengths, are_at, start_of, stretched }
@@ -45,7 +45,7 @@ pub proof fn setup_is_exact(rule: EdgeRule, level: Level, chart: Chart, edge: Si
 
   spec wave = chart.signals[rule.subject].wave
   spec is_own = rule.is_own_trigger()
-  spec verdict = one_edge.setup(wave, level, rule.ticks, edge, is_own, chart.breaks).verdict()
+  spec verdict = verdict_for(one_edge.setup(wave, level, rule.ticks, edge, is_own, chart.breaks))
   claim is_verdict_at(rule, chart, edge, verdict)
   claim if fails_with(best_waits(rule, chart), rule, chart, edge) { verdict is :violated }
 
@@ -66,7 +66,7 @@ pub proof fn hold_is_exact(rule: EdgeRule, level: Level, chart: Chart, edge: Siz
 
   spec wave = chart.signals[rule.subject].wave
   spec is_own = rule.is_own_trigger()
-  spec verdict = one_edge.hold(wave, level, rule.ticks, edge, is_own, chart.breaks).verdict()
+  spec verdict = verdict_for(one_edge.hold(wave, level, rule.ticks, edge, is_own, chart.breaks))
   claim is_verdict_at(rule, chart, edge, verdict)
   claim if fails_with(best_waits(rule, chart), rule, chart, edge) { verdict is :violated }
 
@@ -98,7 +98,7 @@ pub proof fn response_is_exact(
   require are_answers_to(rule, chart, answers), is_inner_tick(rule, chart, edge)
   require earliest == rules.interval(rule, edge).0
 
-  spec verdict = one_edge.response(answers, rule.ticks, edge, earliest, chart.breaks).verdict()
+  spec verdict = verdict_for(one_edge.response(answers, rule.ticks, edge, earliest, chart.breaks))
   claim is_verdict_at(rule, chart, edge, verdict)
 
   spec values = values_of(chart, rule.subject)

@@ -4,6 +4,7 @@
 // Each kind's proof has four claims. The first two say that a pass or a violation is right for any
 // lengths. The others say that it's enough to hold with the least helpful lengths, or to fail with
 // the most helpful ones, so a break leaves nothing undecided unless its length matters.
+import ../assessment { verdict_for }
 import ../edge { Edges }
 import ../meaning/lengths { are_at }
 import ../meaning/signals { changes_at, stays }
@@ -56,7 +57,7 @@ pub proof fn setup_is_right(
 ) {
   require 0 < edge < wave.values.size, are_at(waits, breaks)
 
-  spec verdict = one_edge.setup(wave, level, needed, edge, is_own_edge, breaks).verdict()
+  spec verdict = verdict_for(one_edge.setup(wave, level, needed, edge, is_own_edge, breaks))
   spec last = edge - 1 + overlap(is_own_edge)
   spec is_met = setup_holds(wave.values, level, needed, edge, last, waits)
   spec is_broken = setup_fails(wave.values, level, needed, edge, last, waits)
@@ -107,7 +108,7 @@ pub proof fn hold_is_right(
 ) {
   require 0 < edge < wave.values.size, are_at(waits, breaks)
 
-  spec verdict = one_edge.hold(wave, level, needed, edge, is_own_edge, breaks).verdict()
+  spec verdict = verdict_for(one_edge.hold(wave, level, needed, edge, is_own_edge, breaks))
   spec first = edge - overlap(is_own_edge)
   spec is_met = hold_holds(wave.values, level, needed, edge, first, waits)
   spec is_broken = hold_fails(wave.values, level, needed, edge, first, waits)
@@ -138,14 +139,14 @@ pub proof fn response_is_right(
   breaks: Ticks,
   waits: [Size],
 ) {
-  require edge <= earliest, edge < answers.size, are_at(waits, breaks)
+  require edge <= earliest, edge < answers.by_tick.size, are_at(waits, breaks)
   require every tick in answers.certain.list { answers.possible.list.has(tick) }
 
-  spec verdict = one_edge.response(answers, limit, edge, earliest, breaks).verdict()
+  spec verdict = verdict_for(one_edge.response(answers, limit, edge, earliest, breaks))
   spec is_met = is_answered(answers.certain, limit, edge, earliest, waits)
 
   // The chart goes on past the limit, and shows nothing in time that could be an answer.
-  spec is_broken = elapsed(edge, answers.size, waits) > limit
+  spec is_broken = elapsed(edge, answers.by_tick.size, waits) > limit
     and not is_answered(answers.possible, limit, edge, earliest, waits)
 
   claim if verdict is :passed { is_met }

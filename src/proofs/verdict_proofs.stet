@@ -1,5 +1,5 @@
 // Goes from the verdicts at the edges that are drawn to the verdict of a whole requirement.
-import ../assessment { Verdict }
+import ../assessment { Shortfall, Verdict, verdict_for }
 import ../chart { Chart }
 import ../meaning/findings { has_edges_in_break, is_measured, stands_for_break }
 import ../meaning/lengths { Lengths, are_at, start_of, stretched }
@@ -8,18 +8,18 @@ import ../meaning/rules {
   is_violated_with, subject_with, trigger_with,
 }
 import ../meaning/signals { is_shown, values_of }
-import ../one_edge { Outcome }
 import ../requirement { EdgeRule }
 import ./condition_proofs { picks_keep_their_ticks, picks_when_stretched }
 import ./edge_proofs { best_waits, holds_with, is_verdict_at, long_waits }
 import ./stretch_proofs { tick_of }
 
 // Whether this is what the checker has to find at the edge at this tick.
-pub spec fn is_outcome_at(rule: EdgeRule, chart: Chart, tick: Int, outcome: Outcome) -> Bool {
-  verdict = if outcome is :edges_in_break { Verdict.passed } else { outcome.verdict() }
+pub spec fn is_shortfall_at(rule: EdgeRule, chart: Chart, tick: Int, found: Shortfall?) -> Bool {
+  is_for_break = found is some(:edges_in_break)
+  verdict = if is_for_break { Verdict.passed } else { verdict_for(found) }
   is_verdict_at(rule, chart, tick, verdict)
-    and is_measured(outcome, rule, chart, tick)
-    and (outcome is :edges_in_break) == (verdict is :passed and stands_for_break(rule, chart, tick))
+    and (if found is some(shortfall) { is_measured(shortfall, rule, chart, tick) })
+    and is_for_break == (verdict is :passed and stands_for_break(rule, chart, tick))
 }
 
 // If each choice of lengths fails at some edge, one edge fails for them all: the one that fails
