@@ -8,12 +8,12 @@ import ./requirement { EdgeRule, Requirement, WindowRule }
 import ./window_check
 
 // `checked` has the document's requirements, in their order.
-pub data Results { chart: Chart, checked: List<Checked> }
+pub data Results { chart: read Chart, checked: List<Checked> }
 
 // A requirement, with what was found.
 pub type Checked =
-  | at_edges(EdgeRule, Assessment<EdgeFault>)
-  | window(WindowRule, Assessment<WindowFault>)
+  | at_edges(read EdgeRule, Assessment<EdgeFault>)
+  | window(read WindowRule, Assessment<WindowFault>)
 
 pub fn Checked.verdict(self) -> Verdict {
   match self {
@@ -22,33 +22,24 @@ pub fn Checked.verdict(self) -> Verdict {
   }
 }
 
-pub fn run(take document: Document) -> Results {
-  Document { chart, requirements } = take document
-  var checked = List<Checked>()
-  checked.reserve(requirements.size)
-  for requirement in take requirements { checked.push(assess(requirement, chart)) }
-  Results { chart, checked }
+pub fn run(document: Document) -> Results {
+  checked = document.requirements.map(requirement => assess(requirement, document.chart))
+  Results { chart: document.chart, checked }
 }
 
-fn assess(take requirement: Requirement, chart: Chart) -> Checked {
-  claim (result.verdict() is :passed) == match old requirement {
+fn assess(requirement: Requirement, chart: Chart) -> Checked {
+  claim (result.verdict() is :passed) == match requirement {
     :at_edges(rule) => rules.is_always_met(rule, chart)
     :window(rule) => rules.is_window_always_met(rule, chart)
   }
 
-  claim (result.verdict() is :violated) == match old requirement {
+  claim (result.verdict() is :violated) == match requirement {
     :at_edges(rule) => rules.is_always_violated(rule, chart)
     :window(rule) => rules.is_window_always_violated(rule, chart)
   }
 
-  match take requirement {
-    :at_edges(rule) => {
-      assessment = edge_check.assess(rule, chart)
-      :at_edges(rule, assessment)
-    }
-    :window(rule) => {
-      assessment = window_check.assess(rule, chart)
-      :window(rule, assessment)
-    }
+  match requirement {
+    :at_edges(rule) => :at_edges(rule, edge_check.assess(rule, chart))
+    :window(rule) => :window(rule, window_check.assess(rule, chart))
   }
 }

@@ -13,9 +13,11 @@ pub data Document { chart: Chart, requirements: List<Requirement> }
 pub type Problem = at_line(Int, Mistake) | no_rows
 
 pub fn parse(text: Str) -> Document {
+  lines = trimmed_lines(text)
+
   // Requirements are read last, so that one may stand above its signals and the tick line.
   var drawn: Chart? = none, tick_length: TickLength? = none
-  for_each_line(text, typed => {
+  for_each_line(lines, typed => {
     line = with_plain_spaces(typed)
     if sentence.is_requirement(line) { return }
     check_printable(line)
@@ -26,7 +28,7 @@ pub fn parse(text: Str) -> Document {
 
   chart = take drawn else fail Problem.no_rows
   var requirements = List<Requirement>()
-  for_each_line(text, typed => {
+  for_each_line(lines, typed => {
     line = with_plain_spaces(typed)
     if not sentence.is_requirement(line) { return }
     check_printable(line)
@@ -36,13 +38,22 @@ pub fn parse(text: Str) -> Document {
   Document { chart, requirements }
 }
 
-// Hands on each line without the spaces at its end, and adds the line's number to a mistake. Skips
-// comments and blank lines.
-fn for_each_line(text: Str, handle: fn(Str) fails Mistake) {
-  for index, typed in text.lines() {
-    if typed.is_blank() or is_comment(typed) { continue }
-    (trimmed, _) = unicode.split_suffix_where(typed, is_space)
-    handle(trimmed) catch mistake { fail Problem.at_line(index + 1, mistake) }
+// Returns each line without the spaces at its end. Comments and blank lines become empty.
+fn trimmed_lines(text: Str) -> List<Str> {
+  var lines = text.lines()
+  for edit line in lines {
+    (trimmed, _) = unicode.split_suffix_where(line, is_space)
+    line = if line.is_blank() or is_comment(line) { "" } else { trimmed }
+  }
+
+  lines
+}
+
+// Skips empty lines, and adds the line's number to a mistake.
+fn for_each_line(lines: [Str], handle: fn(Str) fails Mistake) {
+  for index, line in lines {
+    if line.is_empty() { continue }
+    handle(line) catch mistake { fail Problem.at_line(index + 1, mistake) }
   }
 }
 

@@ -1,6 +1,6 @@
-import ./helpers { checked }
+import ./helpers { with_results }
 
-fn drawn(text: Str) -> Text { draw(checked(text)) }
+fn drawn(text: Str) -> Text { with_results(text, draw) }
 
 test "marks stand under the signal at fault, in the column of the edge" {
   chart = """

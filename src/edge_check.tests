@@ -1,12 +1,12 @@
 import ./edge { Edge }
-import ./helpers { checked, edge_assessment }
+import ./helpers { edge_assessment, with_results }
 
 fn assessed(
   subject: Str,
   trigger: Str,
   rule: Str = "A low 2 before B rises",
 ) -> Assessment<EdgeFault> {
-  edge_assessment(checked("A {subject}\nB {trigger}\nrequire {rule}"))
+  with_results("A {subject}\nB {trigger}\nrequire {rule}", edge_assessment)
 }
 
 test "every edge is checked, and the worst one gives the verdict" {

@@ -4,8 +4,12 @@ import ./assessment { Assessment, EdgeFault }
 import ./check { Results }
 import ./document
 
-// Reads a file and checks each of its requirements, as main does.
-pub fn checked(input: Str) -> Results { check.run(document.parse(input)) }
+// Reads a file and checks each of its requirements, as main does. The results borrow from the file,
+// so they can't be returned.
+pub fn with_results<T: Owned>(input: Str, look: fn(Results) -> T) -> T {
+  parsed = document.parse(input)
+  look(check.run(parsed))
+}
 
 // The file's one requirement has to be about edges.
 pub fn edge_assessment(results: Results) -> Assessment<EdgeFault> {

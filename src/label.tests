@@ -2,18 +2,18 @@
 import random
 import ./assessment { Verdict }
 import ./document
-import ./helpers { checked, pick }
+import ./helpers { pick, with_results }
 import ./mistake { Mistake }
 
 // Asks whether the value, which has to be ASCII, is steady from end to end.
 fn steadiness(value: Str) -> Verdict {
   clock = value.split('~').map(piece => "_".repeat(piece.size)).join("~")
-  found = checked("""
+  input = """
     D {value}
     C {clock[..clock.size - 1]}‾
     require D steady {clock.count("_") - 1} before C rises
-    """)
-  found.checked[0].verdict()
+    """
+  with_results(input, results => results.checked[0].verdict())
 }
 
 fn some_of(edit rng: random.Rng, symbols: Str, count: Int) -> Text {

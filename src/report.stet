@@ -15,7 +15,9 @@ fn verdicts(results: Results) -> Text {
 
   var text = ""
   for index, checked in results.checked {
-    text += "R{index + 1} {checked.verdict().name}: {restate(checked)}\n"
+    text += "R{index + 1} {checked.verdict().name}: "
+    add_requirement(edit text, checked)
+    text += "\n"
     for reason in reasons(checked, results.chart) { text += "  {reason}\n" }
   }
 
@@ -26,14 +28,16 @@ fn verdicts(results: Results) -> Text {
   text + "\n{totals.join(", ")}\n"
 }
 
-// Gives a requirement in its author's words, and then the count that any time was rounded to.
-fn restate(checked: Checked) -> Text {
+// Adds a requirement in its author's words, and then the count that any time was rounded to.
+fn add_requirement(edit text: Text, checked: Checked) {
   match checked {
-    // Thousands have no comma here, as in "(1500 ticks)", though they do in a reason.
-    :at_edges(rule, _) if rule.is_from_time =>
-      "{rule.text} ({rule.ticks.with_noun("tick").replace(",", "")})"
-    :at_edges(rule, _) => rule.text
-    :window(rule, _) => rule.text
+    :at_edges(rule, _) => {
+      text += rule.text
+
+      // Thousands have no comma here, as in "(1500 ticks)", though they do in a reason.
+      if rule.is_from_time { text += " ({rule.ticks.with_noun("tick").replace(",", "")})" }
+    }
+    :window(rule, _) => text += rule.text
   }
 }
 
@@ -112,11 +116,11 @@ fn heading<F: Fault>(first: Finding<F>, last: Size) -> Text {
 }
 
 // Keeps the first finding of each run of neighbors that are alike, paired with the run's last tick.
-fn join_runs<F: Fault + Copy>(
+fn join_runs<F: Fault>(
   findings: [Finding<F>],
   are_alike: fn(Finding<F>, Finding<F>) -> Bool,
-) -> List<(Finding<F>, Size)> {
-  var joined = List<(Finding<F>, Size)>()
+) -> List<(read Finding<F>, Size)> {
+  var joined = List<(read Finding<F>, Size)>()
   for index, finding in findings {
     continues = findings.get(index - 1) is some(previous)
       and finding.tick == previous.tick + 1

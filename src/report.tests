@@ -1,4 +1,4 @@
-import ./helpers { checked }
+import ./helpers { with_results }
 import ./model/generator
 
 fn why(first_row: Str, second_row: Str, rule: Str) -> Text {
@@ -10,12 +10,15 @@ fn why_while(first_row: Str, second_row: Str, enable: Str, rule: Str) -> Text {
 }
 
 fn reasons_for(input: Str) -> Text {
-  found = checked(input)
-  reasons(found.checked[0], found.chart).join("\n")
+  with_results(input, results => reasons(results.checked[0], results.chart).join("\n"))
 }
 
-fn restated(text: Str) -> Text {
-  restate(checked("tick 10 ns\nA _\nB _\ns _\nrequire {text}").checked[0])
+fn restated(rule: Str) -> Text {
+  with_results("tick 10 ns\nA _\nB _\ns _\nrequire {rule}", results => {
+    var text = ""
+    add_requirement(edit text, results.checked[0])
+    text
+  })
 }
 
 test "a time is kept as it was typed, and its count comes after any condition" {

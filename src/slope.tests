@@ -1,6 +1,6 @@
 // Tries every short row, to check that no slope that an author draws goes unchecked.
 import ./document
-import ./helpers { checked, edge_assessment }
+import ./helpers { edge_assessment, with_results }
 import ./mistake { Mistake }
 
 // These are ASCII, so that each byte is a column.
@@ -12,9 +12,10 @@ fn waveforms(symbols: Size) -> List<Text> {
 
 // Nothing in a short row lasts for 99 ticks, so each edge that's checked has a finding.
 fn checked_columns(line: Str) -> List<Size> {
-  found = checked("{line}\nrequire A steady 99 after A changes")
-  findings = edge_assessment(found).findings
-  findings.filter(each => each.fault.edge is :certain).map(each => found.chart.columns[each.tick])
+  with_results("{line}\nrequire A steady 99 after A changes", results => {
+    drawn = edge_assessment(results).findings.filter(each => each.fault.edge is :certain)
+    drawn.map(each => results.chart.columns[each.tick])
+  })
 }
 
 test "each slope is checked as a change, or else the row is refused at the first that isn't one" {

@@ -3,7 +3,7 @@
 import random
 import server/scenarios { run_command }
 import ../command/tool { with_tool }
-import ../helpers { checked }
+import ../helpers { with_results }
 import ../report
 import ./generator
 import ./judging { judge }
@@ -44,7 +44,7 @@ test "a random file gets the model's whole report and its exit code" with scenar
 // Returns the verdict that the program and the model both gave.
 fn compare_on_every_length(sample: Sample) -> Text {
   results = judge(sample, every_length)
-  expect (sample.input, report.write(checked(sample.input)))
+  expect (sample.input, with_results(sample.input, report.write))
     == (sample.input, expected_report(sample, results))
   results[0].verdict
 }
