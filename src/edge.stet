@@ -45,7 +45,15 @@ pub fn Edge.at(self, wave: Wave, tick: Int) -> Presence? {
 
 // Where a wave has one kind of edge. `by_tick` has an item for each of its ticks, and the other two
 // are for searching that. The possible edges include the certain ones.
-pub data Edges { by_tick: List<Presence?>, certain: Ticks, possible: Ticks }
+pub type Edges {
+  pub readonly by_tick: List<Presence?>,
+  pub readonly certain: Ticks,
+  pub readonly possible: Ticks,
+}
+  // An edge that's only possible has its doubt.
+  claim every tick in @possible.list {
+    tick < @by_tick.size and (@certain.list.has(tick) or @by_tick[tick] is some(:possible(_)))
+  }
 
 pub spec fn Edge.is_listed_in(self, edges: Edges, values: [Value]) -> Bool {
   edges.by_tick.size == values.size

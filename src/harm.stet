@@ -6,12 +6,12 @@ import ./chart { Chart }
 import ./condition { Condition, Term }
 import ./edge { Edge }
 import ./edge_check
-import ./meaning/lengths { Lengths }
 import ./meaning/rules
 import ./meaning/signals { changes_at, is_shown, may_come, stays, values_of }
 import ./one_edge
 import ./proofs/edge_proofs
-import ./proofs/stretch_proofs
+import ./proofs/interval_proofs
+import ./proofs/verdict_proofs
 import ./requirement { EdgeRule, Level, WindowRule }
 import ./ticks { Ticks }
 import ./wave { Value, Wave }
@@ -76,11 +76,7 @@ pub proof fn a_possible_answer_is_no_violation(
     finding.tick == edge and finding.is_violation()
   }
 
-  stretch_proofs.no_waits_change_nothing(values)
-  spec short = Lengths { waits: [] }
-  prove if rules.always_fails_at(rule, chart, edge) {
-    edge_proofs.fails_with(short.waits, rule, chart, edge)
-  }
+  edge_proofs.always_includes_no_waits(rule, chart, edge)
 }
 
 // Nothing is passed or violated unless the trigger really changes.
@@ -114,7 +110,7 @@ pub proof fn unknown_is_never_steady(rule: EdgeRule, chart: Chart, edge: Int) {
     }
   }
 
-  without_waits(rule, chart)
+  verdict_proofs.without_waits(rule, chart)
 }
 
 // A signal that changes on the very tick of another's edge is never steady for it, if it counts.
@@ -203,12 +199,8 @@ pub proof fn settling_in_time_is_no_violation(
     finding.tick == change and finding.is_violation()
   }
 
-  if changes_at(values, change) { settles_by(values, change, known) }
-  stretch_proofs.no_waits_change_nothing(values)
-  spec short = Lengths { waits: [] }
-  prove if rules.always_fails_at(rule, chart, change) {
-    edge_proofs.fails_with(short.waits, rule, chart, change)
-  }
+  if changes_at(values, change) { interval_proofs.settles_by(values, change, known) }
+  edge_proofs.always_includes_no_waits(rule, chart, change)
 }
 
 // A condition adds no violation, and keeps one just where the chart shows it on. It hides one only
@@ -230,12 +222,7 @@ pub proof fn a_condition_only_picks_edges(rule: EdgeRule, chart: Chart, edge: Si
   }
 
   prove rules.always_fails_at(plain, chart, edge) == rules.always_fails_at(rule, chart, edge)
-  spec short = Lengths { waits: [] }
-  prove if rules.always_fails_at(rule, chart, edge) {
-    edge_proofs.fails_with(short.waits, rule, chart, edge)
-      and not edge_proofs.holds_with(short.waits, rule, chart, edge)
-      and not rules.always_holds_at(rule, chart, edge)
-  }
+  edge_proofs.always_includes_no_waits(rule, chart, edge)
 }
 
 // A window passes only if its signal is known, and keeps one value at its level, through any run of
@@ -275,21 +262,4 @@ pub proof fn a_window_blames_only_where_on(rule: WindowRule, chart: Chart, tick:
         and (has_changed_inside or not stays(values, rule.level, tick, tick))
     }
   }
-}
-
-proof fn settles_by(values: [Value], change: Int, known: Int) {
-  require changes_at(values, change), change <= known < values.size, values[known] is not :unknown
-  claim any tick in change..=known { is_shown(Edge.settles, values, tick) }
-
-  if not changes_at(values, known) { settles_by(values, change, known - 1) }
-}
-
-proof fn without_waits(rule: EdgeRule, chart: Chart) {
-  claim rules.subject_with([], rule, chart) == values_of(chart, rule.subject)
-  claim rules.trigger_with([], rule, chart) == values_of(chart, rule.trigger)
-  claim if rules.is_always_met(rule, chart) { rules.is_met_with([], rule, chart) }
-  claim if rules.is_always_violated(rule, chart) { rules.is_violated_with([], rule, chart) }
-
-  stretch_proofs.no_waits_change_nothing(values_of(chart, rule.subject))
-  stretch_proofs.no_waits_change_nothing(values_of(chart, rule.trigger))
 }

@@ -10,7 +10,7 @@ import ../one_edge
 import ../requirement { EdgeRule, Level }
 import ../wave { Value }
 import ./interval_proofs
-import ./stretch_proofs { all_lasting, are_longer_than, elapsed, tick_of }
+import ./stretch_proofs { all_lasting, are_longer_than, elapsed, no_waits, tick_of }
 
 // Makes every break longer than the requirement's interval.
 pub spec fn long_waits(rule: EdgeRule, chart: Chart) -> [Size] {
@@ -38,6 +38,18 @@ pub spec fn holds_with(waits: [Size], rule: EdgeRule, chart: Chart, edge: Int) -
 
 pub spec fn fails_with(waits: [Size], rule: EdgeRule, chart: Chart, edge: Int) -> Bool {
   fails_at(rule, subject_with(waits, rule, chart), start_of(edge, waits))
+}
+
+// What holds or fails for all lengths does so as the chart is drawn, where breaks take no time.
+pub proof fn always_includes_no_waits(rule: EdgeRule, chart: Chart, edge: Int) {
+  require 0 <= edge <= values_of(chart, rule.subject).size
+
+  spec values = values_of(chart, rule.subject)
+  claim if always_holds_at(rule, chart, edge) { holds_at(rule, values, edge) }
+  claim if always_fails_at(rule, chart, edge) { fails_at(rule, values, edge) }
+
+  stretch_proofs.no_waits_change_nothing(values)
+  prove are_at(no_waits().waits, chart.breaks)
 }
 
 pub proof fn setup_is_exact(rule: EdgeRule, level: Level, chart: Chart, edge: Size) {
@@ -167,9 +179,8 @@ proof fn bounds_give_verdict(rule: EdgeRule, chart: Chart, edge: Int, verdict: V
   claim is_verdict_at(rule, chart, edge, verdict)
   claim if fails_with(best_waits(rule, chart), rule, chart, edge) { verdict is :violated }
 
-  spec short = Lengths { waits: [] }
   spec long = Lengths { waits: long_waits(rule, chart) }
-  prove is_bounded(short.waits, rule, chart, edge, verdict)
+  prove is_bounded(no_waits().waits, rule, chart, edge, verdict)
   prove is_bounded(long.waits, rule, chart, edge, verdict)
 }
 

@@ -5,9 +5,9 @@
 // lengths. The others say that it's enough to hold with the least helpful lengths, or to fail with
 // the most helpful ones, so a break leaves nothing undecided unless its length matters.
 import ../assessment { verdict_for }
-import ../edge { Edges }
+import ../edge { Edge, Edges }
 import ../meaning/lengths { are_at }
-import ../meaning/signals { changes_at, stays }
+import ../meaning/signals { changes_at, is_shown, stays }
 import ../one_edge
 import ../requirement { Level }
 import ../ticks { Ticks }
@@ -161,4 +161,12 @@ proof fn unchanged(values: [Value], first: Int, last: Int) {
   claim every tick in first..=last { values[tick] == values[first] }
 
   if first < last { unchanged(values, first, last - 1) }
+}
+
+// A signal that changes, and is known then or later, has settled by then.
+pub proof fn settles_by(values: [Value], change: Int, known: Int) {
+  require changes_at(values, change), change <= known < values.size, values[known] is not :unknown
+  claim any tick in change..=known { is_shown(Edge.settles, values, tick) }
+
+  if not changes_at(values, known) { settles_by(values, change, known - 1) }
 }

@@ -1,6 +1,6 @@
 // What stays the same when a signal is redrawn with lengths for its breaks.
 import ../edge { Edge }
-import ../meaning/lengths { are_at, start_of, stretched }
+import ../meaning/lengths { Lengths, are_at, start_of, stretched }
 import ../meaning/signals { is_shown, may_come, stays }
 import ../requirement { Level }
 import ../ticks { Ticks }
@@ -24,6 +24,10 @@ pub spec fn elapsed(start: Int, end: Int, waits: [Size]) -> Int {
 pub spec fn are_longer_than(waits: [Size], ticks: Int, breaks: Ticks) -> Bool {
   every position in breaks.list { waits.count(wait => wait == position) > ticks }
 }
+
+// Every break takes no time. The prover only tries `every lengths: Lengths` on the Lengths that a
+// proof mentions, so a proof that needs this choice has to name it, and can't just write [].
+pub spec fn no_waits() -> Lengths { Lengths { waits: [] } }
 
 // Gives each of these breaks the same length.
 pub spec fn all_lasting(length: Int, breaks: Ticks) -> [Size] {

@@ -129,7 +129,6 @@ proof fn edge_in_break_holds(rule: EdgeRule, chart: Chart, moment: Int, waits: [
 
   spec values = values_of(chart, rule.subject)
   spec drawn = values_of(chart, rule.trigger)
-  spec short = Lengths { waits: [] }
   stretch_proofs.no_waits_change_nothing(values)
   prove has_edges_in_break(rule, chart, tick + 1)
   prove every beside in tick..=tick + 1 {
@@ -138,7 +137,7 @@ proof fn edge_in_break_holds(rule: EdgeRule, chart: Chart, moment: Int, waits: [
     }
   } by {
     prove is_checked(rule, chart, beside)
-    prove holds_with(short.waits, rule, chart, beside)
+    edge_proofs.always_includes_no_waits(rule, chart, beside)
   }
 
   prove values.size > 1
@@ -173,4 +172,15 @@ proof fn edge_in_break_fails(rule: EdgeRule, chart: Chart, tick: Int) {
       not is_shown(answer, stretched(values, waits), moment)
     }
   }
+}
+
+// The same goes for a whole rule as for one edge in `always_includes_no_waits`.
+pub proof fn without_waits(rule: EdgeRule, chart: Chart) {
+  claim rules.subject_with([], rule, chart) == values_of(chart, rule.subject)
+  claim rules.trigger_with([], rule, chart) == values_of(chart, rule.trigger)
+  claim if rules.is_always_met(rule, chart) { rules.is_met_with([], rule, chart) }
+  claim if rules.is_always_violated(rule, chart) { rules.is_violated_with([], rule, chart) }
+
+  stretch_proofs.no_waits_change_nothing(values_of(chart, rule.subject))
+  stretch_proofs.no_waits_change_nothing(values_of(chart, rule.trigger))
 }

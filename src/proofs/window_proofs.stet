@@ -6,7 +6,7 @@ import ../meaning/rules { is_off, is_off_with, is_on, is_on_with }
 import ../meaning/signals { stays, values_of }
 import ../requirement { WindowRule }
 import ./condition_proofs { stretching_keeps_state }
-import ./stretch_proofs { tick_of }
+import ./stretch_proofs { no_waits, tick_of }
 
 spec fn passes_at_drawn_ticks(rule: WindowRule, chart: Chart) -> Bool {
   (any tick in 0..chart.columns.size { is_on(rule.condition, chart, tick) })
@@ -30,8 +30,7 @@ pub proof fn drawn_ticks_decide(rule: WindowRule, chart: Chart) {
     lengths_make_no_difference(lengths.waits, rule, chart)
   }
 
-  spec short = Lengths { waits: [] }
-  prove are_at(short.waits, chart.breaks)
+  prove are_at(no_waits().waits, chart.breaks)
 }
 
 proof fn lengths_make_no_difference(waits: [Size], rule: WindowRule, chart: Chart) {
