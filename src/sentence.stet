@@ -50,7 +50,7 @@ pub fn parse(line: Str, chart: Chart, tick_length: TickLength?) -> Requirement {
 
 const no_tick_line = "a time needs a line that gives a tick's length, such as 'tick 10 ns'"
 
-// How long a requirement says, as it was typed.
+// The length of time that a requirement gives, as it was typed.
 type Figure = ticks(Size) | time(Time)
 
 fn read_signal(edit words: Words, chart: Chart) -> Size {

@@ -1,8 +1,9 @@
 // What a requirement means. `holds_at` and `fails_at` are about a signal with no breaks, and only
 // look at its values tick by tick. The rest tries those on every length of every break.
 //
-// This folder has the definitions that have to be trusted, since the claims are stated in them. So
-// they mustn't call the code that finds the answers, or anything in proofs/, which has only steps.
+// This folder has the definitions that have to be trusted, since the checkers' claims are stated in
+// them. So they mustn't call the code that finds the answers, or anything in src/proofs, which has
+// only steps.
 import ../chart { Chart }
 import ../condition { Condition }
 import ../requirement { EdgeRule, WindowRule }

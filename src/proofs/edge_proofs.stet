@@ -49,7 +49,6 @@ pub proof fn always_includes_no_waits(rule: EdgeRule, chart: Chart, edge: Int) {
   claim if always_fails_at(rule, chart, edge) { fails_at(rule, values, edge) }
 
   stretch_proofs.no_waits_change_nothing(values)
-  prove are_at(no_waits().waits, chart.breaks)
 }
 
 pub proof fn setup_is_exact(rule: EdgeRule, level: Level, chart: Chart, edge: Size) {

@@ -25,8 +25,8 @@ pub spec fn are_longer_than(waits: [Size], ticks: Int, breaks: Ticks) -> Bool {
   every position in breaks.list { waits.count(wait => wait == position) > ticks }
 }
 
-// Every break takes no time. The prover only tries `every lengths: Lengths` on the Lengths that a
-// proof mentions, so a proof that needs this choice has to name it, and can't just write [].
+// Every break takes no time. The prover tries `every lengths: Lengths` on the Lengths that a proof
+// mentions, so naming this one has it tried, where a bare [] may not.
 pub spec fn no_waits() -> Lengths { Lengths { waits: [] } }
 
 // Gives each of these breaks the same length.
