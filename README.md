@@ -1,12 +1,19 @@
 # tickcheck
 
-Checks a timing chart that is typed as text. It lists the transitions, checks your requirements,
-and prints the chart again with the violations marked underneath.
+tickcheck is a command for firmware authors who explain a handshake or a bus with a timing chart
+that's typed as text, and for the people who review those charts. You draw each signal as a row, and
+write down what the timing has to be, such as that data is steady for two ticks before a clock
+rises. tickcheck lists the chart's transitions, checks each requirement, and prints the chart again
+with the violations marked underneath.
+
+## Checking a chart
+Build the program in this folder, and give it a chart's file. With no file, or with `-`, it reads
+standard input.
 
     stet build
-    tmp/main examples/handshake.chart    # With no file, or with -, it reads standard input.
+    tmp/main examples/handshake.chart
 
-That file holds
+That file has four signals and four requirements:
 
 ```
 # Three bytes are clocked out, and the device may stall.
@@ -21,7 +28,8 @@ require ACK rises within 2 ticks after REQ rises
 require CLK low for 3 ticks before REQ falls
 ```
 
-and the report is
+The data changes too late for the second rise of the clock, so the command exits with 1 and prints
+this report:
 
 ```
 tick  signal  change
@@ -127,7 +135,8 @@ Each is checked at every one of B's edges, unless it has a [condition](#conditio
 In place of `steady`, write `high` or `low` to ask for that level. An edge is `rises` (low to high),
 `falls` (high to low), `changes` (any transition) or `settles` (a transition to a known value). A
 signal that changes on the same tick as another's edge is steady neither before it nor after it.
-The first tick is never an edge.
+The first tick is never an edge. Where a value has to be kept `after` another signal's edge, the
+value that a reason gives "at that edge" is the one on the tick before.
 
 Some edges are only **possible**. An unknown stretch may hide one at any of its ticks, or at either
 end. And data, even `<1>`, may be at either level. So where a signal changes to or from a data
@@ -240,88 +249,40 @@ So **a chart that is misread can still pass,** as when unknown data is
 [taken as a name](#unknown-labels). Nor is it proved that the program never panics or runs out of
 memory.
 
-### Proved
-**The chart** (src/chart.stet, src/wave.stet, src/edge.stet)
-- Each value and break is placed where its row draws it, and each name leads to its own row.
-- A break before the first tick is checked as one just after it, and every other where it's drawn.
-- A change is found at every tick where a signal differs from the tick before, and nowhere else.
-- Each kind of edge is found just where it's drawn, or where an unknown stretch or the start or end
-  of a data value makes it possible.
+For any chart and requirement, as they were read, these things are **proved**:
 
-**Verdicts** (src/assessment.stet, src/harm.stet, src/meaning.stet)
 - A requirement is passed exactly when it holds however long each break is, and violated exactly
-  when it fails however long each is. That goes for conditions and windows too, and for the edges
-  that an unknown signal may have during a break. src/rules.stet defines holding and failing.
-- A `before` or `after` requirement to be steady, high or low never passes if a tick that it needs
-  is unknown or outside the chart.
-- Such a requirement is violated if its signal changes on the same tick as the other signal's edge,
-  and that edge [counts](#limiting-the-edges).
-- A requirement about B's rises or falls passes only if it holds at every change of B that may be
-  one and isn't skipped.
-- A requirement about B's edges is undecided if B never changes.
-- A pulse of N ticks, at the level asked for and with both ends drawn, meets a width of N or less,
-  measured from either end. It violates a greater width, or leaves it undecided if a break is in the
-  pulse. With a condition, that goes for the edges that count.
-- A window passes only if its signal is known, and keeps one value at the level asked for, through
-  each stretch where the condition isn't off.
-- Once the report is written, the exit code is 0 if all the verdicts are passes, 1 if one is a
-  violation, and otherwise 3 (src/main.stet).
+  when it fails however long each is. That includes pulse widths, conditions and windows.
+- A requirement to be steady, high or low never passes if a tick that it needs is unknown.
+- Every change of a signal is found, and nothing else is.
+- A `^` marks just the edges, or the ticks of a window, where a requirement surely fails. Any other
+  that may not pass gets a `?`, unless a condition skips it. One that passes gets no mark, except
+  perhaps a `?` for edges that a break beside it may hide. Each mark is in its tick's column.
+- The ticks, counts and values that are found for a reason are the ones that the chart shows.
+- A whole number of ticks meets a time's rounded count exactly when it meets the time.
+- Once the report is written, the exit code is that of the worst verdict.
 
-**Marks** (src/assessment.stet, src/harm.stet, src/window.stet, src/drawing.stet)
-- An edge gets a `^` exactly when it's drawn, it counts, and it fails however long each break is.
-- A skipped edge gets no mark. Any other that may not pass gets a `?` if it has no `^`, whether it's
-  drawn or only possible.
-- An edge never gets a `^` if a change that may be the rise or fall that answers it comes in time.
-- An edge that always passes gets no mark, except perhaps a `?` for edges that a break beside it may
-  hide. Those have no column of their own.
-- A condition never adds a `^`. An edge keeps its `^` if it counts, loses it if it's skipped, and
-  otherwise gets a `?` instead.
-- For `D settles within 2 after D changes`, with any limit, a change never gets a `^` if D is drawn
-  as known on that tick or within the limit.
-- A window has its `^` and `?` marks at just the ticks that [Windows](#windows) describes, and a `^`
-  only where the condition is on.
-- Each mark is in its tick's column, and the other columns are blank.
+These are **only tested**, by examples and by comparing the reports of random files with a slow
+model's:
 
-**Numbers** (src/measures.stet, src/window.stet, src/requirement.stet)
-- The ticks, counts and values found for a reason are the ones that the chart shows: how long a
-  value lasts, when an answer comes or first could, and how far the chart goes on. If a value has to
-  be kept `after` another signal's edge, its value "at that edge" is the one on the tick before.
-- Rounding never changes what a time asks for. A whole number of ticks meets the rounded count
-  exactly when it meets the time.
-
-### Checked as it runs
-A requirement names rows of the chart, and asks for a value to be kept for at least 1 tick. Marks
-are written from left to right.
-
-### Only tested
-- **Reading the file:** rows, requirements, conditions, times and the tick line. That includes how
-  wide each character is, where a label ends, which labels are unknown, and that a time's spelling
-  doesn't matter.
-- **Writing the report:** the table of transitions, the ruler, the reprinted rows, and which row a
-  line of marks goes under. So is choosing and wording each reason, and printing its numbers.
-- **Passing results from one step to the next,** such as putting a time's rounded count into its
+- Reading the file is only tested. That includes how wide a character is, where a label ends, which
+  labels are unknown, and that a time's spelling doesn't matter.
+- So is writing the report: the table, the ruler, the reprinted rows, which row a line of marks goes
+  under, and the words and printed numbers of each reason.
+- So is passing results from one step to the next, such as putting a time's rounded count into its
   requirement.
 
-These are the main tests:
+Three things are **checked on every run** instead: that a requirement names rows of the chart, that
+it asks for a value to be kept for at least 1 tick, and that marks are written from left to right.
 
-- 12,000 random files go through main, with up to four rows, eleven requirements and three breaks,
-  and intervals of up to 30 ticks. 8,000 of them may have windows and conditions, of up to three
-  terms, and half of those have a tick line and may have times. Each report is compared with a
-  model's, character for character, and so is the exit code (src/samples.tests).
-- 1,000 more get no-break and thin spaces, which have to change nothing but the reprinted rows
-  (src/main.tests).
-- 20,000 random times of every size, spelled in every unit, are each read as the right number of
-  picoseconds (src/times.tests).
-- The verdicts and transitions of 30,000 small random charts are compared with those of a slow model
-  that tries each short length for each break (src/model.tests). So are the verdicts on pulse widths
-  of 1 and 2 ticks, in rows of up to five columns with every mix of highs, lows, unknowns and breaks
-  before, between or after them.
-- On short rows with every mix of lows, data, unknowns and breaks, a signal that has to settle after
-  its own changes gets the same reasons as it does after an identical row's (src/report.tests).
-- In every row of up to four symbols, each slope is checked as a change, or else the row is refused
-  (src/slope.tests).
-- 13,000 random data values try the usual ways to write unknown and floating digits, and 6,000 more
-  try brackets that hold several labels, or a label that a break cuts. Short labels are tried in
-  every mix of upper and lower case (src/label.tests).
-- Other refusals are tested by examples, and test/run.sh tries very wide and very tall charts on the
-  built program.
+## Working on it
+`stet prove --thorough` checks the proofs, and `stet test --thorough --scripts` runs the tests.
+
+- src/document.stet reads a file, src/check.stet checks it, and src/report.stet words the result.
+- src/meaning has the definitions that a reader has to trust, such as what it means for a
+  requirement to hold. The claims about a chart's layout and its marks have their own, in
+  src/chart.stet and src/drawing.stet. src/harm.stet claims that verdicts never mislead in certain
+  ways. src/proofs has only steps, which the prover checks.
+- src/command tests the whole command, with a file for each subject, and src/model compares it with
+  the slow model. test/run.sh tries very wide and very tall charts on the built program.
+- NOTES.md has the rules that must always hold, and the finer ones that this page leaves out.
