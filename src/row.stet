@@ -10,8 +10,9 @@ pub type Cell = tick(Value) | break_mark
 // `start` is the column of the first cell.
 pub data Row { name: Text, start: Size, cells: List<Cell> }
 
-// A line that is a row but for its slopes, such as `after /‾`. Any other that's refused gets a
-// plain Mistake, and may not be meant as a row at all, like `Require /CS low 1 after CLK falls`.
+// A waveform begins with a slope, but has nothing else wrong apart from its slopes, as in
+// `after /‾`. Any other line that's refused gets a plain Mistake, and may not be meant as a row at
+// all, like `Require /CS low 1 after CLK falls`.
 pub data AlmostRow { mistake: Mistake }
 
 pub fn parse(line: Str) -> Row {
